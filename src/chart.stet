@@ -10,6 +10,26 @@ pub data Identification { first: Size, second: Size }
 pub type Chart {
   pub readonly tellers: List<Int>,  // the crew that told each sighting
   pub readonly identifications: List<Identification> = [],
+  witness: ProofOnly<Line>,
+}
+  // There's always some coast on which all the accounts and identifications are true at once.
+  claim fits(@tellers, @identifications, @witness.positions)
+
+// A position on an imagined coast for each sighting.
+spec data Line { positions: List<Int> }
+
+pub spec fn fits(tellers: [Int], identifications: [Identification], positions: [Int]) -> Bool {
+  positions.size == tellers.size
+    and (every later in 0..tellers.size {
+      every earlier in 0..later {
+        if tellers[earlier] == tellers[later] { positions[earlier] < positions[later] }
+      }
+    })
+    and every pair in identifications {
+      pair.first < tellers.size
+        and pair.second < tellers.size
+        and positions[pair.first] == positions[pair.second]
+    }
 }
 
 pub type Refusal =
@@ -17,7 +37,12 @@ pub type Refusal =
   // The chart has one of the two before the other. This is the trail that shows it.
   | out_of_order(List<Size>)
 
-pub fn Chart.new(take tellers: List<Int>) -> Chart { Chart { tellers } }
+pub fn Chart.new(take tellers: List<Int>) -> Chart {
+  claim result.tellers == old tellers and result.identifications.is_empty()
+
+  spec in_a_row = Line { positions: range_list(0, tellers.size) }
+  Chart { tellers, witness: proof_only(in_a_row) }
+}
 
 pub fn Chart.is_told_before(self, earlier: Size, later: Size) -> Bool {
   earlier < later < @tellers.size and @tellers[earlier] == @tellers[later]
@@ -28,18 +53,96 @@ fn Chart.is_identified(self, a: Size, b: Size) -> Bool {
     or @identifications.has(Identification { first: b, second: a })
 }
 
+pub spec fn Chart.is_step(self, from: Int, to: Int) -> Bool {
+  0 <= from < @tellers.size
+    and 0 <= to < @tellers.size
+    and ((from < to and @tellers[from] == @tellers[to]) or any pair in @identifications {
+      (pair.first == from and pair.second == to) or (pair.first == to and pair.second == from)
+    })
+}
+
 // A trail is a list of sightings, each of which is told before the next or identified with it. So
-// it never leads back toward home. Returns a shortest trail from `start` to each sighting, or an
-// empty list where there's none.
+// it never leads back toward home.
+pub spec fn Chart.is_trail(self, trail: [Size], from: Int, to: Int) -> Bool {
+  trail.size > 0
+    and trail[0] == from
+    and trail[trail.size - 1] == to
+    and (every sighting in trail { sighting < @tellers.size })
+    and every at in 1..trail.size { @is_step(trail[at - 1], trail[at]) }
+}
+
+// Whether some step of the trail is a stretch of a crew's voyage, and not an identification.
+pub fn Chart.goes_onward(self, trail: [Size]) -> Bool {
+  any at in 1..trail.size { @is_told_before(trail[at - 1], trail[at]) }
+}
+
+// On any coast that fits the chart, a trail ends beyond its start if it goes onward, and at its
+// start if it doesn't.
+pub proof fn trails_keep_order(chart: Chart, trail: [Size], from: Int, to: Int, positions: [Int]) {
+  require chart.is_trail(trail, from, to), fits(chart.tellers, chart.identifications, positions)
+
+  claim if chart.goes_onward(trail) {
+    positions[from] < positions[to]
+  } else {
+    positions[from] == positions[to]
+  }
+
+  if trail.size > 1 {
+    trails_keep_order(chart, trail[..trail.size - 1], from, trail[trail.size - 2], positions)
+  }
+}
+
+// No place is both before and after another: no trail goes onward and comes back to its start.
+pub proof fn never_before_and_after(chart: Chart, trail: [Size], sighting: Int) {
+  require chart.is_trail(trail, sighting, sighting)
+
+  claim not chart.goes_onward(trail)
+
+  trails_keep_order(chart, trail, sighting, sighting, chart.witness.positions)
+}
+
+// No step leads from a sighting that has a trail to one that has none.
+spec fn Chart.is_closed(self, trails: [List<Size>], from: Int) -> Bool {
+  every to in 0..trails.size {
+    if @is_step(from, to) { trails[to].size > 0 }
+  }
+}
+
+// Returns a shortest trail from `start` to each sighting, or an empty list where there's none.
 fn Chart.trails_from(self, start: Size) -> List<List<Size>> {
   require start < @tellers.size
+
+  claim result.size == @tellers.size and result[start].size > 0
+  claim every to in 0..result.size {
+    if result[to].size > 0 { @is_trail(result[to], start, to) and @is_closed(result, to) }
+  }
 
   var trails = List.filled(@tellers.size, List<Size>())
   trails[start] = [start]
   var queue: List<Size> = [start], done = 0
   while done < queue.size {
+    invariant trails.size == @tellers.size and trails[start].size > 0 and 0 <= done <= queue.size
+    invariant every each in queue { each < trails.size and trails[each].size > 0 }
+    invariant every each in 0..trails.size {
+      if trails[each].size > 0 { @is_trail(trails[each], start, each) and queue.has(each) }
+    }
+
+    invariant every at in 0..done { @is_closed(trails, queue[at]) }
+
     from = queue[done]
     for to in 0..@tellers.size {
+      invariant trails.size == @tellers.size and trails[start].size > 0
+      invariant done < queue.size and queue[done] == from
+      invariant every each in queue { each < trails.size and trails[each].size > 0 }
+      invariant every each in 0..trails.size {
+        if trails[each].size > 0 { @is_trail(trails[each], start, each) and queue.has(each) }
+      }
+
+      invariant every at in 0..done { @is_closed(trails, queue[at]) }
+      invariant every each in 0..to {
+        if @is_step(from, each) { trails[each].size > 0 }
+      }
+
       if trails[to].is_empty() and (@is_told_before(from, to) or @is_identified(from, to)) {
         trails[to] = trails[from] + [to]
         queue.push(to)
@@ -52,17 +155,64 @@ fn Chart.trails_from(self, start: Size) -> List<List<Size>> {
   trails
 }
 
+// Moves every sighting that has a trail farther along the coast.
+spec fn pushed_on(positions: [Int], trails: [List<Size>], distance: Int) -> [Int] {
+  range_list(0, positions.size).map(at => {
+    if at < trails.size and trails[at].size > 0 { positions[at] + distance } else { positions[at] }
+  })
+}
+
 // Declares that two sightings are of the same place, or fails with a Refusal.
 pub fn Chart.identify(edit self, first: Size, second: Size) {
   require first < @tellers.size, second < @tellers.size
 
-  onward = @trails_from(first)[second]
-  back = @trails_from(second)[first]
+  claim @tellers == old @tellers
+  claim if succeeds {
+    @identifications == old @identifications + [Identification { first, second }]
+  }
 
-  // A repeat isn't recorded, so undoing any identification really does part its two sightings.
-  if not onward.is_empty() and not back.is_empty() { fail Refusal.already_same }
-  if not onward.is_empty() { fail Refusal.out_of_order(onward) }
-  if not back.is_empty() { fail Refusal.out_of_order(back) }
+  claim if fails { @identifications == old @identifications }
+
+  // A refusal's reason is real. With `trails_keep_order`, it shows that no coast could have the two
+  // as one place.
+  claim if fails Refusal.out_of_order(trail) {
+    (@is_trail(trail, first, second) or @is_trail(trail, second, first)) and @goes_onward(trail)
+  }
+
+  // It's only called a repeat if the two are one place on every coast that fits the chart.
+  claim if fails Refusal.already_same {
+    every positions: [Int] {
+      if fits(@tellers, @identifications, positions) { positions[first] == positions[second] }
+    }
+  }
+
+  onward = @trails_from(first)
+  back = @trails_from(second)
+  trail = if onward[second].is_empty() { back[first] } else { onward[second] }
+  if not trail.is_empty() {
+    if @goes_onward(trail) { fail Refusal.out_of_order(trail) }
+    prove every positions: [Int] {
+      if fits(@tellers, @identifications, positions) { positions[first] == positions[second] }
+    } by {
+      if fits(@tellers, @identifications, positions) {
+        trails_keep_order(self, trail, trail[0], trail[trail.size - 1], positions)
+      }
+    }
+
+    // A repeat isn't recorded, so undoing any identification really does part its two sightings.
+    fail Refusal.already_same
+  }
+
+  // On the imagined coast, the nearer sighting moves up to the other, with all that lies beyond it.
+  spec positions = @witness.positions
+  spec gap = positions[second] - positions[first]
+  spec moved = if gap >= 0 {
+    pushed_on(positions, onward, gap)
+  } else {
+    pushed_on(positions, back, -gap)
+  }
+
+  @witness = proof_only(Line { positions: moved })
   @identifications.push(Identification { first, second })
 }
 
@@ -70,13 +220,35 @@ pub fn Chart.identify(edit self, first: Size, second: Size) {
 pub fn Chart.undo(edit self, at: Size) -> Identification {
   require at < @identifications.size
 
+  claim @tellers == old @tellers and result == (old @identifications)[at]
+  claim @identifications == (old @identifications)[..at] + (old @identifications)[at + 1..]
+
   @identifications.remove(at)
+}
+
+spec fn Chart.is_forced(self, leaders: [Size]) -> Bool {
+  every positions: [Int] {
+    if fits(@tellers, @identifications, positions) and leaders.size == positions.size {
+      every sighting, leader in leaders {
+        leader < positions.size and positions[sighting] == positions[leader]
+      }
+    }
+  }
 }
 
 // Returns, for each sighting, the lowest-numbered sighting that the chart has as the same place.
 pub fn Chart.leaders(self) -> List<Size> {
+  claim result.size == @tellers.size
+  claim every pair in @identifications { result[pair.first] == result[pair.second] }
+
+  // Sightings are put together only where the identifications leave no choice.
+  claim @is_forced(result)
+
   var leaders: List<Size> = List.filled_by(@tellers.size, sighting => sighting)
-  for pair in @identifications {
+  for at, pair in @identifications {
+    invariant leaders.size == @tellers.size and @is_forced(leaders)
+    invariant every done in @identifications[..at] { leaders[done.first] == leaders[done.second] }
+
     kept = min(leaders[pair.first], leaders[pair.second])
     dropped = max(leaders[pair.first], leaders[pair.second])
     leaders = leaders.map(leader => if leader == dropped { kept } else { leader })
