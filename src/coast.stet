@@ -1,0 +1,89 @@
+// The real shore, which the player never sees: a line of places from the home port to the far one.
+import random { Rng }
+
+pub const home_port = "Harrowmouth"
+pub const far_port = "Port Meridian"
+
+pub type Kind = headland | bay | island | river
+
+// Each thing that can be seen has three wordings, since crews don't talk alike.
+pub table Shore | plain: Str              | learned: Str              | fanciful: Str {
+  white         | "rock white as a gull"  | "cliffs of chalk"         | "walls of new linen"
+  red           | "rock red as rust"      | "cliffs of red sandstone" | "walls of live embers"
+  black         | "rock black as tar"     | "cliffs of black basalt"  | "walls of midnight"
+  sand          | "nothing but sand"      | "a line of dunes"         | "hills poured from an hourglass"
+  forest        | "trees down to the wet" | "a densely wooded shore"  | "a green fleece to the water"
+}
+
+pub table Mark | plain: Str                   | learned: Str              | fanciful: Str {
+  tower        | "a stump of a tower"         | "a ruined watchtower"     | "a king's last tooth, of cut stone"
+  pine         | "one tree on its own"        | "a solitary pine"         | "a green hermit, arms outspread"
+  arch         | "a hole through a rock"      | "a natural arch"          | "a door with no house to it"
+  peaks        | "two humps, side by side"    | "twin summits"            | "two sisters wearing one cloud"
+  waterfall    | "water falling from high up" | "a cascade"               | "a bride's veil, always falling"
+  wreck        | "an old hulk's ribs"         | "a stranded wreck"        | "the bones of a ship unburied"
+  smoke        | "a hill that smokes"         | "a volcanic cone"         | "a mountain burning incense"
+  stones       | "big stones in a ring"       | "an ancient stone circle" | "giants standing in council"
+}
+
+pub table Life | plain: Str                 | learned: Str        | fanciful: Str {
+  seals        | "seals, barking all night" | "a colony of seals" | "dogs of the sea, with sad eyes"
+  gannets      | "gannets, diving"          | "a gannetry"        | "white birds that fall like spears"
+  goats        | "wild goats"               | "feral goats"       | "bearded climbers with horns"
+  turtles      | "turtles"                  | "nesting turtles"   | "slow swimmers in their own armor"
+  otters       | "otters in the weed"       | "sea otters"        | "furred sleepers, afloat hand in hand"
+  bats         | "bats, thick at dusk"      | "a roost of bats"   | "mice that take wing at vespers"
+}
+
+pub data Place {
+  kind: Kind,
+  leagues: Int,     // from the home port
+  prominence: Int,  // how hard it is to overlook
+  shore: Shore,
+  mark: Mark,
+  life: Life,
+}
+
+pub data Coast {
+  places: List<Place>,
+  cape: Size,  // the place that every crew remembers
+}
+
+// The coast is made of reaches, each with one place of every kind.
+const reach_count = 6
+pub const place_count = 24
+
+const max_ordinary_prominence = 50
+const great_prominence = 100
+
+pub fn generate(edit rng: Rng) -> Coast {
+  // Each third of the coast has one great headland, and the middle one is the cape.
+  great_reaches = [rng.between(0, 1), rng.between(2, 3), rng.between(4, 5)]
+  var places = List<Place>(), leagues = 0, cape = 0
+  for reach in 0..reach_count {
+    var kinds = Kind.all.list()
+    rng.shuffle(edit kinds)
+    for kind in kinds {
+      is_great = kind is :headland and great_reaches.has(reach)
+      if is_great and reach == great_reaches[1] { cape = places.size }
+      prominence = if is_great { great_prominence } else { rng.between(1, max_ordinary_prominence) }
+      leagues += rng.between(4, 9)
+
+      // Places of one kind may look alike, but only if they're far enough apart for the days of
+      // travel to tell them apart. No two have the same landmark, so a captain can't mistake it.
+      kin = places.filter(place => place.kind == kind)
+      near = kin.last_items(2)
+      shore = pick_unused(edit rng, Shore.all, near.map(place => place.shore))
+      life = pick_unused(edit rng, Life.all, near.map(place => place.life))
+      mark = pick_unused(edit rng, Mark.all, kin.map(place => place.mark))
+      places.push(Place { kind, leagues, prominence, shore, mark, life })
+    }
+  }
+
+  Coast { places, cape }
+}
+
+fn pick_unused<T: Copy + Equal>(edit rng: Rng, choices: [T], used: [T]) -> T {
+  rng.choice(choices.filter(choice => not used.has(choice)))
+    else panic("each table has more rows than a place has neighbors to differ from")
+}
