@@ -1,0 +1,36 @@
+fn World.account_of(self, crew: Crew) -> List<Sighting> { @told_by(crew).map(at => @sightings[at]) }
+
+test "the clipper remembers three headlands, and the fishing boat twenty places" (seed: Int) {
+  world = generate(seed)
+  expect world.told_by(:clipper).map(at => world.place_of(at).kind)
+    == [:headland, :headland, :headland]
+  expect Crew.all.map(crew => world.told_by(crew).size) == [20, 3, 9, 7, 8, 5, 6]
+}
+
+test "an account goes on from place to place and from day to day" (seed: Int, crew: Crew) {
+  told = generate(seed).account_of(crew)
+  expect told[0].quarter_days > 0
+  for at in 1..told.size {
+    expect told[at - 1].place < told[at].place
+    expect told[at - 1].quarter_days < told[at].quarter_days
+    expect told[at].code() == "{crew.letter}{at + 1}"
+  }
+}
+
+test "no crew forgets a place and remembers a lesser one of its kind" (seed: Int, crew: Crew) {
+  world = generate(seed)
+  places = world.coast.places
+  remembered = world.account_of(crew).map(sighting => sighting.place)
+  for passed in habits(crew).first..habits(crew).end {
+    if remembered.has(passed) { continue }
+    for kept in remembered.filter(at => places[at].kind == places[passed].kind) {
+      expect places[kept].prominence >= places[passed].prominence
+    }
+  }
+}
+
+test "the cape has seven names, and no name is used twice" (seed: Int) {
+  world = generate(seed)
+  expect world.sightings.count(sighting => sighting.place == world.coast.cape) == 7
+  expect Set.of(world.sightings.map(sighting => sighting.name)).size == world.sightings.size
+}
