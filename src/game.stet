@@ -1,0 +1,46 @@
+// One game: its state, and the reply to each line. Nothing here reads or prints.
+import ./coast { far_port, home_port }
+import ./commands { Command, Mistake }
+import ./crews { Crew }
+import ./interviews
+import ./prose { paragraph }
+import ./world { World }
+
+pub type Game { seed: Int, world: World, pub readonly is_over: Bool = false }
+
+pub fn Game.new(seed: Int) -> Game { Game { seed, world: world.generate(seed) } }
+
+const help = """
+  crews             who is in port
+  hear A            a crew's account of its voyage
+  quit              leave the game
+  """
+
+pub fn Game.introduction(self) -> Text {
+  [
+    "SEVEN NAMES FOR ONE CAPE (coast {@seed})\n",
+    paragraph(
+      "You are the mapmaker of {home_port}, and have never been past the harbor wall. The town "
+        + "wants a sailing guide to {far_port}. Seven crews know something of the way, but each "
+        + "has its own names for things, and its own idea of a day's sail. Find out which of their "
+        + "stories are about the same places."
+    ),
+    interviews.roll_call(@world, Crew.all),
+    "Begin with: hear B. For the other commands: help\n",
+  ].join("\n")
+}
+
+// Returns whole lines, or nothing for a blank line.
+pub fn Game.respond(edit self, line: Str) -> Text {
+  command = commands.parse(line) catch mistake { return paragraph(mistake.message) }
+  match command {
+    :nothing => ""
+    :help => "{help}\n"
+    :quit => {
+      @is_over = true
+      "You cap the ink. This was coast {@seed}.\n"
+    }
+    :crews => interviews.roll_call(@world, Crew.all)
+    :hear(crew) => interviews.account(@world, crew)
+  }
+}
