@@ -35,6 +35,25 @@ pub table Life | plain: Str                 | learned: Str        | fanciful: St
   bats         | "bats, thick at dusk"      | "a roost of bats"   | "mice that take wing at vespers"
 }
 
+pub table Danger | what: Str                | remedy: Str {
+  tide_race      | "a tide race"            | "wait for slack water"
+  ledge          | "a sunken ledge"         | "stand a league out to sea"
+  bank           | "a sandbank offshore"    | "keep close in"
+  squalls        | "sudden squalls"         | "shorten sail beforehand"
+  wreckers       | "wreckers' false lights" | "pass by daylight"
+}
+
+// What there is to ask about a place.
+pub table Topic | plural: Str | heading: Str {
+  shore         | "shores"    | "Shore"
+  landmark      | "landmarks" | "Landmark"
+  life          | "wildlife"  | "Wildlife"
+  danger        | "dangers"   | "Danger"
+  water         | "springs"   | "Water"
+}
+
+pub type Detail = shore(Shore) | landmark(Mark) | life(Life) | danger(Danger?) | water(Bool)
+
 pub data Place {
   kind: Kind,
   leagues: Int,     // from the home port
@@ -42,6 +61,18 @@ pub data Place {
   shore: Shore,
   mark: Mark,
   life: Life,
+  danger: Danger? = none,
+  has_spring: Bool = false,
+}
+
+pub fn Place.detail(self, topic: Topic) -> Detail {
+  match topic {
+    :shore => :shore(@shore)
+    :landmark => :landmark(@mark)
+    :life => :life(@life)
+    :danger => :danger(@danger)
+    :water => :water(@has_spring)
+  }
 }
 
 pub data Coast {
@@ -56,6 +87,7 @@ pub const place_count = 24
 const max_ordinary_prominence = 50
 const great_prominence = 100
 
+// The dangers and springs are added later, once it's known who saw what.
 pub fn generate(edit rng: Rng) -> Coast {
   // Each third of the coast has one great headland, and the middle one is the cape.
   great_reaches = [rng.between(0, 1), rng.between(2, 3), rng.between(4, 5)]

@@ -1,7 +1,16 @@
 // Turns a line that the player typed into a command.
+import ./coast { Topic }
 import ./crews { Crew }
+import ./world { Sighting }
 
-pub type Command = nothing | help | quit | crews | hear(Crew)
+pub type Command =
+  | nothing
+  | help
+  | quit
+  | crews
+  | hear(Crew)
+  | ask_places(List<Size>)
+  | ask_topic(Crew, Topic)
 
 // The line isn't a command. The message is for the player.
 pub data Mistake { message: Text }
@@ -21,7 +30,8 @@ fn words_of(line: Str) -> List<Text> {
   spaced.words().filter(word => word != "the").map(word => copy word)
 }
 
-pub fn parse(line: Str) -> Command {
+// `sightings` are those that the player may name.
+pub fn parse(line: Str, sightings: [Sighting]) -> Command {
   if line.is_blank() { return :nothing }
   words = words_of(line)
   verb = words.first() else return :help
@@ -31,6 +41,7 @@ pub fn parse(line: Str) -> Command {
     "quit" => alone(verb, rest, :quit)
     "crews" => alone(verb, rest, :crews)
     "hear" => :hear(crew_named(rest) else fail Mistake { message: "Hear which crew? Try: hear A" })
+    "ask" => question(rest, sightings)
     else => fail Mistake { message: "I don't know how to \"{verb}\". Try: help" }
   }
 }
@@ -38,6 +49,64 @@ pub fn parse(line: Str) -> Command {
 fn alone(verb: Str, rest: [Text], command: Command) -> Command {
   if not rest.is_empty() { fail Mistake { message: "Type \"{verb}\" by itself." } }
   command
+}
+
+// Reads what follows "ask": some places, a crew and a topic, or a crew and some of its places.
+fn question(words: [Text], sightings: [Sighting]) -> Command {
+  usage = Mistake {
+    message: "Ask about a place, or ask a crew about a topic. Try: ask B1, or ask A about dangers",
+  }
+
+  about = words.find_where(word => word == "about")
+  subject = words[if about is some(at) { at + 1 } else { 0 }..]
+  if subject.is_empty() or crew_named(subject) is not none { fail usage }
+  asked = words[..about else 0]
+  if asked.is_empty() {
+    if topic_named(subject) is not none { fail usage }
+    return :ask_places(places_named(subject, sightings))
+  }
+
+  crew = crew_named(asked) else fail usage
+  if topic_named(subject) is some(topic) { return :ask_topic(crew, topic) }
+  places = places_named(subject, sightings) catch _ {
+    fail Mistake {
+      message: "Ask a crew about one of its places, or about shores, landmarks, wildlife, dangers or water.",
+    }
+  }
+
+  if places.first_where(at => sightings[at].crew != crew) is some(at) {
+    fail Mistake { message: "Nobody on the {crew.ship} has heard of {sightings[at].name}." }
+  }
+
+  :ask_places(places)
+}
+
+fn topic_named(words: [Text]) -> Topic? {
+  [word] = words else return none
+  Topic.all.first_where(topic => word == topic.name or word == topic.plural)
+}
+
+// Reads one or more codes or full names, with or without "and" or "as" between them.
+fn places_named(words: [Text], sightings: [Sighting]) -> List<Size> {
+  var places = List<Size>(), rest = words
+  while rest.first() is some(word) {
+    if word == "and" or word == "as" {
+      rest = rest[1..]
+    } else if sightings.find_where(each => each.code().equals_no_case_ascii(word)) is some(at) {
+      places.push(at)
+      rest = rest[1..]
+    } else if sightings.find_where(each => rest.starts_with(words_of(each.name))) is some(at) {
+      places.push(at)
+      rest = rest[words_of(sightings[at].name).size..]
+    } else {
+      fail Mistake {
+        message: "No crew in port has told of \"{word}\". Give a place's code, such as A3, or its full name.",
+      }
+    }
+  }
+
+  if places.is_empty() { fail Mistake { message: "Name a place, such as A3." } }
+  places
 }
 
 fn crew_named(words: [Text]) -> Crew? {

@@ -1,12 +1,37 @@
+import ./world
+
+fn read_line(line: Str) -> Command { parse(line, world.generate(1).sightings) }
+
 test "a crew is named by its letter, its ship or its rig" {
-  expect parse(each("hear a", " Hear  the MARIGOLD. ", "hear fishing boat")) == :hear(:fishers)
-  expect parse(each("hear", "hear H", "hear A B")) fails Mistake { .. }
+  expect read_line(each("hear a", " Hear  the MARIGOLD. ", "hear fishing boat")) == :hear(:fishers)
+  expect read_line(each("hear", "hear H", "hear A B")) fails Mistake { .. }
 }
 
 test "a mistake doesn't echo control characters" {
-  expect parse("\u{1b}x\u{7}") fails Mistake { message: "I don't know how to \"x\". Try: help" }
+  expect read_line("\u{1b}x\u{7}") fails Mistake { message: "I don't know how to \"x\". Try: help" }
 }
 
 test "words after a command that takes none are a mistake" {
-  expect parse("quit smoking") fails Mistake { .. }
+  expect read_line("quit smoking") fails Mistake { .. }
+}
+
+test "every place can be named by its code or its name" (seed: Int) {
+  sightings = world.generate(seed).sightings
+  for at, sighting in sightings {
+    expect parse("ask {sighting.code()}, and {sighting.name}", sightings) == :ask_places([at, at])
+  }
+}
+
+test "the ways to ask" {
+  expect read_line(each("ask a2", "ask about Donkey Nose", "ask the Marigold about A2"))
+    == :ask_places([1])
+  expect read_line("ask Granny’s Nose") == :ask_places([4])
+  expect read_line(each("ask A about danger", "ask marigold about dangers"))
+    == :ask_topic(:fishers, :danger)
+  expect read_line(
+    each("ask", "ask A", "ask A about", "ask about water", "ask A21", "ask and", "ask A about love")
+  ) fails Mistake { .. }
+  expect read_line("ask B about A2") fails Mistake {
+    message: "Nobody on the Petrel has heard of Donkey Nose.",
+  }
 }

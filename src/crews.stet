@@ -1,5 +1,5 @@
 // The seven crews: where they sailed, how much they remember and what they call things.
-import ./coast { Kind }
+import ./coast { Detail, Kind, Topic }
 
 // The order is that in which they come home.
 pub table Crew | letter: Str | ship: Str   | rig: Str            | speaker: Str {
@@ -24,6 +24,41 @@ pub table habits(crew: Crew) -> Habits {
   :smugglers => Habits { first: 7, end: 24, memory: 8, leagues_per_day: 23, favorite: :bay }
   :pilgrims  => Habits { first: 0, end: 17, memory: 5, leagues_per_day: 10, favorite: :bay }
   :traders   => Habits { first: 0, end: 24, memory: 6, leagues_per_day: 12, favorite: :river }
+}
+
+// Each crew notices two of the three things that can be seen, so any two crews have one to compare.
+// No crew knows both the landmarks and the dangers, so no one account is enough to sail by.
+pub table notices(crew: Crew, topic: Topic) -> Bool {
+  :whalers or :pilgrims              | :shore    => false
+  _                                  | :shore    => true
+  :fishers or :smugglers             | :landmark => false
+  _                                  | :landmark => true
+  :clipper or :surveyors or :traders | :life     => false
+  _                                  | :life     => true
+  :fishers or :smugglers             | :danger   => true
+  :fishers or :whalers or :traders   | :water    => true
+  _                                  | _         => false
+}
+
+// Returns the detail in this crew's own words.
+pub fn Crew.describe(self, detail: Detail) -> Text {
+  match detail {
+    :shore(shore) => @voice(shore.plain, shore.learned, shore.fanciful)
+    :landmark(mark) => @voice(mark.plain, mark.learned, mark.fanciful)
+    :life(life) => @voice(life.plain, life.learned, life.fanciful)
+    :danger(some(danger)) => "{danger.what}, so {danger.remedy}"
+    :danger(none) => "no danger"
+    :water(true) => "a spring of sweet water"
+    :water(false) => "no water"
+  }
+}
+
+fn Crew.voice(self, plain: Str, learned: Str, fanciful: Str) -> Text {
+  match self {
+    :fishers | :whalers | :smugglers => plain
+    :clipper | :surveyors => learned
+    :pilgrims | :traders => fanciful
+  }
 }
 
 // No word is in two lists, so no two places are ever given the same name.

@@ -1,18 +1,26 @@
 // One game: its state, and the reply to each line. Nothing here reads or prints.
-import ./coast { far_port, home_port }
+import ./coast { Topic, far_port, home_port }
 import ./commands { Command, Mistake }
 import ./crews { Crew }
 import ./interviews
+import ./notebook { Notebook }
 import ./prose { paragraph }
 import ./world { World }
 
-pub type Game { seed: Int, world: World, pub readonly is_over: Bool = false }
+pub type Game {
+  seed: Int,
+  world: World,
+  notebook: Notebook = Notebook.new(),
+  pub readonly is_over: Bool = false,
+}
 
 pub fn Game.new(seed: Int) -> Game { Game { seed, world: world.generate(seed) } }
 
 const help = """
   crews             who is in port
-  hear A            a crew's account of its voyage
+  hear A            a crew's account, with all that you've asked of it
+  ask A3            all that a crew remembers of a place, or of several
+  ask A about ...   shores, landmarks, wildlife, dangers or water, all the way
   quit              leave the game
   """
 
@@ -32,7 +40,10 @@ pub fn Game.introduction(self) -> Text {
 
 // Returns whole lines, or nothing for a blank line.
 pub fn Game.respond(edit self, line: Str) -> Text {
-  command = commands.parse(line) catch mistake { return paragraph(mistake.message) }
+  command = commands.parse(line, @world.sightings) catch mistake {
+    return paragraph(mistake.message)
+  }
+
   match command {
     :nothing => ""
     :help => "{help}\n"
@@ -41,6 +52,17 @@ pub fn Game.respond(edit self, line: Str) -> Text {
       "You cap the ink. This was coast {@seed}.\n"
     }
     :crews => interviews.roll_call(@world, Crew.all)
-    :hear(crew) => interviews.account(@world, crew)
+    :hear(crew) => interviews.account(@world, @notebook, crew)
+    :ask_places(places) => {
+      for at in places {
+        for topic in Topic.all { @notebook.note(at, topic) }
+      }
+
+      places.map(at => interviews.about_place(@world, @notebook, at)).join("")
+    }
+    :ask_topic(crew, topic) => {
+      for at in @world.told_by(crew) { @notebook.note(at, topic) }
+      interviews.about_topic(@world, crew, topic)
+    }
   }
 }

@@ -1,6 +1,7 @@
 // What the crews say in the mapmaker's office.
-import ./coast { home_port }
-import ./crews { Crew }
+import ./coast { Detail, Topic, home_port }
+import ./crews { Crew, notices }
+import ./notebook { Notebook }
 import ./prose { days, labeled, paragraph }
 import ./world { World }
 
@@ -14,6 +15,16 @@ table opening(crew: Crew) -> Str {
   :traders   => "These places have had names for a thousand years. You may borrow them."
 }
 
+table excuse(crew: Crew) -> Str {
+  :fishers   => "We're too close under the land to see what's on top of it."
+  :clipper   => "At fourteen knots? I think not."
+  :surveyors => "That was not in our orders."
+  :whalers   => "We wasn't looking. It don't render down to oil."
+  :smugglers => "It was dark. It's always dark."
+  :pilgrims  => "We left such things to Providence."
+  :traders   => "One cannot sell that, so one does not write it down."
+}
+
 pub fn roll_call(world: World, crews: [Crew]) -> Text {
   var text = "In port:\n"
   for crew in crews {
@@ -24,7 +35,8 @@ pub fn roll_call(world: World, crews: [Crew]) -> Text {
   text
 }
 
-pub fn account(world: World, crew: Crew) -> Text {
+// The account, with whatever the player has asked about it so far.
+pub fn account(world: World, notebook: Notebook, crew: Crew) -> Text {
   var text = paragraph("From the {crew.ship}, {crew.speaker}: \"{opening(crew)}\"")
   text.add("Out from {home_port}, in order:\n")
   for at in world.told_by(crew) {
@@ -32,7 +44,43 @@ pub fn account(world: World, crew: Crew) -> Text {
     kind = world.place_of(at).kind.name
     row = "{sighting.code().pad_end(5)}{sighting.name.pad_end(24)}{kind.pad_end(10)}"
     text.add("  {row}{days(sighting.quarter_days)}\n")
+    noted = notebook.details(world, at).filter(detail => is_worth_saying(detail))
+    if not noted.is_empty() { text.add(labeled("       ", in_own_words(crew, noted))) }
   }
 
+  topics = Topic.all.filter(topic => notices(crew, topic))
+  text + "They can be asked about: {topics.map(topic => copy topic.plural).join(", ")}.\n"
+}
+
+fn is_worth_saying(detail: Detail) -> Bool { detail is not :danger(none) | :water(false) }
+
+fn in_own_words(crew: Crew, details: [Detail]) -> Text {
+  details.map(detail => crew.describe(detail)).join("; ")
+}
+
+pub fn about_place(world: World, notebook: Notebook, at: Size) -> Text {
+  sighting = world.sightings[at]
+  crew = sighting.crew
+  "{sighting.label()}, {world.place_of(at).kind.name}, {days(sighting.quarter_days)} out in the {crew.ship}:\n"
+    + labeled("  ", "\"We found {in_own_words(crew, notebook.details(world, at))}.\"")
+}
+
+pub fn about_topic(world: World, crew: Crew, topic: Topic) -> Text {
+  if not notices(crew, topic) {
+    return paragraph("The {crew.ship} can't say: \"{excuse(crew)}\"")
+  }
+
+  var text = "The {crew.ship}, on {topic.plural}:\n", told = 0
+  for at in world.told_by(crew) {
+    if world.answer(at, topic) is some(detail) and is_worth_saying(detail) {
+      sighting = world.sightings[at]
+      text.add(
+        labeled("  {sighting.code().pad_end(5)}{sighting.name.pad_end(24)}", crew.describe(detail))
+      )
+      told += 1
+    }
+  }
+
+  if told == 0 { text.add("  \"None at any place that we remember.\"\n") }
   text
 }

@@ -1,7 +1,7 @@
 // A coast, and what each crew remembers of it. Nothing here changes during a game.
 import random { Rng }
-import ./coast { Coast, Place }
-import ./crews { Crew, habits }
+import ./coast { Coast, Danger, Detail, Place, Topic }
+import ./crews { Crew, habits, notices }
 
 // One crew's story of one place.
 pub data Sighting {
@@ -31,15 +31,46 @@ pub spec fn is_truthful(sightings: [Sighting]) -> Bool {
 
 pub fn generate(seed: Int) -> World {
   var rng = random.new(seed)
-  coast = coast.generate(edit rng)
+  var shore = coast.generate(edit rng)
   var sightings = List<Sighting>()
   for at, crew in Crew.all {
     invariant is_truthful(sightings) and every sighting in sightings { Int(sighting.crew) < at }
 
-    sightings.append(account(edit rng, coast.places, crew))
+    sightings.append(account(edit rng, shore.places, crew))
   }
 
-  World { coast, sightings }
+  add_dangers(edit rng, edit shore, sightings)
+  add_springs(edit rng, edit shore, sightings)
+  World { coast: shore, sightings }
+}
+
+const dangers_besides_the_cape = 6
+const springs_on_each_side = 2
+
+// Returns the places that a guide could give advice on: some crew knows the landmark, and some crew
+// knows about the topic. Dangers and springs go only there, so that every coast can be sailed.
+fn chartable(sightings: [Sighting], topic: Topic) -> List<Int> {
+  List.filled_by(coast.place_count, at => at).filter(at => {
+    [topic, :landmark].all(needed => {
+      sightings.any(sighting => sighting.place == at and notices(sighting.crew, needed))
+    })
+  })
+}
+
+fn add_dangers(edit rng: Rng, edit shore: Coast, sightings: [Sighting]) {
+  others = chartable(sightings, :danger).filter(at => at != shore.cape)
+  var dangers = Danger.all.list()
+  rng.shuffle(edit dangers)
+  for number, at in rng.sample(others, dangers_besides_the_cape) + [shore.cape] {
+    shore.places[at].danger = dangers[number % dangers.size]
+  }
+}
+
+fn add_springs(edit rng: Rng, edit shore: Coast, sightings: [Sighting]) {
+  known = chartable(sightings, :water)
+  before = rng.sample(known.filter(at => at < shore.cape), springs_on_each_side)
+  beyond = rng.sample(known.filter(at => at > shore.cape), springs_on_each_side)
+  for at in before + beyond { shore.places[at].has_spring = true }
 }
 
 // This is too little to put an ordinary place ahead of a great headland.
@@ -87,7 +118,18 @@ fn account(edit rng: Rng, places: [Place], crew: Crew) -> List<Sighting> {
 // The short way to name it, such as A3.
 pub fn Sighting.code(self) -> Text { "{@crew.letter}{@number}" }
 
+pub fn Sighting.label(self) -> Text { "{@name} ({@code()})" }
+
 pub fn World.place_of(self, sighting: Size) -> Place { @coast.places[@sightings[sighting].place] }
+
+// Returns what the crew says when it's asked, or none if it doesn't notice such things.
+pub fn World.answer(self, sighting: Size, topic: Topic) -> Detail? {
+  spec told = @sightings[sighting]
+  claim (result is not none) == notices(told.crew, topic)
+  claim if result is some(detail) { detail == @coast.places[told.place].detail(topic) }
+
+  if notices(@sightings[sighting].crew, topic) { @place_of(sighting).detail(topic) } else { none }
+}
 
 // Returns the numbers of the crew's sightings, in the order of its voyage.
 pub fn World.told_by(self, crew: Crew) -> List<Size> {

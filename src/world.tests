@@ -34,3 +34,19 @@ test "the cape has seven names, and no name is used twice" (seed: Int) {
   expect world.sightings.count(sighting => sighting.place == world.coast.cape) == 7
   expect Set.of(world.sightings.map(sighting => sighting.name)).size == world.sightings.size
 }
+
+test "any two crews have something to compare, and none is enough to sail by" {
+  a = each(Crew.all)
+  b = each(Crew.all)
+  looks: [Topic; 3] = [:shore, :landmark, :life]
+  expect looks.any(topic => notices(a, topic) and notices(b, topic))
+  expect not (notices(a, :landmark) and notices(a, :danger))
+}
+
+test "the cape is dangerous, and there's water on both sides of it" (seed: Int) {
+  shore = generate(seed).coast
+  expect shore.places[shore.cape].danger is not none
+  expect shore.places.count(place => place.danger is not none) >= 5
+  expect shore.places[..shore.cape].any(place => place.has_spring)
+  expect shore.places[shore.cape + 1..].any(place => place.has_spring)
+}
