@@ -11,6 +11,8 @@ pub type Command =
   | hear(Crew)
   | ask_places(List<Size>)
   | ask_topic(Crew, Topic)
+  | same(first: Size, others: List<Size>)
+  | undo(List<Size>)
 
 // The line isn't a command. The message is for the player.
 pub data Mistake { message: Text }
@@ -42,6 +44,15 @@ pub fn parse(line: Str, sightings: [Sighting]) -> Command {
     "crews" => alone(verb, rest, :crews)
     "hear" => :hear(crew_named(rest) else fail Mistake { message: "Hear which crew? Try: hear A" })
     "ask" => question(rest, sightings)
+    "same" => {
+      places = places_named(rest, sightings)
+      if places.size < 2 {
+        fail Mistake { message: "Name two places or more. Try: same A3 B1" }
+      }
+
+      :same(places[0], places[1..].list())
+    }
+    "undo" => :undo(if rest.is_empty() { [] } else { places_named(rest, sightings) })
     else => fail Mistake { message: "I don't know how to \"{verb}\". Try: help" }
   }
 }

@@ -2,6 +2,7 @@
 import ./coast { Topic, far_port, home_port }
 import ./commands { Command, Mistake }
 import ./crews { Crew }
+import ./desk { Desk }
 import ./interviews
 import ./notebook { Notebook }
 import ./prose { paragraph }
@@ -10,17 +11,24 @@ import ./world { World }
 pub type Game {
   seed: Int,
   world: World,
+  desk: Desk,
   notebook: Notebook = Notebook.new(),
   pub readonly is_over: Bool = false,
 }
 
-pub fn Game.new(seed: Int) -> Game { Game { seed, world: world.generate(seed) } }
+pub fn Game.new(seed: Int) -> Game {
+  generated = world.generate(seed)
+  Game { seed, desk: Desk.new(generated), world: generated }
+}
 
 const help = """
   crews             who is in port
   hear A            a crew's account, with all that you've asked of it
   ask A3            all that a crew remembers of a place, or of several
   ask A about ...   shores, landmarks, wildlife, dangers or water, all the way
+  same A3 B1        declare that two places, or more, are one
+  undo              take back your latest declaration
+  undo A3 B1        take back that one, or with one place, all that name it
   quit              leave the game
   """
 
@@ -64,5 +72,7 @@ pub fn Game.respond(edit self, line: Str) -> Text {
       for at in @world.told_by(crew) { @notebook.note(at, topic) }
       interviews.about_topic(@world, crew, topic)
     }
+    :same(first, others) => @desk.declare(@world, first, others)
+    :undo(places) => @desk.undo(@world, places)
   }
 }
