@@ -256,3 +256,48 @@ pub fn Chart.leaders(self) -> List<Size> {
 
   leaders
 }
+
+// Takes a guess at each sighting's position along the coast, and moves sightings outward until the
+// positions agree with every account and identification. That always ends, since no trail goes
+// onward and comes back.
+pub fn Chart.lay_out(self, guesses: [Int]) -> List<Int> {
+  require guesses.size == @tellers.size
+
+  claim fits(@tellers, @identifications, result)
+
+  var positions = guesses.list()
+  while @misplaced(positions) is some((sighting, least)) {
+    invariant positions.size == @tellers.size
+
+    positions[sighting] = least
+  }
+
+  positions
+}
+
+// Returns a sighting that's too near home, and the least position that it can have.
+fn Chart.misplaced(self, positions: [Int]) -> (Size, Int)? {
+  require positions.size == @tellers.size
+
+  claim if result is none { fits(@tellers, @identifications, positions) }
+
+  for pair in @identifications {
+    if positions[pair.first] < positions[pair.second] {
+      return (pair.first, positions[pair.second])
+    }
+
+    if positions[pair.second] < positions[pair.first] {
+      return (pair.second, positions[pair.first])
+    }
+  }
+
+  for later in 0..positions.size {
+    for earlier in 0..later {
+      if @is_told_before(earlier, later) and positions[later] <= positions[earlier] {
+        return (later, positions[earlier] + 1)
+      }
+    }
+  }
+
+  none
+}

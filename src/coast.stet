@@ -6,6 +6,10 @@ pub const far_port = "Port Meridian"
 
 pub type Kind = headland | bay | island | river
 
+pub fn Kind.with_article(self) -> Text {
+  if self is :island { "an island" } else { "a {@name}" }
+}
+
 // Each thing that can be seen has three wordings, since crews don't talk alike.
 pub table Shore | plain: Str              | learned: Str              | fanciful: Str {
   white         | "rock white as a gull"  | "cliffs of chalk"         | "walls of new linen"

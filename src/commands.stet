@@ -13,6 +13,8 @@ pub type Command =
   | ask_topic(Crew, Topic)
   | same(first: Size, others: List<Size>)
   | undo(List<Size>)
+  | chart
+  | guide
 
 // The line isn't a command. The message is for the player.
 pub data Mistake { message: Text }
@@ -42,6 +44,8 @@ pub fn parse(line: Str, sightings: [Sighting]) -> Command {
     "help" => :help
     "quit" => alone(verb, rest, :quit)
     "crews" => alone(verb, rest, :crews)
+    "chart" => alone(verb, rest, :chart)
+    "guide" => alone(verb, rest, :guide)
     "hear" => :hear(crew_named(rest) else fail Mistake { message: "Hear which crew? Try: hear A" })
     "ask" => question(rest, sightings)
     "same" => {

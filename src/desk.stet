@@ -70,7 +70,7 @@ pub fn Desk.undo(edit self, world: World, places: [Size]) -> Text {
   }
 
   if chosen.is_empty() {
-    return "You've declared no such identification. Nothing is changed.\n"
+    return "You've declared no such identification. For those you have, try: chart\n"
   }
 
   var text = ""

@@ -3,8 +3,10 @@ import ./coast { Topic, far_port, home_port }
 import ./commands { Command, Mistake }
 import ./crews { Crew }
 import ./desk { Desk }
+import ./guide { Entry }
 import ./interviews
 import ./notebook { Notebook }
+import ./pages
 import ./prose { paragraph }
 import ./world { World }
 
@@ -29,6 +31,8 @@ const help = """
   same A3 B1        declare that two places, or more, are one
   undo              take back your latest declaration
   undo A3 B1        take back that one, or with one place, all that name it
+  chart             every place in order, as you now have them
+  guide             the sailing guide that your decisions make
   quit              leave the game
   """
 
@@ -45,6 +49,8 @@ pub fn Game.introduction(self) -> Text {
     "Begin with: hear B. For the other commands: help\n",
   ].join("\n")
 }
+
+fn Game.entries(self) -> List<Entry> { guide.compose(@world, @desk.chart, @notebook) }
 
 // Returns whole lines, or nothing for a blank line.
 pub fn Game.respond(edit self, line: Str) -> Text {
@@ -74,5 +80,7 @@ pub fn Game.respond(edit self, line: Str) -> Text {
     }
     :same(first, others) => @desk.declare(@world, first, others)
     :undo(places) => @desk.undo(@world, places)
+    :chart => pages.chart_page(@world, @desk.chart, @entries())
+    :guide => pages.guide_page(@world, @entries())
   }
 }

@@ -75,3 +75,88 @@ test "undo takes back just what it's asked to" {
   expect standing([one, two, "undo B2", "undo"]) == ""
   expect standing([one, two, two, "undo", "undo", "undo"]) == ""
 }
+
+// A reply as one long line.
+fn unwrapped(text: Str) -> Text { text.words().map(word => copy word).join(" ") }
+
+test "the guide joins one crew's warning to another's landmark" {
+  expect unwrapped(reply(["ask A5"], "guide")).contains("beforehand. (No landmark is given")
+  expect unwrapped(reply(["ask A5 B1", "same A5 B1"], "guide")).contains(
+    "At 35 leagues, Granny's Nose (A5), a headland. Others call it Cape Punctual. It shows rock "
+      + "white as a gull. Know it by a natural arch. Look for bats, thick at dusk. BEWARE of sudden "
+      + "squalls, and shorten sail beforehand."
+  )
+}
+
+test "the guide has nothing that wasn't asked" {
+  expect not reply(["same A5 B1"], "guide").contains(each("BEWARE", "WATER", "Know it", "It shows"))
+}
+
+test "the guide shows where accounts differ" {
+  expect unwrapped(reply(["ask A5 B2", "same A5 B2"], "guide")).contains(
+    "ACCOUNTS DIFFER: the Marigold has rock white as a gull; the Petrel has a line of dunes."
+  )
+  expect reply(["same A3 B1"], "guide").contains("an island or a headland")
+}
+
+type SightingNumber = Int where 0 <= it < 58
+data Guess { first: SightingNumber, second: SightingNumber }
+
+fn Game.try_guess(edit self, guess: Guess) -> Text {
+  @respond("same {@world.sightings[guess.first].code()} {@world.sightings[guess.second].code()}")
+}
+
+fn guessed(seed: Int, guesses: [Guess]) -> Game {
+  var game = Game.new(seed)
+  for crew in Crew.all {
+    for topic in Topic.all { _ = game.respond("ask {crew.letter} about {topic.name}") }
+  }
+
+  for guess in guesses { _ = game.try_guess(guess) }
+  game
+}
+
+fn Game.every_page(edit self) -> Text {
+  Crew.all.map(crew => @respond("hear {crew.letter}")).join("")
+    + @respond("chart")
+    + @respond("guide")
+}
+
+test "whatever is declared, the guide has each story once, in its crew's order" (
+  seed: Int,
+  guesses: List<Guess>,
+) {
+  game = guessed(seed, guesses)
+  entries = game.entries()
+  printed = entries.flat_map(entry => copy entry.sightings)
+  for crew in Crew.all {
+    expect printed.filter(at => game.world.sightings[at].crew == crew) == game.world.told_by(crew)
+  }
+
+  expect entries.is_sorted_by(entry => entry.leagues)
+  pairs = game.desk.chart.identifications
+  expect entries.size == printed.size - pairs.size
+  for pair in pairs {
+    expect entries.any(
+      entry => entry.sightings.has(pair.first) and entry.sightings.has(pair.second)
+    )
+  }
+}
+
+test "after an undo, every page is as if that identification had never been made" (
+  seed: Int,
+  guesses: List<Guess>,
+  choice: u8,
+) {
+  var game = guessed(seed, guesses)
+  var standing_guesses = game.desk.chart.identifications.map(pair => {
+    Guess { first: pair.first, second: pair.second }
+  })
+
+  if standing_guesses.is_empty() { return }
+  undone = standing_guesses.remove(Int(choice) % standing_guesses.size)
+  sightings = copy game.world.sightings
+  _ = game.respond("undo {sightings[undone.first].name} and {sightings[undone.second].name}")
+  var without = guessed(seed, standing_guesses)
+  expect game.every_page() == without.every_page()
+}

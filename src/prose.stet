@@ -20,6 +20,12 @@ pub fn labeled(label: Str, text: Str) -> Text {
 
 pub fn paragraph(text: Str) -> Text { labeled("", text) }
 
+// Joins items as in "a, b and c".
+pub fn listed(items: [Text]) -> Text {
+  if items.size < 2 { return items.join("") }
+  "{items[..items.size - 1].join(", ")} and {items[items.size - 1]}"
+}
+
 pub fn days(quarter_days: Int) -> Text {
   whole = quarter_days / 4
   fraction = ["", "¼", "½", "¾"][quarter_days % 4]

@@ -1,0 +1,48 @@
+// The sailing guide: one entry for each place that the player believes in, in sailing order.
+import ./chart { Chart }
+import ./coast { Danger, Detail, Topic }
+import ./notebook { Notebook }
+import ./reckoning { parts_per_league }
+import ./world { World }
+
+// One answer that the player was given.
+pub data Note { sighting: Size, topic: Topic, detail: Detail }
+
+pub data Entry { leagues: Int, sightings: List<Size>, notes: List<Note> }
+
+pub fn compose(world: World, chart: Chart, notebook: Notebook) -> List<Entry> {
+  leaders = chart.leaders()
+  positions = reckoning.positions(world, chart)
+  in_order = List.filled_by(world.sightings.size, at => Size(at)).sorted_by(at => positions[at])
+  var entries = List<Entry>()
+  for leader, sightings in in_order.group_by(at => leaders[at]) {
+    leagues = (positions[leader] + parts_per_league / 2) / parts_per_league
+    notes = sightings.flat_map(at => notes_on(world, notebook, at))
+    entries.push(Entry { leagues, sightings, notes })
+  }
+
+  entries
+}
+
+fn notes_on(world: World, notebook: Notebook, sighting: Size) -> List<Note> {
+  Topic.all.filter_map(topic => Note {
+    sighting,
+    topic,
+    detail: try notebook.detail(world, sighting, topic),
+  })
+}
+
+// An entry goes by the name from the first of its crews to come home.
+pub fn Entry.title(self, world: World) -> Text { world.sightings[@sightings[0]].label() }
+
+// Returns each different danger that the entry warns of.
+pub fn Entry.warnings(self) -> List<Danger> {
+  var warnings = List<Danger>()
+  for note in @notes {
+    if note.detail is :danger(some(danger)) { warnings.push_unique(danger) }
+  }
+
+  warnings
+}
+
+pub fn Entry.promises_water(self) -> Bool { @notes.any(note => note.detail is :water(true)) }

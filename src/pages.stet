@@ -1,0 +1,86 @@
+// The guide in print: in brief for the mapmaker, and in full for a captain.
+import ./chart { Chart }
+import ./coast { Kind, Topic, far_port, home_port }
+import ./guide { Entry, Note }
+import ./prose { labeled, listed }
+import ./world { World }
+
+fn kinds(world: World, entry: Entry) -> List<Kind> {
+  var found = List<Kind>()
+  for at in entry.sightings { found.push_unique(world.place_of(at).kind) }
+  found
+}
+
+pub fn chart_page(world: World, chart: Chart, entries: [Entry]) -> Text {
+  var text = "Your chart, by your own reckoning of the leagues from {home_port}:\n"
+  for entry in entries {
+    kind = if kinds(world, entry) is [only] { only.name } else { "?" }
+    names = entry.sightings.map(at => world.sightings[at].label()).join(" = ")
+    text.add(labeled("{"{entry.leagues}".pad_start(5)}  {kind.pad_end(10)}", names))
+  }
+
+  declared = chart.identifications.map(pair => {
+    "{world.sightings[pair.first].code()}={world.sightings[pair.second].code()}"
+  })
+
+  text
+    + labeled("Declared: ", if declared.is_empty() { "nothing yet" } else { declared.join(", ") })
+}
+
+pub fn guide_page(world: World, entries: [Entry]) -> Text {
+  var text = "DIRECTIONS FOR SAILING FROM {home_port.upper_ascii()} TO {far_port.upper_ascii()}\n"
+  for at, entry in entries {
+    text.add(labeled("{"{at + 1}".pad_start(3)}. ", directions(world, entry)))
+  }
+
+  text
+}
+
+fn directions(world: World, entry: Entry) -> Text {
+  kind = kinds(world, entry).map(each => each.with_article()).join(" or ")
+  var sentences: List<Text> = ["At {entry.leagues} leagues, {entry.title(world)}, {kind}."]
+  aliases = entry.sightings[1..].map(at => copy world.sightings[at].name)
+  if not aliases.is_empty() { sentences.push("Others call it {listed(aliases)}.") }
+  for topic in Topic.all {
+    var versions = List<Note>()
+    for note in entry.notes {
+      if note.topic == topic and versions.all(seen => seen.detail != note.detail) {
+        versions.push(note)
+      }
+    }
+
+    match versions {
+      [] => {}
+      [agreed] => if advice(world, agreed) is some(sentence) { sentences.push(sentence) }
+      else => sentences.push(dispute(world, versions))
+    }
+  }
+
+  has_advice = entry.promises_water() or not entry.warnings().is_empty()
+  if has_advice and entry.notes.all(note => note.topic != :landmark) {
+    sentences.push("(No landmark is given, so a stranger won't know the place.)")
+  }
+
+  sentences.join(" ")
+}
+
+fn advice(world: World, note: Note) -> Text? {
+  words = world.sightings[note.sighting].crew.describe(note.detail)
+  match note.detail {
+    :shore(_) => "It shows {words}."
+    :landmark(_) => "Know it by {words}."
+    :life(_) => "Look for {words}."
+    :danger(some(danger)) => "BEWARE of {danger.what}, and {danger.remedy}."
+    :water(true) => "WATER may be had here."
+    :danger(none) | :water(false) => none
+  }
+}
+
+fn dispute(world: World, versions: [Note]) -> Text {
+  reports = versions.map(note => {
+    crew = world.sightings[note.sighting].crew
+    "the {crew.ship} has {crew.describe(note.detail)}"
+  })
+
+  "ACCOUNTS DIFFER: {reports.join("; ")}."
+}
