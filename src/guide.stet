@@ -35,14 +35,19 @@ fn notes_on(world: World, notebook: Notebook, sighting: Size) -> List<Note> {
 // An entry goes by the name from the first of its crews to come home.
 pub fn Entry.title(self, world: World) -> Text { world.sightings[@sightings[0]].label() }
 
-// Returns each different danger that the entry warns of.
-pub fn Entry.warnings(self) -> List<Danger> {
-  var warnings = List<Danger>()
-  for note in @notes {
-    if note.detail is :danger(some(danger)) { warnings.push_unique(danger) }
-  }
+pub data Warning { danger: Danger, sighting: Size }
 
-  warnings
+pub fn Entry.warnings(self) -> List<Warning> {
+  @notes.filter_map(note => {
+    if note.detail is :danger(some(danger)) {
+      Warning { danger, sighting: note.sighting }
+    } else {
+      none
+    }
+  })
 }
 
-pub fn Entry.promises_water(self) -> Bool { @notes.any(note => note.detail is :water(true)) }
+// Returns a sighting by which the entry promises water.
+pub fn Entry.spring(self) -> Size? {
+  @notes.first_where(note => note.detail is :water(true))?.sighting
+}

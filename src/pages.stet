@@ -56,7 +56,7 @@ fn directions(world: World, entry: Entry) -> Text {
     }
   }
 
-  has_advice = entry.promises_water() or not entry.warnings().is_empty()
+  has_advice = entry.spring() is not none or not entry.warnings().is_empty()
   if has_advice and entry.notes.all(note => note.topic != :landmark) {
     sentences.push("(No landmark is given, so a stranger won't know the place.)")
   }

@@ -1,0 +1,125 @@
+// Sails a guide against the real shore.
+import ./coast { Danger }
+import ./guide { Entry, Warning }
+import ./world { World }
+
+// The captain turns back at this many mishaps.
+const mishap_limit = 4
+
+// Where a case holds a Size, it's the number of a sighting.
+pub type Event =
+  | warned(Warning)
+  | misled(Danger, heeded: Warning)
+  | unrecognized(Warning)  // the warning is in an entry without this landmark
+  | unwarned(Danger)
+  | false_alarm(Warning)
+  | watered(Size)
+  | found_dry(Size)
+  | thirsted
+  | muddled(here: Size, elsewhere: Size)  // one entry has two places in it
+  | repeated(here: Size, entries: Int)    // one place has several entries
+
+pub fn Event.is_mishap(self) -> Bool {
+  match self {
+    :misled(_, _) | :unrecognized(_) | :unwarned(_) | :thirsted => true
+    :warned(_) | :false_alarm(_) | :watered(_) | :found_dry(_) | :muddled(_, _) | :repeated(_, _) =>
+      false
+  }
+}
+
+pub data Happening { place: Size, event: Event }
+
+pub type Outcome = turned_back(place: Size) | battered | unharmed | faultless
+
+pub data Voyage { log: List<Happening>, outcome: Outcome }
+
+pub fn sail(world: World, entries: [Entry]) -> Voyage {
+  var log = List<Happening>(), has_water = false
+  last = world.coast.places.size - 1
+  for place in 0..=last {
+    var events = pass(world, entries, place)
+
+    // The casks have to be filled once on each side of the cape.
+    if events.any(event => event is :watered(_)) { has_water = true }
+    if place == world.coast.cape or place == last {
+      if not has_water { events.push(:thirsted) }
+      has_water = false
+    }
+
+    for event in events { log.push(Happening { place, event }) }
+    if place < last and log.count(each => each.event.is_mishap()) >= mishap_limit {
+      return Voyage { log, outcome: :turned_back(place) }
+    }
+  }
+
+  outcome: Outcome = if log.any(each => each.event.is_mishap()) {
+    :battered
+  } else if log.all(each => each.event is :warned(_) | :watered(_)) {
+    :faultless
+  } else {
+    :unharmed
+  }
+
+  Voyage { log, outcome }
+}
+
+fn pass(world: World, entries: [Entry], place: Size) -> List<Event> {
+  real = world.coast.places[place]
+  about_here =
+    entries.filter(entry => entry.sightings.any(at => world.sightings[at].place == place))
+
+  // A stranger knows a place only by its landmark, and then does all that its entry says.
+  recognized = about_here.filter(entry => {
+    entry.notes.any(
+      note => note.topic == :landmark and world.sightings[note.sighting].place == place
+    )
+  })
+
+  var events = List<Event>()
+  heeded = recognized.flat_map(entry => entry.warnings())
+  printed = about_here.flat_map(entry => entry.warnings())
+  due = printed.filter(warning => world.sightings[warning.sighting].place == place)
+  if meet(real.danger, heeded, due) is some(event) { events.push(event) }
+  if recognized.filter_map(entry => entry.spring()).first() is some(promised) {
+    events.push(if real.has_spring { :watered(promised) } else { :found_dry(promised) })
+  }
+
+  events + faults(world, about_here, place)
+}
+
+// What comes of passing a place. `heeded` are the warnings that the captain took to be about it,
+// and `due` are those in the guide that really are.
+fn meet(real: Danger?, heeded: [Warning], due: [Warning]) -> Event? {
+  // The ship is hurt just when there's a danger, and the advice is missing or at odds with it.
+  claim (result is some(event) and event.is_mishap())
+    == (real is some(danger)
+      and (heeded.is_empty() or any each in heeded { each.danger != danger }))
+
+  danger = real else return :false_alarm(try heeded.first())
+  if heeded.first_where(each => each.danger != danger) is some(wrong) {
+    return :misled(danger, wrong)
+  }
+
+  if heeded.first() is some(right) { return :warned(right) }
+  if due.first() is some(missed) { :unrecognized(missed) } else { :unwarned(danger) }
+}
+
+// The captain also checks the guide's names against the shore.
+fn faults(world: World, about_here: [Entry], place: Size) -> List<Event> {
+  var events = List<Event>(), names = List<Size>()
+  for entry in about_here {
+    here = entry.sightings.first_where(at => world.sightings[at].place == place)
+      else panic("each of these entries is about this place")
+    names.push(here)
+
+    // A muddle is reported once, at the place that most of the entry is about.
+    places = entry.sightings.map(at => world.sightings[at].place)
+    if places.max_by(each => places.count(other => other == each)) != place { continue }
+    if entry.sightings.first_where(at => world.sightings[at].place != place) is some(elsewhere) {
+      events.push(:muddled(here, elsewhere))
+    }
+  }
+
+  if names.size > 1 and names.min() is some(here) { events.push(:repeated(here, names.size)) }
+  events
+}

@@ -1,0 +1,128 @@
+import ./chart { Chart }
+import ./coast { Topic }
+import ./notebook { Notebook }
+
+fn asking(world: World, topics: [Topic]) -> Notebook {
+  var notebook = Notebook.new()
+  for at in 0..world.sightings.size {
+    for topic in topics { notebook.note(at, topic) }
+  }
+
+  notebook
+}
+
+fn blank_chart(world: World) -> Chart {
+  Chart.new(world.sightings.map(sighting => Int(sighting.crew)))
+}
+
+// No identification here may be refused, since they're all true.
+fn true_chart(world: World) -> Chart {
+  var drawn = blank_chart(world)
+  for at, sighting in world.sightings {
+    if world.sightings[..at].find_where(each => each.place == sighting.place) is some(first) {
+      drawn.identify(first, at)
+    }
+  }
+
+  drawn
+}
+
+fn sailed(world: World, drawn: Chart, topics: [Topic]) -> Voyage {
+  sail(world, guide.compose(world, drawn, asking(world, topics)))
+}
+
+test "a right guide gets the ship through" (seed: Int) {
+  real = world.generate(seed)
+  voyage = sailed(real, true_chart(real), Topic.all)
+  expect voyage.outcome == :faultless
+  for at, place in real.coast.places {
+    if place.danger is some(danger) {
+      expect voyage.log.any(
+        each => each.place == at and each.event is :warned(by) and by.danger == danger
+      )
+    }
+  }
+}
+
+test "neither questions nor identifications are enough alone" (seed: Int) {
+  real = world.generate(seed)
+  expect sailed(real, blank_chart(real), Topic.all).outcome is :turned_back(_)
+  expect sailed(real, true_chart(real), []).outcome is :turned_back(_)
+  expect sailed(real, true_chart(real), [:danger, :water]).outcome is :turned_back(_)
+}
+
+test "without water the ship arrives, but goes thirsty twice" (seed: Int) {
+  real = world.generate(seed)
+  voyage = sailed(real, true_chart(real), [:landmark, :danger])
+  expect voyage.outcome == :battered
+  expect voyage.log.filter(each => each.event.is_mishap()) == [
+    Happening { place: real.coast.cape, event: :thirsted },
+    Happening { place: 23, event: :thirsted },
+  ]
+}
+
+test "a guide is faultless only if it has every place once, and no two as one" (
+  seed: Int,
+  undone: u8?,
+  guesses: List<(u8, u8)>,
+) {
+  real = world.generate(seed)
+  var drawn = true_chart(real)
+  if undone is some(choice) { _ = drawn.undo(Int(choice) % drawn.identifications.size) }
+  count = real.sightings.size
+  for (a, b) in guesses {
+    drawn.identify(Int(a) % count, Int(b) % count) catch _ {}
+  }
+
+  leaders = drawn.leaders()
+  is_right = every a, first in real.sightings {
+    every b, second in real.sightings {
+      (leaders[a] == leaders[b]) == (first.place == second.place)
+    }
+  }
+
+  voyage = sailed(real, drawn, Topic.all)
+  expect (voyage.outcome == :faultless) == is_right
+
+  // All that the captain reports is so.
+  for happening in voyage.log {
+    place = real.coast.places[happening.place]
+    match happening.event {
+      :warned(warning) | :unrecognized(warning) => expect place.danger == warning.danger
+      :misled(danger, heeded) => expect place.danger == danger and heeded.danger != danger
+      :unwarned(danger) => expect place.danger == danger
+      :false_alarm(_) => expect place.danger is none
+      :watered(_) => expect place.has_spring
+      :found_dry(_) => expect not place.has_spring
+      :muddled(here, elsewhere) => {
+        expect leaders[here] == leaders[elsewhere]
+        expect real.sightings[here].place == happening.place
+        expect real.sightings[elsewhere].place != happening.place
+      }
+      :repeated(here, entries) =>
+        expect real.sightings[here].place == happening.place and entries > 1
+      :thirsted => {}
+    }
+  }
+}
+
+fn events_after(first: Str, second: Str) -> List<Event> {
+  real = world.generate(1)
+  codes = real.sightings.map(sighting => sighting.code())
+  var drawn = blank_chart(real)
+  drawn.identify(
+    codes.find(first) else panic("no such code"),
+    codes.find(second) else panic("no such code"),
+  )
+  sailed(real, drawn, Topic.all).log.map(each => each.event)
+}
+
+test "a wrong identification carries a warning to the wrong place" {
+  // On coast 1, A2 has a tide race. A5 and B1 are the next headland, which has squalls.
+  of_a2 = Warning { danger: :tide_race, sighting: 1 }
+  expect events_after("A5", "B1").has(:warned(Warning { danger: :squalls, sighting: 4 }))
+  expect events_after("A2", "B1").has(:misled(:squalls, of_a2))
+  expect events_after("A2", "B1").has(:muddled(1, 20))
+  expect events_after("A2", "B1").has(:unrecognized(of_a2))
+  expect events_after("A2", "F2").has(:false_alarm(of_a2))
+}
