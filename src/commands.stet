@@ -15,6 +15,8 @@ pub type Command =
   | undo(List<Size>)
   | chart
   | guide
+  | send
+  | letters
 
 // The line isn't a command. The message is for the player.
 pub data Mistake { message: Text }
@@ -46,6 +48,8 @@ pub fn parse(line: Str, sightings: [Sighting]) -> Command {
     "crews" => alone(verb, rest, :crews)
     "chart" => alone(verb, rest, :chart)
     "guide" => alone(verb, rest, :guide)
+    "send" => alone(verb, rest, :send)
+    "letters" => alone(verb, rest, :letters)
     "hear" => :hear(crew_named(rest) else fail Mistake { message: "Hear which crew? Try: hear A" })
     "ask" => question(rest, sightings)
     "same" => {

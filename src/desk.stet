@@ -15,7 +15,7 @@ pub fn Desk.new(world: World) -> Desk {
 }
 
 fn pair_text(world: World, first: Size, second: Size) -> Text {
-  "{world.sightings[first].label()} and {world.sightings[second].label()}"
+  "{world.label(first)} and {world.label(second)}"
 }
 
 // Identifies the first place with each of the others. If one is refused, they all are.

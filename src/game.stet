@@ -5,9 +5,11 @@ import ./crews { Crew }
 import ./desk { Desk }
 import ./guide { Entry }
 import ./interviews
+import ./letters
 import ./notebook { Notebook }
 import ./pages
 import ./prose { paragraph }
+import ./voyage
 import ./world { World }
 
 pub type Game {
@@ -15,6 +17,8 @@ pub type Game {
   world: World,
   desk: Desk,
   notebook: Notebook = Notebook.new(),
+  voyages: Int = 0,
+  latest_letters: Text = "No captain has sailed yet. Try: send\n",
   pub readonly is_over: Bool = false,
 }
 
@@ -33,6 +37,8 @@ const help = """
   undo A3 B1        take back that one, or with one place, all that name it
   chart             every place in order, as you now have them
   guide             the sailing guide that your decisions make
+  send              give the guide to the next captain
+  letters           read the latest letters again
   quit              leave the game
   """
 
@@ -82,5 +88,14 @@ pub fn Game.respond(edit self, line: Str) -> Text {
     :undo(places) => @desk.undo(@world, places)
     :chart => pages.chart_page(@world, @desk.chart, @entries())
     :guide => pages.guide_page(@world, @entries())
+    :send => @send()
+    :letters => @latest_letters
   }
+}
+
+fn Game.send(edit self) -> Text {
+  sailed = voyage.sail(@world, @entries())
+  @voyages += 1
+  @latest_letters = letters.write(@world, sailed, @voyages)
+  "A ship sails with your guide. The season passes, and then the post comes.\n\n{@latest_letters}"
 }

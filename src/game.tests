@@ -160,3 +160,20 @@ test "after an undo, every page is as if that identification had never been made
   var without = guessed(seed, standing_guesses)
   expect game.every_page() == without.every_page()
 }
+
+test "the letters tell of good advice, bad advice and none" {
+  lines = ["ask A5 B1 A10 B2", "same A5 B1", "same A10 B2"]
+  sent = unwrapped(reply(lines, "send"))
+  expect sent.contains(
+    each(
+      "At a headland with an ancient stone circle, 15 leagues out, a tide race spun us",
+      "At Granny's Nose (A5) we had two reefs in",
+      "We are turning back.",
+    )
+  )
+}
+
+test "the letters can be read again, and don't change with the chart" {
+  expect reply([], "letters") == "No captain has sailed yet. Try: send\n"
+  expect reply([], "send").contains(reply(["send", "ask A5 B1", "same A5 B1"], "letters"))
+}

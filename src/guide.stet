@@ -33,7 +33,7 @@ fn notes_on(world: World, notebook: Notebook, sighting: Size) -> List<Note> {
 }
 
 // An entry goes by the name from the first of its crews to come home.
-pub fn Entry.title(self, world: World) -> Text { world.sightings[@sightings[0]].label() }
+pub fn Entry.title(self, world: World) -> Text { world.label(@sightings[0]) }
 
 pub data Warning { danger: Danger, sighting: Size }
 

@@ -15,7 +15,7 @@ pub fn chart_page(world: World, chart: Chart, entries: [Entry]) -> Text {
   var text = "Your chart, by your own reckoning of the leagues from {home_port}:\n"
   for entry in entries {
     kind = if kinds(world, entry) is [only] { only.name } else { "?" }
-    names = entry.sightings.map(at => world.sightings[at].label()).join(" = ")
+    names = entry.sightings.map(at => world.label(at)).join(" = ")
     text.add(labeled("{"{entry.leagues}".pad_start(5)}  {kind.pad_end(10)}", names))
   }
 

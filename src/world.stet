@@ -120,6 +120,8 @@ pub fn Sighting.code(self) -> Text { "{@crew.letter}{@number}" }
 
 pub fn Sighting.label(self) -> Text { "{@name} ({@code()})" }
 
+pub fn World.label(self, sighting: Size) -> Text { @sightings[sighting].label() }
+
 pub fn World.place_of(self, sighting: Size) -> Place { @coast.places[@sightings[sighting].place] }
 
 // Returns what the crew says when it's asked, or none if it doesn't notice such things.

@@ -1,0 +1,102 @@
+// The captain's letters home: one as far as the cape, and one for the rest of the way.
+import ./coast { Danger, far_port }
+import ./prose { labeled, listed }
+import ./voyage { Happening, Outcome, Voyage }
+import ./world { World }
+
+const captains: [Str; 5] = [
+  "Isolde Marrow", "Tobias Quill", "Hester Lund", "Amos Reed", "Cora Finch",
+]
+
+table escape(danger: Danger) -> Str {
+  :tide_race => "we lay by for slack water, and crossed the race like a millpond"
+  :ledge     => "we stood a league out, and watched the swell break on the ledge"
+  :bank      => "we kept close in, with the sandbank roaring to seaward"
+  :squalls   => "we had two reefs in when the squall came, and lost only the cook's hat"
+  :wreckers  => "we waited for daylight, and saw the wreckers go home with their lanterns"
+}
+
+table injury(danger: Danger) -> Str {
+  :tide_race => "a tide race spun us twice around and took the boat off the deck"
+  :ledge     => "we struck a sunken ledge, and have been pumping ever since"
+  :bank      => "we ran on a sandbank, and threw a third of the cargo over to get off"
+  :squalls   => "a squall caught us under full sail and carried away a topmast"
+  :wreckers  => "we followed a wreckers' light into the surf, and left an anchor there"
+}
+
+// `number` counts the voyages from 1.
+pub fn write(world: World, voyage: Voyage, number: Int) -> Text {
+  cape = world.coast.cape
+  captain = captains[(number - 1) % captains.size]
+  outward = voyage.log.filter(each => each.place <= cape)
+  ending = closing(voyage.outcome)
+  if voyage.outcome is :turned_back(place) and place <= cape {
+    return letter(world, origin(world, voyage.outcome), outward, ending, captain)
+  }
+
+  onward = voyage.log.filter(each => each.place > cape)
+  from_cape = "under the great cape, {world.coast.places[cape].leagues} leagues out"
+  letter(world, from_cape, outward, "I send this by a fisherman. We go on at dawn.", captain)
+    + "\n"
+    + letter(world, origin(world, voyage.outcome), onward, ending, captain)
+}
+
+fn origin(world: World, outcome: Outcome) -> Text {
+  :turned_back(place) = outcome else return far_port
+  "a beach {world.coast.places[place].leagues} leagues out"
+}
+
+fn closing(outcome: Outcome) -> Str {
+  match outcome {
+    :turned_back(_) => "The ship will bear no more of your guide. We are turning back."
+    :battered => "We have arrived, though the harbormaster took us for a wreck."
+    :unharmed => "We have arrived without a scratch. Mend the rest, and I would swear by it."
+    :faultless => "We have arrived without a scratch, and I could not find one line to correct."
+  }
+}
+
+fn letter(world: World, from: Str, log: [Happening], ending: Str, captain: Str) -> Text {
+  var paragraphs = log.filter_map(each => sentence(world, each))
+  repeats = log.filter_map(each => {
+    :repeated(here, entries) = each.event else return none
+    "{world.label(here)} {if entries == 2 { "twice" } else { "{entries} times" }}"
+  })
+
+  if not repeats.is_empty() {
+    paragraphs.push(
+      "We wasted days looking for places that we had already passed. Under one name or another, "
+        + "you have {listed(repeats)}."
+    )
+  }
+
+  paragraphs.push(ending)
+  body = paragraphs.map(text => labeled("  ", text)).join("\n")
+  "From {from}. Dear mapmaker,\n\n{body}\n  Yours, Captain {captain}\n"
+}
+
+// Repeats have no sentence of their own, since they're listed together.
+fn sentence(world: World, happening: Happening) -> Text? {
+  place = world.coast.places[happening.place]
+  seen = "{place.kind.with_article()} with {place.mark.learned}, {place.leagues} leagues out"
+  match happening.event {
+    :warned(warning) => "At {world.label(warning.sighting)} {escape(warning.danger)}."
+    :misled(danger, heeded) => "At {seen}, we did as you say for {world.label(heeded.sighting)}, "
+      + "and looked out for {heeded.danger.what}. Instead {injury(danger)}."
+    :unrecognized(warning) => "At {seen}, {injury(warning.danger)}. I learn that this was "
+      + "{world.label(warning.sighting)}. You warn of it, but not by that landmark."
+    :unwarned(danger) => "At {seen}, {injury(danger)}. Your guide has no word of that."
+    :false_alarm(warning) => "We took {seen}, for {world.label(warning.sighting)}, and lost a day "
+      + "in fear of {warning.danger.what}. A child could sail there."
+    :watered(promised) => "We filled our casks at {world.label(promised)}, just as you said."
+    :found_dry(promised) => "We took {seen}, for {world.label(promised)}, and rolled the casks "
+      + "ashore. We rolled them back empty."
+    :thirsted => if happening.place == world.coast.cape {
+      "We found no water between home and the cape, and half the crew are down with thirst."
+    } else {
+      "We found no water beyond the cape, and have been licking the dew off the rail."
+    }
+    :muddled(here, elsewhere) => "You have {world.label(here)} and {world.label(elsewhere)} as one "
+      + "place. I have asked ashore, and they laughed."
+    :repeated(_, _) => none
+  }
+}
