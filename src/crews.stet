@@ -1,15 +1,15 @@
 // The seven crews: where they sailed, how much they remember and what they call things.
 import ./coast { Detail, Kind, Topic }
 
-// The order is that in which they come home.
-pub table Crew | letter: Str | ship: Str   | rig: Str            | speaker: Str {
-  fishers      | "A"         | "Marigold"  | "fishing boat"      | "Nan Tolley"
-  clipper      | "B"         | "Petrel"    | "mail clipper"      | "Captain Voss"
-  surveyors    | "C"         | "Diligence" | "survey brig"       | "Lieutenant Ashby"
-  whalers      | "D"         | "Grampus"   | "whaler"            | "Old Enoch"
-  smugglers    | "E"         | "Nightjar"  | "smugglers' lugger" | "a man called Smith"
-  pilgrims     | "F"         | "Patience"  | "pilgrim ship"      | "Sister Ode"
-  traders      | "G"         | "Amaranta"  | "salt trader"       | "Mistress Ilu"
+// The order is that in which they come home. Each is in port once `after` captains have sailed.
+pub table Crew | letter: Str | ship: Str   | rig: Str            | speaker: Str         | after: Int {
+  fishers      | "A"         | "Marigold"  | "fishing boat"      | "Nan Tolley"         | 0
+  clipper      | "B"         | "Petrel"    | "mail clipper"      | "Captain Voss"       | 0
+  surveyors    | "C"         | "Diligence" | "survey brig"       | "Lieutenant Ashby"   | 0
+  whalers      | "D"         | "Grampus"   | "whaler"            | "Old Enoch"          | 1
+  smugglers    | "E"         | "Nightjar"  | "smugglers' lugger" | "a man called Smith" | 1
+  pilgrims     | "F"         | "Patience"  | "pilgrim ship"      | "Sister Ode"         | 2
+  traders      | "G"         | "Amaranta"  | "salt trader"       | "Mistress Ilu"       | 2
 }
 
 // A crew passed the places from `first` up to but not including `end`, and remembers `memory` of

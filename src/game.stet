@@ -51,16 +51,30 @@ pub fn Game.introduction(self) -> Text {
         + "has its own names for things, and its own idea of a day's sail. Find out which of their "
         + "stories are about the same places."
     ),
-    interviews.roll_call(@world, Crew.all),
+    @roll_call(),
     "Begin with: hear B. For the other commands: help\n",
   ].join("\n")
 }
 
-fn Game.entries(self) -> List<Entry> { guide.compose(@world, @desk.chart, @notebook) }
+fn Game.is_in_port(self, crew: Crew) -> Bool { crew.after <= @voyages }
+
+// The sightings are in the order that their crews come home, so the known ones are the first.
+fn Game.known(self) -> Size {
+  @world.sightings.count(sighting => @is_in_port(sighting.crew))
+}
+
+fn Game.roll_call(self) -> Text {
+  text = interviews.roll_call(@world, "In port", Crew.all.filter(crew => @is_in_port(crew)))
+  away = Crew.all.count(crew => not @is_in_port(crew))
+  if away == 0 { return text }
+  text + "{away} more are at sea. Some will come home each time you send out a captain.\n"
+}
+
+fn Game.entries(self) -> List<Entry> { guide.compose(@world, @desk.chart, @notebook, @known()) }
 
 // Returns whole lines, or nothing for a blank line.
 pub fn Game.respond(edit self, line: Str) -> Text {
-  command = commands.parse(line, @world.sightings) catch mistake {
+  command = commands.parse(line, @world.sightings[..@known()]) catch mistake {
     return paragraph(mistake.message)
   }
 
@@ -71,7 +85,9 @@ pub fn Game.respond(edit self, line: Str) -> Text {
       @is_over = true
       "You cap the ink. This was coast {@seed}.\n"
     }
-    :crews => interviews.roll_call(@world, Crew.all)
+    :crews => @roll_call()
+    :hear(crew) | :ask_topic(crew, _) if not @is_in_port(crew) =>
+      "The {crew.ship} is still at sea.\n"
     :hear(crew) => interviews.account(@world, @notebook, crew)
     :ask_places(places) => {
       for at in places {
@@ -97,5 +113,8 @@ fn Game.send(edit self) -> Text {
   sailed = voyage.sail(@world, @entries())
   @voyages += 1
   @latest_letters = letters.write(@world, sailed, @voyages)
-  "A ship sails with your guide. The season passes, and then the post comes.\n\n{@latest_letters}"
+  text = "A ship sails with your guide. The season passes, and the post comes.\n\n{@latest_letters}"
+  arrivals = Crew.all.filter(crew => crew.after == @voyages)
+  if arrivals.is_empty() { return text }
+  "{text}\n{interviews.roll_call(@world, "Newly home from the sea", arrivals)}"
 }

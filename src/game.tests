@@ -1,6 +1,8 @@
+fn with_every_crew_home(seed: Int) -> Game { Game { ..Game.new(seed), voyages: 2 } }
+
 // Coast 1, after these lines.
 fn played(lines: [Str]) -> Game {
-  var game = Game.new(1)
+  var game = with_every_crew_home(1)
   for line in lines { _ = game.respond(line) }
   game
 }
@@ -107,7 +109,7 @@ fn Game.try_guess(edit self, guess: Guess) -> Text {
 }
 
 fn guessed(seed: Int, guesses: [Guess]) -> Game {
-  var game = Game.new(seed)
+  var game = with_every_crew_home(seed)
   for crew in Crew.all {
     for topic in Topic.all { _ = game.respond("ask {crew.letter} about {topic.name}") }
   }
@@ -176,4 +178,22 @@ test "the letters tell of good advice, bad advice and none" {
 test "the letters can be read again, and don't change with the chart" {
   expect reply([], "letters") == "No captain has sailed yet. Try: send\n"
   expect reply([], "send").contains(reply(["send", "ask A5 B1", "same A5 B1"], "letters"))
+}
+
+test "a crew that's at sea can't be heard, asked or named, and isn't in the guide" {
+  var game = Game.new(1)
+  expect game.respond(each("hear D", "ask D about water")) == "The Grampus is still at sea.\n"
+  expect game.respond(each("ask D1", "same A5 D1"))
+    .starts_with("No crew in port has told of \"d1\"")
+  expect not game.respond(each("chart", "guide", "send")).contains("(D1)")
+}
+
+test "two more crews come home after each of the first two voyages" {
+  var game = Game.new(1)
+  expect game.entries().size == 20 + 3 + 9
+  expect game.respond("send").contains("Newly home from the sea:\n  D  the Grampus")
+  expect game.respond("hear E").contains("Smith") and game.respond("hear F").contains("at sea")
+  expect game.respond("send").contains("Newly home from the sea:\n  F  the Patience")
+  expect game.entries().size == 58
+  expect not game.respond("send").contains("Newly home")
 }

@@ -10,10 +10,11 @@ pub data Note { sighting: Size, topic: Topic, detail: Detail }
 
 pub data Entry { leagues: Int, sightings: List<Size>, notes: List<Note> }
 
-pub fn compose(world: World, chart: Chart, notebook: Notebook) -> List<Entry> {
+// The guide covers the first `known` sightings, which are those of the crews in port.
+pub fn compose(world: World, chart: Chart, notebook: Notebook, known: Size) -> List<Entry> {
   leaders = chart.leaders()
   positions = reckoning.positions(world, chart)
-  in_order = List.filled_by(world.sightings.size, at => Size(at)).sorted_by(at => positions[at])
+  in_order = List.filled_by(known, at => Size(at)).sorted_by(at => positions[at])
   var entries = List<Entry>()
   for leader, sightings in in_order.group_by(at => leaders[at]) {
     leagues = (positions[leader] + parts_per_league / 2) / parts_per_league

@@ -25,8 +25,8 @@ table excuse(crew: Crew) -> Str {
   :traders   => "One cannot sell that, so one does not write it down."
 }
 
-pub fn roll_call(world: World, crews: [Crew]) -> Text {
-  var text = "In port:\n"
+pub fn roll_call(world: World, heading: Str, crews: [Crew]) -> Text {
+  var text = "{heading}:\n"
   for crew in crews {
     ship = "the {crew.ship}, a {crew.rig}".pad_end(36)
     text.add("  {crew.letter}  {ship}remembers {world.told_by(crew).size} places\n")

@@ -28,7 +28,7 @@ fn true_chart(world: World) -> Chart {
 }
 
 fn sailed(world: World, drawn: Chart, topics: [Topic]) -> Voyage {
-  sail(world, guide.compose(world, drawn, asking(world, topics)))
+  sail(world, guide.compose(world, drawn, asking(world, topics), world.sightings.size))
 }
 
 test "a right guide gets the ship through" (seed: Int) {
