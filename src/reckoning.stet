@@ -29,19 +29,21 @@ pub fn positions(world: World, chart: Chart) -> List<Int> {
 }
 
 fn reckon(crew: Crew, fixes: [Fix], quarter_days: Int) -> Int {
-  last = fixes.last() else return quarter_days * habits(crew).leagues_per_day * parts_per_league / 4
-  next = fixes.first_where(fix => fix.quarter_days >= quarter_days)
-    else return quarter_days * last.position / last.quarter_days
   previous = fixes.last_where(fix => fix.quarter_days < quarter_days)
     else Fix { quarter_days: 0, position: 0 }
   sailed = quarter_days - previous.quarter_days
+
+  // Beyond the last fix, the speed so far is a worse guess than the rig's. A fast ship's first leg
+  // is so short that rounding it to a quarter day can halve its speed.
+  next = fixes.first_where(fix => fix.quarter_days >= quarter_days)
+    else return previous.position + sailed * habits(crew).leagues_per_day * parts_per_league / 4
   leg = next.quarter_days - previous.quarter_days
   previous.position + (next.position - previous.position) * sailed / leg
 }
 
-test "days are scaled between the fixes, and beyond them at the voyage's average speed" {
+test "days are scaled between the fixes, and beyond them at the rig's usual speed" {
   expect reckon(:fishers, [], 8) == 1400
   fixes = [Fix { quarter_days: 4, position: 1000 }, Fix { quarter_days: 8, position: 4000 }]
   expect [2, 4, 6, 8, 10].map(time => reckon(:fishers, fixes, time))
-    == [500, 1000, 2500, 4000, 5000]
+    == [500, 1000, 2500, 4000, 4350]
 }
