@@ -17,6 +17,7 @@ pub type Command =
   | guide
   | send
   | letters
+  | reveal_coast
 
 // The line isn't a command. The message is for the player.
 pub data Mistake { message: Text }
@@ -50,6 +51,7 @@ pub fn parse(line: Str, sightings: [Sighting]) -> Command {
     "guide" => alone(verb, rest, :guide)
     "send" => alone(verb, rest, :send)
     "letters" => alone(verb, rest, :letters)
+    "reveal" => alone(verb, rest, :reveal_coast)
     "hear" => :hear(crew_named(rest) else fail Mistake { message: "Hear which crew? Try: hear A" })
     "ask" => question(rest, sightings)
     "same" => {

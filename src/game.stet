@@ -8,7 +8,7 @@ import ./interviews
 import ./letters
 import ./notebook { Notebook }
 import ./pages
-import ./prose { paragraph }
+import ./prose { listed, paragraph }
 import ./voyage
 import ./world { World }
 
@@ -39,7 +39,13 @@ const help = """
   guide             the sailing guide that your decisions make
   send              give the guide to the next captain
   letters           read the latest letters again
+  reveal            give up, and see the real coast
   quit              leave the game
+
+  A place is its code or its full name. A captain knows a place only by its
+  landmark, so each warning and each spring has to be joined to one. The ship
+  needs water once on each side of the great cape. To finish, have every place
+  in the guide just once, and get a ship through unharmed.
   """
 
 pub fn Game.introduction(self) -> Text {
@@ -106,15 +112,34 @@ pub fn Game.respond(edit self, line: Str) -> Text {
     :guide => pages.guide_page(@world, @entries())
     :send => @send()
     :letters => @latest_letters
+    :reveal_coast => {
+      @is_over = true
+      pages.true_coast_page(@world, @known())
+    }
   }
 }
 
 fn Game.send(edit self) -> Text {
   sailed = voyage.sail(@world, @entries())
+  is_won = sailed.outcome is :faultless and Crew.all.all(crew => @is_in_port(crew))
   @voyages += 1
   @latest_letters = letters.write(@world, sailed, @voyages)
   text = "A ship sails with your guide. The season passes, and the post comes.\n\n{@latest_letters}"
+  if is_won {
+    @is_over = true
+    return "{text}\n{@ending()}"
+  }
+
   arrivals = Crew.all.filter(crew => crew.after == @voyages)
   if arrivals.is_empty() { return text }
   "{text}\n{interviews.roll_call(@world, "Newly home from the sea", arrivals)}"
+}
+
+fn Game.ending(self) -> Text {
+  names =
+    @world.sightings.filter(each => each.place == @world.coast.cape).map(each => copy each.name)
+  paragraph(
+    "The guide goes to the printer, after {@voyages} voyages. Its best page is about a headland "
+      + "that you will never see, called {listed(names)}. You leave all seven in."
+  ) + "\nTHE END (coast {@seed})\n"
 }

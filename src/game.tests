@@ -197,3 +197,9 @@ test "two more crews come home after each of the first two voyages" {
   expect game.entries().size == 58
   expect not game.respond("send").contains("Newly home")
 }
+
+test "giving up shows the real coast, and ends the game" {
+  var game = Game.new(1)
+  expect game.respond("reveal").contains("   15  headland  Donkey Nose (A2) = Point Pelham (C1)\n")
+  expect game.is_over
+}

@@ -16,7 +16,7 @@ pub fn chart_page(world: World, chart: Chart, entries: [Entry]) -> Text {
   for entry in entries {
     kind = if kinds(world, entry) is [only] { only.name } else { "?" }
     names = entry.sightings.map(at => world.label(at)).join(" = ")
-    text.add(labeled("{"{entry.leagues}".pad_start(5)}  {kind.pad_end(10)}", names))
+    text.add(row(entry.leagues, kind, names))
   }
 
   declared = chart.identifications.map(pair => {
@@ -34,6 +34,27 @@ pub fn guide_page(world: World, entries: [Entry]) -> Text {
   }
 
   text
+}
+
+// The answer to the puzzle, with the names of the first `known` sightings.
+pub fn true_coast_page(world: World, known: Size) -> Text {
+  var text = "The coast as it really is, in leagues from {home_port}:\n"
+  for at, place in world.coast.places {
+    names = world.sightings[..known].filter(each => each.place == at).map(each => each.label())
+    text.add(
+      row(
+        place.leagues,
+        place.kind.name,
+        if names.is_empty() { "(nameless)" } else { names.join(" = ") },
+      )
+    )
+  }
+
+  text
+}
+
+fn row(leagues: Int, kind: Str, names: Str) -> Text {
+  labeled("{"{leagues}".pad_start(5)}  {kind.pad_end(10)}", names)
 }
 
 fn directions(world: World, entry: Entry) -> Text {
