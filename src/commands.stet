@@ -72,7 +72,7 @@ fn alone(verb: Str, rest: [Text], command: Command) -> Command {
   command
 }
 
-// Reads what follows "ask": some places, a crew and a topic, or a crew and some of its places.
+// Reads what follows "ask": some places, or a crew and a topic, or a crew and some of its places.
 fn question(words: [Text], sightings: [Sighting]) -> Command {
   usage = Mistake {
     message: "Ask about a place, or ask a crew about a topic. Try: ask B1, or ask A about dangers",
@@ -85,6 +85,11 @@ fn question(words: [Text], sightings: [Sighting]) -> Command {
   if asked.is_empty() {
     if topic_named(subject) is not none { fail usage }
     return :ask_places(places_named(subject, sightings))
+  }
+
+  if crew_named(asked) is none and topic_named(subject) is not none {
+    // A crew that's asked one thing about a place tells the rest too.
+    return :ask_places(places_named(asked, sightings))
   }
 
   crew = crew_named(asked) else fail usage
@@ -132,7 +137,9 @@ fn places_named(words: [Text], sightings: [Sighting]) -> List<Size> {
 
 fn crew_named(words: [Text]) -> Crew? {
   for crew in Crew.all {
-    if [crew.letter, crew.ship, crew.rig].any(name => words_of(name) == words) { return crew }
+    if [crew.letter, crew.ship, crew.rig, crew.speaker].any(name => words_of(name) == words) {
+      return crew
+    }
   }
 
   none

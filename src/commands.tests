@@ -25,6 +25,8 @@ test "every place can be named by its code or its name" (seed: Int) {
 test "the ways to ask" {
   expect read_line(each("ask a2", "ask about Donkey Nose", "ask the Marigold about A2"))
     == :ask_places([1])
+  expect read_line("ask B1 about water") == :ask_places([20])
+  expect read_line("ask Nan Tolley about water") == :ask_topic(:fishers, :water)
   expect read_line("ask Granny’s Nose") == :ask_places([4])
   expect read_line(each("ask A about danger", "ask marigold about dangers"))
     == :ask_topic(:fishers, :danger)
