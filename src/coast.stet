@@ -48,12 +48,12 @@ pub table Danger | what: Str                | remedy: Str {
 }
 
 // What there is to ask about a place.
-pub table Topic | plural: Str | heading: Str {
-  shore         | "shores"    | "Shore"
-  landmark      | "landmarks" | "Landmark"
-  life          | "wildlife"  | "Wildlife"
-  danger        | "dangers"   | "Danger"
-  water         | "springs"   | "Water"
+pub table Topic | plural: Str {
+  shore         | "shores"
+  landmark      | "landmarks"
+  life          | "wildlife"
+  danger        | "dangers"
+  water         | "springs"
 }
 
 pub type Detail = shore(Shore) | landmark(Mark) | life(Life) | danger(Danger?) | water(Bool)

@@ -44,8 +44,8 @@ const help = """
 
   A place is its code or its full name. A captain knows a place only by its
   landmark, so each warning and each spring has to be joined to one. The ship
-  needs water once on each side of the great cape. To finish, have every place
-  in the guide just once, and get a ship through unharmed.
+  needs water once on each side of the great cape. To finish, get a ship
+  through unharmed with a guide that has all seven crews' places, each once.
   """
 
 pub fn Game.introduction(self) -> Text {

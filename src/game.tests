@@ -263,3 +263,11 @@ test "winning takes three voyages at best, and more where the days mislead" {
   expect voyages_to_win(1) == 3
   expect voyages_to_win(each(238, 669, 1974, 2782)) is some(count) and count > 3
 }
+
+test "the letters don't repeat themselves on a good voyage" {
+  var game = with_every_crew_home(1)
+  game.draw_chart(40, "")
+  sent = unwrapped(game.respond("send"))
+  expect sent.count("the cook's hat") == 1 and sent.count("think me a witch") == 1
+  expect sent.contains("We filled our casks at Pudding Nose (A10) and Dumpling Hole (A11), just as")
+}

@@ -8,12 +8,18 @@ const captains: [Str; 5] = [
   "Isolde Marrow", "Tobias Quill", "Hester Lund", "Amos Reed", "Cora Finch",
 ]
 
-table escape(danger: Danger) -> Str {
-  :tide_race => "we lay by for slack water, and crossed the race like a millpond"
-  :ledge     => "we stood a league out, and watched the swell break on the ledge"
-  :bank      => "we kept close in, with the sandbank roaring to seaward"
-  :squalls   => "we had two reefs in when the squall came, and lost only the cook's hat"
-  :wreckers  => "we waited for daylight, and saw the wreckers go home with their lanterns"
+// A coast has each danger at most twice.
+table escape(danger: Danger, is_again: Bool) -> Str {
+  :tide_race | false => "we lay by for slack water, and crossed the race like a millpond"
+  :tide_race | true  => "we anchored till the tide slept, and the mate caught our supper"
+  :ledge     | false => "we stood a league out, and watched the swell break on the ledge"
+  :ledge     | true  => "we gave the ledge its league, and saw the masts of one who didn't"
+  :bank      | false => "we kept close in, with the sandbank roaring to seaward"
+  :bank      | true  => "we slipped inside the bank, near enough to smell the grass"
+  :squalls   | false => "we had two reefs in when the squall came, and lost only the cook's hat"
+  :squalls   | true  => "we shortened sail under a blue sky, and the crew now think me a witch"
+  :wreckers  | false => "we waited for daylight, and saw the wreckers go home with their lanterns"
+  :wreckers  | true  => "we passed at noon, and waved to some very disappointed people"
 }
 
 table injury(danger: Danger) -> Str {
@@ -28,17 +34,17 @@ table injury(danger: Danger) -> Str {
 pub fn write(world: World, voyage: Voyage, number: Int) -> Text {
   cape = world.coast.cape
   captain = captains[(number - 1) % captains.size]
-  outward = voyage.log.filter(each => each.place <= cape)
+  outward = news(world, voyage.log, 0, cape + 1)
   ending = closing(voyage.outcome)
   if voyage.outcome is :turned_back(place) and place <= cape {
-    return letter(world, origin(world, voyage.outcome), outward, ending, captain)
+    return letter(origin(world, voyage.outcome), outward, ending, captain)
   }
 
-  onward = voyage.log.filter(each => each.place > cape)
+  onward = news(world, voyage.log, cape + 1, world.coast.places.size)
   from_cape = "under the great cape, {world.coast.places[cape].leagues} leagues out"
-  letter(world, from_cape, outward, "I send this by a fisherman. We go on at dawn.", captain)
+  letter(from_cape, outward, "I send this by a fisherman. We go on at dawn.", captain)
     + "\n"
-    + letter(world, origin(world, voyage.outcome), onward, ending, captain)
+    + letter(origin(world, voyage.outcome), onward, ending, captain)
 }
 
 fn origin(world: World, outcome: Outcome) -> Text {
@@ -55,8 +61,23 @@ fn closing(outcome: Outcome) -> Str {
   }
 }
 
-fn letter(world: World, from: Str, log: [Happening], ending: Str, captain: Str) -> Text {
-  var paragraphs = log.filter_map(each => sentence(world, each))
+fn letter(from: Str, paragraphs: [Text], ending: Str, captain: Str) -> Text {
+  body = paragraphs.map(text => "{labeled("  ", text)}\n").join("")
+  "From {from}. Dear mapmaker,\n\n{body}{labeled("  ", ending)}\n  Yours, Captain {captain}\n"
+}
+
+// Returns the paragraphs about the places from `first` up to but not including `end`.
+fn news(world: World, whole_log: [Happening], first: Int, end: Int) -> List<Text> {
+  log = whole_log.filter(each => first <= each.place < end)
+  var paragraphs = log.filter_map(each => sentence(world, whole_log, each))
+  springs = log.filter_map(each => {
+    if each.event is :watered(promised) { world.label(promised) } else { none }
+  })
+
+  if not springs.is_empty() {
+    paragraphs.push("We filled our casks at {listed(springs)}, just as you said.")
+  }
+
   repeats = log.filter_map(each => {
     :repeated(here, entries) = each.event else return none
     "{world.label(here)} {if entries == 2 { "twice" } else { "{entries} times" }}"
@@ -69,17 +90,23 @@ fn letter(world: World, from: Str, log: [Happening], ending: Str, captain: Str) 
     )
   }
 
-  paragraphs.push(ending)
-  body = paragraphs.map(text => labeled("  ", text)).join("\n")
-  "From {from}. Dear mapmaker,\n\n{body}\n  Yours, Captain {captain}\n"
+  paragraphs
 }
 
-// Repeats have no sentence of their own, since they're listed together.
-fn sentence(world: World, happening: Happening) -> Text? {
+// Springs and repeats have no sentence of their own, since they're listed together.
+fn sentence(world: World, log: [Happening], happening: Happening) -> Text? {
   place = world.coast.places[happening.place]
   seen = "{place.kind.with_article()} with {place.mark.learned}, {place.leagues} leagues out"
   match happening.event {
-    :warned(warning) => "At {world.label(warning.sighting)} {escape(warning.danger)}."
+    :warned(warning) => {
+      is_again = log.any(each => {
+        each.place < happening.place
+          and each.event is :warned(earlier)
+          and earlier.danger == warning.danger
+      })
+
+      "At {world.label(warning.sighting)} {escape(warning.danger, is_again)}."
+    }
     :misled(danger, heeded) => "At {seen}, we did as you say for {world.label(heeded.sighting)}, "
       + "and looked out for {heeded.danger.what}. Instead {injury(danger)}."
     :unrecognized(warning) => "At {seen}, {injury(warning.danger)}. I learn that this was "
@@ -87,7 +114,6 @@ fn sentence(world: World, happening: Happening) -> Text? {
     :unwarned(danger) => "At {seen}, {injury(danger)}. Your guide has no word of that."
     :false_alarm(warning) => "We took {seen}, for {world.label(warning.sighting)}, and lost a day "
       + "in fear of {warning.danger.what}. A child could sail there."
-    :watered(promised) => "We filled our casks at {world.label(promised)}, just as you said."
     :found_dry(promised) => "We took {seen}, for {world.label(promised)}, and rolled the casks "
       + "ashore. We rolled them back empty."
     :thirsted => if happening.place == world.coast.cape {
@@ -97,6 +123,6 @@ fn sentence(world: World, happening: Happening) -> Text? {
     }
     :muddled(here, elsewhere) => "You have {world.label(here)} and {world.label(elsewhere)} as one "
       + "place. I have asked ashore, and they laughed."
-    :repeated(_, _) => none
+    :watered(_) | :repeated(_, _) => none
   }
 }
