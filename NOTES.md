@@ -21,3 +21,22 @@
 6. The letters are true to the real shore. A right guide gets the ship through, and a wrong one is
    never called perfect.
 7. Every coast can be won from what the sailors say.
+
+## Other rules
+- An identification is refused only for its order. Joining a bay to an island is allowed, and the
+  guide shows where the accounts differ.
+- `same` with several places ties the first to each of the others. If one is refused, none is made.
+- An identification that already follows from others isn't recorded, so it can't be undone.
+- Names ignore case and punctuation. Asking about a place gets all that the crew knows of it.
+- The guide has every place told by a crew in port, but only the details that were asked for.
+- Days count from the home port, round up to a quarter, and vary with the wind. The chart's leagues
+  are estimates from the days and the identifications, and the letters' leagues are true.
+- Two places of one kind never share a landmark. They may share a shore or wildlife only if they're
+  more than eight places apart.
+- A captain knows a place only by its landmark, and then heeds everything in that entry.
+- A mishap is a danger that's met without the right advice, or with wrong advice beside it, or going
+  from home to the cape, or from the cape to the far port, without water. At four, the ship turns
+  back, and the letters say nothing of the coast beyond.
+- Every danger and spring is known to some crew, and its landmark to some crew, though those may
+  still be at sea for the first two voyages.
+- `reveal` ends the game. So does the end of the input, with exit code 0.
