@@ -44,8 +44,10 @@ each of them once.
 - At a danger, the ship is hurt just when the advice that the captain heeds is missing or wrong.
 
 ## What's only tested
-- How much each crew remembers, and the wording of every reply, including a refusal's reason.
-- Reading commands, choosing what `undo` takes back, and that one refusal cancels its whole line.
+- How much each crew remembers and notices, and the wording of every reply, including a refusal's
+  reason.
+- Reading commands, handing the accounts to the chart, choosing what `undo` takes back, and that one
+  refusal cancels its whole line.
 - That every page reads, after an undo, as if the identification had never been made.
 - Composing the guide from the chart, which advice the captain heeds, and the rest of the voyage:
   a right guide gets through, a wrong one is never faultless, and the letters are true.
