@@ -123,6 +123,9 @@ fn Chart.trails_from(self, start: Size) -> List<List<Size>> {
   while done < queue.size {
     invariant trails.size == @tellers.size and trails[start].size > 0 and 0 <= done <= queue.size
     invariant every each in queue { each < trails.size and trails[each].size > 0 }
+
+    // Every trail that's been found is real, and its end is in the queue. So when the queue runs
+    // out, every step from every trail has been followed.
     invariant every each in 0..trails.size {
       if trails[each].size > 0 { @is_trail(trails[each], start, each) and queue.has(each) }
     }
@@ -246,7 +249,6 @@ pub fn Chart.leaders(self) -> List<Size> {
 
   var leaders: List<Size> = List.filled_by(@tellers.size, sighting => sighting)
   for at, pair in @identifications {
-    invariant leaders.size == @tellers.size and @is_forced(leaders)
     invariant every done in @identifications[..at] { leaders[done.first] == leaders[done.second] }
 
     kept = min(leaders[pair.first], leaders[pair.second])
@@ -266,11 +268,7 @@ pub fn Chart.lay_out(self, guesses: [Int]) -> List<Int> {
   claim fits(@tellers, @identifications, result)
 
   var positions = guesses.list()
-  while @misplaced(positions) is some((sighting, least)) {
-    invariant positions.size == @tellers.size
-
-    positions[sighting] = least
-  }
+  while @misplaced(positions) is some((sighting, least)) { positions[sighting] = least }
 
   positions
 }

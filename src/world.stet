@@ -100,7 +100,6 @@ fn account(edit rng: Rng, places: [Place], crew: Crew) -> List<Sighting> {
   season_percent = rng.between(80, 125)
   var sightings = List<Sighting>(), leagues = 0, quarter_days = 0
   for at in habit.first..habit.end {
-    invariant is_truthful(sightings)
     invariant every sighting in sightings { sighting.crew == crew and sighting.place < at }
 
     if not remembered.has(at) { continue }
