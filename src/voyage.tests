@@ -1,3 +1,4 @@
+import random
 import ./chart { Chart }
 import ./coast { Topic }
 import ./notebook { Notebook }
@@ -84,7 +85,25 @@ test "a guide is faultless only if it has every place once, and no two as one" (
   voyage = sailed(real, drawn, Topic.all)
   expect (voyage.outcome == :faultless) == is_right
 
-  // All that the captain reports is so.
+  expect_true_reports(real, leaders, voyage)
+}
+
+test "the captain's reports are true of a guide that's all guesswork" (
+  seed: Int,
+  asks_dangers: Bool,
+) {
+  real = world.generate(seed)
+  var drawn = blank_chart(real), rng = random.new(seed)
+  count = real.sightings.size
+  for _ in 0..100 {
+    drawn.identify(rng.below(count), rng.below(count)) catch _ {}
+  }
+
+  topics: List<Topic> = if asks_dangers { Topic.all.list() } else { [:landmark, :water] }
+  expect_true_reports(real, drawn.leaders(), sailed(real, drawn, topics))
+}
+
+fn expect_true_reports(real: World, leaders: [Size], voyage: Voyage) {
   for happening in voyage.log {
     place = real.coast.places[happening.place]
     match happening.event {
