@@ -1,3 +1,5 @@
+import ./reading { unwrapped }
+
 fn with_every_crew_home(seed: Int) -> Game { Game { ..Game.new(seed), voyages: 2 } }
 
 // Coast 1, after these lines.
@@ -77,9 +79,6 @@ test "undo takes back just what it's asked to" {
   expect standing([one, two, "undo B2", "undo"]) == ""
   expect standing([one, two, two, "undo", "undo", "undo"]) == ""
 }
-
-// A reply as one long line.
-fn unwrapped(text: Str) -> Text { text.words().map(word => copy word).join(" ") }
 
 test "the guide joins one crew's warning to another's landmark" {
   expect unwrapped(reply(["ask A5"], "guide")).contains("beforehand. (No landmark is given")

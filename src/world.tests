@@ -50,3 +50,28 @@ test "the cape is dangerous, and there's water on both sides of it" (seed: Int) 
   expect shore.places[..shore.cape].any(place => place.has_spring)
   expect shore.places[shore.cape + 1..].any(place => place.has_spring)
 }
+
+test "a name fits the kind of place, and is made of the crew's own words" (seed: Int) {
+  world = generate(seed)
+  for sighting in world.sightings {
+    kind = world.coast.places[sighting.place].kind
+    crew = sighting.crew
+    expect crew.name_words().any(word => sighting.name == crew.place_name(kind, word))
+  }
+}
+
+test "each leg's days are its true leagues at the crew's speed, give or take the wind" (seed: Int) {
+  world = generate(seed)
+  for crew in Crew.all {
+    var leagues = 0, quarter_days = 0
+    for sighting in world.account_of(crew) {
+      reached = world.coast.places[sighting.place].leagues
+      usual = F64(4 * (reached - leagues)) / F64(habits(crew).leagues_per_day)
+
+      // The season and the leg's own wind together allow from 68% to 144%, which is rounded up.
+      expect 0.679 * usual <= F64(sighting.quarter_days - quarter_days) < 1.438 * usual + 1.0
+      leagues = reached
+      quarter_days = sighting.quarter_days
+    }
+  }
+}

@@ -1,0 +1,85 @@
+// Rule 1, as the player reads it: each answer is printed beside the place that it's true of.
+import ./phrasebook { meanings }
+import ./reading { after, items, unwrapped }
+import ./sitting { Sitting, topics_of }
+
+// A list leaves out that a place has no danger, or no water.
+fn is_news(detail: Detail) -> Bool { detail != :danger(none) and detail != :water(false) }
+
+test "a topic's answers are true of the places that they're printed beside" (seed: Int) {
+  var sitting = Sitting.new(seed)
+  for crew in Crew.all {
+    for topic in Topic.all {
+      reply = sitting.ask_topic(crew, topic)
+      if topics_of(crew).contains(topic.plural) {
+        expect_answers(sitting, crew, topic, items(reply, 2))
+      } else {
+        expect meanings(after(reply, "The {crew.ship} can't say:")).is_empty()
+      }
+    }
+  }
+}
+
+fn expect_answers(sitting: Sitting, crew: Crew, topic: Topic, rows: [Text]) {
+  expect rows[0] == "The {crew.ship}, on {topic.plural}:"
+  answers = sitting.stories_of(crew).filter_map(at => {
+    detail = try sitting.heard(at, topic)
+    if is_news(detail) { (at, detail) } else { none }
+  })
+
+  if answers.is_empty() {
+    expect rows[1..] == ["\"None at any place that we remember.\""]
+    return
+  }
+
+  expect rows.size == 1 + answers.size
+  for number, (at, detail) in answers {
+    words = after(rows[1 + number], "{sitting.code(at)} {sitting.truth.sightings[at].name} ")
+    expect meanings(words) == [detail] and words == crew.describe(detail)
+  }
+}
+
+test "a crew that's asked about a place tells all that it noticed there" (seed: Int) {
+  var sitting = Sitting.new(seed)
+  for at, told in copy sitting.truth.sightings {
+    (heading, some(words)) = unwrapped(sitting.ask_place(at)).cut_text(": ") else panic("no answer")
+    kind = sitting.place(at).kind.name
+    expect heading
+      == "{sitting.label(at)}, {kind}, {days(told.quarter_days)} out in the {told.crew.ship}"
+    expect meanings(words) == sitting.all_heard(at)
+    expect sitting.all_heard(at).all(detail => words.contains(told.crew.describe(detail)))
+  }
+}
+
+type Story = Int where 0 <= it < 58
+
+test "an account has the crew's places in order, each with just what was asked of it" (
+  seed: Int,
+  topics: List<(Crew, Topic)>,
+  places: List<Story>,
+) {
+  var sitting = Sitting.new(seed)
+  for (crew, topic) in topics { _ = sitting.ask_topic(crew, topic) }
+  for at in places { _ = sitting.ask_place(at) }
+  for crew in Crew.all {
+    (_, some(list)) = sitting.say("hear {crew.letter}")
+        .cut_text("Out from Harrowmouth, in order:\n")
+      else panic("no account")
+    rows = items(list, 2)
+    stories = sitting.stories_of(crew)
+    expect rows[stories.size..] == ["They can be asked about: {topics_of(crew)}."]
+    for number, at in stories {
+      told = sitting.truth.sightings[at]
+      kind = sitting.place(at).kind.name
+      words = after(rows[number], "{sitting.code(at)} {told.name} {kind} {days(told.quarter_days)}")
+      expect meanings(words) == sitting.all_heard(at).filter(detail => is_news(detail))
+    }
+  }
+}
+
+test "asking a crew that's at sea learns nothing for when it's home" {
+  var sitting = Sitting.new(1, voyages: 0)
+  expect sitting.say("ask D about landmarks") == "The Grampus is still at sea.\n"
+  _ = sitting.say("send")
+  expect sitting.say("hear D") == Sitting.new(1, voyages: 1).say("hear D")
+}
