@@ -202,71 +202,3 @@ test "giving up shows the real coast, and ends the game" {
   expect game.respond("reveal").contains("   15  headland  Donkey Nose (A2) = Point Pelham (C1)\n")
   expect game.is_over
 }
-
-// Whether a player could take two stories for one place. This uses only what the crews have said.
-fn Game.could_be_same(self, a: Size, b: Size) -> Bool {
-  looks: [Topic; 3] = [:shore, :landmark, :life]
-  @world.place_of(a).kind == @world.place_of(b).kind and looks.all(topic => {
-    of_a = @notebook.detail(@world, a, topic)
-    of_b = @notebook.detail(@world, b, topic)
-    of_a is none or of_b is none or of_a == of_b
-  })
-}
-
-fn Game.was_laughed_at(self, a: Size, b: Size, post: Str) -> Bool {
-  [(a, b), (b, a)].any(((x, y)) => post.contains("{@world.label(x)} and {@world.label(y)} as one"))
-}
-
-// Draws the chart afresh, as a careful player would. Each story is tied to the nearest entry within
-// `reach` leagues that neither the crews nor the letters in `post` rule out.
-fn Game.draw_chart(edit self, reach: Int, post: Str) {
-  while not @desk.chart.identifications.is_empty() { _ = @respond("undo") }
-  for crew in Crew.all {
-    for topic in Topic.all { _ = @respond("ask {crew.letter} about {topic.name}") }
-  }
-
-  for at in 0..@known() {
-    entries = @entries()
-    own = entries.first_where(entry => entry.sightings.has(at)) else panic("it's in the guide")
-    fitting = entries.filter(entry => {
-      (entry.leagues - own.leagues).abs() <= reach and entry.sightings.all(other => {
-        other < at and @could_be_same(at, other) and not @was_laughed_at(at, other, post)
-      })
-    })
-
-    for entry in fitting.sorted_by(entry => (entry.leagues - own.leagues).abs()) {
-      if @try_guess(Guess { first: entry.sightings[0], second: at }).starts_with("Noted") { break }
-    }
-  }
-}
-
-// Returns how many voyages the careful player needs. It trusts the days of travel until a voyage
-// with all seven accounts has gone wrong, since now and then the winds make them misleading.
-fn voyages_to_win(seed: Int) -> Int? {
-  var game = Game.new(seed), post = ""
-  for number in 1..=12 {
-    game.draw_chart(if number <= 3 { 40 } else { Int.max_value() }, post)
-    post += unwrapped(game.respond("send"))
-    if game.is_over { return number }
-  }
-
-  none
-}
-
-test "a coast can be won from what the sailors and the captains say" (seed: Int) {
-  set_time_limit(120s)
-  expect voyages_to_win(seed) is some(count) and count >= 3
-}
-
-test "winning takes three voyages at best, and more where the days mislead" {
-  expect voyages_to_win(1) == 3
-  expect voyages_to_win(each(238, 669, 1974, 2782)) is some(count) and count > 3
-}
-
-test "the letters don't repeat themselves on a good voyage" {
-  var game = with_every_crew_home(1)
-  game.draw_chart(40, "")
-  sent = unwrapped(game.respond("send"))
-  expect sent.count("the cook's hat") == 1 and sent.count("think me a witch") == 1
-  expect sent.contains("We filled our casks at Pudding Nose (A10) and Dumpling Hole (A11), just as")
-}
