@@ -1,16 +1,23 @@
 // A game that's played through its commands alone. Beside it are the real coast and a plain record
 // of what the player has done, from which a test works out what each reply should say.
+import random
 import ./coast { Detail, Topic }
 import ./crews { Crew }
 import ./game { Game }
 import ./world { World }
 
-pub type Sitting { pub readonly truth: World, game: Game, asked: Set<(Size, Topic)> = Set() }
+pub type Sitting {
+  pub readonly truth: World,
+  game: Game,
+  pub readonly voyages: Int = 0,
+  asked: Set<(Size, Topic)> = Set(),
+  pub readonly declared: List<(Size, Size)> = [],
+}
 
 // Crews come home after each of the first two voyages.
 pub fn Sitting.new(seed: Int, voyages: Int = 2) -> Sitting {
   var sitting = Sitting { truth: world.generate(seed), game: Game.new(seed) }
-  for _ in 0..voyages { _ = sitting.say("send") }
+  for _ in 0..voyages { _ = sitting.send() }
   sitting
 }
 
@@ -71,4 +78,75 @@ pub fn Sitting.ask_topic(edit self, crew: Crew, topic: Topic) -> Text {
 pub fn Sitting.ask_place(edit self, sighting: Size) -> Text {
   for topic in Topic.all { _ = @asked.add((sighting, topic)) }
   @say("ask {@code(sighting)}")
+}
+
+pub fn Sitting.send(edit self) -> Text {
+  @voyages += 1
+  @say("send")
+}
+
+// The stories of the crews in port.
+pub fn Sitting.known(self) -> List<Size> {
+  crews_home = [3, 5, 7][min(@voyages, 2)]
+  Crew.all.first_items(crews_home).flat_map(crew => @stories_of(crew))
+}
+
+fn Sitting.declare(edit self, first: Size, second: Size) {
+  if @say("same {@code(first)} {@code(second)}").starts_with("Noted") {
+    @declared.push((first, second))
+  }
+}
+
+// Returns the stories that the player has as one place, for each such place.
+pub fn Sitting.groups(self) -> List<List<Size>> {
+  var groups: List<List<Size>> = @known().map(at => [at])
+  for (first, second) in @declared {
+    joined = groups.filter(group => group.has(first) or group.has(second))
+    groups.retain(group => not joined.has(group))
+    groups.push(joined.flat_map(group => copy group).sorted())
+  }
+
+  groups
+}
+
+// Plays up to a voyage, anywhere from perfectly to wildly. The number picks the coast, the crews in
+// port, the wrong guesses, and how many of the questions and true identifications are left out.
+pub fn Sitting.played(seed: Int) -> Sitting {
+  var rng = random.new(seed)
+  var sitting = Sitting.new(seed, voyages: min(rng.below(4), 2))
+  guesses = [0, 0, 1, 3, 10, 60][rng.below(6)]
+  unasked_percent = [0, 0, 10, 40][rng.below(4)]
+  untied_percent = [0, 0, 5, 30][rng.below(4)]
+  known = sitting.known()
+  for _ in 0..guesses {
+    sitting.declare(rng.below(known.size), rng.below(known.size))
+  }
+
+  for at in known {
+    twins = known[..at].filter(other => sitting.place(other) == sitting.place(at))
+    if rng.choice(twins) is some(twin) and rng.below(100) >= untied_percent {
+      sitting.declare(twin, at)
+    }
+  }
+
+  if rng.below(2) == 0 {
+    for at in known {
+      if rng.below(100) >= unasked_percent { _ = sitting.ask_place(at) }
+    }
+  } else {
+    for crew in Crew.all.filter(crew => known.has(sitting.stories_of(crew)[0])) {
+      for topic in Topic.all {
+        if rng.below(100) >= unasked_percent { _ = sitting.ask_topic(crew, topic) }
+      }
+    }
+  }
+
+  sitting
+}
+
+// Returns the stories that the text names with their codes, in the order that it first does.
+pub fn Sitting.named_in(self, text: Str) -> List<Size> {
+  all = List.filled_by(@truth.sightings.size, at => Size(at))
+  found = all.filter_map(at => (try text.find_bytes(@label(at)), at))
+  found.sorted().map(each => each.1)
 }

@@ -1,0 +1,130 @@
+// Rule 5, as the player reads it: the chart and the guide say what was told and decided, and no
+// more.
+import ./coast { Detail }
+import ./crews { Crew }
+import ./phrasebook { meanings }
+import ./reading { after, items }
+import ./sitting { Sitting }
+
+data ChartRow { leagues: Int, kind: Text, stories: List<Size> }
+
+// Reads the rows of `chart` or `reveal`, such as "35 headland Granny's Nose (A5) = …".
+fn rows_of(sitting: Sitting, page: Str) -> List<ChartRow> {
+  items(page, 4).filter_map(row => {
+    words = row.words().list()
+    ChartRow { leagues: try words[0].to_int(), kind: words[1], stories: sitting.named_in(row) }
+  })
+}
+
+fn kinds_of(sitting: Sitting, stories: [Size]) -> List<Text> {
+  Set.of(stories.map(at => copy sitting.place(at).kind.name)).keys()
+}
+
+test "the chart has the places as they were declared, in every crew's order" (seed: Int) {
+  var sitting = Sitting.played(seed)
+  page = sitting.say("chart")
+  rows = rows_of(sitting, page)
+  expect rows.map(row => copy row.stories).sorted() == sitting.groups().sorted()
+  expect rows.is_sorted_by(row => row.leagues)
+  for row in rows {
+    expect row.kind == if kinds_of(sitting, row.stories) is [only] { only } else { "?" }
+  }
+
+  printed = rows.flat_map(row => copy row.stories)
+  for crew in Crew.all {
+    expect printed.filter(at => sitting.crew(at) == crew).is_sorted()
+  }
+
+  pairs = sitting.declared.map(((a, b)) => "{sitting.code(a)}={sitting.code(b)}")
+  expect items(page, 4).last()
+    == "Declared: {if pairs.is_empty() { "nothing yet" } else { pairs.join(", ") }}"
+}
+
+test "the guide has the chart's places, each with all that was heard of it and no more" (
+  seed: Int,
+) {
+  var sitting = Sitting.played(seed)
+  chart_text = sitting.say("chart")
+  rows = rows_of(sitting, chart_text)
+  entries = items(sitting.say("guide"), 4)[1..]
+  expect entries.size == rows.size
+  for at, row in rows {
+    kinds = kinds_of(sitting, row.stories)
+    kind = kinds.map(each => if each == "island" { "an island" } else { "a {each}" }).join(" or ")
+    title = sitting.label(row.stories[0])
+    var rest = after(entries[at], "{at + 1}. At {row.leagues} leagues, {title}, {kind}.")
+    aliases = row.stories[1..].map(story => copy sitting.truth.sightings[story].name)
+    if not aliases.is_empty() { rest = after(rest, " Others call it {listed(aliases)}.") }
+    expect_directions(sitting, row.stories, rest.split('.').map(part => copy part.trim()))
+  }
+}
+
+// Returns how the sentence that gives this detail begins, or none if it goes without saying.
+fn opening_words(detail: Detail) -> Text? {
+  match detail {
+    :shore(_) => "It shows "
+    :landmark(_) => "Know it by "
+    :life(_) => "Look for "
+    :danger(some(_)) => "BEWARE of "
+    :water(true) => "WATER may be had"
+    :danger(none) | :water(false) => none
+  }
+}
+
+fn expect_directions(sitting: Sitting, stories: [Size], sentences: [Text]) {
+  var rest = sentences, has_advice = false
+  for topic in Topic.all {
+    versions = Set.of(stories.filter_map(at => sitting.heard(at, topic))).keys()
+    if versions.any(detail => detail is :danger(some(_)) | :water(true)) { has_advice = true }
+    if versions.size > 1 {
+      reports = after(rest[0], "ACCOUNTS DIFFER: ").split_text("; ").list()
+      expect reports.flat_map(report => meanings(report)) == versions
+      for at, report in reports {
+        expect stories.any(story => {
+          report.starts_with("the {sitting.crew(story).ship} has ")
+            and sitting.heard(story, topic) == versions[at]
+        })
+      }
+
+      rest = rest[1..]
+    } else if versions is [agreed] and opening_words(agreed) is some(start) {
+      expect rest[0].starts_with(start) and meanings(rest[0]) == [agreed]
+      rest = rest[1..]
+    }
+  }
+
+  lacks_landmark = has_advice and stories.all(at => sitting.heard(at, :landmark) is none)
+  expect rest.join(".")
+    == if lacks_landmark {
+      "(No landmark is given, so a stranger won't know the place.)"
+    } else {
+      ""
+    }
+}
+
+test "the chart's leagues come from the days and the identifications" {
+  // The Marigold usually makes 7 leagues a day, the Petrel 42 and the Diligence 14. A5 is 5 days
+  // out, B1 is 1 day and B2 is 2½, and C1 is 1¼ days and C2 is 3¼.
+  var sitting = Sitting.new(1, voyages: 0)
+  expect leagues_of(edit sitting, ["A5", "B1", "B2", "C1", "C2"]) == [35, 42, 105, 18, 46]
+  _ = sitting.say("same A5 B1 C2")
+  expect leagues_of(edit sitting, ["A5", "B1", "B2", "C1", "C2"]) == [35, 35, 98, 13, 35]
+}
+
+fn leagues_of(edit sitting: Sitting, codes: [Str]) -> List<Int> {
+  page = sitting.say("chart")
+  rows = rows_of(sitting, page)
+  codes.filter_map(code => {
+    rows.first_where(row => row.stories.any(at => sitting.code(at) == code))?.leagues
+  })
+}
+
+test "giving up shows every real place, with the names that the crews in port gave it" (seed: Int) {
+  var sitting = Sitting.played(seed)
+  page = sitting.say("reveal")
+  expect rows_of(sitting, page) == sitting.truth.coast.places.map(place => ChartRow {
+    leagues: place.leagues,
+    kind: place.kind.name,
+    stories: sitting.known().filter(at => sitting.place(at) == place),
+  })
+}
