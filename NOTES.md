@@ -36,7 +36,8 @@
 - A captain knows a place only by its landmark, and then heeds everything in that entry.
 - A mishap is a danger that's met without the right advice, or with wrong advice beside it, or going
   from home to the cape, or from the cape to the far port, without water. At four, the ship turns
-  back, and the letters say nothing of the coast beyond.
+  back, and the letters say nothing of the coast beyond. But at the last place it has arrived, however
+  many it has had.
 - Every danger and spring is known to some crew, and its landmark to some crew, though those may
   still be at sea for the first two voyages.
 - `reveal` ends the game. So does the end of the input, with exit code 0.

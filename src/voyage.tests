@@ -145,3 +145,49 @@ test "a wrong identification carries a warning to the wrong place" {
   expect events_after("A2", "B1").has(:unrecognized(of_a2))
   expect events_after("A2", "F2").has(:false_alarm(of_a2))
 }
+
+// Sails coast 1 with a right guide, but with no word of what's at some of the fishers' places.
+// The dangers are at A2, A5, A10, A12, A14 (the cape) and A16, and the springs at A10, A11, A16
+// and A19.
+fn sailed_without(dangers: [Int], springs: [Int]) -> Voyage {
+  real = world.generate(1)
+  var notebook = Notebook.new()
+  for at, sighting in real.sightings {
+    notebook.note(at, :landmark)
+    if not dangers.any(number => place_of_a(number) == sighting.place) {
+      notebook.note(at, :danger)
+    }
+
+    if not springs.any(number => place_of_a(number) == sighting.place) { notebook.note(at, :water) }
+  }
+
+  sail(real, guide.compose(real, true_chart(real), notebook, real.sightings.size))
+}
+
+const fishers_places: List<Size> = world.generate(1).sightings[..20].map(each => each.place)
+
+fn place_of_a(number: Int) -> Size { fishers_places[number - 1] }
+
+fn thirsty_places(voyage: Voyage) -> List<Size> {
+  voyage.log.filter(each => each.event is :thirsted).map(each => each.place)
+}
+
+test "the casks have to be filled on each side of the cape, and once is enough" {
+  expect sailed_without([], [10, 19]).outcome == :faultless
+  expect sailed_without([], [11, 16]).outcome == :faultless
+  expect thirsty_places(sailed_without([], [16, 19])) == [23]
+  expect thirsty_places(sailed_without([], [10, 11])) == [place_of_a(14)]
+}
+
+test "the ship goes on after three mishaps, and turns back at the fourth" {
+  expect sailed_without([2, 5, 10], []).outcome == :battered
+  expect sailed_without([2, 5, 10, 12], []).outcome == :turned_back(place_of_a(12))
+  expect sailed_without([2, 5, 10, 16], []).outcome == :turned_back(place_of_a(16))
+  expect sailed_without([2, 5, 10], [10, 11]).outcome == :turned_back(place_of_a(14))
+  expect sailed_without([2, 5, 10, 12, 14, 16], []).log.all(each => each.place <= place_of_a(12))
+}
+
+test "a ship whose fourth mishap is at the last place has already arrived" {
+  voyage = sailed_without([2, 5, 10], [16, 19])
+  expect voyage.log.count(each => each.event.is_mishap()) == 4 and voyage.outcome == :battered
+}
