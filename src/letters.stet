@@ -71,7 +71,8 @@ fn news(world: World, whole_log: [Happening], first: Int, end: Int) -> List<Text
   log = whole_log.filter(each => first <= each.place < end)
   var paragraphs = log.filter_map(each => sentence(world, whole_log, each))
   springs = log.filter_map(each => {
-    if each.event is :watered(promised) { world.label(promised) } else { none }
+    :watered(promised) = each.event else return none
+    if is_of(world, promised, each.place) { world.label(promised) } else { none }
   })
 
   if not springs.is_empty() {
@@ -93,7 +94,13 @@ fn news(world: World, whole_log: [Happening], first: Int, end: Int) -> List<Text
   paragraphs
 }
 
-// Springs and repeats have no sentence of their own, since they're listed together.
+// Advice that's been joined to the wrong place may happen to fit there. The captain mustn't then
+// write as if the ship had been at the place that the advice was about.
+fn is_of(world: World, sighting: Size, place: Size) -> Bool {
+  world.sightings[sighting].place == place
+}
+
+// Repeats, and springs that were where the guide said, are listed together and have no sentence.
 fn sentence(world: World, log: [Happening], happening: Happening) -> Text? {
   place = world.coast.places[happening.place]
   seen = "{place.kind.with_article()} with {place.mark.learned}, {place.leagues} leagues out"
@@ -105,7 +112,12 @@ fn sentence(world: World, log: [Happening], happening: Happening) -> Text? {
           and earlier.danger == warning.danger
       })
 
-      "At {world.label(warning.sighting)} {escape(warning.danger, is_again)}."
+      name = world.label(warning.sighting)
+      if is_of(world, warning.sighting, happening.place) {
+        "At {name} {escape(warning.danger, is_again)}."
+      } else {
+        "We took {seen}, for {name}, and there {escape(warning.danger, is_again)}."
+      }
     }
     :misled(danger, heeded) => "At {seen}, we did as you say for {world.label(heeded.sighting)}, "
       + "and looked out for {heeded.danger.what}. Instead {injury(danger)}."
@@ -114,6 +126,8 @@ fn sentence(world: World, log: [Happening], happening: Happening) -> Text? {
     :unwarned(danger) => "At {seen}, {injury(danger)}. Your guide has no word of that."
     :false_alarm(warning) => "We took {seen}, for {world.label(warning.sighting)}, and lost a day "
       + "in fear of {warning.danger.what}. A child could sail there."
+    :watered(promised) if not is_of(world, promised, happening.place) =>
+      "We took {seen}, for {world.label(promised)}, and filled our casks there."
     :found_dry(promised) => "We took {seen}, for {world.label(promised)}, and rolled the casks "
       + "ashore. We rolled them back empty."
     :thirsted => if happening.place == world.coast.cape {

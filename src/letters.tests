@@ -1,0 +1,245 @@
+// Rule 6, as the player reads it. A plain model works out from the real coast what the captain
+// should report, and the letters have to say all of that and nothing else.
+import ./coast { Detail }
+import ./phrasebook { meanings }
+import ./reading { after, unwrapped }
+import ./sitting { Sitting }
+
+// What one paragraph has to say.
+data Report {
+  phrases: List<Text>,
+  means: List<Detail> = [],      // the details that it speaks of, in order
+  names: List<List<Size>> = [],  // for each place that it names, the stories that would do
+  is_mishap: Bool = false,
+}
+
+fn Report.fits(self, sitting: Sitting, text: Str) -> Bool {
+  named = sitting.named_in(text)
+  @phrases.all(phrase => text.contains(phrase))
+    and meanings(text) == @means
+    and named.size == @names.size
+    and every at, story in named { @names[at].has(story) }
+}
+
+// The guide, as it bears on one real place.
+data Passage {
+  real: coast.Place,
+  own: List<Size>,     // the stories that really are of it
+  heeded: List<Size>,  // the stories in the entries that give its landmark
+  entries: Int,
+}
+
+fn passage(sitting: Sitting, place: Size) -> Passage {
+  real = sitting.truth.coast.places[place]
+  own = sitting.known().filter(at => sitting.place(at) == real)
+  groups = sitting.groups().filter(group => group.any(at => own.has(at)))
+  recognized = groups.filter(group => {
+    group.any(at => own.has(at) and sitting.heard(at, :landmark) is not none)
+  })
+
+  Passage { real, own, heeded: recognized.flat_map(group => copy group), entries: groups.size }
+}
+
+fn Passage.seen(self) -> Text {
+  "{@real.kind.name} with {@real.mark.learned}, {@real.leagues} leagues out"
+}
+
+// Returns each paragraph that would be a true report of the danger here, or of a false alarm.
+fn danger_reports(sitting: Sitting, here: Passage) -> List<Report> {
+  mark = Detail.landmark(here.real.mark)
+  real = Detail.danger(here.real.danger)
+  warnings = here.heeded.filter(at => sitting.heard(at, :danger) is some(:danger(some(_))))
+  wrong = warnings.filter(at => sitting.heard(at, :danger) != real)
+  if not wrong.is_empty() {
+    return wrong.map(at => {
+      feared = Detail.danger(sitting.place(at).danger)
+      if here.real.danger is none {
+        Report { phrases: [here.seen(), "lost a day"], means: [mark, feared], names: [[at]] }
+      } else {
+        phrases: List<Text> = [here.seen(), "we did as you say", "Instead"]
+        Report { phrases, means: [mark, feared, real], names: [[at]], is_mishap: true }
+      }
+    })
+  }
+
+  if here.real.danger is none { return [] }
+  if not warnings.is_empty() {
+    return warnings.map(at => {
+      if here.own.has(at) {
+        Report { phrases: ["At {sitting.label(at)} we"], means: [real], names: [[at]] }
+      } else {
+        Report { phrases: [here.seen(), "and there we"], means: [mark, real], names: [[at]] }
+      }
+    })
+  }
+
+  missed = here.own.filter(at => sitting.heard(at, :danger) is not none)
+  excuse = if missed.is_empty() { "has no word of that" } else { "not by that landmark" }
+  names: List<List<Size>> = if missed.is_empty() { [] } else { [missed] }
+  [Report { phrases: [here.seen(), excuse], means: [mark, real], names, is_mishap: true }]
+}
+
+// What's left of a letter, once the paragraphs that the model has accounted for are struck out.
+type Letter { from: Text, paragraphs: List<Text>, ending: Text }
+
+fn read_letters(post: Str) -> List<Letter> {
+  var letters = List<Letter>()
+  for block in post.split_text("\n\n") {
+    text = unwrapped(block)
+    if block.starts_with("From ") {
+      letters.push(Letter { from: text, paragraphs: [], ending: "" })
+    } else if text.starts_with("Yours, Captain ") {
+      edit letter = letters[letters.size - 1]
+      letter.ending = letter.paragraphs.pop() else panic("the letter is empty")
+    } else {
+      letters[letters.size - 1].paragraphs.push(text)
+    }
+  }
+
+  letters
+}
+
+fn Letter.strike(edit self, sitting: Sitting, choices: [Report]) {
+  at = @paragraphs.find_where(text => choices.any(report => report.fits(sitting, text)))
+    else panic("none of {@paragraphs} is one of {choices}")
+  _ = @paragraphs.remove(at)
+}
+
+// Strikes out the paragraph that begins this way, if there is one, and returns the rest of it.
+fn Letter.strike_list(edit self, start: Str) -> Text {
+  at = @paragraphs.find_where(text => text.starts_with(start)) else return ""
+  after(@paragraphs.remove(at), start)
+}
+
+data Tally { mishaps: Int = 0, turned_back_at: Size? = none, laughed_at: List<Size> = [] }
+
+// Checks one letter, which covers the places from `first` to `last`, or until the ship turns back.
+fn check_leg(sitting: Sitting, take letter: Letter, first: Size, last: Size, edit tally: Tally) {
+  springs = sitting.named_in(letter.strike_list("We filled our casks at "))
+  var springs_found = 0, has_water = false, repeats = List<Text>(), reached = first
+  for place in first..=last {
+    reached = place
+    here = passage(sitting, place)
+    reports = danger_reports(sitting, here)
+    if not reports.is_empty() { letter.strike(sitting, reports) }
+    if reports.any(report => report.is_mishap) { tally.mishaps += 1 }
+
+    promises = here.heeded.filter(at => sitting.heard(at, :water) == :water(true))
+    if not promises.is_empty() {
+      if here.real.has_spring { has_water = true }
+      if springs.any(at => promises.has(at) and here.own.has(at)) {
+        springs_found += 1
+      } else {
+        phrases: List<Text> = [here.seen(), if here.real.has_spring { "filled" } else { "empty" }]
+        others = promises.filter(at => not here.own.has(at))
+        letter.strike(sitting, [
+          Report { phrases, means: [:landmark(here.real.mark)], names: [others] },
+        ])
+      }
+    }
+
+    if here.entries > 1 {
+      times = if here.entries == 2 { "twice" } else { "{here.entries} times" }
+      repeats.push("{sitting.label(here.own[0])} {times}")
+    }
+
+    if place == last and not has_water {
+      leg = if first == 0 { "between home and the cape" } else { "beyond the cape" }
+      letter.strike(sitting, [Report { phrases: [leg], means: [:water(false)] }])
+      tally.mishaps += 1
+    }
+
+    if tally.mishaps >= 4 and place < 23 {
+      tally.turned_back_at = place
+      break
+    }
+  }
+
+  expect springs.size == springs_found
+  (_, listing) = letter.strike_list("We wasted days").cut_text("you have ")
+  expect (listing else ".") == "{listed(repeats)}."
+
+  // All that's left is about places that were wrongly made one.
+  for text in letter.paragraphs {
+    [a, b] = sitting.named_in(text) else panic("nothing accounts for {text}")
+    expect text.starts_with("You have {sitting.label(a)} and {sitting.label(b)} as one place.")
+    expect sitting.groups().any(group => group.has(a) and group.has(b))
+    expect sitting.place(a) != sitting.place(b)
+    expect first <= sitting.truth.sightings[a].place <= reached
+    tally.laughed_at.push(a)
+  }
+}
+
+fn ending_of(sitting: Sitting, tally: Tally) -> Str {
+  groups = sitting.groups()
+  is_right = sitting.known().all(a => {
+    groups.has(sitting.known().filter(b => sitting.place(a) == sitting.place(b)))
+  })
+
+  if tally.turned_back_at is not none {
+    "The ship will bear no more of your guide. We are turning back."
+  } else if tally.mishaps > 0 {
+    "We have arrived, though the harbormaster took us for a wreck."
+  } else if is_right {
+    "We have arrived without a scratch, and I could not find one line to correct."
+  } else {
+    "We have arrived without a scratch. Mend the rest, and I would swear by it."
+  }
+}
+
+// Sends a ship, checks its letters, and returns how they end.
+fn check_voyage(sitting: Sitting) -> Text {
+  var sailed = copy sitting
+  reply = sailed.send()
+  post = sailed.say("letters")
+  expect reply.contains(post)
+  letters = read_letters(post)
+  shore = sitting.truth.coast
+  var tally = Tally {}
+  check_leg(sitting, letters[0], 0, shore.cape, edit tally)
+  if tally.turned_back_at is none {
+    leagues = shore.places[shore.cape].leagues
+    expect letters.size == 2 and letters[0].ending.contains("We go on")
+    expect letters[0].from == "From under the great cape, {leagues} leagues out. Dear mapmaker,"
+    check_leg(sitting, letters[1], shore.cape + 1, 23, edit tally)
+  } else {
+    expect letters.size == 1
+  }
+
+  // Each wrong entry is laughed at once, unless the ship turned back short of some of its places.
+  reached = tally.turned_back_at else 23
+  for group in sitting.groups() {
+    places = Set.of(group.map(at => sitting.truth.sightings[at].place))
+    laughs = tally.laughed_at.count(at => group.has(at))
+    expect laughs <= 1
+    if places.size > 1 and places.all(place => place <= reached) { expect laughs == 1 }
+  }
+
+  beach = "a beach {shore.places[reached].leagues} leagues out"
+  from = if tally.turned_back_at is none { "Port Meridian" } else { beach }
+  final = letters[letters.size - 1]
+  expect final.from == "From {from}. Dear mapmaker,"
+  expect final.ending == ending_of(sitting, tally)
+  is_won = final.ending.contains("not find one line") and sitting.known().size == 58
+  expect reply.contains("THE END") == is_won
+  copy final.ending
+}
+
+test "the letters say what happened on the real shore, and nothing else" (seed: Int) {
+  _ = check_voyage(Sitting.played(seed))
+}
+
+test "that holds for many voyages of every outcome" {
+  set_time_limit(120s)
+  endings = List.filled_by(400, seed => check_voyage(Sitting.played(seed)))
+  expect endings.group_by(ending => copy ending).count((_, voyages) => voyages.size >= 20) == 4
+}
+
+test "advice that happens to fit another place isn't reported under its own place's name" {
+  // C3 is 69 leagues out, with a sandbank and a spring. So A14's warning and A19's water fit there.
+  var sitting = Sitting.new(1)
+  for line in ["ask A14 A19 C3", "same C3 {each("A14", "A19")}"] { _ = sitting.say(line) }
+  sent = unwrapped(sitting.send())
+  expect sent.contains("We took a headland with a cascade, 69 leagues out, for ")
+  expect not sent.contains("At Mackerel Nose") and not sent.contains("casks at Whelk Beck")
+}
