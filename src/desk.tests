@@ -1,0 +1,133 @@
+// Rules 2 to 4, as the player meets them: whole lines of `same` and `undo`, against a plain model.
+import random
+import ./reading { after, items, unwrapped }
+import ./sitting { Sitting }
+
+data Pair { first: Size, second: Size }
+
+// The lines that still stand, each with the identifications that it made.
+type Model { lines: List<List<Pair>> = [] }
+
+fn Model.pairs(self) -> List<Pair> { @lines.flat_map(line => copy line) }
+
+// Gives the stories of one place the same number.
+fn numbered(pairs: [Pair]) -> List<Int> {
+  var numbers = List.filled_by(58, at => at)
+  for pair in pairs {
+    (kept, dropped) = (numbers[pair.first], numbers[pair.second])
+    numbers = numbers.map(number => if number == dropped { kept } else { number })
+  }
+
+  numbers
+}
+
+// Whether the places can be put in one order. It keeps taking a place that's next in the account
+// of every crew that tells of it.
+fn is_possible(sitting: Sitting, pairs: [Pair]) -> Bool {
+  numbers = numbered(pairs)
+  var left = sitting.known()
+  while not left.is_empty() {
+    waiting =
+      left.chunks_by(at => sitting.crew(at)).flat_map(told => told[1..].map(at => numbers[at]))
+    if left.all(at => waiting.has(numbers[at])) { return false }
+    left.retain(at => waiting.has(numbers[at]))
+  }
+
+  true
+}
+
+fn Sitting.both(self, pair: Pair) -> Text { "{@label(pair.first)} and {@label(pair.second)}" }
+
+// The reason has to lead from one of the two to the other by true steps, and go onward on the way.
+fn expect_refusal(sitting: Sitting, standing: [Pair], refused: Pair, reply: Str) {
+  (heading, some(_)) = reply.cut_text("\n  - ") else panic("there's no reason in {reply}")
+  expect unwrapped(heading) == "Refused: {sitting.both(refused)} can't be one place."
+  var trail = List<Size>(), goes_onward = false
+  for step in items(reply, 2).filter(item => item.starts_with("- ")) {
+    [from, to] = sitting.named_in(step) else panic("a step has two places")
+    if trail.is_empty() { trail.push(from) }
+    expect trail.last() == from
+    trail.push(to)
+    crew = sitting.crew(from)
+    if step == "- The {crew.ship} passed {sitting.label(from)} before {sitting.label(to)}." {
+      expect sitting.crew(to) == crew and sitting.place(from).leagues < sitting.place(to).leagues
+      goes_onward = true
+    } else {
+      expect step == "- You say that {sitting.label(from)} is {sitting.label(to)}."
+      expect standing.any(pair => [pair.first, pair.second].sorted() == [from, to].sorted())
+    }
+  }
+
+  expect goes_onward
+  expect [trail[0], trail[trail.size - 1]].sorted() == [refused.first, refused.second].sorted()
+}
+
+fn Model.declare(edit self, sitting: Sitting, stories: [Size], reply: Str) {
+  var added = List<Pair>(), expected = List<Text>()
+  for second in stories[1..] {
+    pair = Pair { first: stories[0], second }
+    standing = @pairs() + added
+    if numbered(standing)[pair.first] == numbered(standing)[second] {
+      expected.push("You already have {sitting.both(pair)} as one place.")
+    } else if is_possible(sitting, standing + [pair]) {
+      expected.push("Noted: {sitting.both(pair)} are one place.")
+      added.push(pair)
+    } else {
+      expect_refusal(sitting, standing, pair, reply)
+      return
+    }
+  }
+
+  expect unwrapped(reply) == expected.join(" ")
+  if not added.is_empty() { @lines.push(added) }
+}
+
+fn Model.undo(edit self, sitting: Sitting, stories: [Size], reply: Str) {
+  undone = @pairs().filter(pair => match stories.size {
+    0 => @lines[@lines.size - 1].has(pair)
+    1 => stories.has(pair.first) or stories.has(pair.second)
+    else => stories.has(pair.first) and stories.has(pair.second)
+  })
+
+  if undone.is_empty() {
+    expect reply.starts_with(
+      if stories.is_empty() { "There's nothing" } else { "You've declared no" }
+    )
+  } else {
+    expect unwrapped(reply)
+      == undone.map(pair => "Undone: {sitting.both(pair)} are apart again.").join(" ")
+  }
+
+  @lines =
+    @lines.map(line => line.filter(pair => not undone.has(pair))).filter(line => line.size > 0)
+}
+
+test "declaring and undoing agree with a plain model, and each refusal's reason is true" (
+  seed: Int,
+) {
+  var sitting = Sitting.new(seed), model = Model {}, rng = random.new(seed)
+  blank = sitting.say("chart") + sitting.say("guide")
+
+  // With only a few stories in play, the lines often repeat, cross and undo one another.
+  in_play = rng.sample(sitting.known(), 12)
+  for _ in 0..40 {
+    is_undo = rng.below(3) == 0
+    count = if is_undo { rng.between(0, 3) } else { rng.between(2, 4) }
+    stories = List.filled_by(count, _ => in_play[rng.below(in_play.size)])
+    codes = stories.map(at => sitting.code(at)).join(" ")
+    reply = sitting.say("{if is_undo { "undo" } else { "same" }} {codes}")
+    if is_undo {
+      model.undo(sitting, stories, reply)
+    } else {
+      model.declare(sitting, stories, reply)
+    }
+
+    page = sitting.say("chart")
+    pairs = model.pairs().map(pair => "{sitting.code(pair.first)}={sitting.code(pair.second)}")
+    expect after(items(page, 4).last() else "", "Declared: ")
+      == if pairs.is_empty() { "nothing yet" } else { pairs.join(", ") }
+  }
+
+  for _ in model.lines { _ = sitting.say("undo") }
+  expect sitting.say("chart") + sitting.say("guide") == blank
+}
