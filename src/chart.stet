@@ -229,6 +229,15 @@ pub fn Chart.undo(edit self, at: Size) -> Identification {
   @identifications.remove(at)
 }
 
+// The two are one place on every coast that fits the chart.
+pub spec fn Chart.must_be_same(self, a: Size, b: Size) -> Bool {
+  every positions: [Int] {
+    if fits(@tellers, @identifications, positions) {
+      a < positions.size and b < positions.size and positions[a] == positions[b]
+    }
+  }
+}
+
 spec fn Chart.is_forced(self, leaders: [Size]) -> Bool {
   every positions: [Int] {
     if fits(@tellers, @identifications, positions) and leaders.size == positions.size {
@@ -246,6 +255,11 @@ pub fn Chart.leaders(self) -> List<Size> {
 
   // Sightings are put together only where the identifications leave no choice.
   claim @is_forced(result)
+  claim every a, first in result {
+    every b, second in result {
+      if first == second { @must_be_same(a, b) }
+    }
+  }
 
   var leaders: List<Size> = List.filled_by(@tellers.size, sighting => sighting)
   for at, pair in @identifications {

@@ -1,5 +1,5 @@
 // The sailing guide: one entry for each place that the player believes in, in sailing order.
-import ./chart { Chart }
+import ./chart { Chart, fits }
 import ./coast { Danger, Detail, Topic }
 import ./notebook { Notebook }
 import ./reckoning { parts_per_league }
@@ -10,27 +10,156 @@ pub data Note { sighting: Size, topic: Topic, detail: Detail }
 
 pub data Entry { leagues: Int, sightings: List<Size>, notes: List<Note> }
 
+// Whatever the entries say of a story is true of the place that it was really about.
+pub spec fn is_faithful(world: World, entries: [Entry]) -> Bool {
+  every entry in entries {
+    (every at in entry.sightings { at < world.sightings.size }) and every note in entry.notes {
+      entry.sightings.has(note.sighting) and world.is_true(note.sighting, note.topic, note.detail)
+    }
+  }
+}
+
 // The guide covers the first `known` sightings, which are those of the crews in port.
 pub fn compose(world: World, chart: Chart, notebook: Notebook, known: Size) -> List<Entry> {
-  leaders = chart.leaders()
+  require known <= world.sightings.size == chart.tellers.size
+
+  claim follows_chart(chart, known, result.map(entry => entry.sightings))
+  claim every entry in result { are_notes_on(world, notebook, entry.sightings, entry.notes) }
+  claim is_faithful(world, result)
+
   positions = reckoning.positions(world, chart)
-  in_order = List.filled_by(known, at => Size(at)).sorted_by(at => positions[at])
+  places = places_in_order(chart, positions, known)
   var entries = List<Entry>()
-  for leader, sightings in in_order.group_by(at => leaders[at]) {
-    leagues = (positions[leader] + parts_per_league / 2) / parts_per_league
-    notes = sightings.flat_map(at => notes_on(world, notebook, at))
-    entries.push(Entry { leagues, sightings, notes })
+  for at, sightings in places {
+    invariant entries.map(entry => entry.sightings) == places[..at]
+    invariant every entry in entries { are_notes_on(world, notebook, entry.sightings, entry.notes) }
+
+    leagues = (positions[sightings[0]] + parts_per_league / 2) / parts_per_league
+    entries.push(Entry { leagues, sightings, notes: notes_on(world, notebook, sightings) })
   }
 
+  prove entries.map(entry => entry.sightings) == places
+  prove every at, entry in entries { entry.sightings == places[at] }
   entries
 }
 
-fn notes_on(world: World, notebook: Notebook, sighting: Size) -> List<Note> {
-  Topic.all.filter_map(topic => Note {
-    sighting,
-    topic,
-    detail: try notebook.detail(world, sighting, topic),
+// The places hold the known stories and no others. Two stories are together if the player declared
+// so, and only if that follows from what was declared. Every crew's order is kept.
+pub spec fn follows_chart(chart: Chart, known: Int, places: [List<Size>]) -> Bool {
+  (every at in 0..known {
+    any place in places { place.has(at) }
   })
+    and (every place in places {
+      place.size > 0 and every at in place { at < known }
+    })
+    and (every place in places {
+      every pair in chart.identifications {
+        if pair.first < known and pair.second < known {
+          place.has(pair.first) == place.has(pair.second)
+        }
+      }
+    })
+    and (every place in places {
+      every a in place {
+        every b in place { chart.must_be_same(a, b) }
+      }
+    })
+    and every i, first in places {
+      every j, second in places {
+        every a in first {
+          every b in second {
+            (if a == b { i == j }) and if chart.is_told_before(a, b) { i < j }
+          }
+        }
+      }
+    }
+}
+
+fn places_in_order(chart: Chart, positions: [Int], known: Size) -> List<List<Size>> {
+  proved require known <= chart.tellers.size
+  proved require fits(chart.tellers, chart.identifications, positions)
+
+  claim follows_chart(chart, known, result)
+
+  leaders = chart.leaders()
+  stories: List<Size> = List.filled_by(known, at => at)
+  groups = stories.group_by(at => leaders[at])
+  var places = groups.values()
+  prove every place in places { place.size > 0 }
+  prove every place in places {
+    every at in place { at < known and leaders[at] == leaders[place[0]] }
+  }
+
+  prove every place in places {
+    every at in 0..known {
+      if leaders[at] == leaders[place[0]] { place.has(at) }
+    }
+  }
+
+  prove every at in 0..known {
+    any place in places { place.has(at) }
+  }
+
+  prove every j in 0..places.size {
+    every i in 0..j { leaders[places[i][0]] != leaders[places[j][0]] }
+  }
+
+  spec unsorted = places
+  places.sort_by_int(place => positions[place[0]])
+  prove every place in places { unsorted.has(place) }
+  prove every place in unsorted { places.has(place) }
+  prove every j in 0..places.size {
+    every i in 0..j { leaders[places[i][0]] != leaders[places[j][0]] }
+  }
+
+  prove every j in 0..places.size {
+    every i in 0..j { positions[places[i][0]] <= positions[places[j][0]] }
+  }
+
+  prove every place in places {
+    every at in place { positions[at] == positions[place[0]] }
+  }
+
+  places
+}
+
+// The notes are the answers that the player was given about these stories: all of them, and no
+// more.
+pub spec fn are_notes_on(
+  world: World,
+  notebook: Notebook,
+  sightings: [Size],
+  notes: [Note],
+) -> Bool {
+  (every note in notes {
+    sightings.has(note.sighting)
+      and notebook.was_told(world, note.sighting, note.topic)
+      and world.is_true(note.sighting, note.topic, note.detail)
+  })
+    and every at in sightings {
+      every topic: Topic {
+        if notebook.was_told(world, at, topic) {
+          any note in notes { note.sighting == at and note.topic == topic }
+        }
+      }
+    }
+}
+
+fn notes_on(world: World, notebook: Notebook, sightings: [Size]) -> List<Note> {
+  claim are_notes_on(world, notebook, sightings, result)
+
+  var notes = List<Note>()
+  for done, sighting in sightings {
+    invariant are_notes_on(world, notebook, sightings[..done], notes)
+
+    for topic in Topic.all {
+      if notebook.detail(world, sighting, topic) is some(detail) {
+        notes.push(Note { sighting, topic, detail })
+      }
+    }
+  }
+
+  notes
 }
 
 // An entry goes by the name from the first of its crews to come home.

@@ -1,5 +1,5 @@
 // Turns the crews' days into leagues, as well as the mapmaker can without seeing the coast.
-import ./chart { Chart }
+import ./chart { Chart, fits }
 import ./crews { Crew, habits }
 import ./world { World }
 
@@ -12,6 +12,8 @@ data Fix { quarter_days: Int, position: Int }
 // Returns a position for each sighting. A crew that's tied to no earlier one is taken to have made
 // the usual speed for its rig. Each tie pins its account there, and the rest stretches to fit.
 pub fn positions(world: World, chart: Chart) -> List<Int> {
+  claim fits(chart.tellers, chart.identifications, result)
+
   leaders = chart.leaders()
   var guesses = List.filled(world.sightings.size, 0)
   for crew in Crew.all {

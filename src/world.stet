@@ -123,11 +123,28 @@ pub fn World.label(self, sighting: Size) -> Text { @sightings[sighting].label() 
 
 pub fn World.place_of(self, sighting: Size) -> Place { @coast.places[@sightings[sighting].place] }
 
+// Whether this is the right answer on the topic, for the place that the story is really about.
+pub spec fn World.is_true(self, sighting: Size, topic: Topic, detail: Detail) -> Bool {
+  if sighting >= @sightings.size or @sightings[sighting].place >= @coast.places.size {
+    return false
+  }
+
+  place = @coast.places[@sightings[sighting].place]
+  match detail {
+    :shore(shore) => topic is :shore and shore == place.shore
+    :landmark(mark) => topic is :landmark and mark == place.mark
+    :life(life) => topic is :life and life == place.life
+    :danger(danger) => topic is :danger and danger == place.danger
+    :water(has_spring) => topic is :water and has_spring == place.has_spring
+  }
+}
+
 // Returns what the crew says when it's asked, or none if it doesn't notice such things.
 pub fn World.answer(self, sighting: Size, topic: Topic) -> Detail? {
   spec told = @sightings[sighting]
   claim (result is not none) == notices(told.crew, topic)
   claim if result is some(detail) { detail == @coast.places[told.place].detail(topic) }
+  claim if result is some(detail) { @is_true(sighting, topic, detail) }
 
   if notices(@sightings[sighting].crew, topic) { @place_of(sighting).detail(topic) } else { none }
 }
