@@ -167,7 +167,17 @@ pub fn Entry.title(self, world: World) -> Text { world.label(@sightings[0]) }
 
 pub data Warning { danger: Danger, sighting: Size }
 
+pub spec fn Note.gives(self, warning: Warning) -> Bool {
+  @sighting == warning.sighting and @detail is :danger(some(danger)) and danger == warning.danger
+}
+
+pub spec fn Entry.gives(self, warning: Warning) -> Bool {
+  any note in @notes { note.gives(warning) }
+}
+
 pub fn Entry.warnings(self) -> List<Warning> {
+  claim every warning: Warning { result.has(warning) == @gives(warning) }
+
   @notes.filter_map(note => {
     if note.detail is :danger(some(danger)) {
       Warning { danger, sighting: note.sighting }
@@ -179,5 +189,10 @@ pub fn Entry.warnings(self) -> List<Warning> {
 
 // Returns a sighting by which the entry promises water.
 pub fn Entry.spring(self) -> Size? {
+  claim (result is not none) == any note in @notes { note.detail is :water(true) }
+  claim if result is some(at) {
+    any note in @notes { note.sighting == at and note.detail is :water(true) }
+  }
+
   @notes.first_where(note => note.detail is :water(true))?.sighting
 }

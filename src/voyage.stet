@@ -1,4 +1,6 @@
 // Sails a guide against the real shore.
+part voyage_terms
+
 import ./coast { Danger }
 import ./guide { Entry, Warning }
 import ./world { World }
@@ -34,9 +36,32 @@ pub type Outcome = turned_back(place: Size) | battered | unharmed | faultless
 pub data Voyage { log: List<Happening>, outcome: Outcome }
 
 pub fn sail(world: World, entries: [Entry]) -> Voyage {
+  spec far_end = world.coast.places.size - 1
+
+  // The ship turns back at the fourth mishap, unless it has arrived, and sees nothing beyond.
+  claim every each in result.log { each.place <= result.reached(world) }
+  claim harms_before(result.log, result.reached(world)) < 4
+  claim if result.outcome is :turned_back(place) {
+    place < far_end and harms_before(result.log, place + 1) >= 4
+  }
+
+  // It's called unharmed just when it is.
+  claim (result.outcome is :unharmed | :faultless)
+    == every each in result.log { not each.event.is_harm() }
+
+  // The crew go thirsty at the end of each half of the way that had no water, and nowhere else.
+  claim every place in 0..=result.reached(world) {
+    has_thirsted(result.log, place) == goes_dry(world, result.log, place)
+  }
+
   var log = List<Happening>(), has_water = false
   last = world.coast.places.size - 1
-  for place in 0..=last {
+  for place in 0..world.coast.places.size {
+    invariant every each in log { each.place < place }
+    invariant harms_before(log, min(place, last)) < 4
+    invariant if place <= last { has_water == has_watered(world, log, place) }
+    invariant every passed in 0..place { has_thirsted(log, passed) == goes_dry(world, log, passed) }
+
     var events = pass(world, entries, place)
 
     // The casks have to be filled once on each side of the cape.
@@ -46,7 +71,20 @@ pub fn sail(world: World, entries: [Entry]) -> Voyage {
       has_water = false
     }
 
-    for event in events { log.push(Happening { place, event }) }
+    spec before = log
+    spec here = events.map(event => Happening { place, event })
+    log.append(events.map(event => Happening { place, event }))
+    prove log == before + here
+    prove harms_before(log, place) == harms_before(before, place)
+    prove harms_before(log, place + 1) == log.count(each => each.event.is_mishap())
+    prove has_watered(world, log, place)
+      == (has_watered(world, before, place) or any event in events { event is :watered(_) })
+    prove has_thirsted(log, place) == any event in events { event is :thirsted }
+    prove every passed in 0..place {
+      has_watered(world, log, passed) == has_watered(world, before, passed)
+    }
+
+    prove every passed in 0..place { has_thirsted(log, passed) == has_thirsted(before, passed) }
     if place < last and log.count(each => each.event.is_mishap()) >= mishap_limit {
       return Voyage { log, outcome: :turned_back(place) }
     }
@@ -64,6 +102,8 @@ pub fn sail(world: World, entries: [Entry]) -> Voyage {
 }
 
 fn pass(world: World, entries: [Entry], place: Size) -> List<Event> {
+  claim every event in result { event is not :thirsted }
+
   real = world.coast.places[place]
   about_here =
     entries.filter(entry => entry.sightings.any(at => world.sightings[at].place == place))

@@ -123,6 +123,11 @@ pub fn World.label(self, sighting: Size) -> Text { @sightings[sighting].label() 
 
 pub fn World.place_of(self, sighting: Size) -> Place { @coast.places[@sightings[sighting].place] }
 
+// Whether the story is really about this place.
+pub spec fn World.is_at(self, sighting: Size, place: Int) -> Bool {
+  sighting < @sightings.size and @sightings[sighting].place == place
+}
+
 // Whether this is the right answer on the topic, for the place that the story is really about.
 pub spec fn World.is_true(self, sighting: Size, topic: Topic, detail: Detail) -> Bool {
   if sighting >= @sightings.size or @sightings[sighting].place >= @coast.places.size {
