@@ -2,7 +2,7 @@
 part voyage_terms
 
 import ./coast { Danger }
-import ./guide { Entry, Warning }
+import ./guide { Entry, Warning, is_faithful }
 import ./world { World }
 
 // The captain turns back at this many mishaps.
@@ -36,13 +36,17 @@ pub type Outcome = turned_back(place: Size) | battered | unharmed | faultless
 pub data Voyage { log: List<Happening>, outcome: Outcome }
 
 pub fn sail(world: World, entries: [Entry]) -> Voyage {
-  spec far_end = world.coast.places.size - 1
+  proved require is_faithful(world, entries)
+
+  // All that's reported is true, and no danger that was passed is left out.
+  claim every each in result.log { is_true(world, entries, each.place, each.event) }
+  claim every place in 0..=result.reached(world) { covers(world, entries, result.log, place) }
 
   // The ship turns back at the fourth mishap, unless it has arrived, and sees nothing beyond.
   claim every each in result.log { each.place <= result.reached(world) }
   claim harms_before(result.log, result.reached(world)) < 4
   claim if result.outcome is :turned_back(place) {
-    place < far_end and harms_before(result.log, place + 1) >= 4
+    place < world.coast.places.size - 1 and harms_before(result.log, place + 1) >= 4
   }
 
   // It's called unharmed just when it is.
@@ -58,6 +62,8 @@ pub fn sail(world: World, entries: [Entry]) -> Voyage {
   last = world.coast.places.size - 1
   for place in 0..world.coast.places.size {
     invariant every each in log { each.place < place }
+    invariant every each in log { is_true(world, entries, each.place, each.event) }
+    invariant every passed in 0..place { covers(world, entries, log, passed) }
     invariant harms_before(log, min(place, last)) < 4
     invariant if place <= last { has_water == has_watered(world, log, place) }
     invariant every passed in 0..place { has_thirsted(log, passed) == goes_dry(world, log, passed) }
@@ -75,6 +81,11 @@ pub fn sail(world: World, entries: [Entry]) -> Voyage {
     spec here = events.map(event => Happening { place, event })
     log.append(events.map(event => Happening { place, event }))
     prove log == before + here
+    prove every event in events {
+      any each in log { each.place == place and each.event == event }
+    }
+
+    prove covers(world, entries, log, place)
     prove harms_before(log, place) == harms_before(before, place)
     prove harms_before(log, place + 1) == log.count(each => each.event.is_mishap())
     prove has_watered(world, log, place)
@@ -102,29 +113,120 @@ pub fn sail(world: World, entries: [Entry]) -> Voyage {
 }
 
 fn pass(world: World, entries: [Entry], place: Size) -> List<Event> {
-  claim every event in result { event is not :thirsted }
+  proved require is_faithful(world, entries)
+
+  claim every event in result {
+    event is not :thirsted and is_true(world, entries, place, event)
+  }
+
+  claim if world.coast.places[place].danger is not none {
+    any event in result { event.meets_danger() }
+  }
+
+  claim if world.coast.places[place].has_spring and promises_water(world, entries, place) {
+    any event in result { event is :watered(_) }
+  }
 
   real = world.coast.places[place]
-  about_here =
-    entries.filter(entry => entry.sightings.any(at => world.sightings[at].place == place))
+  about_here = entries_about(world, entries, place)
+  recognized = recognized_at(world, about_here, place)
+  prove every entry in recognized { entries.has(entry) and identifies(world, entry, place) }
+  prove every entry in entries {
+    if identifies(world, entry, place) { is_about(world, entry, place) and recognized.has(entry) }
+  }
 
-  // A stranger knows a place only by its landmark, and then does all that its entry says.
-  recognized = about_here.filter(entry => {
+  var events = List<Event>()
+  heeded = warnings_in(recognized)
+  due = warnings_in(about_here).filter(warning => world.sightings[warning.sighting].place == place)
+  prove every warning: Warning {
+    heeded.has(warning) == is_heeded(world, entries, place, warning)
+  }
+
+  prove every warning in due {
+    world.is_at(warning.sighting, place) and any entry in entries { entry.gives(warning) }
+  }
+
+  prove every entry in entries {
+    every warning: Warning {
+      if entry.gives(warning) and world.is_at(warning.sighting, place) {
+        about_here.has(entry) and due.has(warning)
+      }
+    }
+  }
+
+  prove every warning in due { real.danger == warning.danger }
+  if meet(real.danger, heeded, due) is some(event) {
+    prove is_true(world, entries, place, event)
+    events.push(event)
+  }
+
+  spring = first_spring(recognized)
+  prove (spring is not none) == promises_water(world, entries, place)
+  if spring is some(promised) {
+    events.push(if real.has_spring { :watered(promised) } else { :found_dry(promised) })
+  }
+
+  prove every event in events {
+    event is not :thirsted and is_true(world, entries, place, event)
+  }
+
+  prove if real.danger is not none { events.size > 0 and events[0].meets_danger() }
+  prove if real.has_spring and promises_water(world, entries, place) {
+    events.size > 0 and events[events.size - 1] is :watered(_)
+  }
+
+  found = faults(world, about_here, place)
+  prove every event in found {
+    event is not :thirsted and is_true(world, entries, place, event)
+  }
+
+  events + found
+}
+
+fn entries_about(world: World, entries: [Entry], place: Size) -> List<Entry> {
+  claim identical(result, entries.filter(entry => is_about(world, entry, place)))
+
+  entries.filter(entry => entry.sightings.any(at => world.sightings[at].place == place))
+}
+
+// A stranger knows a place only by its landmark, and then does all that its entry says.
+fn recognized_at(world: World, entries: [Entry], place: Size) -> List<Entry> {
+  claim identical(result, entries.filter(entry => identifies(world, entry, place)))
+
+  entries.filter(entry => {
     entry.notes.any(
       note => note.topic == :landmark and world.sightings[note.sighting].place == place
     )
   })
+}
 
-  var events = List<Event>()
-  heeded = recognized.flat_map(entry => entry.warnings())
-  printed = about_here.flat_map(entry => entry.warnings())
-  due = printed.filter(warning => world.sightings[warning.sighting].place == place)
-  if meet(real.danger, heeded, due) is some(event) { events.push(event) }
-  if recognized.filter_map(entry => entry.spring()).first() is some(promised) {
-    events.push(if real.has_spring { :watered(promised) } else { :found_dry(promised) })
+fn warnings_in(entries: [Entry]) -> List<Warning> {
+  claim every warning: Warning {
+    result.has(warning) == any entry in entries { entry.gives(warning) }
   }
 
-  events + faults(world, about_here, place)
+  var warnings = List<Warning>()
+  for done, entry in entries {
+    invariant every warning: Warning {
+      warnings.has(warning) == any each in entries[..done] { each.gives(warning) }
+    }
+
+    warnings.append(entry.warnings())
+  }
+
+  warnings
+}
+
+fn first_spring(entries: [Entry]) -> Size? {
+  claim (result is not none) == any entry in entries {
+    any note in entry.notes { note.detail is :water(true) }
+  }
+
+  for entry in entries {
+    if entry.spring() is some(promised) { return promised }
+  }
+
+  none
 }
 
 // What comes of passing a place. `heeded` are the warnings that the captain took to be about it,
@@ -146,8 +248,13 @@ fn meet(real: Danger?, heeded: [Warning], due: [Warning]) -> Event? {
 
 // The captain also checks the guide's names against the shore.
 fn faults(world: World, about_here: [Entry], place: Size) -> List<Event> {
+  claim every event in result { is_fault(world, about_here, place, event) }
+
   var events = List<Event>(), names = List<Size>()
-  for entry in about_here {
+  for done, entry in about_here {
+    invariant names.size == done and every name in names { world.is_at(name, place) }
+    invariant every event in events { is_fault(world, about_here, place, event) }
+
     here = entry.sightings.first_where(at => world.sightings[at].place == place)
       else panic("each of these entries is about this place")
     names.push(here)

@@ -32,3 +32,91 @@ spec fn goes_dry(world: World, log: [Happening], place: Int) -> Bool {
   (place == world.coast.cape or place == world.coast.places.size - 1)
     and not has_watered(world, log, place)
 }
+
+spec fn is_about(world: World, entry: Entry, place: Int) -> Bool {
+  any at in entry.sightings { world.is_at(at, place) }
+}
+
+// Whether the entry gives this place's landmark.
+spec fn identifies(world: World, entry: Entry, place: Int) -> Bool {
+  any note in entry.notes {
+    note.topic is :landmark and world.is_at(note.sighting, place)
+  }
+}
+
+spec fn is_heeded(world: World, entries: [Entry], place: Int, warning: Warning) -> Bool {
+  any entry in entries { identifies(world, entry, place) and entry.gives(warning) }
+}
+
+spec fn has_warning(world: World, entries: [Entry], place: Int) -> Bool {
+  any warning: Warning { is_heeded(world, entries, place, warning) }
+}
+
+spec fn promises_water(world: World, entries: [Entry], place: Int) -> Bool {
+  any entry in entries {
+    identifies(world, entry, place) and any note in entry.notes { note.detail is :water(true) }
+  }
+}
+
+// Whether a report is true, both of the real place and of the guide.
+spec fn is_true(world: World, entries: [Entry], place: Size, event: Event) -> Bool {
+  real = world.coast.places.get(place) else return false
+  match event {
+    :warned(warning) => real.danger == warning.danger
+      and is_heeded(world, entries, place, warning)
+      and every other: Warning {
+        if is_heeded(world, entries, place, other) { other.danger == warning.danger }
+      }
+    :misled(danger, warning) => real.danger == danger
+      and warning.danger != danger
+      and is_heeded(world, entries, place, warning)
+    :unrecognized(warning) => real.danger == warning.danger
+      and world.is_at(warning.sighting, place)
+      and (any entry in entries { entry.gives(warning) })
+      and not has_warning(world, entries, place)
+    :unwarned(danger) => real.danger == danger
+      and not has_warning(world, entries, place)
+      and every entry in entries {
+        every warning: Warning {
+          if entry.gives(warning) { not world.is_at(warning.sighting, place) }
+        }
+      }
+    :false_alarm(warning) => real.danger is none and is_heeded(world, entries, place, warning)
+    :watered(_) => real.has_spring and promises_water(world, entries, place)
+    :found_dry(_) => not real.has_spring and promises_water(world, entries, place)
+    :muddled(here, elsewhere) => world.is_at(here, place)
+      and not world.is_at(elsewhere, place)
+      and any entry in entries { entry.sightings.has(here) and entry.sightings.has(elsewhere) }
+    :repeated(here, times) => world.is_at(here, place)
+      and times > 1
+      and times == entries.count(entry => is_about(world, entry, place))
+    // This depends on the places before, so `sail` has a claim of its own for it.
+    :thirsted => true
+  }
+}
+
+spec fn Event.meets_danger(self) -> Bool {
+  self is :warned(_) | :misled(_, _) | :unrecognized(_) | :unwarned(_)
+}
+
+// Whether the log leaves out no danger at this place, and no spring that the guide led the ship to.
+spec fn covers(world: World, entries: [Entry], log: [Happening], place: Int) -> Bool {
+  real = world.coast.places.get(place) else return false
+  (if real.danger is not none {
+    any each in log { each.place == place and each.event.meets_danger() }
+  })
+    and if real.has_spring and promises_water(world, entries, place) {
+      any each in log { each.place == place and each.event is :watered(_) }
+    }
+}
+
+// `about_here` are all the entries that have a story of the place.
+spec fn is_fault(world: World, about_here: [Entry], place: Int, event: Event) -> Bool {
+  match event {
+    :muddled(here, elsewhere) => world.is_at(here, place)
+      and not world.is_at(elsewhere, place)
+      and any entry in about_here { entry.sightings.has(here) and entry.sightings.has(elsewhere) }
+    :repeated(here, times) => world.is_at(here, place) and times > 1 and times == about_here.size
+    else => false
+  }
+}
