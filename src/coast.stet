@@ -93,13 +93,19 @@ const great_prominence = 100
 
 // The dangers and springs are added later, once it's known who saw what.
 pub fn generate(edit rng: Rng) -> Coast {
+  claim result.places.size == place_count and result.cape < 16
+
   // Each third of the coast has one great headland, and the middle one is the cape.
   great_reaches = [rng.between(0, 1), rng.between(2, 3), rng.between(4, 5)]
   var places = List<Place>(), leagues = 0, cape = 0
   for reach in 0..reach_count {
+    invariant places.size == 4 * reach and cape < 16
+
     var kinds = Kind.all.list()
     rng.shuffle(edit kinds)
-    for kind in kinds {
+    for at, kind in kinds {
+      invariant places.size == 4 * reach + at and cape < 16
+
       is_great = kind is :headland and great_reaches.has(reach)
       if is_great and reach == great_reaches[1] { cape = places.size }
       prominence = if is_great { great_prominence } else { rng.between(1, max_ordinary_prominence) }

@@ -53,6 +53,13 @@ pub fn sail(world: World, entries: [Entry]) -> Voyage {
   claim (result.outcome is :unharmed | :faultless)
     == every each in result.log { not each.event.is_harm() }
 
+  // It's called faultless just when there's nothing else to report. If the ship arrives, that
+  // includes each entry that has two places in it.
+  claim (result.outcome is :faultless) == every each in result.log { each.event.is_welcome() }
+  claim if result.outcome is :faultless {
+    every entry in entries { is_one_place(world, entry) }
+  }
+
   // The crew go thirsty at the end of each half of the way that had no water, and nowhere else.
   claim every place in 0..=result.reached(world) {
     has_thirsted(result.log, place) == goes_dry(world, result.log, place)
@@ -62,6 +69,10 @@ pub fn sail(world: World, entries: [Entry]) -> Voyage {
   last = world.coast.places.size - 1
   for place in 0..world.coast.places.size {
     invariant every each in log { each.place < place }
+    invariant (any each in log { each.event is :muddled(_, _) }) or every entry in entries {
+      if main_place(world, entry) is some(main) and main < place { is_one_place(world, entry) }
+    }
+
     invariant every each in log { is_true(world, entries, each.place, each.event) }
     invariant every passed in 0..place { covers(world, entries, log, passed) }
     invariant harms_before(log, min(place, last)) < 4
@@ -101,6 +112,10 @@ pub fn sail(world: World, entries: [Entry]) -> Voyage {
     }
   }
 
+  prove every entry in entries {
+    if main_place(world, entry) is some(main) { main <= last } else { entry.sightings.is_empty() }
+  }
+
   outcome: Outcome = if log.any(each => each.event.is_mishap()) {
     :battered
   } else if log.all(each => each.event is :warned(_) | :watered(_)) {
@@ -110,6 +125,57 @@ pub fn sail(world: World, entries: [Entry]) -> Voyage {
   }
 
   Voyage { log, outcome }
+}
+
+// A right guide gets the ship through, and no other is ever called perfect.
+pub proof fn is_faultless_just_when_right(world: World, entries: [Entry]) {
+  require is_faithful(world, entries)
+
+  claim if sail(world, entries) returns voyage {
+    (voyage.outcome is :faultless) == is_right(world, entries)
+  }
+
+  if sail(world, entries) returns voyage {
+    if is_right(world, entries) {
+      prove every each in voyage.log { each.event.is_welcome() } by {
+        if each.event is :thirsted {
+          prove has_thirsted(voyage.log, each.place)
+          prove goes_dry(world, voyage.log, each.place)
+          prove leads_to_water(world, entries, each.place)
+          prove has_watered(world, voyage.log, each.place)
+        } else {
+          right_guide_is_welcome(world, entries, each.place, each.event)
+        }
+      }
+    } else if voyage.outcome is :faultless {
+      prove every place in 0..world.coast.places.size { is_right_at(world, entries, place) } by {
+        prove covers(world, entries, voyage.log, place)
+      }
+
+      prove not has_thirsted(voyage.log, world.coast.cape)
+      prove has_watered(world, voyage.log, world.coast.cape)
+      prove leads_to_water(world, entries, world.coast.cape)
+      prove not has_thirsted(voyage.log, world.coast.places.size - 1)
+      prove has_watered(world, voyage.log, world.coast.places.size - 1)
+      prove leads_to_water(world, entries, world.coast.places.size - 1)
+    }
+  }
+}
+
+proof fn right_guide_is_welcome(world: World, entries: [Entry], place: Size, event: Event) {
+  require is_faithful(world, entries), is_right(world, entries)
+  require is_true(world, entries, place, event), event is not :thirsted
+
+  claim event.is_welcome()
+
+  prove is_right_at(world, entries, place)
+  prove every entry in entries {
+    if identifies(world, entry, place) {
+      every note in entry.notes { world.is_at(note.sighting, place) }
+    }
+  }
+
+  prove event.is_welcome() by { cases event }
 }
 
 fn pass(world: World, entries: [Entry], place: Size) -> List<Event> {
@@ -125,6 +191,14 @@ fn pass(world: World, entries: [Entry], place: Size) -> List<Event> {
 
   claim if world.coast.places[place].has_spring and promises_water(world, entries, place) {
     any event in result { event is :watered(_) }
+  }
+
+  claim if entries.count(entry => is_about(world, entry, place)) > 1 {
+    any event in result { event is :repeated(_, _) }
+  }
+
+  claim (any event in result { event is :muddled(_, _) }) or every entry in entries {
+    if main_place(world, entry) == place { is_one_place(world, entry) }
   }
 
   real = world.coast.places[place]
@@ -180,6 +254,11 @@ fn pass(world: World, entries: [Entry], place: Size) -> List<Event> {
     event is not :thirsted and is_true(world, entries, place, event)
   }
 
+  prove every entry in entries {
+    if main_place(world, entry) == place { about_here.has(entry) }
+  }
+
+  prove every event in found { (events + found).has(event) }
   events + found
 }
 
@@ -249,19 +328,29 @@ fn meet(real: Danger?, heeded: [Warning], due: [Warning]) -> Event? {
 // The captain also checks the guide's names against the shore.
 fn faults(world: World, about_here: [Entry], place: Size) -> List<Event> {
   claim every event in result { is_fault(world, about_here, place, event) }
+  claim if about_here.size > 1 {
+    any event in result { event is :repeated(_, _) }
+  }
+
+  claim (any event in result { event is :muddled(_, _) }) or every entry in about_here {
+    if main_place(world, entry) == place { is_one_place(world, entry) }
+  }
 
   var events = List<Event>(), names = List<Size>()
   for done, entry in about_here {
     invariant names.size == done and every name in names { world.is_at(name, place) }
     invariant every event in events { is_fault(world, about_here, place, event) }
+    invariant (any event in events { event is :muddled(_, _) })
+      or every each in about_here[..done] {
+        if main_place(world, each) == place { is_one_place(world, each) }
+      }
 
     here = entry.sightings.first_where(at => world.sightings[at].place == place)
       else panic("each of these entries is about this place")
     names.push(here)
 
     // A muddle is reported once, at the place that most of the entry is about.
-    places = entry.sightings.map(at => world.sightings[at].place)
-    if places.max_by(each => places.count(other => other == each)) != place { continue }
+    if main_place(world, entry) != place { continue }
     if entry.sightings.first_where(at => world.sightings[at].place != place) is some(elsewhere) {
       events.push(:muddled(here, elsewhere))
     }
@@ -269,4 +358,18 @@ fn faults(world: World, about_here: [Entry], place: Size) -> List<Event> {
 
   if names.size > 1 and names.min() is some(here) { events.push(:repeated(here, names.size)) }
   events
+}
+
+fn main_place(world: World, entry: Entry) -> Size? {
+  require every at in entry.sightings { at < world.sightings.size }
+
+  claim never panics
+  claim if result is some(place) {
+    is_about(world, entry, place)
+  } else {
+    entry.sightings.is_empty()
+  }
+
+  places = entry.sightings.map(at => world.sightings[at].place)
+  places.max_by(each => places.count(other => other == each))
 }

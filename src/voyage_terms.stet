@@ -99,12 +99,15 @@ spec fn Event.meets_danger(self) -> Bool {
   self is :warned(_) | :misled(_, _) | :unrecognized(_) | :unwarned(_)
 }
 
-// Whether the log leaves out no danger at this place, and no spring that the guide led the ship to.
+// Whether the log has this place's danger, any spring that the guide led to, and any repeat of it.
 spec fn covers(world: World, entries: [Entry], log: [Happening], place: Int) -> Bool {
   real = world.coast.places.get(place) else return false
   (if real.danger is not none {
     any each in log { each.place == place and each.event.meets_danger() }
   })
+    and (if entries.count(entry => is_about(world, entry, place)) > 1 {
+      any each in log { each.place == place and each.event is :repeated(_, _) }
+    })
     and if real.has_spring and promises_water(world, entries, place) {
       any each in log { each.place == place and each.event is :watered(_) }
     }
@@ -119,4 +122,39 @@ spec fn is_fault(world: World, about_here: [Entry], place: Int, event: Event) ->
     :repeated(here, times) => world.is_at(here, place) and times > 1 and times == about_here.size
     else => false
   }
+}
+
+spec fn is_one_place(world: World, entry: Entry) -> Bool {
+  every a in entry.sightings {
+    every b in entry.sightings {
+      a < world.sightings.size and world.is_at(b, world.sightings[a].place)
+    }
+  }
+}
+
+// Whether the guide has this place in one entry at most, and warns of its danger by its landmark.
+spec fn is_right_at(world: World, entries: [Entry], place: Int) -> Bool {
+  real = world.coast.places.get(place) else return false
+  entries.count(entry => is_about(world, entry, place)) <= 1
+    and if real.danger is not none { has_warning(world, entries, place) }
+}
+
+spec fn Event.is_welcome(self) -> Bool { self is :warned(_) | :watered(_) }
+
+// Whether the guide leads a ship to a real spring on this place's side of the cape.
+spec fn leads_to_water(world: World, entries: [Entry], place: Int) -> Bool {
+  any at, real in world.coast.places {
+    real.has_spring
+      and promises_water(world, entries, at)
+      and (at <= world.coast.cape) == (place <= world.coast.cape)
+  }
+}
+
+// A right guide has no two places as one and no place twice, warns of every danger, and leads to
+// water on both sides of the cape.
+spec fn is_right(world: World, entries: [Entry]) -> Bool {
+  (every entry in entries { is_one_place(world, entry) })
+    and (every place in 0..world.coast.places.size { is_right_at(world, entries, place) })
+    and leads_to_water(world, entries, world.coast.cape)
+    and leads_to_water(world, entries, world.coast.places.size - 1)
 }

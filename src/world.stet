@@ -14,6 +14,9 @@ pub data Sighting {
 
 pub type World { pub readonly coast: Coast, pub readonly sightings: List<Sighting> }
   claim is_truthful(@sightings)
+  // Every story is of a real place, and there's some coast beyond the cape.
+  claim every sighting in @sightings { sighting.place < @coast.places.size }
+  claim @coast.cape < @coast.places.size - 1
 
 // Sailors describe only places that they passed, and in their true order.
 pub spec fn is_truthful(sightings: [Sighting]) -> Bool {
@@ -58,6 +61,8 @@ fn chartable(sightings: [Sighting], topic: Topic) -> List<Int> {
 }
 
 fn add_dangers(edit rng: Rng, edit shore: Coast, sightings: [Sighting]) {
+  claim shore.cape == old shore.cape and shore.places.size == old shore.places.size
+
   others = chartable(sightings, :danger).filter(at => at != shore.cape)
   var dangers = Danger.all.list()
   rng.shuffle(edit dangers)
@@ -67,6 +72,8 @@ fn add_dangers(edit rng: Rng, edit shore: Coast, sightings: [Sighting]) {
 }
 
 fn add_springs(edit rng: Rng, edit shore: Coast, sightings: [Sighting]) {
+  claim shore.cape == old shore.cape and shore.places.size == old shore.places.size
+
   known = chartable(sightings, :water)
   before = rng.sample(known.filter(at => at < shore.cape), springs_on_each_side)
   beyond = rng.sample(known.filter(at => at > shore.cape), springs_on_each_side)
