@@ -1,5 +1,5 @@
 // The player's work on the chart: declaring and undoing, and the words for what came of it.
-import ./chart { Chart, Identification, Refusal }
+import ./chart { Chart, Identification, Refusal, fits }
 import ./prose { labeled, paragraph }
 import ./world { World }
 
@@ -10,7 +10,26 @@ pub type Desk {
   lines: List<List<Identification>> = [],
 }
 
+// Whether the chart has the world's stories, each under the crew that told it.
+pub spec fn is_chart_of(world: World, chart: Chart) -> Bool {
+  chart.tellers.size == world.sightings.size
+    and every at, sighting in world.sightings { chart.tellers[at] == Int(sighting.crew) }
+}
+
+// The real coast fits any chart whose identifications are true. So, by the claims of `declare`, a
+// player who has made no mistake is never refused a true identification.
+pub proof fn the_real_coast_fits(world: World, chart: Chart) {
+  require is_chart_of(world, chart)
+  require every pair in chart.identifications {
+    world.sightings[pair.first].place == world.sightings[pair.second].place
+  }
+
+  claim fits(chart.tellers, chart.identifications, world.sightings.map(each => Int(each.place)))
+}
+
 pub fn Desk.new(world: World) -> Desk {
+  claim is_chart_of(world, result.chart) and result.chart.identifications.is_empty()
+
   Desk { chart: Chart.new(world.sightings.map(sighting => Int(sighting.crew))) }
 }
 
@@ -18,19 +37,74 @@ fn pair_text(world: World, first: Size, second: Size) -> Text {
   "{world.label(first)} and {world.label(second)}"
 }
 
+spec fn extends(chart: Chart, before: Chart, first: Size, others: [Size]) -> Bool {
+  before.identifications.is_prefix_of(chart.identifications)
+    and every at in before.identifications.size..chart.identifications.size {
+      chart.identifications[at].first == first and others.has(chart.identifications[at].second)
+    }
+}
+
+// Whether the chart and the line are both true of a coast with these positions.
+spec fn allows(chart: Chart, first: Size, others: [Size], positions: [Int]) -> Bool {
+  fits(chart.tellers, chart.identifications, positions) and every other in others {
+    first < positions.size and other < positions.size and positions[other] == positions[first]
+  }
+}
+
+spec fn has_all(chart: Chart, first: Size, others: [Size]) -> Bool {
+  every other in others { chart.must_be_same(first, other) }
+}
+
 // Identifies the first place with each of the others. If one is refused, they all are.
 pub fn Desk.declare(edit self, world: World, first: Size, others: [Size]) -> Text {
+  spec before = old @chart
+  claim @chart.tellers == before.tellers
+
+  // Nothing is taken off the chart, and nothing is added that the line didn't say.
+  claim extends(@chart, before, first, others)
+
+  // The whole line is accepted if it could be true on some coast, and otherwise nothing changes.
+  claim every positions: [Int] {
+    if allows(before, first, others, positions) { has_all(@chart, first, others) }
+  }
+
+  claim has_all(@chart, first, others) or @chart.identifications == before.identifications
+
   var draft = @chart, text = ""
-  for other in others {
+  for done, other in others {
+    invariant draft.tellers == before.tellers and extends(draft, before, first, others)
+    invariant has_all(draft, first, others[..done])
+
+    prove every positions: [Int] {
+      if allows(before, first, others, positions) {
+        fits(draft.tellers, draft.identifications, positions)
+      }
+    }
+
+    spec earlier = draft
     pair = pair_text(world, first, other)
     draft.identify(first, other) catch refusal {
       match refusal {
-        :out_of_order(trail) =>
+        :out_of_order(trail) => {
+          prove every positions: [Int] { not allows(before, first, others, positions) } by {
+            if allows(before, first, others, positions) {
+              chart.trails_keep_order(draft, trail, trail[0], trail[trail.size - 1], positions)
+            }
+          }
+
           return paragraph("Refused: {pair} can't be one place.") + reason(world, trail)
+        }
         :already_same => text.add(paragraph("You already have {pair} as one place."))
       }
 
       continue
+    }
+
+    prove every positions: [Int] {
+      if fits(draft.tellers, draft.identifications, positions) {
+        fits(earlier.tellers, earlier.identifications, positions)
+          and positions[first] == positions[other]
+      }
     }
 
     text.add(paragraph("Noted: {pair} are one place."))
@@ -59,9 +133,26 @@ fn reason(world: World, trail: [Size]) -> Text {
   text + "That would put one place both before and after the other. Nothing is changed.\n"
 }
 
+spec fn is_named(pair: Identification, places: [Size]) -> Bool {
+  if places.size == 1 {
+    places.has(pair.first) or places.has(pair.second)
+  } else {
+    places.has(pair.first) and places.has(pair.second)
+  }
+}
+
 // With no places, undoes the latest line that still stands. With one, undoes each identification
 // that names it, and with more, each that's between two of them.
 pub fn Desk.undo(edit self, world: World, places: [Size]) -> Text {
+  claim @chart.tellers == old @chart.tellers
+  claim every pair in @chart.identifications { (old @chart).identifications.has(pair) }
+  claim if places.size > 0 {
+    every pair in (old @chart).identifications {
+      @chart.identifications.has(pair) == not is_named(pair, places)
+    }
+  }
+
+  spec before = @chart.identifications
   pairs = @chart.identifications
   chosen: List<Identification> = match places {
     [] => copy (@lines.last() else return "There's nothing to undo.\n")
@@ -74,10 +165,26 @@ pub fn Desk.undo(edit self, world: World, places: [Size]) -> Text {
   }
 
   var text = ""
-  for pair in chosen {
+  prove if places.size > 0 { chosen == before.filter(pair => is_named(pair, places)) }
+  for done, pair in chosen {
+    invariant @chart.tellers == old @chart.tellers
+    invariant every each: Identification {
+      @chart.identifications.count_of(each) == before.count_of(each) - chosen[..done].count_of(each)
+    }
+
     at = @chart.identifications.find(pair) else panic("what was chosen is on the chart, once each")
     undone = @chart.undo(at)
     text.add(paragraph("Undone: {pair_text(world, undone.first, undone.second)} are apart again."))
+  }
+
+  prove every each: Identification {
+    @chart.identifications.count_of(each) == before.count_of(each) - chosen.count_of(each)
+  }
+
+  prove if places.size > 0 {
+    every each in before {
+      chosen.count_of(each) == if is_named(each, places) { before.count_of(each) } else { 0 }
+    }
   }
 
   for edit line in @lines { line.retain(pair => not chosen.has(pair)) }

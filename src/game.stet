@@ -2,7 +2,7 @@
 import ./coast { Topic, far_port, home_port }
 import ./commands { Command, Mistake }
 import ./crews { Crew }
-import ./desk { Desk }
+import ./desk { Desk, is_chart_of }
 import ./guide { Entry }
 import ./interviews
 import ./letters
@@ -21,6 +21,8 @@ pub type Game {
   latest_letters: Text = "No captain has sailed yet. Try: send\n",
   pub readonly is_over: Bool = false,
 }
+  // So what's proved of the chart's order is about the order in which the crews really told it.
+  claim is_chart_of(@world, @desk.chart)
 
 pub fn Game.new(seed: Int) -> Game {
   generated = world.generate(seed)
@@ -80,6 +82,9 @@ fn Game.entries(self) -> List<Entry> { guide.compose(@world, @desk.chart, @noteb
 
 // Returns whole lines, or nothing for a blank line.
 pub fn Game.respond(edit self, line: Str) -> Text {
+  // No line changes the coast or an account, so an undo has nothing there to restore.
+  claim identical(@world, old @world)
+
   command = commands.parse(line, @world.sightings[..@known()]) catch mistake {
     return paragraph(mistake.message)
   }
