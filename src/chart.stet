@@ -131,11 +131,14 @@ fn Chart.trails_from(self, start: Size) -> List<List<Size>> {
     }
 
     invariant every at in 0..done { @is_closed(trails, queue[at]) }
+    decreases queue.size - done + trails.count(trail => trail.is_empty())
 
+    spec work = queue.size + trails.count(trail => trail.is_empty())
     from = queue[done]
     for to in 0..@tellers.size {
       invariant trails.size == @tellers.size and trails[start].size > 0
       invariant done < queue.size and queue[done] == from
+      invariant queue.size + trails.count(trail => trail.is_empty()) == work
       invariant every each in queue { each < trails.size and trails[each].size > 0 }
       invariant every each in 0..trails.size {
         if trails[each].size > 0 { @is_trail(trails[each], start, each) and queue.has(each) }
@@ -273,6 +276,17 @@ pub fn Chart.leaders(self) -> List<Size> {
   leaders
 }
 
+spec fn farthest(positions: [Int]) -> Int {
+  claim result >= 0 and every position in positions { -result <= position <= result }
+
+  last = positions.last() else return 0
+  max(farthest(positions[..positions.size - 1]), max(last, -last))
+}
+
+spec fn is_within(positions: [Int], limits: [Int]) -> Bool {
+  positions.size == limits.size and every at, position in positions { position <= limits[at] }
+}
+
 // Takes a guess at each sighting's position along the coast, and moves sightings outward until the
 // positions agree with every account and identification. That always ends, since no trail goes
 // onward and comes back.
@@ -280,9 +294,24 @@ pub fn Chart.lay_out(self, guesses: [Int]) -> List<Int> {
   require guesses.size == @tellers.size
 
   claim fits(@tellers, @identifications, result)
+  claim terminates
+
+  // No sighting is ever moved past where it is on the imagined coast, once that's been shifted to
+  // lie beyond all the guesses.
+  spec imagined = @witness.positions
+  spec shift = farthest(guesses) + farthest(imagined)
+  spec limits = imagined.map(position => position + shift)
+  prove fits(@tellers, @identifications, limits)
 
   var positions = guesses.list()
-  while @misplaced(positions) is some((sighting, least)) { positions[sighting] = least }
+  while @misplaced(positions) is some((sighting, least)) {
+    invariant is_within(positions, limits)
+    decreases limits.sum() - positions.sum()
+
+    prove least <= limits[sighting]
+    positions[sighting] = least
+    prove positions.sum() <= limits.sum()
+  }
 
   positions
 }
@@ -292,6 +321,12 @@ fn Chart.misplaced(self, positions: [Int]) -> (Size, Int)? {
   require positions.size == @tellers.size
 
   claim if result is none { fits(@tellers, @identifications, positions) }
+  claim if result is some((sighting, least)) {
+    sighting < positions.size and positions[sighting] < least and any other in 0..positions.size {
+      (least == positions[other] and @is_identified(sighting, other))
+        or (least == positions[other] + 1 and @is_told_before(other, sighting))
+    }
+  }
 
   for pair in @identifications {
     if positions[pair.first] < positions[pair.second] {

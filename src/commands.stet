@@ -116,14 +116,21 @@ fn topic_named(words: [Text]) -> Topic? {
 fn places_named(words: [Text], sightings: [Sighting]) -> List<Size> {
   var places = List<Size>(), rest = words
   while rest.first() is some(word) {
+    decreases rest.size
+
     if word == "and" or word == "as" {
       rest = rest[1..]
     } else if sightings.find_where(each => each.code().equals_no_case_ascii(word)) is some(at) {
       places.push(at)
       rest = rest[1..]
     } else if sightings.find_where(each => rest.starts_with(words_of(each.name))) is some(at) {
+      name = words_of(sightings[at].name)
+      if name.is_empty() {
+        panic("every name has a word in it, or it would match forever")
+      }
+
       places.push(at)
-      rest = rest[words_of(sightings[at].name).size..]
+      rest = rest[name.size..]
     } else {
       fail Mistake {
         message: "No crew in port has told of \"{word}\". Give a place's code, such as A3, or its full name.",

@@ -85,6 +85,9 @@ pub fn Game.respond(edit self, line: Str) -> Text {
   // No line changes the coast or an account, so an undo has nothing there to restore.
   claim identical(@world, old @world)
 
+  // No line can hang the game.
+  claim terminates
+
   command = commands.parse(line, @world.sightings[..@known()]) catch mistake {
     return paragraph(mistake.message)
   }
