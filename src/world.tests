@@ -1,3 +1,8 @@
+import ./chart { Chart }
+import ./guide
+import ./notebook { Notebook }
+import ./pages
+
 fn World.account_of(self, crew: Crew) -> List<Sighting> { @told_by(crew).map(at => @sightings[at]) }
 
 test "the clipper remembers three headlands, and the fishing boat twenty places" (seed: Int) {
@@ -74,4 +79,34 @@ test "each leg's days are its true leagues at the crew's speed, give or take the
       quarter_days = sighting.quarter_days
     }
   }
+}
+
+// Returns the pages of a player who has asked about the shores, and made some guesses.
+fn pages_of(world: World, guesses: [(u8, u8)]) -> Text {
+  count = world.sightings.size
+  var drawn = Chart.new(world.sightings.map(sighting => Int(sighting.crew)))
+  for (a, b) in guesses {
+    drawn.identify(Int(a) % count, Int(b) % count) catch _ {}
+  }
+
+  var notebook = Notebook.new()
+  for at in 0..count { notebook.note(at, :shore) }
+  entries = guide.compose(world, drawn, notebook, count)
+  pages.chart_page(world, drawn, entries) + pages.guide_page(world, entries)
+}
+
+test "the chart and the guide don't depend on anything that the player wasn't told" (
+  seed: Int,
+  other_seed: Int,
+  guesses: List<(u8, u8)>,
+) {
+  world = generate(seed)
+  var other = generate(other_seed).coast
+  for at, place in world.coast.places {
+    edit changed = other.places[at]
+    changed = Place { ..changed, kind: place.kind, shore: place.shore, leagues: 1000 * (at + 1) }
+  }
+
+  expect pages_of(World { coast: other, sightings: world.sightings }, guesses)
+    == pages_of(world, guesses)
 }
