@@ -37,3 +37,8 @@ test "the ways to ask" {
     message: "Nobody on the Petrel has heard of Donkey Nose.",
   }
 }
+
+test "`same` takes two places or more" {
+  expect read_line(each("same A2 B1", "same A2 as B1", "same A2 and B1")) == :same(1, [20])
+  expect read_line(each("same", "same A2")) fails Mistake { .. }
+}

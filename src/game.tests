@@ -202,3 +202,38 @@ test "giving up shows the real coast, and ends the game" {
   expect game.respond("reveal").contains("   15  headland  Donkey Nose (A2) = Point Pelham (C1)\n")
   expect game.is_over
 }
+
+test "the roll call has the crews in port, and counts the rest" {
+  var game = Game.new(1)
+  expect game.respond("crews") == """
+    In port:
+      A  the Marigold, a fishing boat        remembers 20 places
+      B  the Petrel, a mail clipper          remembers 3 places
+      C  the Diligence, a survey brig        remembers 9 places
+    4 more are at sea. Some will come home each time you send out a captain.
+
+    """
+  expect reply([], "crews").ends_with("salt trader         remembers 6 places\n")
+  expect reply([], "hear G").starts_with("From the Amaranta, Mistress Ilu: ")
+}
+
+test "help has every command, and is the answer to a line with no words" {
+  var game = Game.new(1)
+  verbs = game.respond(each("help", "?")).lines().map(line => line.cut(' ').0)
+  expect verbs.has(
+    each(
+      "crews",
+      "hear",
+      "ask",
+      "same",
+      "undo",
+      "chart",
+      "guide",
+      "send",
+      "letters",
+      "reveal",
+      "quit",
+    )
+  )
+  expect not game.is_over
+}

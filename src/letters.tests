@@ -41,7 +41,8 @@ fn passage(sitting: Sitting, place: Size) -> Passage {
 }
 
 fn Passage.seen(self) -> Text {
-  "{@real.kind.name} with {@real.mark.learned}, {@real.leagues} leagues out"
+  article = if @real.kind is :island { "an" } else { "a" }
+  "{article} {@real.kind.name} with {@real.mark.learned}, {@real.leagues} leagues out"
 }
 
 // Returns each paragraph that would be a true report of the danger here, or of a false alarm.

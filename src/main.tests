@@ -32,3 +32,10 @@ test "a reader that goes away ends the tool with 141" with scenarios {
     expect process.wait_for_exit(1m) == 141
   })
 }
+
+test "without a number, games are on different coasts" with scenarios {
+  with_tool(() => {
+    openings = List.filled_by(3, _ => copy run_command("").stdout)
+    expect Set.of(openings).size > 1
+  })
+}

@@ -114,3 +114,17 @@ test "the letters don't repeat themselves on a good voyage" {
   expect sent.count("the cook's hat") == 1 and sent.count("think me a witch") == 1
   expect sent.contains("We filled our casks at Pudding Nose (A10) and Dumpling Hole (A11), just as")
 }
+
+test "a win ends the game with the cape's seven names" {
+  var player = Player { game: Game.new(1) }
+  for _ in 0..2 { _ = player.game.respond("send") }
+  player.draw_chart(40)
+  expect not player.game.is_over
+  expect unwrapped(player.game.respond("send")).ends_with(
+    "Yours, Captain Hester Lund The guide goes to the printer, after 3 voyages. Its best page is "
+      + "about a headland that you will never see, called Mackerel Nose, Cape Wager, Point Fitzroy, "
+      + "Last Biscuit Head, Squire's Elbow, Saint Petroc's Brow and Kao Kessai. You leave all seven "
+      + "in. THE END (coast 1)"
+  )
+  expect player.game.is_over
+}

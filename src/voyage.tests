@@ -191,3 +191,12 @@ test "a ship whose fourth mishap is at the last place has already arrived" {
   voyage = sailed_without([2, 5, 10], [16, 19])
   expect voyage.log.count(each => each.event.is_mishap()) == 4 and voyage.outcome == :battered
 }
+
+test "an entry with two places in it is reported at the one that most of it is about" {
+  real = world.generate(1)
+  var drawn = blank_chart(real)
+  drawn.identify(1, 20)   // A2 and B1, which are two headlands
+  drawn.identify(20, 24)  // B1 and C2, which are both the second
+  muddles = sailed(real, drawn, Topic.all).log.filter(each => each.event is :muddled(_, _))
+  expect muddles == [Happening { place: place_of_a(5), event: :muddled(20, 1) }]
+}
