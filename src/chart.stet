@@ -265,9 +265,7 @@ pub fn Chart.leaders(self) -> List<Size> {
   }
 
   var leaders: List<Size> = List.filled_by(@tellers.size, sighting => sighting)
-  for at, pair in @identifications {
-    invariant every done in @identifications[..at] { leaders[done.first] == leaders[done.second] }
-
+  for pair in @identifications {
     kept = min(leaders[pair.first], leaders[pair.second])
     dropped = max(leaders[pair.first], leaders[pair.second])
     leaders = leaders.map(leader => if leader == dropped { kept } else { leader })
@@ -301,16 +299,13 @@ pub fn Chart.lay_out(self, guesses: [Int]) -> List<Int> {
   spec imagined = @witness.positions
   spec shift = farthest(guesses) + farthest(imagined)
   spec limits = imagined.map(position => position + shift)
-  prove fits(@tellers, @identifications, limits)
 
   var positions = guesses.list()
   while @misplaced(positions) is some((sighting, least)) {
     invariant is_within(positions, limits)
     decreases limits.sum() - positions.sum()
 
-    prove least <= limits[sighting]
     positions[sighting] = least
-    prove positions.sum() <= limits.sum()
   }
 
   positions

@@ -103,9 +103,7 @@ pub fn generate(edit rng: Rng) -> Coast {
 
     var kinds = Kind.all.list()
     rng.shuffle(edit kinds)
-    for at, kind in kinds {
-      invariant places.size == 4 * reach + at and cape < 16
-
+    for kind in kinds {
       is_great = kind is :headland and great_reaches.has(reach)
       if is_great and reach == great_reaches[1] { cape = places.size }
       prominence = if is_great { great_prominence } else { rng.between(1, max_ordinary_prominence) }

@@ -72,16 +72,8 @@ pub fn Desk.declare(edit self, world: World, first: Size, others: [Size]) -> Tex
 
   var draft = @chart, text = ""
   for done, other in others {
-    invariant draft.tellers == before.tellers and extends(draft, before, first, others)
     invariant has_all(draft, first, others[..done])
 
-    prove every positions: [Int] {
-      if allows(before, first, others, positions) {
-        fits(draft.tellers, draft.identifications, positions)
-      }
-    }
-
-    spec earlier = draft
     pair = pair_text(world, first, other)
     draft.identify(first, other) catch refusal {
       match refusal {
@@ -98,13 +90,6 @@ pub fn Desk.declare(edit self, world: World, first: Size, others: [Size]) -> Tex
       }
 
       continue
-    }
-
-    prove every positions: [Int] {
-      if fits(draft.tellers, draft.identifications, positions) {
-        fits(earlier.tellers, earlier.identifications, positions)
-          and positions[first] == positions[other]
-      }
     }
 
     text.add(paragraph("Noted: {pair} are one place."))
@@ -165,13 +150,7 @@ pub fn Desk.undo(edit self, world: World, places: [Size]) -> Text {
   }
 
   var text = ""
-  prove if places.size > 0 { chosen == before.filter(pair => is_named(pair, places)) }
-  for done, pair in chosen {
-    invariant @chart.tellers == old @chart.tellers
-    invariant every each: Identification {
-      @chart.identifications.count_of(each) == before.count_of(each) - chosen[..done].count_of(each)
-    }
-
+  for pair in chosen {
     at = @chart.identifications.find(pair) else panic("what was chosen is on the chart, once each")
     undone = @chart.undo(at)
     text.add(paragraph("Undone: {pair_text(world, undone.first, undone.second)} are apart again."))

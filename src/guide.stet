@@ -32,14 +32,11 @@ pub fn compose(world: World, chart: Chart, notebook: Notebook, known: Size) -> L
   var entries = List<Entry>()
   for at, sightings in places {
     invariant entries.map(entry => entry.sightings) == places[..at]
-    invariant every entry in entries { are_notes_on(world, notebook, entry.sightings, entry.notes) }
 
     leagues = (positions[sightings[0]] + parts_per_league / 2) / parts_per_league
     entries.push(Entry { leagues, sightings, notes: notes_on(world, notebook, sightings) })
   }
 
-  prove entries.map(entry => entry.sightings) == places
-  prove every at, entry in entries { entry.sightings == places[at] }
   entries
 }
 
@@ -100,14 +97,7 @@ fn places_in_order(chart: Chart, positions: [Int], known: Size) -> List<List<Siz
     any place in places { place.has(at) }
   }
 
-  prove every j in 0..places.size {
-    every i in 0..j { leaders[places[i][0]] != leaders[places[j][0]] }
-  }
-
-  spec unsorted = places
   places.sort_by_int(place => positions[place[0]])
-  prove every place in places { unsorted.has(place) }
-  prove every place in unsorted { places.has(place) }
   prove every j in 0..places.size {
     every i in 0..j { leaders[places[i][0]] != leaders[places[j][0]] }
   }
@@ -149,9 +139,7 @@ fn notes_on(world: World, notebook: Notebook, sightings: [Size]) -> List<Note> {
   claim are_notes_on(world, notebook, sightings, result)
 
   var notes = List<Note>()
-  for done, sighting in sightings {
-    invariant are_notes_on(world, notebook, sightings[..done], notes)
-
+  for sighting in sightings {
     for topic in Topic.all {
       if notebook.detail(world, sighting, topic) is some(detail) {
         notes.push(Note { sighting, topic, detail })

@@ -73,7 +73,6 @@ pub fn sail(world: World, entries: [Entry]) -> Voyage {
       if main_place(world, entry) is some(main) and main < place { is_one_place(world, entry) }
     }
 
-    invariant every each in log { is_true(world, entries, each.place, each.event) }
     invariant every passed in 0..place { covers(world, entries, log, passed) }
     invariant harms_before(log, min(place, last)) < 4
     invariant if place <= last { has_water == has_watered(world, log, place) }
@@ -89,16 +88,13 @@ pub fn sail(world: World, entries: [Entry]) -> Voyage {
     }
 
     spec before = log
-    spec here = events.map(event => Happening { place, event })
     log.append(events.map(event => Happening { place, event }))
-    prove log == before + here
     prove every event in events {
       any each in log { each.place == place and each.event == event }
     }
 
     prove covers(world, entries, log, place)
     prove harms_before(log, place) == harms_before(before, place)
-    prove harms_before(log, place + 1) == log.count(each => each.event.is_mishap())
     prove has_watered(world, log, place)
       == (has_watered(world, before, place) or any event in events { event is :watered(_) })
     prove has_thirsted(log, place) == any event in events { event is :thirsted }
@@ -140,24 +136,13 @@ pub proof fn is_faultless_just_when_right(world: World, entries: [Entry]) {
       prove every each in voyage.log { each.event.is_welcome() } by {
         if each.event is :thirsted {
           prove has_thirsted(voyage.log, each.place)
-          prove goes_dry(world, voyage.log, each.place)
-          prove leads_to_water(world, entries, each.place)
-          prove has_watered(world, voyage.log, each.place)
         } else {
           right_guide_is_welcome(world, entries, each.place, each.event)
         }
       }
     } else if voyage.outcome is :faultless {
-      prove every place in 0..world.coast.places.size { is_right_at(world, entries, place) } by {
-        prove covers(world, entries, voyage.log, place)
-      }
-
       prove not has_thirsted(voyage.log, world.coast.cape)
-      prove has_watered(world, voyage.log, world.coast.cape)
-      prove leads_to_water(world, entries, world.coast.cape)
       prove not has_thirsted(voyage.log, world.coast.places.size - 1)
-      prove has_watered(world, voyage.log, world.coast.places.size - 1)
-      prove leads_to_water(world, entries, world.coast.places.size - 1)
     }
   }
 }
@@ -169,13 +154,6 @@ proof fn right_guide_is_welcome(world: World, entries: [Entry], place: Size, eve
   claim event.is_welcome()
 
   prove is_right_at(world, entries, place)
-  prove every entry in entries {
-    if identifies(world, entry, place) {
-      every note in entry.notes { world.is_at(note.sighting, place) }
-    }
-  }
-
-  prove event.is_welcome() by { cases event }
 }
 
 fn pass(world: World, entries: [Entry], place: Size) -> List<Event> {
@@ -205,19 +183,12 @@ fn pass(world: World, entries: [Entry], place: Size) -> List<Event> {
   about_here = entries_about(world, entries, place)
   recognized = recognized_at(world, about_here, place)
   prove every entry in recognized { entries.has(entry) and identifies(world, entry, place) }
-  prove every entry in entries {
-    if identifies(world, entry, place) { is_about(world, entry, place) and recognized.has(entry) }
-  }
 
   var events = List<Event>()
   heeded = warnings_in(recognized)
   due = warnings_in(about_here).filter(warning => world.sightings[warning.sighting].place == place)
   prove every warning: Warning {
     heeded.has(warning) == is_heeded(world, entries, place, warning)
-  }
-
-  prove every warning in due {
-    world.is_at(warning.sighting, place) and any entry in entries { entry.gives(warning) }
   }
 
   prove every entry in entries {
@@ -235,30 +206,17 @@ fn pass(world: World, entries: [Entry], place: Size) -> List<Event> {
   }
 
   spring = first_spring(recognized)
-  prove (spring is not none) == promises_water(world, entries, place)
   if spring is some(promised) {
     events.push(if real.has_spring { :watered(promised) } else { :found_dry(promised) })
   }
 
-  prove every event in events {
-    event is not :thirsted and is_true(world, entries, place, event)
-  }
-
   prove if real.danger is not none { events.size > 0 and events[0].meets_danger() }
-  prove if real.has_spring and promises_water(world, entries, place) {
-    events.size > 0 and events[events.size - 1] is :watered(_)
-  }
 
   found = faults(world, about_here, place)
   prove every event in found {
     event is not :thirsted and is_true(world, entries, place, event)
   }
 
-  prove every entry in entries {
-    if main_place(world, entry) == place { about_here.has(entry) }
-  }
-
-  prove every event in found { (events + found).has(event) }
   events + found
 }
 
@@ -285,13 +243,7 @@ fn warnings_in(entries: [Entry]) -> List<Warning> {
   }
 
   var warnings = List<Warning>()
-  for done, entry in entries {
-    invariant every warning: Warning {
-      warnings.has(warning) == any each in entries[..done] { each.gives(warning) }
-    }
-
-    warnings.append(entry.warnings())
-  }
+  for entry in entries { warnings.append(entry.warnings()) }
 
   warnings
 }
@@ -339,7 +291,6 @@ fn faults(world: World, about_here: [Entry], place: Size) -> List<Event> {
   var events = List<Event>(), names = List<Size>()
   for done, entry in about_here {
     invariant names.size == done and every name in names { world.is_at(name, place) }
-    invariant every event in events { is_fault(world, about_here, place, event) }
     invariant (any event in events { event is :muddled(_, _) })
       or every each in about_here[..done] {
         if main_place(world, each) == place { is_one_place(world, each) }
