@@ -38,8 +38,9 @@
   one place was taken for the other.
 - A mishap is a danger that's met without the right advice, or with wrong advice beside it, or going
   from home to the cape, or from the cape to the far port, without water. At four, the ship turns
-  back, and the letters say nothing of the coast beyond. But at the last place it has arrived, however
-  many it has had.
+  back, and the letters say nothing of the coast beyond. But at the last place it has arrived,
+  however many it has had.
+- An entry that has two places in it is reported once, at the place that most of it is about.
 - Every danger and spring is known to some crew, and its landmark to some crew, though those may
   still be at sea for the first two voyages.
 - `reveal` ends the game. So does the end of the input, with exit code 0.

@@ -32,26 +32,55 @@ voyages. You win when a ship gets through unharmed, with a guide that has all se
 each of them once.
 
 ## What's proved
-- Each crew's account has only places on the stretch that it sailed, in their true order. It answers
-  a question just when it notices that kind of thing, and answers from the place that it saw.
-- The chart never has a place both before and after another, whatever is declared or undone.
-- A refused identification leaves the chart as it was. The refusal holds a real chain of accounts
-  and declarations that rules it out, so nothing that could be true is refused as out of order.
-- Undoing an identification removes that one from the chart, and changes no other, nor any account's
-  order.
-- The chart groups stories as one place just as the identifications require, and the positions that
-  it gives them agree with every crew's order.
-- At a danger, the ship is hurt just when the advice that the captain heeds is missing or wrong.
+The proofs are about the game's data. None of them reaches the words on the screen.
+
+**The accounts**
+- Each crew's account has only places on the stretch that it sailed, in their true order, and no
+  line that you type changes it. A crew answers a question just when it notices that kind of thing,
+  and the answer is true of the place that it saw. Both rest on the tables of stretches and of what
+  each crew notices, which are only tested.
+
+**The chart**
+- It never has a place both before and after another in the crews' accounts, whatever is declared
+  or undone.
+- A `same` is accepted whole if it could be true along with your other identifications, and adds
+  nothing that it didn't say. Otherwise it changes nothing, and the refusal holds a real chain of
+  accounts and declarations that rules it out. So if you've made no mistake, a true identification
+  is never refused.
+- An `undo` that names places takes back just the identifications that it should, and leaves the
+  rest. A bare `undo` adds nothing to the chart, but its choice of the latest line is only tested.
+
+**The guide**
+- It has each known story in one entry, and keeps every crew's order. Stories share an entry just
+  when your identifications require it.
+- An entry has every answer in your notebook about its stories, and no other, and each is true of
+  the place that the story was really about.
+
+**The voyage**
+- It's faultless just when the guide is right. A right guide has no two places as one and no place
+  twice, and joins every danger, and a spring on each side of the cape, to its landmark.
+- The log has every danger that the ship passed. The ship is hurt there just when the entries that
+  give that place's landmark have no warning, or a wrong one.
+- What the log says of dangers, springs, muddled entries and repeats is true of the real shore and
+  of the guide, including how many times a place is repeated.
+- The crew go thirsty just at the end of a half of the way on which the casks weren't filled.
+- The ship turns back at the fourth mishap, unless that's at the last place, and logs nothing beyond.
+
+Answering a line never loops forever. That doesn't rule out a panic.
 
 ## What's only tested
-- How much each crew remembers and notices, and the wording of every reply, including a refusal's
-  reason.
-- Reading commands, handing the accounts to the chart, choosing what `undo` takes back, and that one
-  refusal cancels its whole line.
+Most of these tests type commands into generated games, and read the replies with a phrasebook of
+their own. They compare what they read with a plain model that's worked out from the real coast.
+- The words: that each answer is printed beside the right place and means the right thing, that a
+  refusal's printed reason is true, and that the chart and the guide print what they hold.
+- That the letters tell all that happened and nothing else, under the right names, and that the
+  game ends just on a faultless voyage with all seven crews in port.
+- Reading commands, which crews are in port, and what a question puts in the notebook.
+- Generating a coast: how much each crew remembers, its names and its days, and that a right guide
+  can be made from what the crews know.
+- The chart's estimates of leagues, and that they give away nothing that you weren't told.
 - That every page reads, after an undo, as if the identification had never been made.
-- Composing the guide from the chart, which advice the captain heeds, and the rest of the voyage:
-  a right guide gets through, a wrong one is never faultless, and the letters are true.
-- That a coast can be won. A simple automatic player, which sees only what the crews and captains
-  say, wins on the generated coasts that the tests try.
-- That the program always answers, and doesn't panic. Indexes and arithmetic that the compiler
-  doesn't prove safe are checked at run time.
+- That a coast can be won. A simple automatic player, which has only the printed replies to go on,
+  wins on the generated coasts that the tests try.
+- That the program doesn't panic. Indexes, arithmetic and preconditions that the compiler doesn't
+  prove are checked at run time.
