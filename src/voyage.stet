@@ -53,8 +53,8 @@ pub fn sail(world: World, entries: [Entry]) -> Voyage {
   claim (result.outcome is :unharmed | :faultless)
     == every each in result.log { not each.event.is_harm() }
 
-  // It's called faultless just when there's nothing else to report. If the ship arrives, that
-  // includes each entry that has two places in it.
+  // It's called faultless just when there's nothing to report but good advice, and then no entry
+  // has two places in it.
   claim (result.outcome is :faultless) == every each in result.log { each.event.is_welcome() }
   claim if result.outcome is :faultless {
     every entry in entries { is_one_place(world, entry) }
