@@ -244,3 +244,19 @@ test "advice that happens to fit another place isn't reported under its own plac
   expect sent.contains("We took a headland with a cascade, 69 leagues out, for ")
   expect not sent.contains("At Mackerel Nose") and not sent.contains("casks at Whelk Beck")
 }
+
+test "a warning is heeded where the guide gives it by the right landmark, whoever told of that" {
+  // A12 is a river with wreckers. B2 is a headland, and each of them has a ruined watchtower.
+  var sitting = Sitting.new(1)
+  for line in ["ask A12 B2", "same A12 B2"] { _ = sitting.say(line) }
+  expect unwrapped(sitting.say("guide")).contains(
+    each(
+      "Kettle Beck (A12), a river or a headland.",
+      "Know it by a ruined watchtower. Look for bats, thick at dusk. BEWARE of wreckers'",
+    )
+  )
+
+  sent = unwrapped(sitting.send())
+  expect not sent.contains("You warn of it, but not by that landmark")
+  expect sent.contains("At Kettle Beck (A12) we waited for daylight")
+}
