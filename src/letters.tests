@@ -25,19 +25,23 @@ fn Report.fits(self, sitting: Sitting, text: Str) -> Bool {
 data Passage {
   real: coast.Place,
   own: List<Size>,     // the stories that really are of it
-  heeded: List<Size>,  // the stories in the entries that give its landmark
+  heeded: List<Size>,  // the stories in the entries that give its kind and landmark
   entries: Int,
 }
 
 fn passage(sitting: Sitting, place: Size) -> Passage {
   real = sitting.truth.coast.places[place]
   own = sitting.known().filter(at => sitting.place(at) == real)
-  groups = sitting.groups().filter(group => group.any(at => own.has(at)))
+  groups = sitting.groups()
+
+  // The captain has only the page to go on, and can't tell which place a story was really about.
   recognized = groups.filter(group => {
-    group.any(at => own.has(at) and sitting.heard(at, :landmark) is not none)
+    group.any(at => sitting.place(at).kind == real.kind)
+      and group.any(at => sitting.heard(at, :landmark) == :landmark(real.mark))
   })
 
-  Passage { real, own, heeded: recognized.flat_map(group => copy group), entries: groups.size }
+  entries = groups.count(group => group.any(at => own.has(at)))
+  Passage { real, own, heeded: recognized.flat_map(group => copy group), entries }
 }
 
 fn Passage.seen(self) -> Text {

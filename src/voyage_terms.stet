@@ -37,11 +37,11 @@ spec fn is_about(world: World, entry: Entry, place: Int) -> Bool {
   any at in entry.sightings { world.is_at(at, place) }
 }
 
-// Whether the entry gives this place's landmark.
+// Whether the entry gives this place's kind and landmark, whichever stories those came from.
 spec fn identifies(world: World, entry: Entry, place: Int) -> Bool {
-  any note in entry.notes {
-    note.topic is :landmark and world.is_at(note.sighting, place)
-  }
+  real = world.coast.places.get(place) else return false
+  (any at in entry.sightings { world.is_of_kind(at, real.kind) })
+    and any note in entry.notes { note.detail is :landmark(mark) and mark == real.mark }
 }
 
 spec fn is_heeded(world: World, entries: [Entry], place: Int, warning: Warning) -> Bool {

@@ -1,6 +1,6 @@
 // A coast, and what each crew remembers of it. Nothing here changes during a game.
 import random { Rng }
-import ./coast { Coast, Danger, Detail, Place, Topic }
+import ./coast { Coast, Danger, Detail, Kind, Place, Topic }
 import ./crews { Crew, habits, notices }
 
 // One crew's story of one place.
@@ -133,6 +133,11 @@ pub fn World.place_of(self, sighting: Size) -> Place { @coast.places[@sightings[
 // Whether the story is really about this place.
 pub spec fn World.is_at(self, sighting: Size, place: Int) -> Bool {
   sighting < @sightings.size and @sightings[sighting].place == place
+}
+
+pub spec fn World.is_of_kind(self, sighting: Size, kind: Kind) -> Bool {
+  told = @sightings.get(sighting) else return false
+  @coast.places.get(told.place) is some(place) and place.kind == kind
 }
 
 // Whether this is the right answer on the topic, for the place that the story is really about.
