@@ -33,9 +33,10 @@
   are estimates from the days and the identifications, and the letters' leagues are true.
 - Two places of one kind never share a landmark. They may share a shore or wildlife only if they're
   more than eight places apart.
-- A captain knows a place only by its landmark, and then heeds everything in that entry. Advice
-  that was about another place still works if it happens to fit, and the letter then says that the
-  one place was taken for the other.
+- A captain knows a place only by its kind and landmark, and then heeds everything in each entry
+  that gives both. So "a river or a headland" with a tower is taken for either that has a tower.
+  Advice that was about another place still works if it happens to fit, and the letter then says
+  that the one place was taken for the other.
 - A mishap is a danger that's met without the right advice, or with wrong advice beside it, or going
   from home to the cape, or from the cape to the far port, without water. At four, the ship turns
   back, and the letters say nothing of the coast beyond. But at the last place it has arrived,

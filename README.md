@@ -60,7 +60,8 @@ The proofs are about the game's data. None of them reaches the words on the scre
 - It's faultless just when the guide is right. A right guide has no two places as one and no place
   twice, and joins every danger, and a spring on each side of the cape, to its landmark.
 - The log has every danger that the ship passed. The ship is hurt there just when the entries that
-  give that place's landmark have no warning, or a wrong one.
+  give that place's kind and landmark have no warning, or a wrong one. No two places of one kind
+  have the same landmark.
 - What the log says of dangers, springs, muddled entries and repeats is true of the real shore and
   of the guide, including how many times a place is repeated.
 - The crew go thirsty just at the end of a half of the way on which the casks weren't filled.

@@ -84,6 +84,15 @@ pub data Coast {
   cape: Size,  // the place that every crew remembers
 }
 
+// No two places of one kind have the same landmark, so a captain can't mistake one for the other.
+pub spec fn have_own_landmarks(places: [Place]) -> Bool {
+  every a, first in places {
+    every b, second in places {
+      if first.kind == second.kind and first.mark == second.mark { a == b }
+    }
+  }
+}
+
 // The coast is made of reaches, each with one place of every kind.
 const reach_count = 6
 pub const place_count = 24
@@ -94,23 +103,26 @@ const great_prominence = 100
 // The dangers and springs are added later, once it's known who saw what.
 pub fn generate(edit rng: Rng) -> Coast {
   claim result.places.size == place_count and result.cape < 16
+  claim have_own_landmarks(result.places)
 
   // Each third of the coast has one great headland, and the middle one is the cape.
   great_reaches = [rng.between(0, 1), rng.between(2, 3), rng.between(4, 5)]
   var places = List<Place>(), leagues = 0, cape = 0
   for reach in 0..reach_count {
-    invariant places.size == 4 * reach and cape < 16
+    invariant places.size == 4 * reach and cape < 16 and have_own_landmarks(places)
 
     var kinds = Kind.all.list()
     rng.shuffle(edit kinds)
     for kind in kinds {
+      invariant have_own_landmarks(places)
+
       is_great = kind is :headland and great_reaches.has(reach)
       if is_great and reach == great_reaches[1] { cape = places.size }
       prominence = if is_great { great_prominence } else { rng.between(1, max_ordinary_prominence) }
       leagues += rng.between(4, 9)
 
       // Places of one kind may look alike, but only if they're far enough apart for the days of
-      // travel to tell them apart. No two have the same landmark, so a captain can't mistake it.
+      // travel to tell them apart.
       kin = places.filter(place => place.kind == kind)
       near = kin.last_items(2)
       shore = pick_unused(edit rng, Shore.all, near.map(place => place.shore))
@@ -124,6 +136,8 @@ pub fn generate(edit rng: Rng) -> Coast {
 }
 
 fn pick_unused<T: Copy + Equal>(edit rng: Rng, choices: [T], used: [T]) -> T {
+  claim not used.has(result)
+
   rng.choice(choices.filter(choice => not used.has(choice)))
     else panic("each table has more rows than a place has neighbors to differ from")
 }

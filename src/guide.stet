@@ -1,6 +1,6 @@
 // The sailing guide: one entry for each place that the player believes in, in sailing order.
 import ./chart { Chart, fits }
-import ./coast { Danger, Detail, Topic }
+import ./coast { Danger, Detail, Kind, Topic }
 import ./notebook { Notebook }
 import ./reckoning { parts_per_league }
 import ./world { World }
@@ -152,6 +152,17 @@ fn notes_on(world: World, notebook: Notebook, sightings: [Size]) -> List<Note> {
 
 // An entry goes by the name from the first of its crews to come home.
 pub fn Entry.title(self, world: World) -> Text { world.label(@sightings[0]) }
+
+// An entry has several kinds if the player has joined, say, a bay to an island.
+pub fn Entry.kinds(self, world: World) -> List<Kind> {
+  claim every kind: Kind {
+    result.has(kind) == any at in @sightings { world.is_of_kind(at, kind) }
+  }
+
+  var found = List<Kind>()
+  for at in @sightings { found.push_unique(world.place_of(at).kind) }
+  found
+}
 
 pub data Warning { danger: Danger, sighting: Size }
 

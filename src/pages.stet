@@ -1,20 +1,14 @@
 // The guide in print: in brief for the mapmaker, and in full for a captain.
 import ./chart { Chart }
-import ./coast { Kind, Topic, far_port, home_port }
+import ./coast { Topic, far_port, home_port }
 import ./guide { Entry, Note }
 import ./prose { labeled, listed }
 import ./world { World }
 
-fn kinds(world: World, entry: Entry) -> List<Kind> {
-  var found = List<Kind>()
-  for at in entry.sightings { found.push_unique(world.place_of(at).kind) }
-  found
-}
-
 pub fn chart_page(world: World, chart: Chart, entries: [Entry]) -> Text {
   var text = "Your chart, by your own reckoning of the leagues from {home_port}:\n"
   for entry in entries {
-    kind = if kinds(world, entry) is [only] { only.name } else { "?" }
+    kind = if entry.kinds(world) is [only] { only.name } else { "?" }
     names = entry.sightings.map(at => world.label(at)).join(" = ")
     text.add(row(entry.leagues, kind, names))
   }
@@ -58,7 +52,7 @@ fn row(leagues: Int, kind: Str, names: Str) -> Text {
 }
 
 fn directions(world: World, entry: Entry) -> Text {
-  kind = kinds(world, entry).map(each => each.with_article()).join(" or ")
+  kind = entry.kinds(world).map(each => each.with_article()).join(" or ")
   var sentences: List<Text> = ["At {entry.leagues} leagues, {entry.title(world)}, {kind}."]
   aliases = entry.sightings[1..].map(at => copy world.sightings[at].name)
   if not aliases.is_empty() { sentences.push("Others call it {listed(aliases)}.") }

@@ -181,7 +181,7 @@ fn pass(world: World, entries: [Entry], place: Size) -> List<Event> {
 
   real = world.coast.places[place]
   about_here = entries_about(world, entries, place)
-  recognized = recognized_at(world, about_here, place)
+  recognized = recognized_at(world, entries, place)
   prove every entry in recognized { entries.has(entry) and identifies(world, entry, place) }
 
   var events = List<Event>()
@@ -226,14 +226,14 @@ fn entries_about(world: World, entries: [Entry], place: Size) -> List<Entry> {
   entries.filter(entry => entry.sightings.any(at => world.sightings[at].place == place))
 }
 
-// A stranger knows a place only by its landmark, and then does all that its entry says.
+// A stranger knows a place only by its kind and landmark, and then does all that its entry says.
 fn recognized_at(world: World, entries: [Entry], place: Size) -> List<Entry> {
   claim identical(result, entries.filter(entry => identifies(world, entry, place)))
 
+  real = world.coast.places[place]
   entries.filter(entry => {
-    entry.notes.any(
-      note => note.topic == :landmark and world.sightings[note.sighting].place == place
-    )
+    entry.kinds(world).has(real.kind)
+      and entry.notes.any(note => note.detail == :landmark(real.mark))
   })
 }
 

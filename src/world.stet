@@ -1,6 +1,6 @@
 // A coast, and what each crew remembers of it. Nothing here changes during a game.
 import random { Rng }
-import ./coast { Coast, Danger, Detail, Kind, Place, Topic }
+import ./coast { Coast, Danger, Detail, Kind, Place, Topic, have_own_landmarks }
 import ./crews { Crew, habits, notices }
 
 // One crew's story of one place.
@@ -17,6 +17,7 @@ pub type World { pub readonly coast: Coast, pub readonly sightings: List<Sightin
   // Every story is of a real place, and there's some coast beyond the cape.
   claim every sighting in @sightings { sighting.place < @coast.places.size }
   claim @coast.cape < @coast.places.size - 1
+  claim have_own_landmarks(@coast.places)
 
 // Sailors describe only places that they passed, and in their true order.
 pub spec fn is_truthful(sightings: [Sighting]) -> Bool {
@@ -62,6 +63,7 @@ fn chartable(sightings: [Sighting], topic: Topic) -> List<Int> {
 
 fn add_dangers(edit rng: Rng, edit shore: Coast, sightings: [Sighting]) {
   claim shore.cape == old shore.cape and shore.places.size == old shore.places.size
+  claim if have_own_landmarks(old shore.places) { have_own_landmarks(shore.places) }
 
   others = chartable(sightings, :danger).filter(at => at != shore.cape)
   var dangers = Danger.all.list()
@@ -73,6 +75,7 @@ fn add_dangers(edit rng: Rng, edit shore: Coast, sightings: [Sighting]) {
 
 fn add_springs(edit rng: Rng, edit shore: Coast, sightings: [Sighting]) {
   claim shore.cape == old shore.cape and shore.places.size == old shore.places.size
+  claim if have_own_landmarks(old shore.places) { have_own_landmarks(shore.places) }
 
   known = chartable(sightings, :water)
   before = rng.sample(known.filter(at => at < shore.cape), springs_on_each_side)
