@@ -80,6 +80,12 @@ test "undo takes back just what it's asked to" {
   expect standing([one, two, two, "undo", "undo", "undo"]) == ""
 }
 
+test "an identification that followed from others outlasts them, and is undone by itself" {
+  // B1 and C2 really are one place, and A2 is another.
+  expect standing(["same A2 B1", "same A2 C2", "same B1 C2", "undo A2"]) == "B1=C2"
+  expect standing(["same A5 B1 C2", "same A14 B2", "same B1 C2", "undo"]) == "A5=B1 A5=C2 A14=B2"
+}
+
 test "the guide joins one crew's warning to another's landmark" {
   expect unwrapped(reply(["ask A5"], "guide")).contains("beforehand. (No landmark is given")
   expect unwrapped(reply(["ask A5 B1", "same A5 B1"], "guide")).contains(
