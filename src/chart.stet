@@ -53,12 +53,16 @@ fn Chart.is_identified(self, a: Size, b: Size) -> Bool {
     or @identifications.has(Identification { first: b, second: a })
 }
 
+pub spec fn Chart.has_declared(self, a: Int, b: Int) -> Bool {
+  any pair in @identifications {
+    (pair.first == a and pair.second == b) or (pair.first == b and pair.second == a)
+  }
+}
+
 pub spec fn Chart.is_step(self, from: Int, to: Int) -> Bool {
   0 <= from < @tellers.size
     and 0 <= to < @tellers.size
-    and ((from < to and @tellers[from] == @tellers[to]) or any pair in @identifications {
-      (pair.first == from and pair.second == to) or (pair.first == to and pair.second == from)
-    })
+    and ((from < to and @tellers[from] == @tellers[to]) or @has_declared(from, to))
 }
 
 // A trail is a list of sightings, each of which is told before the next or identified with it. So

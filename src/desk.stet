@@ -51,8 +51,9 @@ spec fn allows(chart: Chart, first: Size, others: [Size], positions: [Int]) -> B
   }
 }
 
+// Whether each pair is on the chart in its own right, so that only undoing it can take it off.
 spec fn has_all(chart: Chart, first: Size, others: [Size]) -> Bool {
-  every other in others { chart.must_be_same(first, other) }
+  every other in others { other == first or chart.has_declared(first, other) }
 }
 
 // Identifies the first place with each of the others. If one is refused, they all are.

@@ -168,6 +168,27 @@ test "after an undo, every page is as if that identification had never been made
   expect game.every_page() == without.every_page()
 }
 
+// Every crew tells of the cape, so none of these is refused, and many follow from the others.
+test "that holds of the lines that were typed, however they overlap" (
+  seed: Int,
+  crews: List<(Crew, Crew)>,
+  choice: u8,
+) {
+  if crews.is_empty() { return }
+  real = world.generate(seed)
+  capes = real.sightings.filter(each => each.place == real.coast.cape).map(each => each.code())
+  pairs = crews.map(((a, b)) => [copy capes[Int(a)], copy capes[Int(b)]])
+  undone = pairs[Int(choice) % pairs.size]
+  var game = guessed(seed, []), without = guessed(seed, [])
+  for pair in pairs {
+    _ = game.respond("same {pair.join(" ")}")
+    if pair.sorted() != undone.sorted() { _ = without.respond("same {pair.join(" ")}") }
+  }
+
+  _ = game.respond("undo {undone.join(" ")}")
+  expect game.every_page() == without.every_page()
+}
+
 test "the letters tell of good advice, bad advice and none" {
   lines = ["ask A5 B1 A10 B2", "same A5 B1", "same A10 B2"]
   sent = unwrapped(reply(lines, "send"))
