@@ -26,7 +26,8 @@
 - An identification is refused only for its order. Joining a bay to an island is allowed, and the
   guide shows where the accounts differ.
 - `same` with several places ties the first to each of the others. If one is refused, none is made.
-- An identification that already follows from others isn't recorded, so it can't be undone.
+- An identification that only follows from others is recorded too, and outlasts them. So two places
+  may still be one after an undo, and the reply then shows how. An exact repeat isn't recorded.
 - Names ignore case and punctuation. Asking about a place gets all that the crew knows of it.
 - The guide has every place told by a crew in port, but only the details that were asked for.
 - Days count from the home port, round up to a quarter, and vary with the wind. The chart's leagues

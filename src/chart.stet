@@ -165,6 +165,9 @@ fn Chart.trails_from(self, start: Size) -> List<List<Size>> {
   trails
 }
 
+// Returns a shortest trail from one sighting to the other, or an empty list if there's none.
+pub fn Chart.trail(self, from: Size, to: Size) -> List<Size> { copy @trails_from(from)[to] }
+
 // Moves every sighting that has a trail farther along the coast.
 spec fn pushed_on(positions: [Int], trails: [List<Size>], distance: Int) -> [Int] {
   range_list(0, positions.size).map(at => {
@@ -189,28 +192,16 @@ pub fn Chart.identify(edit self, first: Size, second: Size) {
     (@is_trail(trail, first, second) or @is_trail(trail, second, first)) and @goes_onward(trail)
   }
 
-  // It's only called a repeat if the two are one place on every coast that fits the chart.
-  claim if fails Refusal.already_same {
-    every positions: [Int] {
-      if fits(@tellers, @identifications, positions) { positions[first] == positions[second] }
-    }
-  }
+  // One that only follows from others isn't a repeat, since those may be undone.
+  claim (fails Refusal.already_same) == (first == second or (old self).has_declared(first, second))
 
+  if first == second or @is_identified(first, second) { fail Refusal.already_same }
   onward = @trails_from(first)
   back = @trails_from(second)
   trail = if onward[second].is_empty() { back[first] } else { onward[second] }
   if not trail.is_empty() {
     if @goes_onward(trail) { fail Refusal.out_of_order(trail) }
-    prove every positions: [Int] {
-      if fits(@tellers, @identifications, positions) { positions[first] == positions[second] }
-    } by {
-      if fits(@tellers, @identifications, positions) {
-        trails_keep_order(self, trail, trail[0], trail[trail.size - 1], positions)
-      }
-    }
-
-    // A repeat isn't recorded, so undoing any identification really does part its two sightings.
-    fail Refusal.already_same
+    proof trails_keep_order(self, trail, trail[0], trail[trail.size - 1], @witness.positions)
   }
 
   // On the imagined coast, the nearer sighting moves up to the other, with all that lies beyond it.

@@ -22,11 +22,12 @@ test "a contradiction is found through a third crew, and goes when a link of it 
   expect chart.identify(7, 0) succeeds
 }
 
-test "what's already known isn't recorded again" {
+test "a repeat isn't recorded again, but what only follows from others is" {
   var chart = three_crews()
   chart.identify(0, 3)
   chart.identify(3, 6)
-  expect chart.identify(6, 0) fails :already_same
+  expect chart.identify(3, 0) fails :already_same
+  expect chart.identify(6, 0) succeeds
   expect chart.identify(1, 1) fails :already_same
   expect chart.leaders() == [0, 1, 2, 0, 4, 5, 0, 7, 8]
 }
@@ -67,7 +68,7 @@ test "the chart agrees with a plain model" (moves: List<Move>) {
   var chart = three_crews(), pairs = List<(Int, Int)>()
   for move in moves {
     match move {
-      :declare(a, b) => if relations(pairs).same.has((a, b)) {
+      :declare(a, b) => if a == b or pairs.has((a, b)) or pairs.has((b, a)) {
         expect chart.identify(a, b) fails :already_same
       } else if relations(pairs + [(a, b)]).before.any(((x, y)) => x == y) {
         expect chart.identify(a, b) fails :out_of_order(_)

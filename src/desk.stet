@@ -103,6 +103,11 @@ pub fn Desk.declare(edit self, world: World, first: Size, others: [Size]) -> Tex
 }
 
 fn reason(world: World, trail: [Size]) -> Text {
+  steps(world, trail)
+    + "That would put one place both before and after the other. Nothing is changed.\n"
+}
+
+fn steps(world: World, trail: [Size]) -> Text {
   var text = ""
   for at in 1..trail.size {
     from = world.sightings[trail[at - 1]]
@@ -116,7 +121,7 @@ fn reason(world: World, trail: [Size]) -> Text {
     text.add(labeled("  - ", step))
   }
 
-  text + "That would put one place both before and after the other. Nothing is changed.\n"
+  text
 }
 
 spec fn is_named(pair: Identification, places: [Size]) -> Bool {
@@ -150,11 +155,9 @@ pub fn Desk.undo(edit self, world: World, places: [Size]) -> Text {
     return "You've declared no such identification. For those you have, try: chart\n"
   }
 
-  var text = ""
   for pair in chosen {
     at = @chart.identifications.find(pair) else panic("what was chosen is on the chart, once each")
-    undone = @chart.undo(at)
-    text.add(paragraph("Undone: {pair_text(world, undone.first, undone.second)} are apart again."))
+    _ = @chart.undo(at)
   }
 
   prove every each: Identification {
@@ -169,5 +172,14 @@ pub fn Desk.undo(edit self, world: World, places: [Size]) -> Text {
 
   for edit line in @lines { line.retain(pair => not chosen.has(pair)) }
   @lines.retain(line => not line.is_empty())
-  text
+  chosen.map(pair => undone_text(world, @chart, pair)).join("")
+}
+
+// The two were just now one place, so any trail that's left between them is all identifications.
+fn undone_text(world: World, after: Chart, undone: Identification) -> Text {
+  pair = pair_text(world, undone.first, undone.second)
+  trail = after.trail(undone.first, undone.second)
+  if trail.is_empty() { return paragraph("Undone: {pair} are apart again.") }
+  paragraph("Undone: but {pair} are still one place, by what else you've declared.")
+    + steps(world, trail)
 }

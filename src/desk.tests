@@ -10,6 +10,10 @@ type Model { lines: List<List<Pair>> = [] }
 
 fn Model.pairs(self) -> List<Pair> { @lines.flat_map(line => copy line) }
 
+fn is_among(pairs: [Pair], a: Size, b: Size) -> Bool {
+  pairs.any(pair => [pair.first, pair.second].sorted() == [a, b].sorted())
+}
+
 // Gives the stories of one place the same number.
 fn numbered(pairs: [Pair]) -> List<Int> {
   var numbers = List.filled_by(58, at => at)
@@ -54,7 +58,7 @@ fn expect_refusal(sitting: Sitting, standing: [Pair], refused: Pair, reply: Str)
       goes_onward = true
     } else {
       expect step == "- You say that {sitting.label(from)} is {sitting.label(to)}."
-      expect standing.any(pair => [pair.first, pair.second].sorted() == [from, to].sorted())
+      expect is_among(standing, from, to)
     }
   }
 
@@ -67,7 +71,7 @@ fn Model.declare(edit self, sitting: Sitting, stories: [Size], reply: Str) {
   for second in stories[1..] {
     pair = Pair { first: stories[0], second }
     standing = @pairs() + added
-    if numbered(standing)[pair.first] == numbered(standing)[second] {
+    if pair.first == second or is_among(standing, pair.first, second) {
       expected.push("You already have {sitting.both(pair)} as one place.")
     } else if is_possible(sitting, standing + [pair]) {
       expected.push("Noted: {sitting.both(pair)} are one place.")
@@ -89,17 +93,40 @@ fn Model.undo(edit self, sitting: Sitting, stories: [Size], reply: Str) {
     else => stories.has(pair.first) and stories.has(pair.second)
   })
 
+  @lines =
+    @lines.map(line => line.filter(pair => not undone.has(pair))).filter(line => line.size > 0)
   if undone.is_empty() {
     expect reply.starts_with(
       if stories.is_empty() { "There's nothing" } else { "You've declared no" }
     )
-  } else {
-    expect unwrapped(reply)
-      == undone.map(pair => "Undone: {sitting.both(pair)} are apart again.").join(" ")
+    return
   }
 
-  @lines =
-    @lines.map(line => line.filter(pair => not undone.has(pair))).filter(line => line.size > 0)
+  reports = after(unwrapped(reply), "Undone: ").split_text(" Undone: ").map(each => copy each)
+  expect reports.size == undone.size
+  for at, pair in undone { expect_undone(sitting, @pairs(), pair, reports[at]) }
+}
+
+// If the two are still one place, the report has to lead from one to the other by what still
+// stands.
+fn expect_undone(sitting: Sitting, standing: [Pair], undone: Pair, report: Str) {
+  numbers = numbered(standing)
+  if numbers[undone.first] != numbers[undone.second] {
+    expect report == "{sitting.both(undone)} are apart again."
+    return
+  }
+
+  parts = report.split_text(" - ").list()
+  expect parts[0] == "but {sitting.both(undone)} are still one place, by what else you've declared."
+  var reached = undone.first
+  for step in parts[1..] {
+    [_, to] = sitting.named_in(step) else panic("a step has two places")
+    expect step == "You say that {sitting.label(reached)} is {sitting.label(to)}."
+    expect is_among(standing, reached, to)
+    reached = to
+  }
+
+  expect reached == undone.second
 }
 
 test "declaring and undoing agree with a plain model, and each refusal's reason is true" (

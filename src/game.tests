@@ -86,6 +86,17 @@ test "an identification that followed from others outlasts them, and is undone b
   expect standing(["same A5 B1 C2", "same A14 B2", "same B1 C2", "undo"]) == "A5=B1 A5=C2 A14=B2"
 }
 
+test "an undo says so if other identifications still join the two" {
+  expect reply(["same A5 B1 C2", "same B1 C2"], "undo A5 B1") == """
+    Undone: but Granny's Nose (A5) and Cape Punctual (B1) are still one place, by
+    what else you've declared.
+      - You say that Granny's Nose (A5) is Point Anstruther (C2).
+      - You say that Point Anstruther (C2) is Cape Punctual (B1).
+
+    """
+  expect reply(["same A5 B1 C2", "same B1 C2"], "undo B1").count("apart again") == 2
+}
+
 test "the guide joins one crew's warning to another's landmark" {
   expect unwrapped(reply(["ask A5"], "guide")).contains("beforehand. (No landmark is given")
   expect unwrapped(reply(["ask A5 B1", "same A5 B1"], "guide")).contains(
@@ -142,7 +153,13 @@ test "whatever is declared, the guide has each story once, in its crew's order" 
 
   expect entries.is_sorted_by(entry => entry.leagues)
   pairs = game.desk.chart.identifications
-  expect entries.size == printed.size - pairs.size
+  var places = List.filled_by(printed.size, at => at)
+  for pair in pairs {
+    (kept, dropped) = (places[pair.first], places[pair.second])
+    places = places.map(place => if place == dropped { kept } else { place })
+  }
+
+  expect entries.size == Set.of(places).size
   for pair in pairs {
     expect entries.any(
       entry => entry.sightings.has(pair.first) and entry.sightings.has(pair.second)
