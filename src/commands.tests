@@ -42,3 +42,7 @@ test "`same` takes two places or more" {
   expect read_line(each("same A2 B1", "same A2 as B1", "same A2 and B1")) == :same(1, [20])
   expect read_line(each("same", "same A2")) fails Mistake { .. }
 }
+
+test "a word in other letters isn't taken for no word at all" {
+  expect read_line(each("undo Ａ５", "same A5 B1 Ｃ２", "reveal нет")) fails Mistake { .. }
+}
