@@ -1,4 +1,5 @@
 // Turns a line that the player typed into a command.
+import unicode
 import ./coast { Topic }
 import ./crews { Crew }
 import ./world { Sighting }
@@ -28,8 +29,8 @@ fn words_of(line: Str) -> List<Text> {
   var spaced = ""
   for char in line.lower_ascii().chars {
     match char {
-      'a'..='z' | '0'..='9' => spaced.push_char(char)
       '\'' | '’' => {}
+      _ if unicode.is_letter(char) or unicode.is_digit(char) => spaced.push_char(char)
       else => spaced.push(' ')
     }
   }
