@@ -46,3 +46,7 @@ test "`same` takes two places or more" {
 test "a word in other letters isn't taken for no word at all" {
   expect read_line(each("undo Ａ５", "same A5 B1 Ｃ２", "reveal нет")) fails Mistake { .. }
 }
+
+test "a name is known whichever apostrophe the keyboard gives" {
+  expect read_line("ask Granny{each("´", "`", "‘", "ʼ")}s Nose") == :ask_places([4])
+}
