@@ -50,3 +50,18 @@ test "a word in other letters isn't taken for no word at all" {
 test "a name is known whichever apostrophe the keyboard gives" {
   expect read_line("ask Granny{each("´", "`", "‘", "ʼ")}s Nose") == :ask_places([4])
 }
+
+const punctuation: List<Char> = List
+  .filled_by(0x3000, code => u32(code))
+  .filter_map(code => Char.of(code))
+  .filter(char => unicode.is_punctuation_or_symbol(char))
+
+test "every name is known whatever its punctuation" (seed: Int, choice: u16) {
+  sightings = world.generate(seed).sightings
+  replaced = each("'", " ")
+  mark = each("{punctuation[Int(choice) % punctuation.size]}", "")
+  for at, sighting in sightings {
+    typed = sighting.name.replace(replaced, mark)
+    expect parse("ask {typed} {typed}", sightings) == :ask_places([at, at])
+  }
+}
