@@ -29,7 +29,7 @@ fn words_of(line: Str) -> List<Text> {
   var spaced = ""
   for char in line.lower_ascii().chars {
     match char {
-      '\'' | '’' => {}
+      '\'' | '’' | 'ʼ' => {}  // Unicode counts the last as a letter.
       _ if unicode.is_letter(char) or unicode.is_digit(char) => spaced.push_char(char)
       else => spaced.push(' ')
     }
@@ -124,14 +124,9 @@ fn places_named(words: [Text], sightings: [Sighting]) -> List<Size> {
     } else if sightings.find_where(each => each.code().equals_no_case_ascii(word)) is some(at) {
       places.push(at)
       rest = rest[1..]
-    } else if sightings.find_where(each => rest.starts_with(words_of(each.name))) is some(at) {
-      name = words_of(sightings[at].name)
-      if name.is_empty() {
-        panic("every name has a word in it, or it would match forever")
-      }
-
+    } else if leading_name(rest, sightings) is some((at, word_count)) {
       places.push(at)
-      rest = rest[name.size..]
+      rest = rest[word_count..]
     } else {
       fail Mistake {
         message: "No crew in port has told of \"{word}\". Give a place's code, such as A3, or its full name.",
@@ -141,6 +136,23 @@ fn places_named(words: [Text], sightings: [Sighting]) -> List<Size> {
 
   if places.is_empty() { fail Mistake { message: "Name a place, such as A3." } }
   places
+}
+
+// Returns the sighting whose name the words begin with, and how many of them it takes. Only the
+// letters have to agree, since punctuation may have split a word or joined two.
+fn leading_name(words: [Text], sightings: [Sighting]) -> (Size, Size)? {
+  claim if result is some((_, word_count)) { 1 <= word_count <= words.size }
+
+  for at, sighting in sightings {
+    letters = words_of(sighting.name).join("")
+    var left = letters[..]
+    for number, word in words {
+      left = left.strip_prefix(word) else break
+      if left.is_empty() { return (at, number + 1) }
+    }
+  }
+
+  none
 }
 
 fn crew_named(words: [Text]) -> Crew? {
