@@ -253,6 +253,12 @@ fn first_spring(entries: [Entry]) -> Size? {
     any note in entry.notes { note.detail is :water(true) }
   }
 
+  claim if result is some(promised) {
+    any entry in entries {
+      any note in entry.notes { note.sighting == promised and note.detail is :water(true) }
+    }
+  }
+
   for entry in entries {
     if entry.spring() is some(promised) { return promised }
   }

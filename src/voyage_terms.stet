@@ -58,6 +58,13 @@ spec fn promises_water(world: World, entries: [Entry], place: Int) -> Bool {
   }
 }
 
+spec fn promises_water_by(world: World, entries: [Entry], place: Int, sighting: Size) -> Bool {
+  any entry in entries {
+    identifies(world, entry, place)
+      and any note in entry.notes { note.sighting == sighting and note.detail is :water(true) }
+  }
+}
+
 // Whether a report is true, both of the real place and of the guide.
 spec fn is_true(world: World, entries: [Entry], place: Size, event: Event) -> Bool {
   real = world.coast.places.get(place) else return false
@@ -82,8 +89,9 @@ spec fn is_true(world: World, entries: [Entry], place: Size, event: Event) -> Bo
         }
       }
     :false_alarm(warning) => real.danger is none and is_heeded(world, entries, place, warning)
-    :watered(_) => real.has_spring and promises_water(world, entries, place)
-    :found_dry(_) => not real.has_spring and promises_water(world, entries, place)
+    :watered(promised) => real.has_spring and promises_water_by(world, entries, place, promised)
+    :found_dry(promised) =>
+      not real.has_spring and promises_water_by(world, entries, place, promised)
     :muddled(here, elsewhere) => world.is_at(here, place)
       and not world.is_at(elsewhere, place)
       and any entry in entries { entry.sightings.has(here) and entry.sightings.has(elsewhere) }
