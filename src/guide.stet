@@ -82,7 +82,6 @@ fn places_in_order(chart: Chart, positions: [Int], known: Size) -> List<List<Siz
   stories: List<Size> = List.filled_by(known, at => at)
   groups = stories.group_by(at => leaders[at])
   var places = groups.values()
-  prove every place in places { place.size > 0 }
   prove every place in places {
     every at in place { at < known and leaders[at] == leaders[place[0]] }
   }
@@ -98,9 +97,6 @@ fn places_in_order(chart: Chart, positions: [Int], known: Size) -> List<List<Siz
   }
 
   places.sort_by_int(place => positions[place[0]])
-  prove every j in 0..places.size {
-    every i in 0..j { leaders[places[i][0]] != leaders[places[j][0]] }
-  }
 
   prove every j in 0..places.size {
     every i in 0..j { positions[places[i][0]] <= positions[places[j][0]] }

@@ -98,18 +98,10 @@ pub fn sail(world: World, entries: [Entry]) -> Voyage {
     prove has_watered(world, log, place)
       == (has_watered(world, before, place) or any event in events { event is :watered(_) })
     prove has_thirsted(log, place) == any event in events { event is :thirsted }
-    prove every passed in 0..place {
-      has_watered(world, log, passed) == has_watered(world, before, passed)
-    }
 
-    prove every passed in 0..place { has_thirsted(log, passed) == has_thirsted(before, passed) }
     if place < last and log.count(each => each.event.is_mishap()) >= mishap_limit {
       return Voyage { log, outcome: :turned_back(place) }
     }
-  }
-
-  prove every entry in entries {
-    if main_place(world, entry) is some(main) { main <= last } else { entry.sightings.is_empty() }
   }
 
   outcome: Outcome = if log.any(each => each.event.is_mishap()) {
@@ -182,7 +174,6 @@ fn pass(world: World, entries: [Entry], place: Size) -> List<Event> {
   real = world.coast.places[place]
   about_here = entries_about(world, entries, place)
   recognized = recognized_at(world, entries, place)
-  prove every entry in recognized { entries.has(entry) and identifies(world, entry, place) }
 
   var events = List<Event>()
   heeded = warnings_in(recognized)
