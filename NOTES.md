@@ -7,6 +7,19 @@
   in a guide that draws on all seven crews. It can't be lost, and questions aren't rationed.
 - It doesn't ask for saved games, so there are none. The same coast number and the same lines give
   the same game.
+- Should the first two captains be hurt by what no crew in port could tell? They are. With every
+  question asked and every identification right, the first ship is still hurt on 98% of coasts, and
+  turns back on 16%, such as coast 5, blaming "your guide". The letters could instead say that
+  nobody in port knew, or such dangers could wait for the crews that know them.
+- Should a captain judge the guide's leagues, or the order of places that no accounts put in order?
+  None does, and the player has no way to set either. On 10% of coasts, such as 16, the winning
+  guide has places out of their true order, and the captain finds not "one line to correct". The
+  captain could mention it, or the player could be allowed to say which place comes first.
+- Should `same A5 B1 C2` also declare that B1 is C2? It doesn't, so `undo A5` parts all three, and
+  `undo B1 C2` finds nothing to undo. It could declare every pair, but then undoing one pair of such
+  a line would never part anything.
+- Should undoing an identification always part its two places? It doesn't if others that the player
+  declared still join them. Parting them would mean dropping one of those, against rule 4.
 
 ## Rules that must always hold
 1. Sailors describe only places that they passed, in their true order and at their own level of
@@ -28,7 +41,8 @@
 - `same` with several places ties the first to each of the others. If one is refused, none is made.
 - An identification that only follows from others is recorded too, and outlasts them. So two places
   may still be one after an undo, and the reply then shows how. An exact repeat isn't recorded.
-- Names ignore case and punctuation. Asking about a place gets all that the crew knows of it.
+- Names and commands ignore case and punctuation, so `undo ?` is a bare `undo`. Asking about a place
+  gets all that the crew knows of it.
 - The guide has every place told by a crew in port, but only the details that were asked for.
 - Days count from the home port, round up to a quarter, and vary with the wind. The chart's leagues
   are estimates from the days and the identifications, and the letters' leagues are true.

@@ -44,7 +44,8 @@ The proofs are about the game's data. None of them reaches the words on the scre
 - It never has a place both before and after another in the crews' accounts, whatever is declared
   or undone.
 - A `same` is accepted whole if it could be true along with your other identifications, and adds
-  nothing that it didn't say. Otherwise it changes nothing, and the refusal holds a real chain of
+  nothing that it didn't say. Each of its identifications is kept, even one that already followed
+  from others. A `same` that couldn't be true changes nothing, and the refusal holds a real chain of
   accounts and declarations that rules it out. So if you've made no mistake, a true identification
   is never refused.
 - An `undo` that names places takes back just the identifications that it should, and leaves the
@@ -58,14 +59,16 @@ The proofs are about the game's data. None of them reaches the words on the scre
 
 **The voyage**
 - It's faultless just when the guide is right. A right guide has no two places as one and no place
-  twice, and joins every danger, and a spring on each side of the cape, to its landmark.
+  twice, and joins every danger, and a spring on each side of the cape, to its landmark. Its leagues
+  aren't judged, and nor is the order of places that the accounts leave open.
 - The log has every danger that the ship passed. The ship is hurt there just when the entries that
   give that place's kind and landmark have no warning, or a wrong one. No two places of one kind
   have the same landmark.
 - What the log says of dangers, springs, muddled entries and repeats is true of the real shore and
   of the guide, including how many times a place is repeated.
 - The crew go thirsty just at the end of a half of the way on which the casks weren't filled.
-- The ship turns back at the fourth mishap, unless that's at the last place, and logs nothing beyond.
+- The ship turns back at the fourth mishap, unless that's at the last place, and logs nothing
+  beyond.
 
 Answering a line never loops forever. That doesn't rule out a panic.
 
@@ -73,10 +76,12 @@ Answering a line never loops forever. That doesn't rule out a panic.
 Most of these tests type commands into generated games, and read the replies with a phrasebook of
 their own. They compare what they read with a plain model that's worked out from the real coast.
 - The words: that each answer is printed beside the right place and means the right thing, that a
-  refusal's printed reason is true, and that the chart and the guide print what they hold.
+  refusal's printed reason is true, that an undo says whether the two places are now apart, and that
+  the chart and the guide print what they hold.
 - That the letters tell all that happened and nothing else, under the right names, and that the
   game ends just on a faultless voyage with all seven crews in port.
-- Reading commands, which crews are in port, and what a question puts in the notebook.
+- Reading commands and handing each to the right proved code, which crews are in port, and what a
+  question puts in the notebook.
 - Generating a coast: how much each crew remembers, its names and its days, and that a right guide
   can be made from what the crews know.
 - The chart's estimates of leagues, and that they give away nothing that you weren't told.
