@@ -264,3 +264,78 @@ test "a warning is heeded where the guide gives it by the right landmark, whoeve
   expect not sent.contains("You warn of it, but not by that landmark")
   expect sent.contains("At Kettle Beck (A12) we waited for daylight")
 }
+
+// Types the lines on a new coast, and returns the latest letters.
+fn letters_after(seed: Int, lines: Str) -> Text {
+  var sitting = Sitting.new(seed, voyages: 0)
+  for line in lines.lines() { _ = sitting.say(line) }
+  sitting.say("letters")
+}
+
+test "the captain corrects the order and the leagues of a winning guide" {
+  lines = """
+    send
+    send
+    ask A4 B1 A5 D2 A6 C3 A8 F3 A9 B2 A10 D4 A11 C5 E7 B3 E8 C9
+    same A1 C1 F1 G1
+    same A4 B1 C2 D1 F2 G2
+    same A5 D2
+    same A6 C3 G3
+    same A7 E1
+    same A8 E2 F3
+    same A9 B2 C4 D3 E3 F4 G4
+    same A10 D4
+    same A11 C5 E4
+    same A14 C6 D5
+    same A15 E5 F5
+    same A20 C7 E6
+    same B3 C8 D7 E7 G5
+    same C9 E8 G6
+    send
+    """
+  ending = """
+      We filled our casks at Bucket Lump (A10) and Lazy Beck (A11), just as you
+      said.
+
+      You have Mutiny Holm (D6) before Mackerel Nose (A19), but we came to them
+      the other way round.
+
+      Your leagues are only a reckoning, and are worst at Cobbler's Hole (A20).
+      You have 172, and we logged 140.
+
+      We have arrived without a scratch, and I have no other complaint.
+
+      Yours, Captain Hester Lund
+
+    """
+  expect letters_after(16, lines).last_bytes(ending.size) == ending
+}
+
+test "the first captain corrects the leagues too, where the order is right" {
+  lines = """
+    ask A2 C1 A5 A6 C2 A7 C3 A9 B2 A12 C7 A18 C8 A20 B3
+    same A2 C1
+    same A6 C2
+    same A7 C3
+    same A8 B1 C4
+    same A9 B2 C5
+    same A10 C6
+    same A12 C7
+    same A18 C8
+    same A20 B3 C9
+    send
+    """
+  ending = """
+      We filled our casks at Crumpet Beck (A12) and Sprat Beck (A18), just as you
+      said.
+
+      Your leagues are only a reckoning, and are worst at Parson's Nose (A20). You
+      have 170, and we logged 143.
+
+      We have arrived without a scratch, and I have no other complaint.
+
+      Yours, Captain Isolde Marrow
+
+    """
+  expect letters_after(7, lines).last_bytes(ending.size) == ending
+}
