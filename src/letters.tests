@@ -2,7 +2,7 @@
 // should report, and the letters have to say all of that and nothing else.
 import ./coast { Detail }
 import ./phrasebook { meanings }
-import ./reading { after, unwrapped }
+import ./reading { after, items, unwrapped }
 import ./sitting { Sitting }
 
 // What one paragraph has to say.
@@ -85,7 +85,11 @@ fn danger_reports(sitting: Sitting, here: Passage) -> List<Report> {
 }
 
 // What's left of a letter, once the paragraphs that the model has accounted for are struck out.
-type Letter { from: Text, paragraphs: List<Text>, ending: Text }
+type Letter { from: Text, paragraphs: List<Text>, corrections: List<Text> = [], ending: Text }
+
+fn is_correction(text: Str) -> Bool {
+  text.ends_with("the other way round.") or text.starts_with("Your leagues")
+}
 
 fn read_letters(post: Str) -> List<Letter> {
   var letters = List<Letter>()
@@ -96,6 +100,8 @@ fn read_letters(post: Str) -> List<Letter> {
     } else if text.starts_with("Yours, Captain ") {
       edit letter = letters[letters.size - 1]
       letter.ending = letter.paragraphs.pop() else panic("the letter is empty")
+      news = letter.paragraphs.find_last_where(each => not is_correction(each))
+      letter.corrections = letter.paragraphs.split_off(if news is some(at) { at + 1 } else { 0 })
     } else {
       letters[letters.size - 1].paragraphs.push(text)
     }
@@ -175,26 +181,63 @@ fn check_leg(sitting: Sitting, take letter: Letter, first: Size, last: Size, edi
   }
 }
 
-fn ending_of(sitting: Sitting, tally: Tally) -> Str {
-  groups = sitting.groups()
-  is_right = sitting.known().all(a => {
-    groups.has(sitting.known().filter(b => sitting.place(a) == sitting.place(b)))
+// An entry of the printed guide, beside where its place really is.
+data Line { title: Text, leagues: Int, real_leagues: Int }
+
+// Returns what's wrong with the order and the leagues on the page, if each entry is one place.
+fn corrections_due(sitting: Sitting, page: Str) -> List<Text> {
+  lines = items(page, 4)[1..].map(entry => {
+    story = sitting.named_in(entry)[0]
+    leagues = entry.words().list()[2].to_int() else panic("{entry} has no leagues")
+    Line { title: sitting.label(story), leagues, real_leagues: sitting.place(story).leagues }
   })
 
+  var due = List<Text>()
+  for at in 1..lines.size {
+    if lines[at - 1].real_leagues > lines[at].real_leagues {
+      due.push(
+        "You have {lines[at - 1].title} before {lines[at].title}, but we came to them the other "
+          + "way round."
+      )
+    }
+  }
+
+  worst = lines.sorted_by(line => -(line.leagues - line.real_leagues).abs())[0]
+  if lines.any(line => line.leagues != line.real_leagues) {
+    due.push(
+      "Your leagues are only a reckoning, and are worst at {worst.title}. You have "
+        + "{worst.leagues}, and we logged {worst.real_leagues}."
+    )
+  }
+
+  due
+}
+
+fn has_each_place_once(sitting: Sitting) -> Bool {
+  groups = sitting.groups()
+  sitting.known().all(a => {
+    groups.has(sitting.known().filter(b => sitting.place(a) == sitting.place(b)))
+  })
+}
+
+fn ending_of(sitting: Sitting, tally: Tally, corrections: [Text]) -> Str {
   if tally.turned_back_at is not none {
     "The ship will bear no more of your guide. We are turning back."
   } else if tally.mishaps > 0 {
     "We have arrived, though the harbormaster took us for a wreck."
-  } else if is_right {
+  } else if not has_each_place_once(sitting) {
+    "We have arrived without a scratch. Mend the rest, and I would swear by it."
+  } else if corrections.is_empty() {
     "We have arrived without a scratch, and I could not find one line to correct."
   } else {
-    "We have arrived without a scratch. Mend the rest, and I would swear by it."
+    "We have arrived without a scratch, and I have no other complaint."
   }
 }
 
 // Sends a ship, checks its letters, and returns how they end.
 fn check_voyage(sitting: Sitting) -> Text {
   var sailed = copy sitting
+  page = sailed.say("guide")
   reply = sailed.send()
   post = sailed.say("letters")
   expect reply.contains(post)
@@ -205,6 +248,7 @@ fn check_voyage(sitting: Sitting) -> Text {
   if tally.turned_back_at is none {
     leagues = shore.places[shore.cape].leagues
     expect letters.size == 2 and letters[0].ending.contains("We go on")
+    expect letters[0].corrections.is_empty()
     expect letters[0].from == "From under the great cape, {leagues} leagues out. Dear mapmaker,"
     check_leg(sitting, letters[1], shore.cape + 1, 23, edit tally)
   } else {
@@ -224,9 +268,11 @@ fn check_voyage(sitting: Sitting) -> Text {
   from = if tally.turned_back_at is none { "Port Meridian" } else { beach }
   final = letters[letters.size - 1]
   expect final.from == "From {from}. Dear mapmaker,"
-  expect final.ending == ending_of(sitting, tally)
-  is_won = final.ending.contains("not find one line") and sitting.known().size == 58
-  expect reply.contains("THE END") == is_won
+  is_right = tally.mishaps == 0 and has_each_place_once(sitting)
+  corrections: List<Text> = if is_right { corrections_due(sitting, page) } else { [] }
+  expect final.corrections == corrections
+  expect final.ending == ending_of(sitting, tally, corrections)
+  expect reply.contains("THE END") == (is_right and sitting.known().size == 58)
   copy final.ending
 }
 
