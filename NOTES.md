@@ -11,10 +11,6 @@
   question asked and every identification right, the first ship is still hurt on 98% of coasts, and
   turns back on 16%, such as coast 5, blaming "your guide". The letters could instead say that
   nobody in port knew, or such dangers could wait for the crews that know them.
-- Should a captain judge the guide's leagues, or the order of places that no accounts put in order?
-  None does, and the player has no way to set either. On 10% of coasts, such as 16, the winning
-  guide has places out of their true order, and the captain finds not "one line to correct". The
-  captain could mention it, or the player could be allowed to say which place comes first.
 - Should `same A5 B1 C2` also declare that B1 is C2? It doesn't, so `undo A5` parts all three, and
   `undo B1 C2` finds nothing to undo. It could declare every pair, but then undoing one pair of such
   a line would never part anything.
@@ -32,7 +28,7 @@
    alone.
 5. The guide says only what I was told and what I decided, and keeps every crew's order.
 6. The letters are true to the real shore. A right guide gets the ship through, and a wrong one is
-   never called perfect.
+   never called perfect. Nor is one whose order or leagues are wrong.
 7. Every coast can be won from what the sailors say.
 
 ## Other rules
@@ -57,6 +53,9 @@
   back, and the letters say nothing of the coast beyond. But at the last place it has arrived,
   however many it has had.
 - An entry that has two places in it is reported once, at the place that most of it is about.
+- The player can't set the guide's leagues, or the order that the accounts leave open, so neither
+  stops a win. But a captain who has no other complaint names each two neighboring entries that are
+  backward, and then the entry whose leagues are farthest off, or the earliest on a tie.
 - Every danger and spring is known to some crew, and its landmark to some crew, though those may
   still be at sea for the first two voyages.
 - `reveal` ends the game. So does the end of the input, with exit code 0.

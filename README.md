@@ -60,7 +60,9 @@ The proofs are about the game's data. None of them reaches the words on the scre
 **The voyage**
 - It's faultless just when the guide is right. A right guide has no two places as one and no place
   twice, and joins every danger, and a spring on each side of the cape, to its landmark. Its leagues
-  aren't judged, and nor is the order of places that the accounts leave open.
+  don't count toward that, and nor does the order of places that the accounts leave open.
+- The captain's verdict is that the guide is perfect just when it's right, and has every story at its
+  true leagues and in its true order. Which entries are named for correction is only tested.
 - The log has every danger that the ship passed. The ship is hurt there just when the entries that
   give that place's kind and landmark have no warning, or a wrong one. No two places of one kind
   have the same landmark.

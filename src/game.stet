@@ -128,10 +128,11 @@ pub fn Game.respond(edit self, line: Str) -> Text {
 }
 
 fn Game.send(edit self) -> Text {
-  sailed = voyage.sail(@world, @entries())
+  entries = @entries()
+  sailed = voyage.sail(@world, entries)
   is_won = sailed.outcome is :faultless and Crew.all.all(crew => @is_in_port(crew))
   @voyages += 1
-  @latest_letters = letters.write(@world, sailed, @voyages)
+  @latest_letters = letters.write(@world, entries, sailed, @voyages)
   text = "A ship sails with your guide. The season passes, and the post comes.\n\n{@latest_letters}"
   if is_won {
     @is_over = true

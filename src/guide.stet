@@ -149,6 +149,11 @@ fn notes_on(world: World, notebook: Notebook, sightings: [Size]) -> List<Note> {
 // An entry goes by the name from the first of its crews to come home.
 pub fn Entry.title(self, world: World) -> Text { world.label(@sightings[0]) }
 
+// The real place that the entry is named for.
+pub fn Entry.place(self, world: World) -> Size { world.sightings[@sightings[0]].place }
+
+pub fn Entry.real_leagues(self, world: World) -> Int { world.coast.places[@place(world)].leagues }
+
 // An entry has several kinds if the player has joined, say, a bay to an island.
 pub fn Entry.kinds(self, world: World) -> List<Kind> {
   claim every kind: Kind {

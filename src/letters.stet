@@ -1,6 +1,8 @@
 // The captain's letters home: one as far as the cape, and one for the rest of the way.
 import ./coast { Danger, far_port }
+import ./guide { Entry }
 import ./prose { labeled, listed }
+import ./verdict { Corrections, Verdict, judge }
 import ./voyage { Happening, Outcome, Voyage }
 import ./world { World }
 
@@ -31,16 +33,18 @@ table injury(danger: Danger) -> Str {
 }
 
 // `number` counts the voyages from 1.
-pub fn write(world: World, voyage: Voyage, number: Int) -> Text {
+pub fn write(world: World, entries: [Entry], voyage: Voyage, number: Int) -> Text {
   cape = world.coast.cape
   captain = captains[(number - 1) % captains.size]
   outward = news(world, voyage.log, 0, cape + 1)
-  ending = closing(voyage.outcome)
+  verdict = judge(world, entries, voyage)
+  ending = closing(verdict)
   if voyage.outcome is :turned_back(place) and place <= cape {
     return letter(origin(world, voyage.outcome), outward, ending, captain)
   }
 
-  onward = news(world, voyage.log, cape + 1, world.coast.places.size)
+  var onward = news(world, voyage.log, cape + 1, world.coast.places.size)
+  if verdict is :corrected(found) { onward.append(corrections(world, entries, found)) }
   from_cape = "under the great cape, {world.coast.places[cape].leagues} leagues out"
   letter(from_cape, outward, "I send this by a fisherman. We go on at dawn.", captain)
     + "\n"
@@ -52,13 +56,31 @@ fn origin(world: World, outcome: Outcome) -> Text {
   "a beach {world.coast.places[place].leagues} leagues out"
 }
 
-fn closing(outcome: Outcome) -> Str {
-  match outcome {
-    :turned_back(_) => "The ship will bear no more of your guide. We are turning back."
+fn closing(verdict: Verdict) -> Str {
+  match verdict {
+    :turned_back => "The ship will bear no more of your guide. We are turning back."
     :battered => "We have arrived, though the harbormaster took us for a wreck."
     :unharmed => "We have arrived without a scratch. Mend the rest, and I would swear by it."
-    :faultless => "We have arrived without a scratch, and I could not find one line to correct."
+    :corrected(_) => "We have arrived without a scratch, and I have no other complaint."
+    :perfect => "We have arrived without a scratch, and I could not find one line to correct."
   }
+}
+
+fn corrections(world: World, entries: [Entry], found: Corrections) -> List<Text> {
+  var paragraphs = found.reversed.map(at => {
+    "You have {entries[at].title(world)} before {entries[at + 1].title(world)}, but we came to "
+      + "them the other way round."
+  })
+
+  if found.farthest_off is some(at) {
+    worst = entries[at]
+    paragraphs.push(
+      "Your leagues are only a reckoning, and are worst at {worst.title(world)}. You have "
+        + "{worst.leagues}, and we logged {worst.real_leagues(world)}."
+    )
+  }
+
+  paragraphs
 }
 
 fn letter(from: Str, paragraphs: [Text], ending: Str, captain: Str) -> Text {

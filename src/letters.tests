@@ -1,6 +1,7 @@
 // Rule 6, as the player reads it. A plain model works out from the real coast what the captain
 // should report, and the letters have to say all of that and nothing else.
-import ./coast { Detail }
+import ./coast { Detail, Topic }
+import ./guide { Note }
 import ./phrasebook { meanings }
 import ./reading { after, items, unwrapped }
 import ./sitting { Sitting }
@@ -384,4 +385,60 @@ test "the first captain corrects the leagues too, where the order is right" {
 
     """
   expect letters_after(7, lines).last_bytes(ending.size) == ending
+}
+
+// A right guide with the true leagues written in, since a reckoning from days is hardly ever exact.
+fn exact_guide(real: World) -> List<Entry> {
+  stories = List.filled_by(real.sightings.size, at => Size(at))
+  groups = stories.group_by(at => real.sightings[at].place).values()
+  groups.sorted_by(group => real.sightings[group[0]].place).map(group => {
+    notes = group.flat_map(sighting => {
+      Topic.all.filter_map(topic => Note {
+        sighting,
+        topic,
+        detail: try real.answer(sighting, topic),
+      })
+    })
+
+    Entry { leagues: real.place_of(group[0]).leagues, sightings: group, notes }
+  })
+}
+
+fn last_words(real: World, entries: [Entry]) -> List<Text> {
+  final = read_letters(write(real, entries, voyage.sail(real, entries), 1))[1]
+  final.corrections + [final.ending]
+}
+
+const no_other_complaint = "We have arrived without a scratch, and I have no other complaint."
+
+test "a guide with the true order and leagues is still called perfect" (seed: Int) {
+  real = world.generate(seed)
+  expect last_words(real, exact_guide(real))
+    == ["We have arrived without a scratch, and I could not find one line to correct."]
+}
+
+test "one league is worth correcting, and on a tie the earliest entry is named" {
+  real = world.generate(1)
+  var entries = exact_guide(real)
+  error = each(-1, 1)
+  entries[1].leagues += error
+  entries[4].leagues += each(-1, 0, 1)
+  expect last_words(real, entries) == [
+    "Your leagues are only a reckoning, and are worst at Donkey Nose (A2). You have "
+      + "{15 + error}, and we logged 15.",
+    no_other_complaint,
+  ]
+}
+
+test "each two neighbors that are backward are named, in the guide's order" {
+  real = world.generate(1)
+  var entries = exact_guide(real)
+  entries.swap(0, 2)
+  entries.swap(entries.size - 2, entries.size - 1)
+  titles = entries.map(entry => entry.title(real))
+  backward = [0, 1, entries.size - 2].map(at => {
+    "You have {titles[at]} before {titles[at + 1]}, but we came to them the other way round."
+  })
+
+  expect last_words(real, entries) == backward + [no_other_complaint]
 }

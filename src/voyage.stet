@@ -115,7 +115,7 @@ pub fn sail(world: World, entries: [Entry]) -> Voyage {
   Voyage { log, outcome }
 }
 
-// A right guide gets the ship through, and no other is ever called perfect.
+// A right guide gets the ship through, and no other is ever faultless.
 pub proof fn is_faultless_just_when_right(world: World, entries: [Entry]) {
   require is_faithful(world, entries)
 

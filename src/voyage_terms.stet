@@ -160,7 +160,7 @@ spec fn leads_to_water(world: World, entries: [Entry], place: Int) -> Bool {
 
 // A right guide has no two places as one and no place twice, warns of every danger, and leads to
 // water on both sides of the cape.
-spec fn is_right(world: World, entries: [Entry]) -> Bool {
+pub spec fn is_right(world: World, entries: [Entry]) -> Bool {
   (every entry in entries { is_one_place(world, entry) })
     and (every place in 0..world.coast.places.size { is_right_at(world, entries, place) })
     and leads_to_water(world, entries, world.coast.cape)
