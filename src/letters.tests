@@ -442,3 +442,114 @@ test "each two neighbors that are backward are named, in the guide's order" {
 
   expect last_words(real, entries) == backward + [no_other_complaint]
 }
+
+test "a mapmaker who made no mistake isn't blamed, then or when more crews are home" {
+  lines = """
+    ask A2 C2 A6 A10 C4 A11 A13 A15 B2 A16 A17 C7 A20 B3
+    same A1 B1 C1
+    same A2 C2
+    same A3 C3
+    same A10 C4
+    same A12 C5
+    same A15 B2 C6
+    same A17 C7
+    same A18 C8
+    same B3 C9
+    send
+    """
+  expect letters_after(5, lines) == """
+    From under the great cape, 102 leagues out. Dear mapmaker,
+
+      At Widow's Lump (A2) we stood a league out, and watched the swell break on
+      the ledge.
+
+      At an island with a stranded wreck, 41 leagues out, we struck a sunken
+      ledge, and have been pumping ever since. I learn that this was Whelk Lump
+      (A6). You warn of it, but not by that landmark. No crew that you had met
+      knew that place's landmark.
+
+      At a bay with a solitary pine, 72 leagues out, a tide race spun us twice
+      around and took the boat off the deck. I learn that this was Turnip Hole
+      (A11). You warn of it, but not by that landmark. No crew that you had met
+      knew that place's landmark.
+
+      At Bodkin Nose (A15) we had two reefs in when the squall came, and lost only
+      the cook's hat.
+
+      We filled our casks at Parson's Lump (A10), just as you said.
+
+      I send this by a fisherman. We go on at dawn.
+
+      Yours, Captain Isolde Marrow
+
+    From a beach 150 leagues out. Dear mapmaker,
+
+      At an island with a ruined watchtower, 108 leagues out, a squall caught us
+      under full sail and carried away a topmast. I learn that this was Tinker's
+      Lump (A16). You warn of it, but not by that landmark. No crew that you had
+      met knew that place's landmark.
+
+      At Donkey Beck (A17) we waited for daylight, and saw the wreckers go home
+      with their lanterns.
+
+      At a headland with a ruined watchtower, 150 leagues out, we ran on a
+      sandbank, and threw a third of the cargo over to get off. Your guide has no
+      word of that. No crew that you had met knew of it.
+
+      We filled our casks at Donkey Beck (A17), just as you said.
+
+      The ship will bear no more, through no fault of yours. We are turning back.
+
+      Yours, Captain Isolde Marrow
+
+    """
+}
+
+// Returns how each paragraph about a mishap ends, and then how the letters close.
+fn blame_in(post: Str) -> List<Text> {
+  letters = read_letters(post)
+  mishaps = letters.flat_map(letter => letter.paragraphs.filter(text => {
+    ["no word of that", "not by that landmark", "no water"].any(words => text.contains(words))
+  }))
+
+  mishaps.map(text => copy text.split_text(". ").list().last() else panic("it's empty"))
+    + [copy letters[letters.size - 1].ending]
+}
+
+const no_word = "Your guide has no word of that."
+
+const no_water =
+  "We found no water between home and the cape, and half the crew are down with thirst."
+
+const no_landmark = "No crew that you had met knew that place's landmark."
+const no_more = "The ship will bear no more of your guide. We are turning back."
+
+test "what the crews in port could tell is no excuse, even if I didn't ask" {
+  expect blame_in(letters_after(5, "send"))
+    == [no_word, no_landmark, no_landmark, no_word, no_water, no_more]
+  expect blame_in(letters_after(5, "send\nsend"))
+    == [no_word, no_word, no_landmark, no_word, no_water, no_more]
+  expect blame_in(letters_after(16, "send")) == [no_landmark, no_word, no_word, no_water, no_more]
+  expect blame_in(letters_after(16, "send\nsend")) == [no_word, no_word, no_word, no_water, no_more]
+}
+
+test "thirst is excused if no crew in port could have led the ship to a spring" {
+  lines = """
+    ask A4 A6 C1 A8 A10 C3 A11 B2 A12 A14 C5 A15 C6 A18 C8
+    same A6 C1
+    same A7 B1 C2
+    same A10 C3
+    same A11 B2 C4
+    same A14 C5
+    same A15 C6
+    same A17 B3 C7
+    same A18 C8
+    send
+    """
+  expect blame_in(letters_after(19, lines)) == [
+    no_landmark,
+    no_landmark,
+    "No crew that you had met could have led us to a spring.",
+    "We have arrived, though the harbormaster took us for a wreck.",
+  ]
+}
