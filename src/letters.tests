@@ -12,11 +12,13 @@ data Report {
   means: List<Detail> = [],      // the details that it speaks of, in order
   names: List<List<Size>> = [],  // for each place that it names, the stories that would do
   is_mishap: Bool = false,
+  excuse: Text? = none,  // what follows "No crew that you had met", to the paragraph's end
 }
 
 fn Report.fits(self, sitting: Sitting, text: Str) -> Bool {
   named = sitting.named_in(text)
   @phrases.all(phrase => text.contains(phrase))
+    and text.cut_text(" No crew that you had met ").1 == @excuse
     and meanings(text) == @means
     and named.size == @names.size
     and every at, story in named { @names[at].has(story) }
@@ -50,10 +52,25 @@ fn Passage.seen(self) -> Text {
   "{article} {@real.kind.name} with {@real.mark.learned}, {@real.leagues} leagues out"
 }
 
+fn injury_excuse(sitting: Sitting, real: coast.Place) -> Text? {
+  if not sitting.could_hear(real, :danger) { return "knew of it." }
+  if not sitting.could_hear(real, :landmark) { return "knew that place's landmark." }
+  none
+}
+
+fn thirst_excuse(sitting: Sitting, leg: [coast.Place]) -> Text? {
+  for real in leg.filter(place => place.has_spring) {
+    if sitting.could_hear(real, :water) and sitting.could_hear(real, :landmark) { return none }
+  }
+
+  "could have led us to a spring."
+}
+
 // Returns each paragraph that would be a true report of the danger here, or of a false alarm.
 fn danger_reports(sitting: Sitting, here: Passage) -> List<Report> {
   mark = Detail.landmark(here.real.mark)
   real = Detail.danger(here.real.danger)
+  excuse = injury_excuse(sitting, here.real)
   warnings = here.heeded.filter(at => sitting.heard(at, :danger) is some(:danger(some(_))))
   wrong = warnings.filter(at => sitting.heard(at, :danger) != real)
   if not wrong.is_empty() {
@@ -63,7 +80,7 @@ fn danger_reports(sitting: Sitting, here: Passage) -> List<Report> {
         Report { phrases: [here.seen(), "lost a day"], means: [mark, feared], names: [[at]] }
       } else {
         phrases: List<Text> = [here.seen(), "we did as you say", "Instead"]
-        Report { phrases, means: [mark, feared, real], names: [[at]], is_mishap: true }
+        Report { phrases, means: [mark, feared, real], names: [[at]], is_mishap: true, excuse }
       }
     })
   }
@@ -80,9 +97,17 @@ fn danger_reports(sitting: Sitting, here: Passage) -> List<Report> {
   }
 
   missed = here.own.filter(at => sitting.heard(at, :danger) is not none)
-  excuse = if missed.is_empty() { "has no word of that" } else { "not by that landmark" }
+  complaint = if missed.is_empty() { "has no word of that" } else { "not by that landmark" }
   names: List<List<Size>> = if missed.is_empty() { [] } else { [missed] }
-  [Report { phrases: [here.seen(), excuse], means: [mark, real], names, is_mishap: true }]
+  [
+    Report {
+      phrases: [here.seen(), complaint],
+      means: [mark, real],
+      names,
+      is_mishap: true,
+      excuse,
+    },
+  ]
 }
 
 // What's left of a letter, once the paragraphs that the model has accounted for are struck out.
@@ -123,7 +148,12 @@ fn Letter.strike_list(edit self, start: Str) -> Text {
   after(@paragraphs.remove(at), start)
 }
 
-data Tally { mishaps: Int = 0, turned_back_at: Size? = none, laughed_at: List<Size> = [] }
+data Tally {
+  mishaps: Int = 0,
+  excused: Int = 0,
+  turned_back_at: Size? = none,
+  laughed_at: List<Size> = [],
+}
 
 // Checks one letter, which covers the places from `first` to `last`, or until the ship turns back.
 fn check_leg(sitting: Sitting, take letter: Letter, first: Size, last: Size, edit tally: Tally) {
@@ -135,6 +165,7 @@ fn check_leg(sitting: Sitting, take letter: Letter, first: Size, last: Size, edi
     reports = danger_reports(sitting, here)
     if not reports.is_empty() { letter.strike(sitting, reports) }
     if reports.any(report => report.is_mishap) { tally.mishaps += 1 }
+    if reports.any(report => report.excuse is not none) { tally.excused += 1 }
 
     promises = here.heeded.filter(at => sitting.heard(at, :water) == :water(true))
     if not promises.is_empty() {
@@ -157,8 +188,10 @@ fn check_leg(sitting: Sitting, take letter: Letter, first: Size, last: Size, edi
 
     if place == last and not has_water {
       leg = if first == 0 { "between home and the cape" } else { "beyond the cape" }
-      letter.strike(sitting, [Report { phrases: [leg], means: [:water(false)] }])
+      excuse = thirst_excuse(sitting, sitting.truth.coast.places[first..last + 1])
+      letter.strike(sitting, [Report { phrases: [leg], means: [:water(false)], excuse }])
       tally.mishaps += 1
+      if excuse is not none { tally.excused += 1 }
     }
 
     if tally.mishaps >= 4 and place < 23 {
@@ -222,7 +255,9 @@ fn has_each_place_once(sitting: Sitting) -> Bool {
 }
 
 fn ending_of(sitting: Sitting, tally: Tally, corrections: [Text]) -> Str {
-  if tally.turned_back_at is not none {
+  if tally.turned_back_at is not none and tally.excused == tally.mishaps {
+    "The ship will bear no more, through no fault of yours. We are turning back."
+  } else if tally.turned_back_at is not none {
     "The ship will bear no more of your guide. We are turning back."
   } else if tally.mishaps > 0 {
     "We have arrived, though the harbormaster took us for a wreck."
@@ -285,6 +320,22 @@ test "that holds for many voyages of every outcome" {
   set_time_limit(120s)
   endings = List.filled_by(400, seed => check_voyage(Sitting.played(seed)))
   expect endings.group_by(ending => copy ending).count((_, voyages) => voyages.size >= 20) == 4
+}
+
+// This doesn't go by the model's rule for excuses. Whatever hurts such a ship was unavoidable.
+test "a mapmaker who asks everything and makes no mistake is never blamed" (seed: Int) {
+  sitting = Sitting.played_perfectly(seed, voyages: each(0, 1, 2))
+  var sailed = copy sitting
+  _ = sailed.send()
+  for letter in read_letters(sailed.say("letters")) {
+    expect not letter.ending.contains("your guide")
+    for text in letter.paragraphs.filter(each => not each.starts_with("We filled our casks")) {
+      is_escape = sitting.known().any(at => text.starts_with("At {sitting.label(at)} we"))
+      expect text.contains("No crew that you had met") == not is_escape
+    }
+  }
+
+  _ = check_voyage(sitting)
 }
 
 test "advice that happens to fit another place isn't reported under its own place's name" {

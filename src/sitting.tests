@@ -144,6 +144,25 @@ pub fn Sitting.played(seed: Int) -> Sitting {
   sitting
 }
 
+// Plays up to a voyage with every question asked and every identification right.
+pub fn Sitting.played_perfectly(seed: Int, voyages: Int) -> Sitting {
+  var sitting = Sitting.new(seed, voyages)
+  known = sitting.known()
+  for at in known {
+    _ = sitting.ask_place(at)
+    if known[..at].first_where(other => sitting.place(other) == sitting.place(at)) is some(twin) {
+      sitting.declare(twin, at)
+    }
+  }
+
+  sitting
+}
+
+// Whether some crew in port would answer that question about the place, if it were asked.
+pub fn Sitting.could_hear(self, place: coast.Place, topic: Topic) -> Bool {
+  @known().any(at => @place(at) == place and topics_of(@crew(at)).contains(topic.plural))
+}
+
 // Returns the stories that the text names with their codes, in the order that it first does.
 pub fn Sitting.named_in(self, text: Str) -> List<Size> {
   all = List.filled_by(@truth.sightings.size, at => Size(at))
