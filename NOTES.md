@@ -7,10 +7,6 @@
   in a guide that draws on all seven crews. It can't be lost, and questions aren't rationed.
 - It doesn't ask for saved games, so there are none. The same coast number and the same lines give
   the same game.
-- Should the first two captains be hurt by what no crew in port could tell? They are. With every
-  question asked and every identification right, the first ship is still hurt on 98% of coasts, and
-  turns back on 16%, such as coast 5, blaming "your guide". The letters could instead say that
-  nobody in port knew, or such dangers could wait for the crews that know them.
 - Should `same A5 B1 C2` also declare that B1 is C2? It doesn't, so `undo A5` parts all three, and
   `undo B1 C2` finds nothing to undo. It could declare every pair, but then undoing one pair of such
   a line would never part anything.
@@ -30,6 +26,8 @@
 6. The letters are true to the real shore. A right guide gets the ship through, and a wrong one is
    never called perfect. Nor is one whose order or leagues are wrong.
 7. Every coast can be won from what the sailors say.
+8. A letter excuses a mishap just when the crews that I had met couldn't have told me how to avoid
+   it.
 
 ## Other rules
 - An identification is refused only for its order. Joining a bay to an island is allowed, and the
@@ -52,6 +50,11 @@
   from home to the cape, or from the cape to the far port, without water. At four, the ship turns
   back, and the letters say nothing of the coast beyond. But at the last place it has arrived,
   however many it has had.
+- An excuse goes by what the crews in port when the ship sailed could tell, asked or not. An injury
+  is excused if none knew of the danger, or else if none knew the place's landmark, even where wrong
+  advice was followed. Thirst is excused if they knew, between them, the water and the landmark of
+  no spring on that half of the way. A ship that turns back with every mishap excused doesn't blame
+  the guide, whatever else is wrong with it. `letters` repeats the letters as they first came.
 - An entry that has two places in it is reported once, at the place that most of it is about.
 - The player can't set the guide's leagues, or the order that the accounts leave open, so neither
   stops a win. But a captain who has no other complaint names each two neighboring entries that are

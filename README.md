@@ -71,6 +71,9 @@ The proofs are about the game's data. None of them reaches the words on the scre
 - The crew go thirsty just at the end of a half of the way on which the casks weren't filled.
 - The ship turns back at the fourth mishap, unless that's at the last place, and logs nothing
   beyond.
+- A mishap has an excuse just when the best guide that the crews in port allow, with everything asked
+  and every identification right, has no advice to avoid it. Which excuse is given, and that a ship
+  that turns back spares you the blame just when all its mishaps have one, are only tested.
 
 Answering a line never loops forever. That doesn't rule out a panic.
 

@@ -131,8 +131,10 @@ fn Game.send(edit self) -> Text {
   entries = @entries()
   sailed = voyage.sail(@world, entries)
   is_won = sailed.outcome is :faultless and Crew.all.all(crew => @is_in_port(crew))
+
+  // The letters go by the crews that saw the ship off, so they're written before more come home.
+  @latest_letters = letters.write(@world, @known(), entries, sailed, @voyages + 1)
   @voyages += 1
-  @latest_letters = letters.write(@world, entries, sailed, @voyages)
   text = "A ship sails with your guide. The season passes, and the post comes.\n\n{@latest_letters}"
   if is_won {
     @is_over = true

@@ -2,7 +2,7 @@
 import ./coast { Danger, far_port }
 import ./guide { Entry }
 import ./prose { labeled, listed }
-import ./verdict { Corrections, Verdict, judge }
+import ./verdict { Corrections, Excuse, Verdict, excuse, judge }
 import ./voyage { Happening, Outcome, Voyage }
 import ./world { World }
 
@@ -32,18 +32,24 @@ table injury(danger: Danger) -> Str {
   :wreckers  => "we followed a wreckers' light into the surf, and left an anchor there"
 }
 
-// `number` counts the voyages from 1.
-pub fn write(world: World, entries: [Entry], voyage: Voyage, number: Int) -> Text {
+table pardon(reason: Excuse) -> Str {
+  :danger   => "No crew that you had met knew of it."
+  :landmark => "No crew that you had met knew that place's landmark."
+  :spring   => "No crew that you had met could have led us to a spring."
+}
+
+// `known` counts the sightings of the crews in port, and `number` counts the voyages from 1.
+pub fn write(world: World, known: Size, entries: [Entry], voyage: Voyage, number: Int) -> Text {
   cape = world.coast.cape
   captain = captains[(number - 1) % captains.size]
-  outward = news(world, voyage.log, 0, cape + 1)
-  verdict = judge(world, entries, voyage)
+  outward = news(world, known, voyage.log, 0, cape + 1)
+  verdict = judge(world, known, entries, voyage)
   ending = closing(verdict)
   if voyage.outcome is :turned_back(place) and place <= cape {
     return letter(origin(world, voyage.outcome), outward, ending, captain)
   }
 
-  var onward = news(world, voyage.log, cape + 1, world.coast.places.size)
+  var onward = news(world, known, voyage.log, cape + 1, world.coast.places.size)
   if verdict is :corrected(found) { onward.append(corrections(world, entries, found)) }
   from_cape = "under the great cape, {world.coast.places[cape].leagues} leagues out"
   letter(from_cape, outward, "I send this by a fisherman. We go on at dawn.", captain)
@@ -59,6 +65,8 @@ fn origin(world: World, outcome: Outcome) -> Text {
 fn closing(verdict: Verdict) -> Str {
   match verdict {
     :turned_back => "The ship will bear no more of your guide. We are turning back."
+    :turned_back_blameless =>
+      "The ship will bear no more, through no fault of yours. We are turning back."
     :battered => "We have arrived, though the harbormaster took us for a wreck."
     :unharmed => "We have arrived without a scratch. Mend the rest, and I would swear by it."
     :corrected(_) => "We have arrived without a scratch, and I have no other complaint."
@@ -89,9 +97,13 @@ fn letter(from: Str, paragraphs: [Text], ending: Str, captain: Str) -> Text {
 }
 
 // Returns the paragraphs about the places from `first` up to but not including `end`.
-fn news(world: World, whole_log: [Happening], first: Int, end: Int) -> List<Text> {
+fn news(world: World, known: Size, whole_log: [Happening], first: Int, end: Int) -> List<Text> {
   log = whole_log.filter(each => first <= each.place < end)
-  var paragraphs = log.filter_map(each => sentence(world, whole_log, each))
+  var paragraphs = log.filter_map(each => {
+    text = try sentence(world, whole_log, each)
+    if excuse(world, known, each) is some(reason) { "{text} {pardon(reason)}" } else { text }
+  })
+
   springs = log.filter_map(each => {
     :watered(promised) = each.event else return none
     if is_of(world, promised, each.place) { world.label(promised) } else { none }

@@ -1,7 +1,12 @@
 // What a captain makes of a voyage. None of this changes what happened on it, or who wins.
-import ./guide { Entry, is_faithful }
-import ./voyage { Voyage, is_right, sail }
-import ./world { World }
+import ./coast { Topic }
+import ./crews { notices }
+import ./guide { Entry, Warning, is_faithful }
+import ./voyage {
+  Happening, Voyage, has_warning, identifies, is_heeded, is_right, leads_to_water, promises_water,
+  sail,
+}
+import ./world { World, can_tell }
 
 // What's wrong with a guide's order and leagues. Each Size is an entry's position in it.
 pub data Corrections {
@@ -9,11 +14,22 @@ pub data Corrections {
   farthest_off: Size?,   // none if all the leagues are exact
 }
 
-pub type Verdict = turned_back | battered | unharmed | corrected(Corrections) | perfect
+pub type Verdict =
+  | turned_back
+  | turned_back_blameless
+  | battered
+  | unharmed
+  | corrected(Corrections)
+  | perfect
 
-pub fn judge(world: World, entries: [Entry], voyage: Voyage) -> Verdict {
+// The first `known` sightings are those of the crews that were in port when the ship sailed.
+pub fn judge(world: World, known: Size, entries: [Entry], voyage: Voyage) -> Verdict {
   match voyage.outcome {
-    :turned_back(_) => :turned_back
+    :turned_back(_) => {
+      mishaps = voyage.log.filter(each => each.event.is_mishap())
+      is_blameless = mishaps.all(each => excuse(world, known, each) is not none)
+      if is_blameless { :turned_back_blameless } else { :turned_back }
+    }
     :battered => :battered
     :unharmed => :unharmed
     :faultless => {
@@ -29,6 +45,29 @@ pub fn judge(world: World, entries: [Entry], voyage: Voyage) -> Verdict {
       }
     }
   }
+}
+
+// What no crew in port could have told the player.
+pub type Excuse = danger | landmark | spring
+
+// Only a mishap can have an excuse, and it makes no difference what the player asked.
+pub fn excuse(world: World, known: Size, happening: Happening) -> Excuse? {
+  if not happening.event.is_mishap() { return none }
+  met = world.sightings[..known]
+  if happening.event is :thirsted {
+    cape = world.coast.cape
+    for at, place in world.coast.places {
+      is_on_the_way = place.has_spring and (at <= cape) == (happening.place <= cape)
+      if is_on_the_way and can_tell(met, at, :water) and can_tell(met, at, :landmark) {
+        return none
+      }
+    }
+
+    return :spring
+  }
+
+  if not can_tell(met, happening.place, :danger) { return :danger }
+  if can_tell(met, happening.place, :landmark) { none } else { :landmark }
 }
 
 fn reversed(world: World, entries: [Entry]) -> List<Size> {
@@ -71,12 +110,99 @@ spec fn is_exact(world: World, entries: [Entry]) -> Bool {
 }
 
 // A captain never calls a guide perfect when its order or its leagues are wrong, or anything else.
-pub proof fn is_perfect_just_when_exact(world: World, entries: [Entry]) {
+pub proof fn is_perfect_just_when_exact(world: World, known: Size, entries: [Entry]) {
   require is_faithful(world, entries)
 
-  claim if sail(world, entries) returns voyage and judge(world, entries, voyage) returns verdict {
+  claim if sail(world, entries) returns voyage
+      and judge(world, known, entries, voyage) returns verdict {
     (verdict is :perfect) == (is_right(world, entries) and is_exact(world, entries))
   }
 
   voyage.is_faultless_just_when_right(world, entries)
+}
+
+// Whether this is the guide of a player who has asked the crews in port everything, and has joined
+// just the stories that are of one place.
+spec fn is_best(world: World, known: Size, entries: [Entry]) -> Bool {
+  known <= world.sightings.size
+    and is_faithful(world, entries)
+    and (every at in 0..known {
+      any entry in entries { entry.sightings.has(at) }
+    })
+    and every entry in entries {
+      every at in entry.sightings {
+        at < known
+          and (every other in 0..known {
+            entry.sightings.has(other)
+              == (world.sightings[other].place == world.sightings[at].place)
+          })
+          and every topic: Topic {
+            notices(world.sightings[at].crew, topic)
+              == any note in entry.notes { note.sighting == at and note.topic == topic }
+          }
+      }
+    }
+}
+
+// A mishap is excused just when the best guide that the crews allowed has no advice to avoid it.
+pub proof fn is_excused_just_when_unavoidable(
+  world: World,
+  known: Size,
+  best: [Entry],
+  mishap: Happening,
+) {
+  require is_best(world, known, best), mishap.event.is_mishap()
+  require mishap.place < world.coast.places.size
+  require mishap.event is :thirsted or world.coast.places[mishap.place].danger is not none
+
+  claim if excuse(world, known, mishap) returns found {
+    (found is none)
+      == if mishap.event is :thirsted {
+        leads_to_water(world, best, mishap.place)
+      } else {
+        has_warning(world, best, mishap.place)
+      }
+  }
+
+  if mishap.event is :thirsted {
+    prove every at, real in world.coast.places {
+      if real.has_spring and is_chartable(world, known, at, :water) {
+        promises_water(world, best, at)
+      }
+    } by {
+      best_gives_all_that_is_told(world, known, best, at, :water)
+    }
+  } else {
+    best_gives_all_that_is_told(world, known, best, mishap.place, :danger)
+    prove every entry in best {
+      every note in entry.notes {
+        if identifies(world, entry, mishap.place) and note.detail is :danger(some(danger)) {
+          is_heeded(world, best, mishap.place, Warning { danger, sighting: note.sighting })
+        }
+      }
+    }
+  }
+}
+
+spec fn is_chartable(world: World, known: Size, place: Int, topic: Topic) -> Bool {
+  known <= world.sightings.size
+    and can_tell(world.sightings[..known], place, topic)
+    and can_tell(world.sightings[..known], place, :landmark)
+}
+
+proof fn best_gives_all_that_is_told(
+  world: World,
+  known: Size,
+  best: [Entry],
+  place: Int,
+  topic: Topic,
+) {
+  require is_best(world, known, best)
+
+  claim if is_chartable(world, known, place, topic) {
+    any entry in best {
+      identifies(world, entry, place)
+        and any note in entry.notes { note.topic == topic and world.is_at(note.sighting, place) }
+    }
+  }
 }

@@ -38,21 +38,21 @@ spec fn is_about(world: World, entry: Entry, place: Int) -> Bool {
 }
 
 // Whether the entry gives this place's kind and landmark, whichever stories those came from.
-spec fn identifies(world: World, entry: Entry, place: Int) -> Bool {
+pub spec fn identifies(world: World, entry: Entry, place: Int) -> Bool {
   real = world.coast.places.get(place) else return false
   (any at in entry.sightings { world.is_of_kind(at, real.kind) })
     and any note in entry.notes { note.detail is :landmark(mark) and mark == real.mark }
 }
 
-spec fn is_heeded(world: World, entries: [Entry], place: Int, warning: Warning) -> Bool {
+pub spec fn is_heeded(world: World, entries: [Entry], place: Int, warning: Warning) -> Bool {
   any entry in entries { identifies(world, entry, place) and entry.gives(warning) }
 }
 
-spec fn has_warning(world: World, entries: [Entry], place: Int) -> Bool {
+pub spec fn has_warning(world: World, entries: [Entry], place: Int) -> Bool {
   any warning: Warning { is_heeded(world, entries, place, warning) }
 }
 
-spec fn promises_water(world: World, entries: [Entry], place: Int) -> Bool {
+pub spec fn promises_water(world: World, entries: [Entry], place: Int) -> Bool {
   any entry in entries {
     identifies(world, entry, place) and any note in entry.notes { note.detail is :water(true) }
   }
@@ -150,7 +150,7 @@ spec fn is_right_at(world: World, entries: [Entry], place: Int) -> Bool {
 spec fn Event.is_welcome(self) -> Bool { self is :warned(_) | :watered(_) }
 
 // Whether the guide leads a ship to a real spring on this place's side of the cape.
-spec fn leads_to_water(world: World, entries: [Entry], place: Int) -> Bool {
+pub spec fn leads_to_water(world: World, entries: [Entry], place: Int) -> Bool {
   any at, real in world.coast.places {
     real.has_spring
       and promises_water(world, entries, at)

@@ -51,13 +51,16 @@ pub fn generate(seed: Int) -> World {
 const dangers_besides_the_cape = 6
 const springs_on_each_side = 2
 
+// Whether one of these stories is of the place, from a crew that can be asked about the topic.
+pub fn can_tell(sightings: [Sighting], place: Int, topic: Topic) -> Bool {
+  sightings.any(sighting => sighting.place == place and notices(sighting.crew, topic))
+}
+
 // Returns the places that a guide could give advice on: some crew knows the landmark, and some crew
 // knows about the topic. Dangers and springs go only there, so that every coast can be sailed.
 fn chartable(sightings: [Sighting], topic: Topic) -> List<Int> {
   List.filled_by(coast.place_count, at => at).filter(at => {
-    [topic, :landmark].all(needed => {
-      sightings.any(sighting => sighting.place == at and notices(sighting.crew, needed))
-    })
+    can_tell(sightings, at, topic) and can_tell(sightings, at, :landmark)
   })
 }
 
