@@ -281,3 +281,12 @@ test "help has every command, and is the answer to a line with no words" {
   )
   expect not game.is_over
 }
+
+test "asking what a command does doesn't carry it out" {
+  var game = Game.new(1)
+  _ = game.respond("same A5 B1")
+  for line in ["undo ?", "send?", "reveal ?", "quit ?"] { expect game.respond(line) == "{help}\n" }
+  expect not game.is_over and game.voyages == 0
+  expect game.respond(each("undo", "undo A5?"))
+    == "Undone: Granny's Nose (A5) and Cape Punctual (B1) are apart again.\n"
+}
