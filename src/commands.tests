@@ -65,3 +65,33 @@ test "every name is known whatever its punctuation" (seed: Int, choice: u16) {
     expect parse("ask {typed} {typed}", sightings) == :ask_places([at, at])
   }
 }
+
+test "a bare command that changes the game is only asked about, wherever the question mark is" (
+  choices: List<u16>,
+  split: u8,
+) {
+  verb = each("send", "Undo", "reveal", "QUIT")
+  marks = choices.map(choice => "{punctuation[Int(choice) % punctuation.size]} ")
+  at = Int(split) % (marks.size + 1)
+  (before, behind) = (marks[..at].join(""), marks[at..].join(""))
+  mark = each("?", "？")
+  for line in [
+    "{mark}{before}{verb}{behind}",
+    "{before}{mark}{verb}{behind}",
+    "{before}{verb}{mark}{behind}",
+    "{before}{verb} {behind}{mark}",
+  ] {
+    expect parse(line, []) == :help
+  }
+}
+
+test "any other line means the same with a question mark as without" {
+  line = each("crews", "chart", "guide", "letters", "hear A", "ask A5", "same A5 B1", "undo A5")
+  expect read_line("{line}?") == read_line(line)
+  expect read_line("send it?") fails Mistake { message: "Type \"send\" by itself." }
+}
+
+test "other punctuation doesn't stop a command" {
+  expect ["send!", "undo.", "reveal...", "(quit)"].map(line => read_line(line))
+    == [:send, :undo([]), :reveal_coast, :quit]
+}
