@@ -35,8 +35,10 @@
 - `same` with several places ties the first to each of the others. If one is refused, none is made.
 - An identification that only follows from others is recorded too, and outlasts them. So two places
   may still be one after an undo, and the reply then shows how. An exact repeat isn't recorded.
-- Names and commands ignore case and punctuation, so `undo ?` is a bare `undo`. Asking about a place
-  gets all that the crew knows of it.
+- Names and commands ignore case, punctuation and the word "the". But `send`, `undo`, `reveal` or
+  `quit`, with no other word and a question mark anywhere, prints the help and changes nothing. A
+  full-width question mark counts too. `undo A5?` undoes.
+- Asking about a place gets all that the crew knows of it.
 - The guide has every place told by a crew in port, but only the details that were asked for.
 - Days count from the home port, round up to a quarter, and vary with the wind. The chart's leagues
   are estimates from the days and the identifications, and the letters' leagues are true.

@@ -38,6 +38,9 @@ fn words_of(line: Str) -> List<Text> {
   spaced.words().filter(word => word != "the").map(word => copy word)
 }
 
+// A sign counts however it's encoded, as a full-width "？" does for "?".
+fn has_sign(line: Str, sign: Str) -> Bool { unicode.nfkc(line).contains(sign) }
+
 // `sightings` are those that the player may name.
 pub fn parse(line: Str, sightings: [Sighting]) -> Command {
   if line.is_blank() { return :nothing }
@@ -46,6 +49,7 @@ pub fn parse(line: Str, sightings: [Sighting]) -> Command {
   rest = words[1..]
   match verb {
     "help" => :help
+    "send" | "undo" | "reveal" | "quit" if rest.is_empty() and has_sign(line, "?") => :help
     "quit" => alone(verb, rest, :quit)
     "crews" => alone(verb, rest, :crews)
     "chart" => alone(verb, rest, :chart)
