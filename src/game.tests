@@ -290,3 +290,15 @@ test "asking what a command does doesn't carry it out" {
   expect game.respond(each("undo", "undo A5?"))
     == "Undone: Granny's Nose (A5) and Cape Punctual (B1) are apart again.\n"
 }
+
+const only_joins = "\"same\" only joins places. To part them, try: undo A3 B1\n"
+
+test "saying that two places aren't the same neither joins nor parts them" {
+  denial = each("same A5 != B1", "same A5≠B1")
+  expect reply([], denial) == only_joins
+  expect reply([denial], "undo") == "There's nothing to undo.\n"
+  expect reply([denial], "same A5=B1")
+    == "Noted: Granny's Nose (A5) and Cape Punctual (B1) are one place.\n"
+  expect reply(["same A5=B1"], denial) == only_joins
+  expect standing(["same A5=B1", denial]) == "A5=B1"
+}
