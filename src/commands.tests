@@ -95,3 +95,24 @@ test "other punctuation doesn't stop a command" {
   expect ["send!", "undo.", "reveal...", "(quit)"].map(line => read_line(line))
     == [:send, :undo([]), :reveal_coast, :quit]
 }
+
+test "a `same` line is refused for a not-equal sign anywhere in it, whatever it names" (
+  choices: List<u8>,
+) {
+  sightings = world.generate(1).sightings
+  names = sightings.flat_map(told => [told.code(), copy told.name].list()) + ["Z9", "and", "=", "?"]
+  parts: List<Text> = ["Same"] + choices.map(at => copy names[Int(at) % names.size])
+  sign = each("!=", "≠", "！＝", "=\u{338}")
+  gap = each("", " ")
+  for at in 0..=parts.size {
+    line = [parts[..at].join(" "), copy sign, parts[at..].join(" ")].join(gap)
+    expect parse(line, sightings) fails Mistake {
+      message: "\"same\" only joins places. To part them, try: undo A3 B1",
+    }
+  }
+}
+
+test "an equal sign still joins, and an undo may say that two places aren't equal" {
+  expect read_line(each("same A2=B1", "same A2 == B1", "same A2 = B1!")) == :same(1, [20])
+  expect read_line("undo A2 != B1") == :undo([1, 20])
+}
