@@ -38,6 +38,8 @@
 - Names and commands ignore case, punctuation and the word "the". But `send`, `undo`, `reveal` or
   `quit`, with no other word and a question mark anywhere, prints the help and changes nothing. A
   full-width question mark counts too. `undo A5?` undoes.
+- A `same` line with `!=` or `≠` anywhere in it, full-width or not, changes nothing, and points to
+  `undo`. `same A5=B1` joins.
 - Asking about a place gets all that the crew knows of it.
 - The guide has every place told by a crew in port, but only the details that were asked for.
 - Days count from the home port, round up to a quarter, and vary with the wind. The chart's leagues

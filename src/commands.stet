@@ -59,6 +59,9 @@ pub fn parse(line: Str, sightings: [Sighting]) -> Command {
     "reveal" => alone(verb, rest, :reveal_coast)
     "hear" => :hear(crew_named(rest) else fail Mistake { message: "Hear which crew? Try: hear A" })
     "ask" => question(rest, sightings)
+    "same" if has_sign(line, "!=") or has_sign(line, "≠") => fail Mistake {
+      message: "\"same\" only joins places. To part them, try: undo A3 B1",
+    }
     "same" => {
       places = places_named(rest, sightings)
       if places.size < 2 {
