@@ -1,17 +1,8 @@
 # Notes
 
 ## Open questions
-- The spec doesn't say which way the crews sailed. Every account is of the voyage out from the home
-  port, so "before" always means "nearer home".
-- It doesn't say how a game ends. It's won when a captain gets through unharmed and finds no fault
-  in a guide that draws on all seven crews. It can't be lost, and questions aren't rationed.
-- It doesn't ask for saved games, so there are none. The same coast number and the same lines give
-  the same game.
-- Should `same A5 B1 C2` also declare that B1 is C2? It doesn't, so `undo A5` parts all three, and
-  `undo B1 C2` finds nothing to undo. It could declare every pair, but then undoing one pair of such
-  a line would never part anything.
-- Should undoing an identification always part its two places? It doesn't if others that the player
-  declared still join them. Parting them would mean dropping one of those, against rule 4.
+- Should other ways of writing "not the same" be refused too? Only `!=` and `≠` are, so
+  `same A5 <> B1`, `same A5 =/= B1` and `same A5 ! = B1` join the two. The reply says so.
 
 ## Rules that must always hold
 1. Sailors describe only places that they passed, in their true order and at their own level of
@@ -30,9 +21,16 @@
    it.
 
 ## Other rules
+- Every account is of the voyage out from the home port, so "before" always means "nearer home".
+- A game is won when a ship gets through unharmed with a right guide that draws on all seven crews.
+  It can't be lost, and questions aren't rationed.
+- There are no saved games. The same coast number and the same lines give the same game.
 - An identification is refused only for its order. Joining a bay to an island is allowed, and the
   guide shows where the accounts differ.
-- `same` with several places ties the first to each of the others. If one is refused, none is made.
+- `same` with several places ties only the first to each of the others. So after `same A5 B1 C2`,
+  `undo A5` parts all three, and `undo B1 C2` finds nothing to undo. If one is refused, none is
+  made.
+- An undo never drops another declaration, even to part its two places.
 - An identification that only follows from others is recorded too, and outlasts them. So two places
   may still be one after an undo, and the reply then shows how. An exact repeat isn't recorded.
 - Names and commands ignore case, punctuation and the word "the". But `send`, `undo`, `reveal` or

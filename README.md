@@ -29,7 +29,8 @@ their warning of squalls to a landmark that a stranger can find. The second is r
 `ask A about dangers` covers a crew's whole voyage, `chart` lines up all the places, `undo` takes a
 declaration back, and `help` lists the rest. More crews come home after each of the first two
 voyages. You win when a ship gets through unharmed, with a guide that has all seven crews' places,
-each of them once.
+each of them once. The captain may still correct its leagues and its order, which you can't set. A
+letter also says when a mishap was one that no crew in port could have helped you avoid.
 
 ## What's proved
 The proofs are about the game's data. None of them reaches the words on the screen.
@@ -61,8 +62,8 @@ The proofs are about the game's data. None of them reaches the words on the scre
 - It's faultless just when the guide is right. A right guide has no two places as one and no place
   twice, and joins every danger, and a spring on each side of the cape, to its landmark. Its leagues
   don't count toward that, and nor does the order of places that the accounts leave open.
-- The captain's verdict is that the guide is perfect just when it's right, and has every story at its
-  true leagues and in its true order. Which entries are named for correction is only tested.
+- The captain's verdict is that the guide is perfect just when it's right, and has every story at
+  its true leagues and in its true order. Which entries are named for correction is only tested.
 - The log has every danger that the ship passed. The ship is hurt there just when the entries that
   give that place's kind and landmark have no warning, or a wrong one. No two places of one kind
   have the same landmark.
@@ -71,9 +72,9 @@ The proofs are about the game's data. None of them reaches the words on the scre
 - The crew go thirsty just at the end of a half of the way on which the casks weren't filled.
 - The ship turns back at the fourth mishap, unless that's at the last place, and logs nothing
   beyond.
-- A mishap has an excuse just when the best guide that the crews in port allow, with everything asked
-  and every identification right, has no advice to avoid it. Which excuse is given, and that a ship
-  that turns back spares you the blame just when all its mishaps have one, are only tested.
+- A mishap has an excuse just when the best guide that the crews in port allow, with everything
+  asked and every identification right, has no advice to avoid it. Which excuse is given is only
+  tested. So is that a ship that turns back spares you the blame just when every mishap has one.
 
 Answering a line never loops forever. That doesn't rule out a panic.
 
@@ -83,8 +84,9 @@ their own. They compare what they read with a plain model that's worked out from
 - The words: that each answer is printed beside the right place and means the right thing, that a
   refusal's printed reason is true, that an undo says whether the two places are now apart, and that
   the chart and the guide print what they hold.
-- That the letters tell all that happened and nothing else, under the right names, and that the
-  game ends just on a faultless voyage with all seven crews in port.
+- That the letters tell all that happened and nothing else, under the right names, with the right
+  excuses, corrections and closing, and that the game ends just on a faultless voyage with all seven
+  crews in port.
 - Reading commands and handing each to the right proved code, which crews are in port, and what a
   question puts in the notebook.
 - Generating a coast: how much each crew remembers, its names and its days, and that a right guide
