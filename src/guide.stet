@@ -98,6 +98,7 @@ fn places_in_order(chart: Chart, positions: [Int], known: Size) -> List<List<Siz
 
   places.sort_by_int(place => positions[place[0]])
 
+  // The positions fit the chart, so sorting by them keeps every crew's order.
   prove every j in 0..places.size {
     every i in 0..j { positions[places[i][0]] <= positions[places[j][0]] }
   }

@@ -182,6 +182,7 @@ fn pass(world: World, entries: [Entry], place: Size) -> List<Event> {
     heeded.has(warning) == is_heeded(world, entries, place, warning)
   }
 
+  // Every warning in the guide that's really about this place is due.
   prove every entry in entries {
     every warning: Warning {
       if entry.gives(warning) and world.is_at(warning.sighting, place) {
@@ -190,6 +191,7 @@ fn pass(world: World, entries: [Entry], place: Size) -> List<Event> {
     }
   }
 
+  // The crews tell the truth, so each of those is of the real danger.
   prove every warning in due { real.danger == warning.danger }
   if meet(real.danger, heeded, due) is some(event) {
     prove is_true(world, entries, place, event)
