@@ -96,8 +96,11 @@ test "other punctuation doesn't stop a command" {
     == [:send, :undo([]), :reveal_coast, :quit]
 }
 
+// The sign is tried at every position, so the time grows with the square of the line's length.
+type NameChoices = List<u8> where it.size <= 32
+
 test "a `same` line is refused for a not-equal sign anywhere in it, whatever it names" (
-  choices: List<u8>,
+  choices: NameChoices,
 ) {
   sightings = world.generate(1).sightings
   names = sightings.flat_map(told => [told.code(), copy told.name].list()) + ["Z9", "and", "=", "?"]
