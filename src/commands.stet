@@ -2,7 +2,7 @@
 import unicode
 import ./coast { Topic }
 import ./crews { Crew }
-import ./world { Sighting }
+import ./world { World }
 
 pub type Command =
   | nothing
@@ -41,8 +41,8 @@ fn words_of(line: Str) -> List<Text> {
 // A sign counts however it's encoded, as a full-width "？" does for "?".
 fn has_sign(line: Str, sign: Str) -> Bool { unicode.nfkc(line).contains(sign) }
 
-// `sightings` are those that the player may name.
-pub fn parse(line: Str, sightings: [Sighting]) -> Command {
+// `known` are the sightings that the player may name.
+pub fn parse(line: Str, world: World, known: [Size]) -> Command {
   if line.is_blank() { return :nothing }
   words = words_of(line)
   verb = words.first() else return :help
@@ -58,19 +58,19 @@ pub fn parse(line: Str, sightings: [Sighting]) -> Command {
     "letters" => alone(verb, rest, :letters)
     "reveal" => alone(verb, rest, :reveal_coast)
     "hear" => :hear(crew_named(rest) else fail Mistake { message: "Hear which crew? Try: hear A" })
-    "ask" => question(rest, sightings)
+    "ask" => question(rest, world, known)
     "same" if has_sign(line, "!=") or has_sign(line, "≠") => fail Mistake {
       message: "\"same\" only joins places. To part them, try: undo A3 B1",
     }
     "same" => {
-      places = places_named(rest, sightings)
+      places = places_named(rest, world, known)
       if places.size < 2 {
         fail Mistake { message: "Name two places or more. Try: same A3 B1" }
       }
 
       :same(places[0], places[1..].list())
     }
-    "undo" => :undo(if rest.is_empty() { [] } else { places_named(rest, sightings) })
+    "undo" => :undo(if rest.is_empty() { [] } else { places_named(rest, world, known) })
     else => fail Mistake { message: "I don't know how to \"{verb}\". Try: help" }
   }
 }
@@ -81,7 +81,7 @@ fn alone(verb: Str, rest: [Text], command: Command) -> Command {
 }
 
 // Reads what follows "ask": some places, or a crew and a topic, or a crew and some of its places.
-fn question(words: [Text], sightings: [Sighting]) -> Command {
+fn question(words: [Text], world: World, known: [Size]) -> Command {
   usage = Mistake {
     message: "Ask about a place, or ask a crew about a topic. Try: ask B1, or ask A about dangers",
   }
@@ -92,24 +92,24 @@ fn question(words: [Text], sightings: [Sighting]) -> Command {
   asked = words[..about else 0]
   if asked.is_empty() {
     if topic_named(subject) is not none { fail usage }
-    return :ask_places(places_named(subject, sightings))
+    return :ask_places(places_named(subject, world, known))
   }
 
   if crew_named(asked) is none and topic_named(subject) is not none {
     // A crew that's asked one thing about a place tells the rest too.
-    return :ask_places(places_named(asked, sightings))
+    return :ask_places(places_named(asked, world, known))
   }
 
   crew = crew_named(asked) else fail usage
   if topic_named(subject) is some(topic) { return :ask_topic(crew, topic) }
-  places = places_named(subject, sightings) catch _ {
+  places = places_named(subject, world, known) catch _ {
     fail Mistake {
       message: "Ask a crew about one of its places, or about shores, landmarks, wildlife, dangers or water.",
     }
   }
 
-  if places.first_where(at => sightings[at].crew != crew) is some(at) {
-    fail Mistake { message: "Nobody on the {crew.ship} has heard of {sightings[at].name}." }
+  if places.first_where(at => world.sightings[at].crew != crew) is some(at) {
+    fail Mistake { message: "Nobody on the {crew.ship} has heard of {world.sightings[at].name}." }
   }
 
   :ask_places(places)
@@ -121,17 +121,18 @@ fn topic_named(words: [Text]) -> Topic? {
 }
 
 // Reads one or more codes or full names, with or without "and" or "as" between them.
-fn places_named(words: [Text], sightings: [Sighting]) -> List<Size> {
+fn places_named(words: [Text], world: World, known: [Size]) -> List<Size> {
   var places = List<Size>(), rest = words
   while rest.first() is some(word) {
     decreases rest.size
 
     if word == "and" or word == "as" {
       rest = rest[1..]
-    } else if sightings.find_where(each => each.code().equals_no_case_ascii(word)) is some(at) {
+    } else if known.first_where(each => world.sightings[each].code().equals_no_case_ascii(word))
+        is some(at) {
       places.push(at)
       rest = rest[1..]
-    } else if leading_name(rest, sightings) is some((at, word_count)) {
+    } else if leading_name(rest, world, known) is some((at, word_count)) {
       places.push(at)
       rest = rest[word_count..]
     } else {
@@ -147,11 +148,11 @@ fn places_named(words: [Text], sightings: [Sighting]) -> List<Size> {
 
 // Returns the sighting whose name the words begin with, and how many of them it takes. Only the
 // letters have to agree, since punctuation may have split a word or joined two.
-fn leading_name(words: [Text], sightings: [Sighting]) -> (Size, Size)? {
+fn leading_name(words: [Text], world: World, known: [Size]) -> (Size, Size)? {
   claim if result is some((_, word_count)) { 1 <= word_count <= words.size }
 
-  for at, sighting in sightings {
-    letters = words_of(sighting.name).join("")
+  for at in known {
+    letters = words_of(world.sightings[at].name).join("")
     var left = letters[..]
     for number, word in words {
       left = left.strip_prefix(word) else break

@@ -1,6 +1,8 @@
-import ./world
+const coast_one: World = world.generate(1)
 
-fn read_line(line: Str) -> Command { parse(line, world.generate(1).sightings) }
+fn read_on(real: World, line: Str) -> Command { parse(line, real, real.stories()) }
+
+fn read_line(line: Str) -> Command { read_on(coast_one, line) }
 
 test "a crew is named by its letter, its ship or its rig" {
   expect read_line(each("hear a", " Hear  the MARIGOLD. ", "hear fishing boat")) == :hear(:fishers)
@@ -16,9 +18,9 @@ test "words after a command that takes none are a mistake" {
 }
 
 test "every place can be named by its code or its name" (seed: Int) {
-  sightings = world.generate(seed).sightings
-  for at, sighting in sightings {
-    expect parse("ask {sighting.code()}, and {sighting.name}", sightings) == :ask_places([at, at])
+  real = world.generate(seed)
+  for at, sighting in real.sightings {
+    expect read_on(real, "ask {sighting.code()}, and {sighting.name}") == :ask_places([at, at])
   }
 }
 
@@ -57,12 +59,12 @@ const punctuation: List<Char> = List
   .filter(char => unicode.is_punctuation_or_symbol(char))
 
 test "every name is known whatever its punctuation" (seed: Int, choice: u16) {
-  sightings = world.generate(seed).sightings
+  real = world.generate(seed)
   replaced = each("'", " ")
   mark = each("{punctuation[Int(choice) % punctuation.size]}", "")
-  for at, sighting in sightings {
+  for at, sighting in real.sightings {
     typed = sighting.name.replace(replaced, mark)
-    expect parse("ask {typed} {typed}", sightings) == :ask_places([at, at])
+    expect read_on(real, "ask {typed} {typed}") == :ask_places([at, at])
   }
 }
 
@@ -81,7 +83,7 @@ test "a bare command that changes the game is only asked about, wherever the que
     "{before}{verb}{mark}{behind}",
     "{before}{verb} {behind}{mark}",
   ] {
-    expect parse(line, []) == :help
+    expect parse(line, coast_one, []) == :help
   }
 }
 
@@ -102,14 +104,14 @@ type NameChoices = List<u8> where it.size <= 32
 test "a `same` line is refused for a not-equal sign anywhere in it, whatever it names" (
   choices: NameChoices,
 ) {
-  sightings = world.generate(1).sightings
+  sightings = coast_one.sightings
   names = sightings.flat_map(told => [told.code(), copy told.name].list()) + ["Z9", "and", "=", "?"]
   parts: List<Text> = ["Same"] + choices.map(at => copy names[Int(at) % names.size])
   sign = each("!=", "≠", "！＝", "=\u{338}")
   gap = each("", " ")
   for at in 0..=parts.size {
     line = [parts[..at].join(" "), copy sign, parts[at..].join(" ")].join(gap)
-    expect parse(line, sightings) fails Mistake {
+    expect read_line(line) fails Mistake {
       message: "\"same\" only joins places. To part them, try: undo A3 B1",
     }
   }

@@ -66,9 +66,9 @@ pub fn Game.introduction(self) -> Text {
 
 fn Game.is_in_port(self, crew: Crew) -> Bool { crew.after <= @voyages }
 
-// The sightings are in the order that their crews come home, so the known ones are the first.
-fn Game.known(self) -> Size {
-  @world.sightings.count(sighting => @is_in_port(sighting.crew))
+// Returns the numbers of the sightings that the player can hear of, in order.
+fn Game.known(self) -> List<Size> {
+  @world.stories().filter(at => @is_in_port(@world.sightings[at].crew))
 }
 
 fn Game.roll_call(self) -> Text {
@@ -88,7 +88,7 @@ pub fn Game.respond(edit self, line: Str) -> Text {
   // No line can hang the game.
   claim terminates
 
-  command = commands.parse(line, @world.sightings[..@known()]) catch mistake {
+  command = commands.parse(line, @world, @known()) catch mistake {
     return paragraph(mistake.message)
   }
 

@@ -19,9 +19,10 @@ pub spec fn is_faithful(world: World, entries: [Entry]) -> Bool {
   }
 }
 
-// The guide covers the first `known` sightings, which are those of the crews in port.
-pub fn compose(world: World, chart: Chart, notebook: Notebook, known: Size) -> List<Entry> {
-  require known <= world.sightings.size == chart.tellers.size
+// The guide covers the `known` sightings, which are those of the crews in port.
+pub fn compose(world: World, chart: Chart, notebook: Notebook, known: [Size]) -> List<Entry> {
+  require world.sightings.size == chart.tellers.size
+  require every at in known { at < world.sightings.size }
 
   claim follows_chart(chart, known, result.map(entry => entry.sightings))
   claim every entry in result { are_notes_on(world, notebook, entry.sightings, entry.notes) }
@@ -42,16 +43,16 @@ pub fn compose(world: World, chart: Chart, notebook: Notebook, known: Size) -> L
 
 // The places hold the known stories and no others. Two stories are together if the player declared
 // so, and only if that follows from what was declared. Every crew's order is kept.
-pub spec fn follows_chart(chart: Chart, known: Int, places: [List<Size>]) -> Bool {
-  (every at in 0..known {
+pub spec fn follows_chart(chart: Chart, known: [Size], places: [List<Size>]) -> Bool {
+  (every at in known {
     any place in places { place.has(at) }
   })
     and (every place in places {
-      place.size > 0 and every at in place { at < known }
+      place.size > 0 and every at in place { known.has(at) }
     })
     and (every place in places {
       every pair in chart.identifications {
-        if pair.first < known and pair.second < known {
+        if known.has(pair.first) and known.has(pair.second) {
           place.has(pair.first) == place.has(pair.second)
         }
       }
@@ -72,27 +73,26 @@ pub spec fn follows_chart(chart: Chart, known: Int, places: [List<Size>]) -> Boo
     }
 }
 
-fn places_in_order(chart: Chart, positions: [Int], known: Size) -> List<List<Size>> {
-  proved require known <= chart.tellers.size
+fn places_in_order(chart: Chart, positions: [Int], known: [Size]) -> List<List<Size>> {
+  proved require every at in known { at < chart.tellers.size }
   proved require fits(chart.tellers, chart.identifications, positions)
 
   claim follows_chart(chart, known, result)
 
   leaders = chart.leaders()
-  stories: List<Size> = List.filled_by(known, at => at)
-  groups = stories.group_by(at => leaders[at])
+  groups = known.group_by(at => leaders[at])
   var places = groups.values()
   prove every place in places {
-    every at in place { at < known and leaders[at] == leaders[place[0]] }
+    every at in place { known.has(at) and leaders[at] == leaders[place[0]] }
   }
 
   prove every place in places {
-    every at in 0..known {
+    every at in known {
       if leaders[at] == leaders[place[0]] { place.has(at) }
     }
   }
 
-  prove every at in 0..known {
+  prove every at in known {
     any place in places { place.has(at) }
   }
 

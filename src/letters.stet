@@ -38,8 +38,8 @@ table pardon(reason: Excuse) -> Str {
   :spring   => "No crew that you had met could have led us to a spring."
 }
 
-// `known` counts the sightings of the crews in port, and `number` counts the voyages from 1.
-pub fn write(world: World, known: Size, entries: [Entry], voyage: Voyage, number: Int) -> Text {
+// `known` are the sightings of the crews in port, and `number` counts the voyages from 1.
+pub fn write(world: World, known: [Size], entries: [Entry], voyage: Voyage, number: Int) -> Text {
   cape = world.coast.cape
   captain = captains[(number - 1) % captains.size]
   outward = news(world, known, voyage.log, 0, cape + 1)
@@ -97,7 +97,7 @@ fn letter(from: Str, paragraphs: [Text], ending: Str, captain: Str) -> Text {
 }
 
 // Returns the paragraphs about the places from `first` up to but not including `end`.
-fn news(world: World, known: Size, whole_log: [Happening], first: Int, end: Int) -> List<Text> {
+fn news(world: World, known: [Size], whole_log: [Happening], first: Int, end: Int) -> List<Text> {
   log = whole_log.filter(each => first <= each.place < end)
   var paragraphs = log.filter_map(each => {
     text = try sentence(world, whole_log, each)

@@ -456,7 +456,7 @@ fn exact_guide(real: World) -> List<Entry> {
 }
 
 fn last_words(real: World, entries: [Entry]) -> List<Text> {
-  final = read_letters(write(real, real.sightings.size, entries, voyage.sail(real, entries), 1))[1]
+  final = read_letters(write(real, real.stories(), entries, voyage.sail(real, entries), 1))[1]
   final.corrections + [final.ending]
 }
 

@@ -30,11 +30,11 @@ pub fn guide_page(world: World, entries: [Entry]) -> Text {
   text
 }
 
-// The answer to the puzzle, with the names of the first `known` sightings.
-pub fn true_coast_page(world: World, known: Size) -> Text {
+// The answer to the puzzle, with the names of the `known` sightings.
+pub fn true_coast_page(world: World, known: [Size]) -> Text {
   var text = "The coast as it really is, in leagues from {home_port}:\n"
   for at, place in world.coast.places {
-    names = world.sightings[..known].filter(each => each.place == at).map(each => each.label())
+    names = known.filter(each => world.sightings[each].place == at).map(each => world.label(each))
     text.add(
       row(
         place.leagues,

@@ -22,8 +22,8 @@ pub type Verdict =
   | corrected(Corrections)
   | perfect
 
-// The first `known` sightings are those of the crews that were in port when the ship sailed.
-pub fn judge(world: World, known: Size, entries: [Entry], voyage: Voyage) -> Verdict {
+// The `known` sightings are those of the crews that were in port when the ship sailed.
+pub fn judge(world: World, known: [Size], entries: [Entry], voyage: Voyage) -> Verdict {
   match voyage.outcome {
     :turned_back(_) => {
       mishaps = voyage.log.filter(each => each.event.is_mishap())
@@ -51,9 +51,9 @@ pub fn judge(world: World, known: Size, entries: [Entry], voyage: Voyage) -> Ver
 pub type Excuse = danger | landmark | spring
 
 // Only a mishap can have an excuse, and it makes no difference what the player asked.
-pub fn excuse(world: World, known: Size, happening: Happening) -> Excuse? {
+pub fn excuse(world: World, known: [Size], happening: Happening) -> Excuse? {
   if not happening.event.is_mishap() { return none }
-  met = world.sightings[..known]
+  met = known.map(at => world.sightings[at])
   if happening.event is :thirsted {
     cape = world.coast.cape
     for at, place in world.coast.places {
@@ -110,7 +110,7 @@ spec fn is_exact(world: World, entries: [Entry]) -> Bool {
 }
 
 // A captain never calls a guide perfect when its order or its leagues are wrong, or anything else.
-pub proof fn is_perfect_just_when_exact(world: World, known: Size, entries: [Entry]) {
+pub proof fn is_perfect_just_when_exact(world: World, known: [Size], entries: [Entry]) {
   require is_faithful(world, entries)
 
   claim if sail(world, entries) returns voyage
@@ -123,16 +123,16 @@ pub proof fn is_perfect_just_when_exact(world: World, known: Size, entries: [Ent
 
 // Whether this is the guide of a player who has asked the crews in port everything, and has joined
 // just the stories that are of one place.
-spec fn is_best(world: World, known: Size, entries: [Entry]) -> Bool {
-  known <= world.sightings.size
+spec fn is_best(world: World, known: [Size], entries: [Entry]) -> Bool {
+  (every at in known { at < world.sightings.size })
     and is_faithful(world, entries)
-    and (every at in 0..known {
+    and (every at in known {
       any entry in entries { entry.sightings.has(at) }
     })
     and every entry in entries {
       every at in entry.sightings {
-        at < known
-          and (every other in 0..known {
+        known.has(at)
+          and (every other in known {
             entry.sightings.has(other)
               == (world.sightings[other].place == world.sightings[at].place)
           })
@@ -147,7 +147,7 @@ spec fn is_best(world: World, known: Size, entries: [Entry]) -> Bool {
 // A mishap is excused just when the best guide that the crews allowed has no advice to avoid it.
 pub proof fn is_excused_just_when_unavoidable(
   world: World,
-  known: Size,
+  known: [Size],
   best: [Entry],
   mishap: Happening,
 ) {
@@ -184,15 +184,19 @@ pub proof fn is_excused_just_when_unavoidable(
   }
 }
 
-spec fn is_chartable(world: World, known: Size, place: Int, topic: Topic) -> Bool {
-  known <= world.sightings.size
-    and can_tell(world.sightings[..known], place, topic)
-    and can_tell(world.sightings[..known], place, :landmark)
+spec fn is_chartable(world: World, known: [Size], place: Int, topic: Topic) -> Bool {
+  is_told(world, known, place, topic) and is_told(world, known, place, :landmark)
+}
+
+spec fn is_told(world: World, known: [Size], place: Int, topic: Topic) -> Bool {
+  any at in known {
+    world.is_at(at, place) and notices(world.sightings[at].crew, topic)
+  }
 }
 
 proof fn best_gives_all_that_is_told(
   world: World,
-  known: Size,
+  known: [Size],
   best: [Entry],
   place: Int,
   topic: Topic,

@@ -29,7 +29,7 @@ fn true_chart(world: World) -> Chart {
 }
 
 fn sailed(world: World, drawn: Chart, topics: [Topic]) -> Voyage {
-  sail(world, guide.compose(world, drawn, asking(world, topics), world.sightings.size))
+  sail(world, guide.compose(world, drawn, asking(world, topics), world.stories()))
 }
 
 test "a right guide gets the ship through" (seed: Int) {
@@ -161,7 +161,7 @@ fn sailed_without(dangers: [Int], springs: [Int]) -> Voyage {
     if not springs.any(number => place_of_a(number) == sighting.place) { notebook.note(at, :water) }
   }
 
-  sail(real, guide.compose(real, true_chart(real), notebook, real.sightings.size))
+  sail(real, guide.compose(real, true_chart(real), notebook, real.stories()))
 }
 
 const fishers_places: List<Size> = world.generate(1).sightings[..20].map(each => each.place)

@@ -172,6 +172,9 @@ pub fn World.answer(self, sighting: Size, topic: Topic) -> Detail? {
   if notices(@sightings[sighting].crew, topic) { @place_of(sighting).detail(topic) } else { none }
 }
 
+// Returns the numbers of all the sightings.
+pub fn World.stories(self) -> List<Size> { List.filled_by(@sightings.size, at => at) }
+
 // Returns the numbers of the crew's sightings, in the order of its voyage.
 pub fn World.told_by(self, crew: Crew) -> List<Size> {
   var told = List<Size>()

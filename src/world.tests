@@ -91,7 +91,7 @@ fn pages_of(world: World, guesses: [(u8, u8)]) -> Text {
 
   var notebook = Notebook.new()
   for at in 0..count { notebook.note(at, :shore) }
-  entries = guide.compose(world, drawn, notebook, count)
+  entries = guide.compose(world, drawn, notebook, world.stories())
   pages.chart_page(world, drawn, entries) + pages.guide_page(world, entries)
 }
 
