@@ -2,13 +2,13 @@
 // or rewritten. The chart only lists identifications, and all else is worked out from that list, so
 // there's nothing to repair when one is undone.
 //
-// A sighting is one crew's story of one place. Sightings are numbered from 0, and each crew's
-// numbers rise in the order of its voyage.
+// A sighting is one witness's story of one place. Sightings are numbered from 0, and each witness's
+// numbers rise with the distance from home.
 
 pub data Identification { first: Size, second: Size }
 
 pub type Chart {
-  pub readonly tellers: List<Int>,  // the crew that told each sighting
+  pub readonly tellers: List<Int>,  // the witness that told each sighting
   pub readonly identifications: List<Identification> = [],
   witness: ProofOnly<Line>,
 }

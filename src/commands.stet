@@ -108,7 +108,7 @@ fn question(words: [Text], world: World, known: [Size]) -> Command {
     }
   }
 
-  if places.first_where(at => world.sightings[at].crew != crew) is some(at) {
+  if places.first_where(at => world.sightings[at].witness != :crew(crew)) is some(at) {
     fail Mistake { message: "Nobody on the {crew.ship} has heard of {world.sightings[at].name}." }
   }
 

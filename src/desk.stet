@@ -10,10 +10,10 @@ pub type Desk {
   lines: List<List<Identification>> = [],
 }
 
-// Whether the chart has the world's stories, each under the crew that told it.
+// Whether the chart has the world's stories, each under the witness that told it.
 pub spec fn is_chart_of(world: World, chart: Chart) -> Bool {
   chart.tellers.size == world.sightings.size
-    and every at, sighting in world.sightings { chart.tellers[at] == Int(sighting.crew) }
+    and every at, sighting in world.sightings { chart.tellers[at] == sighting.witness.number() }
 }
 
 // The real coast fits any chart whose identifications are true. So, by the claims of `declare`, a
@@ -30,7 +30,7 @@ pub proof fn the_real_coast_fits(world: World, chart: Chart) {
 pub fn Desk.new(world: World) -> Desk {
   claim is_chart_of(world, result.chart) and result.chart.identifications.is_empty()
 
-  Desk { chart: Chart.new(world.sightings.map(sighting => Int(sighting.crew))) }
+  Desk { chart: Chart.new(world.sightings.map(sighting => sighting.witness.number())) }
 }
 
 fn pair_text(world: World, first: Size, second: Size) -> Text {
@@ -112,8 +112,8 @@ fn steps(world: World, trail: [Size]) -> Text {
   for at in 1..trail.size {
     from = world.sightings[trail[at - 1]]
     to = world.sightings[trail[at]]
-    step = if from.crew == to.crew {
-      "The {from.crew.ship} passed {from.label()} before {to.label()}."
+    step = if from.witness == to.witness {
+      "The {from.witness.title()} passed {from.label()} before {to.label()}."
     } else {
       "You say that {from.label()} is {to.label()}."
     }

@@ -68,7 +68,7 @@ fn Game.is_in_port(self, crew: Crew) -> Bool { crew.after <= @voyages }
 
 // Returns the numbers of the sightings that the player can hear of, in order.
 fn Game.known(self) -> List<Size> {
-  @world.stories().filter(at => @is_in_port(@world.sightings[at].crew))
+  @world.stories().filter(at => @world.sightings[at].witness is :crew(crew) and @is_in_port(crew))
 }
 
 fn Game.roll_call(self) -> Text {
@@ -147,8 +147,8 @@ fn Game.send(edit self) -> Text {
 }
 
 fn Game.ending(self) -> Text {
-  names =
-    @world.sightings.filter(each => each.place == @world.coast.cape).map(each => copy each.name)
+  told = @world.sightings.filter(each => each.place == @world.coast.cape and each.witness != :log)
+  names = told.map(each => copy each.name)
   paragraph(
     "The guide goes to the printer, after {@voyages} voyages. Its best page is about a headland "
       + "that you will never see, called {listed(names)}. You leave all seven in."

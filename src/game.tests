@@ -148,7 +148,8 @@ test "whatever is declared, the guide has each story once, in its crew's order" 
   entries = game.entries()
   printed = entries.flat_map(entry => copy entry.sightings)
   for crew in Crew.all {
-    expect printed.filter(at => game.world.sightings[at].crew == crew) == game.world.told_by(crew)
+    expect printed.filter(at => game.world.sightings[at].witness == :crew(crew))
+      == game.world.told_by(crew)
   }
 
   expect entries.is_sorted_by(entry => entry.leagues)

@@ -60,7 +60,7 @@ fn in_own_words(crew: Crew, details: [Detail]) -> Text {
 
 pub fn about_place(world: World, notebook: Notebook, at: Size) -> Text {
   sighting = world.sightings[at]
-  crew = sighting.crew
+  :crew(crew) = sighting.witness else panic("only a crew's place can be named")
   "{sighting.label()}, {world.place_of(at).kind.name}, {days(sighting.quarter_days)} out in the {crew.ship}:\n"
     + labeled("  ", "\"We found {in_own_words(crew, notebook.details(world, at))}.\"")
 }

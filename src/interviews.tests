@@ -41,13 +41,15 @@ fn expect_answers(sitting: Sitting, crew: Crew, topic: Topic, rows: [Text]) {
 
 test "a crew that's asked about a place tells all that it noticed there" (seed: Int) {
   var sitting = Sitting.new(seed)
-  for at, told in copy sitting.truth.sightings {
+  for at in sitting.known() {
+    told = sitting.truth.sightings[at]
+    crew = sitting.crew(at)
     (heading, some(words)) = unwrapped(sitting.ask_place(at)).cut_text(": ") else panic("no answer")
     kind = sitting.place(at).kind.name
     expect heading
-      == "{sitting.label(at)}, {kind}, {days(told.quarter_days)} out in the {told.crew.ship}"
+      == "{sitting.label(at)}, {kind}, {days(told.quarter_days)} out in the {crew.ship}"
     expect meanings(words) == sitting.all_heard(at)
-    expect sitting.all_heard(at).all(detail => words.contains(told.crew.describe(detail)))
+    expect sitting.all_heard(at).all(detail => words.contains(crew.describe(detail)))
   }
 }
 

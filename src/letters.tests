@@ -4,7 +4,7 @@ import ./coast { Detail, Topic }
 import ./guide { Note }
 import ./phrasebook { meanings }
 import ./reading { after, items, unwrapped }
-import ./sitting { Sitting }
+import ./sitting { Sitting, crews_stories }
 
 // What one paragraph has to say.
 data Report {
@@ -440,7 +440,7 @@ test "the first captain corrects the leagues too, where the order is right" {
 
 // A right guide with the true leagues written in, since a reckoning from days is hardly ever exact.
 fn exact_guide(real: World) -> List<Entry> {
-  stories = List.filled_by(real.sightings.size, at => Size(at))
+  stories = crews_stories(real)
   groups = stories.group_by(at => real.sightings[at].place).values()
   groups.sorted_by(group => real.sightings[group[0]].place).map(group => {
     notes = group.flat_map(sighting => {
@@ -456,7 +456,7 @@ fn exact_guide(real: World) -> List<Entry> {
 }
 
 fn last_words(real: World, entries: [Entry]) -> List<Text> {
-  final = read_letters(write(real, real.stories(), entries, voyage.sail(real, entries), 1))[1]
+  final = read_letters(write(real, crews_stories(real), entries, voyage.sail(real, entries), 1))[1]
   final.corrections + [final.ending]
 }
 

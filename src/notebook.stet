@@ -1,6 +1,5 @@
 // What the player has asked. The guide can only use what's in here.
 import ./coast { Detail, Topic }
-import ./crews { notices }
 import ./world { World }
 
 pub type Notebook { asked: Set<(Size, Topic)> }
@@ -12,7 +11,7 @@ pub fn Notebook.note(edit self, sighting: Size, topic: Topic) { _ = @asked.add((
 pub spec fn Notebook.was_told(self, world: World, sighting: Size, topic: Topic) -> Bool {
   @asked.has((sighting, topic))
     and sighting < world.sightings.size
-    and notices(world.sightings[sighting].crew, topic)
+    and world.sightings[sighting].witness.notices(topic)
 }
 
 // Returns the crew's answer, if the question has been asked and the crew had one.

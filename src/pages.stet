@@ -80,7 +80,7 @@ fn directions(world: World, entry: Entry) -> Text {
 }
 
 fn advice(world: World, note: Note) -> Text? {
-  words = world.sightings[note.sighting].crew.describe(note.detail)
+  words = world.sightings[note.sighting].witness.describe(note.detail)
   match note.detail {
     :shore(_) => "It shows {words}."
     :landmark(_) => "Know it by {words}."
@@ -93,8 +93,8 @@ fn advice(world: World, note: Note) -> Text? {
 
 fn dispute(world: World, versions: [Note]) -> Text {
   reports = versions.map(note => {
-    crew = world.sightings[note.sighting].crew
-    "the {crew.ship} has {crew.describe(note.detail)}"
+    teller = world.sightings[note.sighting].witness
+    "the {teller.title()} has {teller.describe(note.detail)}"
   })
 
   "ACCOUNTS DIFFER: {reports.join("; ")}."

@@ -15,7 +15,10 @@ pub fn positions(world: World, chart: Chart) -> List<Int> {
   claim fits(chart.tellers, chart.identifications, result)
 
   leaders = chart.leaders()
-  var guesses = List.filled(world.sightings.size, 0)
+  var guesses = world.stories().map(at => {
+    if world.is_from_log(at) { world.place_of(at).leagues * parts_per_league } else { 0 }
+  })
+
   for crew in Crew.all {
     told = world.told_by(crew)
     fixes = told.filter(at => leaders[at] != at).map(at => {

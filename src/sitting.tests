@@ -4,6 +4,7 @@ import random
 import ./coast { Detail, Topic }
 import ./crews { Crew }
 import ./game { Game }
+import ./witness { Witness }
 import ./world { World }
 
 pub type Sitting {
@@ -25,22 +26,30 @@ pub fn Sitting.say(edit self, line: Str) -> Text { @game.respond(line) }
 
 pub fn Sitting.code(self, sighting: Size) -> Text {
   told = @truth.sightings[sighting]
-  "{told.crew.letter}{@truth.sightings[..sighting].count(each => each.crew == told.crew) + 1}"
+  :crew(crew) = told.witness else return "L{@place(sighting).leagues}"
+  "{crew.letter}{@truth.sightings[..sighting].count(each => each.witness == told.witness) + 1}"
 }
 
 pub fn Sitting.label(self, sighting: Size) -> Text {
   "{@truth.sightings[sighting].name} ({@code(sighting)})"
 }
 
-pub fn Sitting.crew(self, sighting: Size) -> Crew { @truth.sightings[sighting].crew }
+pub fn Sitting.witness(self, sighting: Size) -> Witness { @truth.sightings[sighting].witness }
+
+pub fn Sitting.crew(self, sighting: Size) -> Crew {
+  :crew(crew) = @witness(sighting) else panic("{@code(sighting)} isn't a crew's")
+  crew
+}
 
 pub fn Sitting.place(self, sighting: Size) -> coast.Place {
   @truth.coast.places[@truth.sightings[sighting].place]
 }
 
 pub fn Sitting.stories_of(self, crew: Crew) -> List<Size> {
-  List.filled_by(@truth.sightings.size, at => Size(at)).filter(at => @crew(at) == crew)
+  List.filled_by(@truth.sightings.size, at => Size(at)).filter(at => @witness(at) == :crew(crew))
 }
+
+pub fn crews_stories(real: World) -> List<Size> { Crew.all.flat_map(crew => real.told_by(crew)) }
 
 pub table topics_of(crew: Crew) -> Str {
   :fishers   => "shores, wildlife, dangers, springs"

@@ -1,6 +1,5 @@
 // What a captain makes of a voyage. None of this changes what happened on it, or who wins.
 import ./coast { Topic }
-import ./crews { notices }
 import ./guide { Entry, Warning, is_faithful }
 import ./voyage {
   Happening, Voyage, has_warning, identifies, is_heeded, is_right, leads_to_water, promises_water,
@@ -137,7 +136,7 @@ spec fn is_best(world: World, known: [Size], entries: [Entry]) -> Bool {
               == (world.sightings[other].place == world.sightings[at].place)
           })
           and every topic: Topic {
-            notices(world.sightings[at].crew, topic)
+            world.sightings[at].witness.notices(topic)
               == any note in entry.notes { note.sighting == at and note.topic == topic }
           }
       }
@@ -190,7 +189,7 @@ spec fn is_chartable(world: World, known: [Size], place: Int, topic: Topic) -> B
 
 spec fn is_told(world: World, known: [Size], place: Int, topic: Topic) -> Bool {
   any at in known {
-    world.is_at(at, place) and notices(world.sightings[at].crew, topic)
+    world.is_at(at, place) and world.sightings[at].witness.notices(topic)
   }
 }
 

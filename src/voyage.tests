@@ -2,6 +2,7 @@ import random
 import ./chart { Chart }
 import ./coast { Topic }
 import ./notebook { Notebook }
+import ./sitting { crews_stories }
 
 fn asking(world: World, topics: [Topic]) -> Notebook {
   var notebook = Notebook.new()
@@ -13,14 +14,15 @@ fn asking(world: World, topics: [Topic]) -> Notebook {
 }
 
 fn blank_chart(world: World) -> Chart {
-  Chart.new(world.sightings.map(sighting => Int(sighting.crew)))
+  Chart.new(world.sightings.map(sighting => sighting.witness.number()))
 }
 
 // No identification here may be refused, since they're all true.
 fn true_chart(world: World) -> Chart {
   var drawn = blank_chart(world)
-  for at, sighting in world.sightings {
-    if world.sightings[..at].find_where(each => each.place == sighting.place) is some(first) {
+  for at in crews_stories(world) {
+    place = world.sightings[at].place
+    if world.sightings[..at].find_where(each => each.place == place) is some(first) {
       drawn.identify(first, at)
     }
   }
@@ -29,7 +31,7 @@ fn true_chart(world: World) -> Chart {
 }
 
 fn sailed(world: World, drawn: Chart, topics: [Topic]) -> Voyage {
-  sail(world, guide.compose(world, drawn, asking(world, topics), world.stories()))
+  sail(world, guide.compose(world, drawn, asking(world, topics), crews_stories(world)))
 }
 
 test "a right guide gets the ship through" (seed: Int) {
@@ -70,14 +72,14 @@ test "a guide is faultless only if it has every place once, and no two as one" (
   real = world.generate(seed)
   var drawn = true_chart(real)
   if undone is some(choice) { _ = drawn.undo(Int(choice) % drawn.identifications.size) }
-  count = real.sightings.size
+  count = crews_stories(real).size
   for (a, b) in guesses {
     drawn.identify(Int(a) % count, Int(b) % count) catch _ {}
   }
 
   leaders = drawn.leaders()
-  is_right = every a, first in real.sightings {
-    every b, second in real.sightings {
+  is_right = every a, first in real.sightings[..count] {
+    every b, second in real.sightings[..count] {
       (leaders[a] == leaders[b]) == (first.place == second.place)
     }
   }
@@ -94,7 +96,7 @@ test "the captain's reports are true of a guide that's all guesswork" (
 ) {
   real = world.generate(seed)
   var drawn = blank_chart(real), rng = random.new(seed)
-  count = real.sightings.size
+  count = crews_stories(real).size
   for _ in 0..100 {
     drawn.identify(rng.below(count), rng.below(count)) catch _ {}
   }
@@ -161,7 +163,7 @@ fn sailed_without(dangers: [Int], springs: [Int]) -> Voyage {
     if not springs.any(number => place_of_a(number) == sighting.place) { notebook.note(at, :water) }
   }
 
-  sail(real, guide.compose(real, true_chart(real), notebook, real.stories()))
+  sail(real, guide.compose(real, true_chart(real), notebook, crews_stories(real)))
 }
 
 const fishers_places: List<Size> = world.generate(1).sightings[..20].map(each => each.place)

@@ -1,14 +1,16 @@
-// A coast, and what each crew remembers of it. Nothing here changes during a game.
+// A coast, what each crew remembers of it, and what a captain would log at each place. Nothing here
+// changes during a game. The game decides which of these stories the player knows.
 import random { Rng }
 import ./coast { Coast, Danger, Detail, Kind, Place, Topic, have_own_landmarks }
-import ./crews { Crew, habits, notices }
+import ./crews { Crew, habits }
+import ./witness { Witness }
 
-// One crew's story of one place.
+// One witness's story of one place.
 pub data Sighting {
-  crew: Crew,
-  number: Int,  // counts from 1 in the crew's account
+  witness: Witness,
+  number: Int,  // counts from 1 in a crew's account, and is the leagues in the log
   name: Text,
-  quarter_days: Int,  // from the home port, at the crew's own speed
+  quarter_days: Int,  // from the home port, at the crew's own speed, or 0 in the log
   place: Size,        // where it really is
 }
 
@@ -22,11 +24,11 @@ pub type World { pub readonly coast: Coast, pub readonly sightings: List<Sightin
 // Sailors describe only places that they passed, and in their true order.
 pub spec fn is_truthful(sightings: [Sighting]) -> Bool {
   (every sighting in sightings {
-    habits(sighting.crew).first <= sighting.place < habits(sighting.crew).end
+    if sighting.witness is :crew(crew) { habits(crew).first <= sighting.place < habits(crew).end }
   })
     and every later in 0..sightings.size {
       every earlier in 0..later {
-        if sightings[earlier].crew == sightings[later].crew {
+        if sightings[earlier].witness == sightings[later].witness {
           sightings[earlier].place < sightings[later].place
         }
       }
@@ -38,22 +40,32 @@ pub fn generate(seed: Int) -> World {
   var shore = coast.generate(edit rng)
   var sightings = List<Sighting>()
   for at, crew in Crew.all {
-    invariant is_truthful(sightings) and every sighting in sightings { Int(sighting.crew) < at }
+    invariant is_truthful(sightings)
+      and every sighting in sightings { sighting.witness.number() < at }
 
     sightings.append(account(edit rng, shore.places, crew))
   }
 
   add_dangers(edit rng, edit shore, sightings)
   add_springs(edit rng, edit shore, sightings)
+  sightings.append(log_rows(shore.places))
   World { coast: shore, sightings }
+}
+
+// These come after the crews' stories, so that a logged place is the last in its entry.
+fn log_rows(places: [Place]) -> List<Sighting> {
+  List.filled_by(places.size, place => {
+    leagues = places[place].leagues
+    Sighting { witness: :log, number: leagues, name: "League {leagues}", quarter_days: 0, place }
+  })
 }
 
 const dangers_besides_the_cape = 6
 const springs_on_each_side = 2
 
-// Whether one of these stories is of the place, from a crew that can be asked about the topic.
+// Whether one of these stories is of the place, from a witness that can be asked about the topic.
 pub fn can_tell(sightings: [Sighting], place: Int, topic: Topic) -> Bool {
-  sightings.any(sighting => sighting.place == place and notices(sighting.crew, topic))
+  sightings.any(sighting => sighting.place == place and sighting.witness.notices(topic))
 }
 
 // Returns the places that a guide could give advice on: some crew knows the landmark, and some crew
@@ -103,7 +115,7 @@ fn most_striking(places: [Place], crew: Crew) -> List<Int> {
 }
 
 fn account(edit rng: Rng, places: [Place], crew: Crew) -> List<Sighting> {
-  claim is_truthful(result) and every sighting in result { sighting.crew == crew }
+  claim is_truthful(result) and every sighting in result { sighting.witness == :crew(crew) }
 
   habit = habits(crew)
   remembered = most_striking(places, crew)
@@ -113,7 +125,9 @@ fn account(edit rng: Rng, places: [Place], crew: Crew) -> List<Sighting> {
   season_percent = rng.between(80, 125)
   var sightings = List<Sighting>(), leagues = 0, quarter_days = 0
   for at in habit.first..habit.end {
-    invariant every sighting in sightings { sighting.crew == crew and sighting.place < at }
+    invariant every sighting in sightings {
+      sighting.witness == :crew(crew) and sighting.place < at
+    }
 
     if not remembered.has(at) { continue }
     place = places[at]
@@ -121,18 +135,21 @@ fn account(edit rng: Rng, places: [Place], crew: Crew) -> List<Sighting> {
     quarter_days += (4 * leg).ceil_div(habit.leagues_per_day * 100 * 100)
     leagues = place.leagues
     name = crew.place_name(place.kind, words[sightings.size])
-    sightings.push(Sighting { crew, number: sightings.size + 1, name, quarter_days, place: at })
+    number = sightings.size + 1
+    sightings.push(Sighting { witness: :crew(crew), number, name, quarter_days, place: at })
   }
 
   sightings
 }
 
 // The short way to name it, such as A3.
-pub fn Sighting.code(self) -> Text { "{@crew.letter}{@number}" }
+pub fn Sighting.code(self) -> Text { "{@witness.letter()}{@number}" }
 
 pub fn Sighting.label(self) -> Text { "{@name} ({@code()})" }
 
 pub fn World.label(self, sighting: Size) -> Text { @sightings[sighting].label() }
+
+pub fn World.is_from_log(self, sighting: Size) -> Bool { @sightings[sighting].witness is :log }
 
 pub fn World.place_of(self, sighting: Size) -> Place { @coast.places[@sightings[sighting].place] }
 
@@ -162,14 +179,14 @@ pub spec fn World.is_true(self, sighting: Size, topic: Topic, detail: Detail) ->
   }
 }
 
-// Returns what the crew says when it's asked, or none if it doesn't notice such things.
+// Returns what the witness says when it's asked, or none if it doesn't notice such things.
 pub fn World.answer(self, sighting: Size, topic: Topic) -> Detail? {
   spec told = @sightings[sighting]
-  claim (result is not none) == notices(told.crew, topic)
+  claim (result is not none) == told.witness.notices(topic)
   claim if result is some(detail) { detail == @coast.places[told.place].detail(topic) }
   claim if result is some(detail) { @is_true(sighting, topic, detail) }
 
-  if notices(@sightings[sighting].crew, topic) { @place_of(sighting).detail(topic) } else { none }
+  if @sightings[sighting].witness.notices(topic) { @place_of(sighting).detail(topic) } else { none }
 }
 
 // Returns the numbers of all the sightings.
@@ -179,7 +196,7 @@ pub fn World.stories(self) -> List<Size> { List.filled_by(@sightings.size, at =>
 pub fn World.told_by(self, crew: Crew) -> List<Size> {
   var told = List<Size>()
   for at, sighting in @sightings {
-    if sighting.crew == crew { told.push(at) }
+    if sighting.witness == :crew(crew) { told.push(at) }
   }
 
   told

@@ -1,7 +1,9 @@
 import ./chart { Chart }
+import ./crews { notices }
 import ./guide
 import ./notebook { Notebook }
 import ./pages
+import ./sitting { crews_stories }
 
 fn World.account_of(self, crew: Crew) -> List<Sighting> { @told_by(crew).map(at => @sightings[at]) }
 
@@ -36,7 +38,7 @@ test "no crew forgets a place and remembers a lesser one of its kind" (seed: Int
 
 test "the cape has seven names, and no name is used twice" (seed: Int) {
   world = generate(seed)
-  expect world.sightings.count(sighting => sighting.place == world.coast.cape) == 7
+  expect crews_stories(world).count(at => world.sightings[at].place == world.coast.cape) == 7
   expect Set.of(world.sightings.map(sighting => sighting.name)).size == world.sightings.size
 }
 
@@ -60,8 +62,19 @@ test "a name fits the kind of place, and is made of the crew's own words" (seed:
   world = generate(seed)
   for sighting in world.sightings {
     kind = world.coast.places[sighting.place].kind
-    crew = sighting.crew
+    :crew(crew) = sighting.witness else continue
     expect crew.name_words().any(word => sighting.name == crew.place_name(kind, word))
+  }
+}
+
+test "the log has a row ready for each place, with its landmark and nothing else" (seed: Int) {
+  world = generate(seed)
+  rows = world.stories().filter(at => world.is_from_log(at))
+  expect rows.map(at => world.place_of(at)) == world.coast.places
+  for at in rows {
+    place = world.place_of(at)
+    expect world.label(at) == "League {place.leagues} (L{place.leagues})"
+    expect Topic.all.filter_map(topic => world.answer(at, topic)) == [:landmark(place.mark)]
   }
 }
 
@@ -83,15 +96,15 @@ test "each leg's days are its true leagues at the crew's speed, give or take the
 
 // Returns the pages of a player who has asked about the shores, and made some guesses.
 fn pages_of(world: World, guesses: [(u8, u8)]) -> Text {
-  count = world.sightings.size
-  var drawn = Chart.new(world.sightings.map(sighting => Int(sighting.crew)))
+  count = crews_stories(world).size
+  var drawn = Chart.new(world.sightings.map(sighting => sighting.witness.number()))
   for (a, b) in guesses {
     drawn.identify(Int(a) % count, Int(b) % count) catch _ {}
   }
 
   var notebook = Notebook.new()
   for at in 0..count { notebook.note(at, :shore) }
-  entries = guide.compose(world, drawn, notebook, world.stories())
+  entries = guide.compose(world, drawn, notebook, crews_stories(world))
   pages.chart_page(world, drawn, entries) + pages.guide_page(world, entries)
 }
 

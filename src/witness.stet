@@ -1,0 +1,44 @@
+// Who tells a story: one of the crews, or the log that all the captains share.
+import ./coast { Detail, Topic }
+import ./crews { Crew }
+
+pub type Witness = crew(Crew) | log
+
+// What the chart knows a witness by. The log comes after every crew.
+pub fn Witness.number(self) -> Int {
+  match self {
+    :crew(crew) => Int(crew)
+    :log => Crew.all.size
+  }
+}
+
+pub fn Witness.letter(self) -> Str {
+  match self {
+    :crew(crew) => crew.letter
+    :log => "L"
+  }
+}
+
+// This follows "the".
+pub fn Witness.title(self) -> Str {
+  match self {
+    :crew(crew) => crew.ship
+    :log => "log"
+  }
+}
+
+pub fn Witness.notices(self, topic: Topic) -> Bool {
+  match self {
+    :crew(crew) => crews.notices(crew, topic)
+    :log => topic is :landmark
+  }
+}
+
+// The log has the same words for a landmark as the letters do.
+pub fn Witness.describe(self, detail: Detail) -> Text {
+  match (self, detail) {
+    (:crew(crew), _) => crew.describe(detail)
+    (:log, :landmark(mark)) => mark.learned
+    (:log, _) => panic("the log notices only landmarks")
+  }
+}
