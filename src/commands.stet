@@ -2,6 +2,7 @@
 import unicode
 import ./coast { Topic }
 import ./crews { Crew }
+import ./witness { Witness }
 import ./world { World }
 
 pub type Command =
@@ -10,6 +11,7 @@ pub type Command =
   | quit
   | crews
   | hear(Crew)
+  | hear_log
   | ask_places(List<Size>)
   | ask_topic(Crew, Topic)
   | same(first: Size, others: List<Size>)
@@ -57,7 +59,11 @@ pub fn parse(line: Str, world: World, known: [Size]) -> Command {
     "send" => alone(verb, rest, :send)
     "letters" => alone(verb, rest, :letters)
     "reveal" => alone(verb, rest, :reveal_coast)
-    "hear" => :hear(crew_named(rest) else fail Mistake { message: "Hear which crew? Try: hear A" })
+    "hear" => match witness_named(rest) {
+      some(:crew(crew)) => :hear(crew)
+      some(:log) => :hear_log
+      none => fail Mistake { message: "Hear which crew? Try: hear A" }
+    }
     "ask" => question(rest, world, known)
     "same" if has_sign(line, "!=") or has_sign(line, "≠") => fail Mistake {
       message: "\"same\" only joins places. To part them, try: undo A3 B1",
@@ -80,7 +86,7 @@ fn alone(verb: Str, rest: [Text], command: Command) -> Command {
   command
 }
 
-// Reads what follows "ask": some places, or a crew and a topic, or a crew and some of its places.
+// Reads what follows "ask": some places, or a witness and a topic or some of its places.
 fn question(words: [Text], world: World, known: [Size]) -> Command {
   usage = Mistake {
     message: "Ask about a place, or ask a crew about a topic. Try: ask B1, or ask A about dangers",
@@ -88,28 +94,37 @@ fn question(words: [Text], world: World, known: [Size]) -> Command {
 
   about = words.find_where(word => word == "about")
   subject = words[if about is some(at) { at + 1 } else { 0 }..]
-  if subject.is_empty() or crew_named(subject) is not none { fail usage }
+  if subject.is_empty() or witness_named(subject) is not none { fail usage }
   asked = words[..about else 0]
   if asked.is_empty() {
     if topic_named(subject) is not none { fail usage }
     return :ask_places(places_named(subject, world, known))
   }
 
-  if crew_named(asked) is none and topic_named(subject) is not none {
+  if witness_named(asked) is none and topic_named(subject) is not none {
     // A crew that's asked one thing about a place tells the rest too.
     return :ask_places(places_named(asked, world, known))
   }
 
-  crew = crew_named(asked) else fail usage
-  if topic_named(subject) is some(topic) { return :ask_topic(crew, topic) }
+  teller = witness_named(asked) else fail usage
+  if topic_named(subject) is some(topic) {
+    return if teller is :crew(crew) { :ask_topic(crew, topic) } else { :hear_log }
+  }
+
   places = places_named(subject, world, known) catch _ {
     fail Mistake {
       message: "Ask a crew about one of its places, or about shores, landmarks, wildlife, dangers or water.",
     }
   }
 
-  if places.first_where(at => world.sightings[at].witness != :crew(crew)) is some(at) {
-    fail Mistake { message: "Nobody on the {crew.ship} has heard of {world.sightings[at].name}." }
+  if places.first_where(at => world.sightings[at].witness != teller) is some(at) {
+    name = world.sightings[at].name
+    fail Mistake {
+      message: match teller {
+        :crew(crew) => "Nobody on the {crew.ship} has heard of {name}."
+        :log => "The log has no place called {name}."
+      },
+    }
   }
 
   :ask_places(places)
@@ -163,10 +178,11 @@ fn leading_name(words: [Text], world: World, known: [Size]) -> (Size, Size)? {
   none
 }
 
-fn crew_named(words: [Text]) -> Crew? {
+fn witness_named(words: [Text]) -> Witness? {
+  if words is ["l"] | ["log"] { return :log }
   for crew in Crew.all {
     if [crew.letter, crew.ship, crew.rig, crew.speaker].any(name => words_of(name) == words) {
-      return crew
+      return :crew(crew)
     }
   }
 

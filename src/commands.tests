@@ -40,6 +40,18 @@ test "the ways to ask" {
   }
 }
 
+test "the log is heard and asked as a crew is" {
+  expect read_line(each("hear l", "hear the log", "ask L about {each(Topic.all).plural}"))
+    == :hear_log
+  expect read_line(each("hear L A", "ask L", "ask L about", "ask L about love")) fails Mistake {
+    ..,
+  }
+
+  expect read_line("ask L about A2") fails Mistake {
+    message: "The log has no place called Donkey Nose.",
+  }
+}
+
 test "`same` takes two places or more" {
   expect read_line(each("same A2 B1", "same A2 as B1", "same A2 and B1")) == :same(1, [20])
   expect read_line(each("same", "same A2")) fails Mistake { .. }

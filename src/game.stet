@@ -6,9 +6,11 @@ import ./desk { Desk, is_chart_of }
 import ./guide { Entry }
 import ./interviews
 import ./letters
+import ./logbook { Logbook }
 import ./notebook { Notebook }
 import ./pages
 import ./prose { listed, paragraph }
+import ./verdict { judge }
 import ./voyage
 import ./world { World }
 
@@ -17,6 +19,7 @@ pub type Game {
   world: World,
   desk: Desk,
   notebook: Notebook = Notebook.new(),
+  logbook: Logbook = Logbook.new(),
   voyages: Int = 0,
   latest_letters: Text = "No captain has sailed yet. Try: send\n",
   pub readonly is_over: Bool = false,
@@ -41,6 +44,7 @@ const help = """
   guide             the sailing guide that your decisions make
   send              give the guide to the next captain
   letters           read the latest letters again
+  hear L            the captains' log, whose places you can join to a crew's
   reveal            give up, and see the real coast
   quit              leave the game
 
@@ -103,6 +107,7 @@ pub fn Game.respond(edit self, line: Str) -> Text {
     :hear(crew) | :ask_topic(crew, _) if not @is_in_port(crew) =>
       "The {crew.ship} is still at sea.\n"
     :hear(crew) => interviews.account(@world, @notebook, crew)
+    :hear_log => @logbook.page(@world)
     :ask_places(places) => {
       for at in places {
         for topic in Topic.all { @notebook.note(at, topic) }
@@ -132,15 +137,21 @@ fn Game.send(edit self) -> Text {
   sailed = voyage.sail(@world, entries)
   is_won = sailed.outcome is :faultless and Crew.all.all(crew => @is_in_port(crew))
 
-  // The letters go by the crews that saw the ship off, so they're written before more come home.
-  @latest_letters = letters.write(@world, @known(), entries, sailed, @voyages + 1)
+  // The letters go by what was known when the ship sailed, so they're written before the log grows
+  // and more crews come home.
+  known = @known()
+  judged = judge(@world, known, entries, sailed)
+  @latest_letters = letters.write(@world, known, entries, sailed, judged, @voyages + 1)
+  added = @logbook.record(@world, entries, sailed, judged)
   @voyages += 1
-  text = "A ship sails with your guide. The season passes, and the post comes.\n\n{@latest_letters}"
+  var text =
+    "A ship sails with your guide. The season passes, and the post comes.\n\n{@latest_letters}"
   if is_won {
     @is_over = true
     return "{text}\n{@ending()}"
   }
 
+  if not added.is_empty() { text.add("\n{logbook.announcement(@world, added)}") }
   arrivals = Crew.all.filter(crew => crew.after == @voyages)
   if arrivals.is_empty() { return text }
   "{text}\n{interviews.roll_call(@world, "Newly home from the sea", arrivals)}"

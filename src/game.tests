@@ -283,6 +283,12 @@ test "help has every command, and is the answer to a line with no words" {
   expect not game.is_over
 }
 
+test "the help has the log after the letters" {
+  expect reply([], "help").contains(
+    "letters again\nhear L            the captains' log, whose places you can join to a crew's\nreveal"
+  )
+}
+
 test "asking what a command does doesn't carry it out" {
   var game = Game.new(1)
   _ = game.respond("same A5 B1")

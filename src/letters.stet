@@ -2,7 +2,7 @@
 import ./coast { Danger, far_port }
 import ./guide { Entry }
 import ./prose { labeled, listed }
-import ./verdict { Corrections, Excuse, Verdict, excuse, judge }
+import ./verdict { Corrections, Excuse, Verdict, excuse }
 import ./voyage { Happening, Outcome, Voyage }
 import ./world { World }
 
@@ -39,11 +39,17 @@ table pardon(reason: Excuse) -> Str {
 }
 
 // `known` are the sightings of the crews in port, and `number` counts the voyages from 1.
-pub fn write(world: World, known: [Size], entries: [Entry], voyage: Voyage, number: Int) -> Text {
+pub fn write(
+  world: World,
+  known: [Size],
+  entries: [Entry],
+  voyage: Voyage,
+  verdict: Verdict,
+  number: Int,
+) -> Text {
   cape = world.coast.cape
   captain = captains[(number - 1) % captains.size]
   outward = news(world, known, voyage.log, 0, cape + 1)
-  verdict = judge(world, known, entries, voyage)
   ending = closing(verdict)
   if voyage.outcome is :turned_back(place) and place <= cape {
     return letter(origin(world, voyage.outcome), outward, ending, captain)

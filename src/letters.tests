@@ -153,6 +153,7 @@ data Tally {
   excused: Int = 0,
   turned_back_at: Size? = none,
   laughed_at: List<Size> = [],
+  to_log: Set<Int> = Set(),  // by their leagues
 }
 
 // Checks one letter, which covers the places from `first` to `last`, or until the ship turns back.
@@ -168,6 +169,7 @@ fn check_leg(sitting: Sitting, take letter: Letter, first: Size, last: Size, edi
     if reports.any(report => report.excuse is not none) { tally.excused += 1 }
 
     promises = here.heeded.filter(at => sitting.heard(at, :water) == :water(true))
+    if not reports.is_empty() or not promises.is_empty() { _ = tally.to_log.add(here.real.leagues) }
     if not promises.is_empty() {
       if here.real.has_spring { has_water = true }
       if springs.any(at => promises.has(at) and here.own.has(at)) {
@@ -308,7 +310,22 @@ fn check_voyage(sitting: Sitting) -> Text {
   corrections: List<Text> = if is_right { corrections_due(sitting, page) } else { [] }
   expect final.corrections == corrections
   expect final.ending == ending_of(sitting, tally, corrections)
-  expect reply.contains("THE END") == (is_right and sitting.known().size == 58)
+  is_won = is_right and sitting.voyages >= 2
+  expect reply.contains("THE END") == is_won
+  if corrections.last()?.cut_text("and we logged ").1 is some(number) {
+    _ = tally.to_log.add(number.trim_suffix(".").to_int() else panic("{number} isn't leagues"))
+  }
+
+  // The log gains just those places that it didn't have, and a win doesn't list them.
+  had = sitting.logged.map(at => sitting.place(at).leagues)
+  due: List<Int> = if is_won {
+    []
+  } else {
+    tally.to_log.keys().filter(each => not had.has(each)).sorted()
+  }
+
+  expect sailed.logged.map(at => sitting.place(at).leagues) == had + due
+  expect due.all(leagues => leagues <= shore.places[reached].leagues)
   copy final.ending
 }
 
@@ -456,7 +473,10 @@ fn exact_guide(real: World) -> List<Entry> {
 }
 
 fn last_words(real: World, entries: [Entry]) -> List<Text> {
-  final = read_letters(write(real, crews_stories(real), entries, voyage.sail(real, entries), 1))[1]
+  known = crews_stories(real)
+  sailed = voyage.sail(real, entries)
+  judged = verdict.judge(real, known, entries, sailed)
+  final = read_letters(write(real, known, entries, sailed, judged, 1))[1]
   final.corrections + [final.ending]
 }
 

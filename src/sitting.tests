@@ -4,6 +4,7 @@ import random
 import ./coast { Detail, Topic }
 import ./crews { Crew }
 import ./game { Game }
+import ./reading { unwrapped }
 import ./witness { Witness }
 import ./world { World }
 
@@ -13,6 +14,7 @@ pub type Sitting {
   pub readonly voyages: Int = 0,
   asked: Set<(Size, Topic)> = Set(),
   pub readonly declared: List<(Size, Size)> = [],
+  pub readonly logged: List<Size> = [],  // the log's rows, in the order that they were announced
 }
 
 // Crews come home after each of the first two voyages.
@@ -91,7 +93,15 @@ pub fn Sitting.ask_place(edit self, sighting: Size) -> Text {
 
 pub fn Sitting.send(edit self) -> Text {
   @voyages += 1
-  @say("send")
+  reply = @say("send")
+  if unwrapped(reply).cut_text("New in the log: ").1 is some(rest) {
+    for code in rest.cut_text(". Try: hear L").0.split_text(", ") {
+      row = @truth.stories().first_where(at => @code(at) == code) else panic("no place is {code}")
+      @logged.push(row)
+    }
+  }
+
+  reply
 }
 
 // The stories of the crews in port.
