@@ -53,6 +53,10 @@ fn Chart.is_identified(self, a: Size, b: Size) -> Bool {
     or @identifications.has(Identification { first: b, second: a })
 }
 
+pub fn Chart.is_joined(self, sighting: Size) -> Bool {
+  @identifications.any(pair => pair.first == sighting or pair.second == sighting)
+}
+
 pub spec fn Chart.has_declared(self, a: Int, b: Int) -> Bool {
   any pair in @identifications {
     (pair.first == a and pair.second == b) or (pair.first == b and pair.second == a)

@@ -112,10 +112,10 @@ fn steps(world: World, trail: [Size]) -> Text {
   for at in 1..trail.size {
     from = world.sightings[trail[at - 1]]
     to = world.sightings[trail[at]]
-    step = if from.witness == to.witness {
-      "The {from.witness.title()} passed {from.label()} before {to.label()}."
-    } else {
-      "You say that {from.label()} is {to.label()}."
+    step = match from.witness {
+      _ if from.witness != to.witness => "You say that {from.label()} is {to.label()}."
+      :crew(crew) => "The {crew.ship} passed {from.label()} before {to.label()}."
+      :log => "The log has {from.label()} before {to.label()}."
     }
 
     text.add(labeled("  - ", step))

@@ -16,7 +16,7 @@ fn is_among(pairs: [Pair], a: Size, b: Size) -> Bool {
 
 // Gives the stories of one place the same number.
 fn numbered(pairs: [Pair]) -> List<Int> {
-  var numbers = List.filled_by(58, at => at)
+  var numbers = List.filled_by(58 + 24, at => at)
   for pair in pairs {
     (kept, dropped) = (numbers[pair.first], numbers[pair.second])
     numbers = numbers.map(number => if number == dropped { kept } else { number })
@@ -26,13 +26,13 @@ fn numbered(pairs: [Pair]) -> List<Int> {
 }
 
 // Whether the places can be put in one order. It keeps taking a place that's next in the account
-// of every crew that tells of it.
+// of every witness that tells of it.
 fn is_possible(sitting: Sitting, pairs: [Pair]) -> Bool {
   numbers = numbered(pairs)
-  var left = sitting.known()
+  var left = sitting.nameable()
   while not left.is_empty() {
     waiting =
-      left.chunks_by(at => sitting.crew(at)).flat_map(told => told[1..].map(at => numbers[at]))
+      left.chunks_by(at => sitting.witness(at)).flat_map(told => told[1..].map(at => numbers[at]))
     if left.all(at => waiting.has(numbers[at])) { return false }
     left.retain(at => waiting.has(numbers[at]))
   }
@@ -52,9 +52,11 @@ fn expect_refusal(sitting: Sitting, standing: [Pair], refused: Pair, reply: Str)
     if trail.is_empty() { trail.push(from) }
     expect trail.last() == from
     trail.push(to)
-    crew = sitting.crew(from)
-    if step == "- The {crew.ship} passed {sitting.label(from)} before {sitting.label(to)}." {
-      expect sitting.crew(to) == crew and sitting.place(from).leagues < sitting.place(to).leagues
+    teller = sitting.witness(from)
+    says = if teller is :crew(crew) { "{crew.ship} passed" } else { "log has" }
+    if step == "- The {says} {sitting.label(from)} before {sitting.label(to)}." {
+      expect sitting.witness(to) == teller and sitting.nameable().has(to)
+      expect sitting.place(from).leagues < sitting.place(to).leagues
       goes_onward = true
     } else {
       expect step == "- You say that {sitting.label(from)} is {sitting.label(to)}."
@@ -136,7 +138,7 @@ test "declaring and undoing agree with a plain model, and each refusal's reason 
   blank = sitting.say("chart") + sitting.say("guide")
 
   // With only a few stories in play, the lines often repeat, cross and undo one another.
-  in_play = rng.sample(sitting.known(), 12)
+  in_play = rng.sample(sitting.known(), 12) + rng.sample(sitting.logged, rng.below(4))
   for _ in 0..40 {
     is_undo = rng.below(3) == 0
     count = if is_undo { rng.between(0, 3) } else { rng.between(2, 4) }

@@ -70,10 +70,12 @@ pub fn Game.introduction(self) -> Text {
 
 fn Game.is_in_port(self, crew: Crew) -> Bool { crew.after <= @voyages }
 
-// Returns the numbers of the sightings that the player can hear of, in order.
-fn Game.known(self) -> List<Size> {
+fn Game.told_in_port(self) -> List<Size> {
   @world.stories().filter(at => @world.sightings[at].witness is :crew(crew) and @is_in_port(crew))
 }
+
+// Returns the numbers of the sightings that the player can hear of, in order.
+fn Game.known(self) -> List<Size> { @told_in_port() + @logbook.rows }
 
 fn Game.roll_call(self) -> Text {
   text = interviews.roll_call(@world, "In port", Crew.all.filter(crew => @is_in_port(crew)))
@@ -127,7 +129,7 @@ pub fn Game.respond(edit self, line: Str) -> Text {
     :letters => @latest_letters
     :reveal_coast => {
       @is_over = true
-      pages.true_coast_page(@world, @known())
+      pages.true_coast_page(@world, @told_in_port())
     }
   }
 }
@@ -139,7 +141,7 @@ fn Game.send(edit self) -> Text {
 
   // The letters go by what was known when the ship sailed, so they're written before the log grows
   // and more crews come home.
-  known = @known()
+  known = @told_in_port()
   judged = judge(@world, known, entries, sailed)
   @latest_letters = letters.write(@world, known, entries, sailed, judged, @voyages + 1)
   added = @logbook.record(@world, entries, sailed, judged)

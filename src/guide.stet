@@ -19,17 +19,27 @@ pub spec fn is_faithful(world: World, entries: [Entry]) -> Bool {
   }
 }
 
-// The guide covers the `known` sightings, which are those of the crews in port.
+// A logged place stays out until it's joined. That can only be to a crew's, since two places in one
+// account are never the same.
+fn is_listed(world: World, chart: Chart, sighting: Size) -> Bool {
+  not world.is_from_log(sighting) or chart.is_joined(sighting)
+}
+
+// The `known` sightings are those of the crews in port, and then the log's.
 pub fn compose(world: World, chart: Chart, notebook: Notebook, known: [Size]) -> List<Entry> {
   require world.sightings.size == chart.tellers.size
   require every at in known { at < world.sightings.size }
 
-  claim follows_chart(chart, known, result.map(entry => entry.sightings))
+  claim follows_chart(
+    chart,
+    known.filter(at => is_listed(world, chart, at)),
+    result.map(entry => entry.sightings),
+  )
   claim every entry in result { are_notes_on(world, notebook, entry.sightings, entry.notes) }
   claim is_faithful(world, result)
 
   positions = reckoning.positions(world, chart)
-  places = places_in_order(chart, positions, known)
+  places = places_in_order(chart, positions, known.filter(at => is_listed(world, chart, at)))
   var entries = List<Entry>()
   for at, sightings in places {
     invariant entries.map(entry => entry.sightings) == places[..at]
@@ -42,7 +52,7 @@ pub fn compose(world: World, chart: Chart, notebook: Notebook, known: [Size]) ->
 }
 
 // The places hold the known stories and no others. Two stories are together if the player declared
-// so, and only if that follows from what was declared. Every crew's order is kept.
+// so, and only if that follows from what was declared. Every witness's order is kept.
 pub spec fn follows_chart(chart: Chart, known: [Size], places: [List<Size>]) -> Bool {
   (every at in known {
     any place in places { place.has(at) }

@@ -1,6 +1,7 @@
 // What the crews say in the mapmaker's office.
 import ./coast { Detail, Topic, home_port }
 import ./crews { Crew, notices }
+import ./logbook
 import ./notebook { Notebook }
 import ./prose { days, labeled, paragraph }
 import ./world { World }
@@ -60,7 +61,7 @@ fn in_own_words(crew: Crew, details: [Detail]) -> Text {
 
 pub fn about_place(world: World, notebook: Notebook, at: Size) -> Text {
   sighting = world.sightings[at]
-  :crew(crew) = sighting.witness else panic("only a crew's place can be named")
+  :crew(crew) = sighting.witness else return logbook.row(world, at)
   "{sighting.label()}, {world.place_of(at).kind.name}, {days(sighting.quarter_days)} out in the {crew.ship}:\n"
     + labeled("  ", "\"We found {in_own_words(crew, notebook.details(world, at))}.\"")
 }

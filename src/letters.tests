@@ -34,7 +34,7 @@ data Passage {
 
 fn passage(sitting: Sitting, place: Size) -> Passage {
   real = sitting.truth.coast.places[place]
-  own = sitting.known().filter(at => sitting.place(at) == real)
+  own = sitting.nameable().filter(at => sitting.place(at) == real)
   groups = sitting.groups()
 
   // The captain has only the page to go on, and can't tell which place a story was really about.
@@ -251,9 +251,8 @@ fn corrections_due(sitting: Sitting, page: Str) -> List<Text> {
 
 fn has_each_place_once(sitting: Sitting) -> Bool {
   groups = sitting.groups()
-  sitting.known().all(a => {
-    groups.has(sitting.known().filter(b => sitting.place(a) == sitting.place(b)))
-  })
+  stories = groups.flat_map(group => copy group).sorted()
+  stories.all(a => groups.has(stories.filter(b => sitting.place(a) == sitting.place(b))))
 }
 
 fn ending_of(sitting: Sitting, tally: Tally, corrections: [Text]) -> Str {

@@ -47,7 +47,7 @@ pub fn Logbook.page(self, world: World) -> Text {
   "The captains' log, in leagues from {home_port}:\n" + @rows.map(at => row(world, at)).join("")
 }
 
-fn row(world: World, at: Size) -> Text {
+pub fn row(world: World, at: Size) -> Text {
   place = world.place_of(at)
   "  {world.sightings[at].code().pad_end(6)}{place.kind.name.pad_end(10)}{place.mark.learned}\n"
 }

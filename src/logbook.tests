@@ -1,6 +1,6 @@
 // Rule 9, as the player reads it. Which places a voyage logs is checked with its letters.
 import ./phrasebook { meanings }
-import ./reading { after, items }
+import ./reading { after, items, unwrapped }
 import ./sitting { Sitting }
 
 const first_log = """
@@ -40,4 +40,63 @@ test "the log has the places that were announced, nearest first, each as it real
     words = after(rows[number], "L{real.leagues} {real.kind.name} ")
     expect words == real.mark.learned and meanings(words) == [:landmark(real.mark)]
   }
+}
+
+// Coast 1 after its first voyage, and then these lines.
+fn after_a_voyage(lines: [Str]) -> Sitting {
+  var sitting = Sitting.new(1, voyages: 1)
+  for line in lines { _ = sitting.say(line) }
+  sitting
+}
+
+fn reply(lines: [Str], last: Str) -> Text {
+  var sitting = after_a_voyage(lines)
+  sitting.say(last)
+}
+
+test "asking about a logged place gets its row alone" {
+  expect reply([], each("ask L84", "ask league 84", "ask L about L84", "ask L84 about dangers"))
+    == "  L84   river     a ruined watchtower\n"
+  expect reply([], "ask A about L84") == "Nobody on the Marigold has heard of League 84.\n"
+}
+
+test "a place that isn't logged is answered like one that isn't there" (seed: Int) {
+  var sitting = Sitting.played(seed)
+  line = each("ask L#", "ask L about L#", "same A1 L#", "undo L#", "same League # A1")
+  nowhere = unwrapped(sitting.say(line.replace("#", "999")))
+  for real in copy sitting.truth.coast.places {
+    if sitting.logged.any(at => sitting.place(at) == real) { continue }
+    expect unwrapped(sitting.say(line.replace("#", "{real.leagues}")))
+      == nowhere.replace("999", "{real.leagues}")
+  }
+}
+
+test "the log's order binds as a crew's does" {
+  expect reply(["same A12 L84"], "same A14 L69") == """
+    Refused: Mackerel Nose (A14) and League 69 (L69) can't be one place.
+      - The log has League 69 (L69) before League 84 (L84).
+      - You say that League 84 (L84) is Kettle Beck (A12).
+      - The Marigold passed Kettle Beck (A12) before Mackerel Nose (A14).
+    That would put one place both before and after the other. Nothing is changed.
+
+    """
+}
+
+test "a logged place is on no page until it's joined, and never in the roll call or the answer" {
+  expect not reply([], each("chart", "guide")).contains(each("League", "log"))
+  page = each("crews", "reveal")
+  expect reply(["same A12 L84"], page) == reply([], page)
+  expect not reply([], page).contains(each("League", "log"))
+}
+
+test "a captain knows a place by the log's landmark" {
+  expect unwrapped(reply(["ask A12", "same A12 L84"], "send"))
+    .contains("At Kettle Beck (A12) we waited for daylight")
+}
+
+test "a wrong join with the log is two places in one entry, and a place twice" {
+  expect unwrapped(reply(["ask A2 A5", "same A2 L15", "same A5 L37", "same A13 L84"], "send"))
+    .contains(
+      each("You have Bucket Beck (A13) and League 84 (L84) as one", "Kettle Beck (A12) twice")
+    )
 }

@@ -1,4 +1,4 @@
-// What the player has asked. The guide can only use what's in here.
+// What the player has asked. The guide can only use what's in here, and the log's landmarks.
 import ./coast { Detail, Topic }
 import ./world { World }
 
@@ -9,17 +9,18 @@ pub fn Notebook.new() -> Notebook { Notebook { asked: Set() } }
 pub fn Notebook.note(edit self, sighting: Size, topic: Topic) { _ = @asked.add((sighting, topic)) }
 
 pub spec fn Notebook.was_told(self, world: World, sighting: Size, topic: Topic) -> Bool {
-  @asked.has((sighting, topic))
-    and sighting < world.sightings.size
+  sighting < world.sightings.size
+    and (@asked.has((sighting, topic)) or world.sightings[sighting].witness is :log)
     and world.sightings[sighting].witness.notices(topic)
 }
 
-// Returns the crew's answer, if the question has been asked and the crew had one.
+// Returns the witness's answer, if it has one and has been asked. The log needs no asking.
 pub fn Notebook.detail(self, world: World, sighting: Size, topic: Topic) -> Detail? {
   claim (result is not none) == @was_told(world, sighting, topic)
   claim if result is some(detail) { world.is_true(sighting, topic, detail) }
 
-  if @asked.has((sighting, topic)) { world.answer(sighting, topic) } else { none }
+  is_told = @asked.has((sighting, topic)) or world.is_from_log(sighting)
+  if is_told { world.answer(sighting, topic) } else { none }
 }
 
 pub fn Notebook.details(self, world: World, sighting: Size) -> List<Detail> {

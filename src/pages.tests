@@ -20,7 +20,7 @@ fn kinds_of(sitting: Sitting, stories: [Size]) -> List<Text> {
   Set.of(stories.map(at => copy sitting.place(at).kind.name)).keys()
 }
 
-test "the chart has the places as they were declared, in every crew's order" (seed: Int) {
+test "the chart has the places as they were declared, in every witness's order" (seed: Int) {
   var sitting = Sitting.played(seed)
   page = sitting.say("chart")
   rows = rows_of(sitting, page)
@@ -32,8 +32,10 @@ test "the chart has the places as they were declared, in every crew's order" (se
 
   printed = rows.flat_map(row => copy row.stories)
   for crew in Crew.all {
-    expect printed.filter(at => sitting.crew(at) == crew).is_sorted()
+    expect printed.filter(at => sitting.witness(at) == :crew(crew)).is_sorted()
   }
+
+  expect printed.filter(at => sitting.logged.has(at)).is_sorted_by(at => sitting.place(at).leagues)
 
   pairs = sitting.declared.map(((a, b)) => "{sitting.code(a)}={sitting.code(b)}")
   expect items(page, 4).last()
@@ -53,7 +55,8 @@ test "the guide has the chart's places, each with all that was heard of it and n
     kind = kinds.map(each => if each == "island" { "an island" } else { "a {each}" }).join(" or ")
     title = sitting.label(row.stories[0])
     var rest = after(entries[at], "{at + 1}. At {row.leagues} leagues, {title}, {kind}.")
-    aliases = row.stories[1..].map(story => copy sitting.truth.sightings[story].name)
+    others = row.stories[1..].filter(story => not sitting.logged.has(story))
+    aliases = others.map(story => copy sitting.truth.sightings[story].name)
     if not aliases.is_empty() { rest = after(rest, " Others call it {listed(aliases)}.") }
     expect_directions(sitting, row.stories, rest.split('.').map(part => copy part.trim()))
   }
@@ -81,8 +84,8 @@ fn expect_directions(sitting: Sitting, stories: [Size], sentences: [Text]) {
       expect reports.flat_map(report => meanings(report)) == versions
       for at, report in reports {
         expect stories.any(story => {
-          report.starts_with("the {sitting.crew(story).ship} has ")
-            and sitting.heard(story, topic) == versions[at]
+          teller = if sitting.logged.has(story) { "log" } else { sitting.crew(story).ship }
+          report.starts_with("the {teller} has ") and sitting.heard(story, topic) == versions[at]
         })
       }
 

@@ -63,8 +63,13 @@ pub table topics_of(crew: Crew) -> Str {
   :traders   => "shores, landmarks, springs"
 }
 
-// Returns the true answer, if the player has asked and the crew notices such things.
+// Returns the true answer, if the player has asked and the crew notices such things. The log gives
+// its landmark unasked.
 pub fn Sitting.heard(self, sighting: Size, topic: Topic) -> Detail? {
+  if @witness(sighting) is :log {
+    return if topic is :landmark { :landmark(@place(sighting).mark) } else { none }
+  }
+
   if not @asked.has((sighting, topic)) { return none }
   if not topics_of(@crew(sighting)).contains(topic.plural) { return none }
   place = @place(sighting)
@@ -110,6 +115,11 @@ pub fn Sitting.known(self) -> List<Size> {
   Crew.all.first_items(crews_home).flat_map(crew => @stories_of(crew))
 }
 
+// The stories that a line may name: the crews', and then the log's, nearest first.
+pub fn Sitting.nameable(self) -> List<Size> {
+  @known() + @logged.sorted_by(at => @place(at).leagues)
+}
+
 fn Sitting.declare(edit self, first: Size, second: Size) {
   if @say("same {@code(first)} {@code(second)}").starts_with("Noted") {
     @declared.push((first, second))
@@ -118,7 +128,8 @@ fn Sitting.declare(edit self, first: Size, second: Size) {
 
 // Returns the stories that the player has as one place, for each such place.
 pub fn Sitting.groups(self) -> List<List<Size>> {
-  var groups: List<List<Size>> = @known().map(at => [at])
+  joined_rows = @logged.filter(row => @declared.any(((a, b)) => a == row or b == row))
+  var groups: List<List<Size>> = (@known() + joined_rows).map(at => [at])
   for (first, second) in @declared {
     joined = groups.filter(group => group.has(first) or group.has(second))
     groups.retain(group => not joined.has(group))
@@ -129,38 +140,47 @@ pub fn Sitting.groups(self) -> List<List<Size>> {
 }
 
 // Plays up to a voyage, anywhere from perfectly to wildly. The number picks the coast, the crews in
-// port, the wrong guesses, and how many of the questions and true identifications are left out.
+// port, whether the log is used, the wrong guesses, and how many of the questions and true
+// identifications are left out.
 pub fn Sitting.played(seed: Int) -> Sitting {
   var rng = random.new(seed)
-  var sitting = Sitting.new(seed, voyages: min(rng.below(4), 2))
+  var sitting = Sitting.new(seed, voyages: 0)
+  for _ in 0..min(rng.below(4), 2) {
+    // A ship with a guide gets farther, and logs more.
+    if rng.below(4) == 0 { sitting.work(edit rng) }
+    _ = sitting.send()
+  }
+
+  sitting.work(edit rng)
+  sitting
+}
+
+fn Sitting.work(edit self, edit rng: random.Rng) {
   guesses = [0, 0, 1, 3, 10, 60][rng.below(6)]
   unasked_percent = [0, 0, 10, 40][rng.below(4)]
   untied_percent = [0, 0, 5, 30][rng.below(4)]
-  known = sitting.known()
+  known = @known()
+  in_play = if rng.below(3) == 0 { copy known } else { @nameable() }
   for _ in 0..guesses {
-    sitting.declare(rng.below(known.size), rng.below(known.size))
+    @declare(in_play[rng.below(in_play.size)], in_play[rng.below(in_play.size)])
   }
 
-  for at in known {
-    twins = known[..at].filter(other => sitting.place(other) == sitting.place(at))
-    if rng.choice(twins) is some(twin) and rng.below(100) >= untied_percent {
-      sitting.declare(twin, at)
-    }
+  for number, at in in_play {
+    twins = in_play[..number].filter(other => @place(other) == @place(at))
+    if rng.choice(twins) is some(twin) and rng.below(100) >= untied_percent { @declare(twin, at) }
   }
 
   if rng.below(2) == 0 {
-    for at in known {
-      if rng.below(100) >= unasked_percent { _ = sitting.ask_place(at) }
+    for at in in_play {
+      if rng.below(100) >= unasked_percent { _ = @ask_place(at) }
     }
   } else {
-    for crew in Crew.all.filter(crew => known.has(sitting.stories_of(crew)[0])) {
+    for crew in Crew.all.filter(crew => known.has(@stories_of(crew)[0])) {
       for topic in Topic.all {
-        if rng.below(100) >= unasked_percent { _ = sitting.ask_topic(crew, topic) }
+        if rng.below(100) >= unasked_percent { _ = @ask_topic(crew, topic) }
       }
     }
   }
-
-  sitting
 }
 
 // Plays up to a voyage with every question asked and every identification right.
