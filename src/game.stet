@@ -141,7 +141,7 @@ fn Game.send(edit self) -> Text {
 
   // The letters go by what was known when the ship sailed, so they're written before the log grows
   // and more crews come home.
-  known = @told_in_port()
+  known = @known()
   judged = judge(@world, known, entries, sailed)
   @latest_letters = letters.write(@world, known, entries, sailed, judged, @voyages + 1)
   added = @logbook.record(@world, entries, sailed, judged)

@@ -38,7 +38,7 @@ table pardon(reason: Excuse) -> Str {
   :spring   => "No crew that you had met could have led us to a spring."
 }
 
-// `known` are the sightings of the crews in port, and `number` counts the voyages from 1.
+// `known` are the sightings that the player had, and `number` counts the voyages from 1.
 pub fn write(
   world: World,
   known: [Size],

@@ -598,7 +598,7 @@ test "what the crews in port could tell is no excuse, even if I didn't ask" {
   expect blame_in(letters_after(5, "send"))
     == [no_word, no_landmark, no_landmark, no_word, no_water, no_more]
   expect blame_in(letters_after(5, "send\nsend"))
-    == [no_word, no_word, no_landmark, no_word, no_water, no_more]
+    == [no_word, no_word, no_word, no_word, no_water, no_more]
   expect blame_in(letters_after(16, "send")) == [no_landmark, no_word, no_word, no_water, no_more]
   expect blame_in(letters_after(16, "send\nsend")) == [no_word, no_word, no_word, no_water, no_more]
 }
@@ -622,4 +622,10 @@ test "thirst is excused if no crew in port could have led the ship to a spring" 
     "No crew that you had met could have led us to a spring.",
     "We have arrived, though the harbormaster took us for a wreck.",
   ]
+}
+
+test "a landmark in the log is no excuse for the next ship, though I never joined it" {
+  // No crew knows the landmark at 84 leagues until the last two are home.
+  expect blame_in(letters_after(1, "send")) == [no_word, no_word, no_word, no_landmark, no_more]
+  expect blame_in(letters_after(1, "send\nsend")) == [no_word, no_word, no_word, no_word, no_more]
 }

@@ -186,10 +186,11 @@ fn Sitting.work(edit self, edit rng: random.Rng) {
 // Plays up to a voyage with every question asked and every identification right.
 pub fn Sitting.played_perfectly(seed: Int, voyages: Int) -> Sitting {
   var sitting = Sitting.new(seed, voyages)
-  known = sitting.known()
-  for at in known {
+  known = sitting.nameable()
+  for number, at in known {
     _ = sitting.ask_place(at)
-    if known[..at].first_where(other => sitting.place(other) == sitting.place(at)) is some(twin) {
+    if known[..number].first_where(other => sitting.place(other) == sitting.place(at))
+        is some(twin) {
       sitting.declare(twin, at)
     }
   }
@@ -197,8 +198,9 @@ pub fn Sitting.played_perfectly(seed: Int, voyages: Int) -> Sitting {
   sitting
 }
 
-// Whether some crew in port would answer that question about the place, if it were asked.
+// Whether the log or some crew in port would answer that question about the place.
 pub fn Sitting.could_hear(self, place: coast.Place, topic: Topic) -> Bool {
+  if topic is :landmark and @logged.any(at => @place(at) == place) { return true }
   @known().any(at => @place(at) == place and topics_of(@crew(at)).contains(topic.plural))
 }
 

@@ -21,7 +21,7 @@ pub type Verdict =
   | corrected(Corrections)
   | perfect
 
-// The `known` sightings are those of the crews that were in port when the ship sailed.
+// The `known` sightings are those of the crews in port and of the log, when the ship sailed.
 pub fn judge(world: World, known: [Size], entries: [Entry], voyage: Voyage) -> Verdict {
   match voyage.outcome {
     :turned_back(_) => {
@@ -46,7 +46,7 @@ pub fn judge(world: World, known: [Size], entries: [Entry], voyage: Voyage) -> V
   }
 }
 
-// What no crew in port could have told the player.
+// What neither a crew in port nor the log could have told the player.
 pub type Excuse = danger | landmark | spring
 
 // Only a mishap can have an excuse, and it makes no difference what the player asked.
@@ -121,7 +121,7 @@ pub proof fn is_perfect_just_when_exact(world: World, known: [Size], entries: [E
 }
 
 // Whether this is the guide of a player who has asked the crews in port everything, and has joined
-// just the stories that are of one place.
+// just the stories that are of one place, the log's included.
 spec fn is_best(world: World, known: [Size], entries: [Entry]) -> Bool {
   (every at in known { at < world.sightings.size })
     and is_faithful(world, entries)
@@ -143,7 +143,8 @@ spec fn is_best(world: World, known: [Size], entries: [Entry]) -> Bool {
     }
 }
 
-// A mishap is excused just when the best guide that the crews allowed has no advice to avoid it.
+// A mishap is excused just when the best guide that the witnesses allowed has no advice to avoid
+// it.
 pub proof fn is_excused_just_when_unavoidable(
   world: World,
   known: [Size],
