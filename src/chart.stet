@@ -300,42 +300,69 @@ pub fn Chart.lay_out(self, guesses: [Int]) -> List<Int> {
   spec limits = imagined.map(position => position + shift)
 
   var positions = guesses.list()
-  while @misplaced(positions) is some((sighting, least)) {
+  while @misplaced(positions) is some(step) {
     invariant is_within(positions, limits)
     decreases limits.sum() - positions.sum()
 
-    positions[sighting] = least
+    positions[step.to] = positions[step.from] + step.gap
   }
 
   positions
 }
 
-// Returns a sighting that's too near home, and the least position that it can have.
-fn Chart.misplaced(self, positions: [Int]) -> (Size, Int)? {
+// The same as `lay_out`, except that it moves sightings toward home.
+fn Chart.pull_in(self, guesses: [Int]) -> List<Int> {
+  require guesses.size == @tellers.size
+
+  var positions = guesses.list()
+  while @misplaced(positions) is some(step) { positions[step.from] = positions[step.to] - step.gap }
+
+  positions
+}
+
+// Lays the sightings out, but keeps one teller's where they were guessed. Any other that would push
+// one of those outward is first drawn back, just far enough.
+pub fn Chart.lay_out_around(self, guesses: [Int], anchor: Int) -> List<Int> {
+  require guesses.size == @tellers.size
+
+  free = @lay_out(guesses)
+  held =
+    List.filled_by(free.size, at => if @tellers[at] == anchor { guesses[at] } else { free[at] })
+  if held == free { return free }
+  ceilings = @pull_in(held)
+  @lay_out(List.filled_by(guesses.size, at => min(guesses[at], ceilings[at])))
+}
+
+// `to` has to be at least `gap` beyond `from`.
+data Step { from: Size, to: Size, gap: Int }
+
+// Returns a step of an account or an identification that the positions are at odds with.
+fn Chart.misplaced(self, positions: [Int]) -> Step? {
   require positions.size == @tellers.size
 
   claim if result is none { fits(@tellers, @identifications, positions) }
-  claim if result is some((sighting, least)) {
-    sighting < positions.size and positions[sighting] < least and any other in 0..positions.size {
-      (least == positions[other] and @is_identified(sighting, other))
-        or (least == positions[other] + 1 and @is_told_before(other, sighting))
-    }
+  claim if result is some(step) {
+    step.from < positions.size
+      and step.to < positions.size
+      and positions[step.to] < positions[step.from] + step.gap
+      and ((step.gap == 0 and @is_identified(step.from, step.to))
+        or (step.gap == 1 and @is_told_before(step.from, step.to)))
   }
 
   for pair in @identifications {
     if positions[pair.first] < positions[pair.second] {
-      return (pair.first, positions[pair.second])
+      return Step { from: pair.second, to: pair.first, gap: 0 }
     }
 
     if positions[pair.second] < positions[pair.first] {
-      return (pair.second, positions[pair.first])
+      return Step { from: pair.first, to: pair.second, gap: 0 }
     }
   }
 
   for later in 0..positions.size {
     for earlier in 0..later {
       if @is_told_before(earlier, later) and positions[later] <= positions[earlier] {
-        return (later, positions[earlier] + 1)
+        return Step { from: earlier, to: later, gap: 1 }
       }
     }
   }

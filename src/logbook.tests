@@ -100,3 +100,35 @@ test "a wrong join with the log is two places in one entry, and a place twice" {
       each("You have Bucket Beck (A13) and League 84 (L84) as one", "Kettle Beck (A12) twice")
     )
 }
+
+test "after an undo with the log, the pages are as if that join had never been made" (seed: Int) {
+  var sitting = Sitting.played(seed)
+  joins = sitting.declared.filter(((a, b)) => sitting.logged.has(a) or sitting.logged.has(b))
+  if joins.is_empty() { return }
+  undone = joins[seed.floor_mod(joins.size)]
+
+  // This game has the same notebook and log, and its chart is drawn afresh without the one join.
+  var without = copy sitting
+  while without.say("undo").starts_with("Undone") {}
+  for (a, b) in sitting.declared.filter(pair => pair != undone) {
+    _ = without.say("same {sitting.code(a)} {sitting.code(b)}")
+  }
+
+  _ = sitting.say("undo {sitting.code(undone.0)} {sitting.code(undone.1)}")
+  expect sitting.say("chart") + sitting.say("guide") == without.say("chart") + without.say("guide")
+}
+
+test "once every join with the log is undone, the pages are those of a game that made none" (
+  seed: Int,
+  guesses: List<(u8, u8)>,
+) {
+  var sitting = Sitting.new(seed)
+  before = sitting.say("chart") + sitting.say("guide")
+  rows = sitting.logged.map(at => sitting.code(at))
+  for (story, row) in guesses {
+    _ = sitting.say("same {sitting.code(Int(story) % 58)} {rows[Int(row) % rows.size]}")
+  }
+
+  for row in rows { _ = sitting.say("undo {row}") }
+  expect sitting.say("chart") + sitting.say("guide") == before
+}

@@ -53,7 +53,8 @@ fn row(leagues: Int, kind: Str, names: Str) -> Text {
 
 fn directions(world: World, entry: Entry) -> Text {
   kind = entry.kinds(world).map(each => each.with_article()).join(" or ")
-  var sentences: List<Text> = ["At {entry.leagues} leagues, {entry.title(world)}, {kind}."]
+  source = if entry.sightings.any(at => world.is_from_log(at)) { " by the log" } else { "" }
+  var sentences: List<Text> = ["At {entry.leagues} leagues{source}, {entry.title(world)}, {kind}."]
   others = entry.sightings[1..].filter(at => not world.is_from_log(at))
   aliases = others.map(at => copy world.sightings[at].name)
   if not aliases.is_empty() { sentences.push("Others call it {listed(aliases)}.") }

@@ -54,7 +54,14 @@ test "the guide has the chart's places, each with all that was heard of it and n
     kinds = kinds_of(sitting, row.stories)
     kind = kinds.map(each => if each == "island" { "an island" } else { "a {each}" }).join(" or ")
     title = sitting.label(row.stories[0])
-    var rest = after(entries[at], "{at + 1}. At {row.leagues} leagues, {title}, {kind}.")
+    leagues = if row.stories.first_where(story => sitting.logged.has(story)) is some(logged) {
+      expect row.leagues == sitting.place(logged).leagues
+      "{row.leagues} leagues by the log"
+    } else {
+      "{row.leagues} leagues"
+    }
+
+    var rest = after(entries[at], "{at + 1}. At {leagues}, {title}, {kind}.")
     others = row.stories[1..].filter(story => not sitting.logged.has(story))
     aliases = others.map(story => copy sitting.truth.sightings[story].name)
     if not aliases.is_empty() { rest = after(rest, " Others call it {listed(aliases)}.") }
@@ -112,6 +119,34 @@ test "the chart's leagues come from the days and the identifications" {
   expect leagues_of(edit sitting, ["A5", "B1", "B2", "C1", "C2"]) == [35, 42, 105, 18, 46]
   _ = sitting.say("same A5 B1 C2")
   expect leagues_of(edit sitting, ["A5", "B1", "B2", "C1", "C2"]) == [35, 35, 98, 13, 35]
+}
+
+test "a crew is reckoned from the log, even the first crew and even if it's wrongly joined" {
+  // A5 is 5 days out, A10 is 9½, A12 is 11¾ and A13 is 12¾.
+  var sitting = Sitting.new(1, voyages: 1)
+  codes: List<Str> = ["A5", "A10", "A12", "A13", "B1"]
+  expect leagues_of(edit sitting, codes) == [35, 67, 82, 89, 42]
+  _ = sitting.say("same A12 L37")
+  expect leagues_of(edit sitting, codes) == [16, 30, 37, 44, 42]
+  _ = sitting.say("same B1 A5 L15")
+  expect leagues_of(edit sitting, codes) == [15, 30, 37, 44, 15]
+}
+
+test "estimates give way to the log, and no farther than they must" {
+  // The Marigold isn't tied to the log, but A5 is now before a place that's at 15 leagues.
+  var sitting = Sitting.new(1, voyages: 1)
+  for line in ["same A5 C2", "same C3 L15"] { _ = sitting.say(line) }
+  expect leagues_of(edit sitting, ["A1", "A2", "A5", "C3", "A6"]) == [7, 15, 15, 15, 42]
+}
+
+test "the log's leagues hold with all the crews' accounts strung end to end before it" {
+  var sitting = Sitting.new(1)
+  for pair in ["A20 B1", "B3 C1", "C9 D1", "D7 E1", "E8 F1", "F5 G1", "G6 L15"] {
+    expect sitting.say("same {pair}").starts_with("Noted")
+  }
+
+  entries = items(sitting.say("guide"), 4)
+  expect entries[entries.size - 1].starts_with("52. At 15 leagues by the log, Oru Anqua (G6)")
 }
 
 fn leagues_of(edit sitting: Sitting, codes: [Str]) -> List<Int> {

@@ -1,6 +1,7 @@
 // Turns the crews' days into leagues, as well as the mapmaker can without seeing the coast.
 import ./chart { Chart, fits }
 import ./crews { Crew, habits }
+import ./witness { Witness }
 import ./world { World }
 
 // Positions are in small parts of a league, so that moving one to keep the order hardly shows.
@@ -9,20 +10,24 @@ pub const parts_per_league = 100
 // A point in a crew's account whose position is known already.
 data Fix { quarter_days: Int, position: Int }
 
-// Returns a position for each sighting. A crew that's tied to no earlier one is taken to have made
-// the usual speed for its rig. Each tie pins its account there, and the rest stretches to fit.
+// Returns a position for each sighting. A crew that's tied neither to the log nor to an earlier
+// crew is taken to have made the usual speed for its rig. Each tie pins its account there, and the
+// rest stretches to fit. A row of the log that isn't joined has no bearing on any crew's position.
 pub fn positions(world: World, chart: Chart) -> List<Int> {
   claim fits(chart.tellers, chart.identifications, result)
 
+  // Each sighting takes its position from the first in its entry, and that one from the log.
   leaders = chart.leaders()
-  var guesses = world.stories().map(at => {
-    if world.is_from_log(at) { world.place_of(at).leagues * parts_per_league } else { 0 }
-  })
+  var sources = copy leaders, guesses = List.filled(world.sightings.size, 0)
+  for row in world.stories().filter(at => world.is_from_log(at)) {
+    guesses[row] = world.place_of(row).leagues * parts_per_league
+    sources[leaders[row]] = row
+  }
 
   for crew in Crew.all {
     told = world.told_by(crew)
-    fixes = told.filter(at => leaders[at] != at).map(at => {
-      Fix { quarter_days: world.sightings[at].quarter_days, position: guesses[leaders[at]] }
+    fixes = told.filter(at => sources[at] != at).map(at => {
+      Fix { quarter_days: world.sightings[at].quarter_days, position: guesses[sources[at]] }
     })
 
     for at in told {
@@ -30,7 +35,7 @@ pub fn positions(world: World, chart: Chart) -> List<Int> {
     }
   }
 
-  chart.lay_out(guesses)
+  chart.lay_out_around(guesses, Witness.log.number())
 }
 
 fn reckon(crew: Crew, fixes: [Fix], quarter_days: Int) -> Int {

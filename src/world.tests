@@ -95,16 +95,18 @@ test "each leg's days are its true leagues at the crew's speed, give or take the
 }
 
 // Returns the pages of a player who has asked about the shores, and made some guesses.
-fn pages_of(world: World, guesses: [(u8, u8)]) -> Text {
-  count = crews_stories(world).size
+fn pages_of(world: World, logged: [Place], guesses: [(u8, u8)]) -> Text {
+  rows = world.stories().filter(at => world.is_from_log(at) and logged.has(world.place_of(at)))
+  known = crews_stories(world) + rows
+  count = known.size
   var drawn = Chart.new(world.sightings.map(sighting => sighting.witness.number()))
   for (a, b) in guesses {
-    drawn.identify(Int(a) % count, Int(b) % count) catch _ {}
+    drawn.identify(known[Int(a) % count], known[Int(b) % count]) catch _ {}
   }
 
   var notebook = Notebook.new()
-  for at in 0..count { notebook.note(at, :shore) }
-  entries = guide.compose(world, drawn, notebook, crews_stories(world))
+  for at in known { notebook.note(at, :shore) }
+  entries = guide.compose(world, drawn, notebook, known)
   pages.chart_page(world, drawn, entries) + pages.guide_page(world, entries)
 }
 
@@ -120,6 +122,26 @@ test "the chart and the guide don't depend on anything that the player wasn't to
     changed = Place { ..changed, kind: place.kind, shore: place.shore, leagues: 1000 * (at + 1) }
   }
 
-  expect pages_of(World { coast: other, sightings: world.sightings }, guesses)
-    == pages_of(world, guesses)
+  expect pages_of(moved_to(world, other), [], guesses) == pages_of(world, [], guesses)
+}
+
+// The same crews' stories, on another coast.
+fn moved_to(world: World, other: Coast) -> World {
+  told = world.sightings.filter(each => each.witness != :log)
+  World { coast: other, sightings: told + log_rows(other.places) }
+}
+
+test "nor do they depend on a place that isn't in the log, whichever are" (seed: Int) {
+  world = generate(seed)
+  var rng = random.new(seed), other = generate(rng.below(1000)).coast
+  logged = rng.sample(world.coast.places, rng.between(1, 20))
+  for at, place in world.coast.places {
+    edit changed = other.places[at]
+    leagues = place.leagues + rng.between(-1, 1)
+    changed = Place { ..changed, kind: place.kind, shore: place.shore, leagues }
+    if logged.has(place) { changed = place }
+  }
+
+  guesses = List.filled_by(rng.below(80), _ => (u8(rng.below(256)), u8(rng.below(256))))
+  expect pages_of(moved_to(world, other), logged, guesses) == pages_of(world, logged, guesses)
 }
