@@ -359,12 +359,10 @@ fn Chart.misplaced(self, positions: [Int]) -> Step? {
     }
   }
 
+  // An account is in order if each sighting is beyond the one just before it.
   for later in 0..positions.size {
-    for earlier in 0..later {
-      if @is_told_before(earlier, later) and positions[later] <= positions[earlier] {
-        return Step { from: earlier, to: later, gap: 1 }
-      }
-    }
+    earlier = @tellers[..later].find_last_where(teller => teller == @tellers[later]) else continue
+    if positions[later] <= positions[earlier] { return Step { from: earlier, to: later, gap: 1 } }
   }
 
   none
