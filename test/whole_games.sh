@@ -37,3 +37,11 @@ awk 'BEGIN {
 }' | "$PROGRAM" --coast 2 > long
 grep -qF 'Refused:' long
 grep -qF 'This was coast 2.' long
+
+# The log's place is joined to the end of all seven accounts, so every estimate has to give way.
+{
+  printf 'send\nsend\n'
+  printf 'same %s\n' 'A20 B1' 'B3 C1' 'C9 D1' 'D7 E1' 'E8 F1' 'F5 G1'
+  awk 'BEGIN { for (i = 0; i < 5000; i++) print "same G6 L15\nchart\nsend\nhear L\nundo L15" }'
+} | "$PROGRAM" --coast 1 > logged
+[ "$(grep -cF '   15  ?         Oru Anqua (G6) = League 15 (L15)' logged)" -eq 5000 ]
