@@ -4,6 +4,7 @@
 //
 // A sighting is one witness's story of one place. Sightings are numbered from 0, and each witness's
 // numbers rise with the distance from home.
+part chart_room
 
 pub data Identification { first: Size, second: Size }
 
@@ -284,6 +285,25 @@ spec fn is_within(positions: [Int], limits: [Int]) -> Bool {
   positions.size == limits.size and every at, position in positions { position <= limits[at] }
 }
 
+// Each sighting has been moved outward from its guess, and no farther than any fitting coast has
+// it.
+spec fn Chart.is_nearest_beyond(self, positions: [Int], guesses: [Int]) -> Bool {
+  is_within(guesses, positions) and every other: Line {
+    if fits(@tellers, @identifications, other.positions) and is_within(guesses, other.positions) {
+      is_within(positions, other.positions)
+    }
+  }
+}
+
+// The same, toward home.
+spec fn Chart.is_farthest_within(self, positions: [Int], guesses: [Int]) -> Bool {
+  is_within(positions, guesses) and every other: Line {
+    if fits(@tellers, @identifications, other.positions) and is_within(other.positions, guesses) {
+      is_within(other.positions, positions)
+    }
+  }
+}
+
 // Takes a guess at each sighting's position along the coast, and moves sightings outward until the
 // positions agree with every account and identification. That always ends, since no trail goes
 // onward and comes back.
@@ -292,6 +312,7 @@ pub fn Chart.lay_out(self, guesses: [Int]) -> List<Int> {
 
   claim fits(@tellers, @identifications, result)
   claim terminates
+  claim @is_nearest_beyond(result, guesses)
 
   // No sighting is ever moved past where it is on the imagined coast, once that's been shifted to
   // lie beyond all the guesses.
@@ -301,7 +322,7 @@ pub fn Chart.lay_out(self, guesses: [Int]) -> List<Int> {
 
   var positions = guesses.list()
   while @misplaced(positions) is some(step) {
-    invariant is_within(positions, limits)
+    invariant is_within(positions, limits) and @is_nearest_beyond(positions, guesses)
     decreases limits.sum() - positions.sum()
 
     positions[step.to] = positions[step.from] + step.gap
@@ -314,8 +335,21 @@ pub fn Chart.lay_out(self, guesses: [Int]) -> List<Int> {
 fn Chart.pull_in(self, guesses: [Int]) -> List<Int> {
   require guesses.size == @tellers.size
 
+  claim fits(@tellers, @identifications, result)
+  claim terminates
+  claim @is_farthest_within(result, guesses)
+
+  spec imagined = @witness.positions
+  spec shift = farthest(guesses) + farthest(imagined)
+  spec limits = imagined.map(position => position - shift)
+
   var positions = guesses.list()
-  while @misplaced(positions) is some(step) { positions[step.from] = positions[step.to] - step.gap }
+  while @misplaced(positions) is some(step) {
+    invariant is_within(limits, positions) and @is_farthest_within(positions, guesses)
+    decreases positions.sum() - limits.sum()
+
+    positions[step.from] = positions[step.to] - step.gap
+  }
 
   positions
 }
@@ -325,12 +359,26 @@ fn Chart.pull_in(self, guesses: [Int]) -> List<Int> {
 pub fn Chart.lay_out_around(self, guesses: [Int], anchor: Int) -> List<Int> {
   require guesses.size == @tellers.size
 
+  claim fits(@tellers, @identifications, result)
+  claim if has_room(@tellers, guesses, anchor) { keeps(@tellers, guesses, anchor, result) }
+
   free = @lay_out(guesses)
   held =
     List.filled_by(free.size, at => if @tellers[at] == anchor { guesses[at] } else { free[at] })
   if held == free { return free }
   ceilings = @pull_in(held)
-  @lay_out(List.filled_by(guesses.size, at => min(guesses[at], ceilings[at])))
+
+  // Some coast has the anchor's sightings at their guesses, so none of those was drawn back.
+  prove if has_room(@tellers, guesses, anchor) { keeps(@tellers, guesses, anchor, ceilings) } by {
+    lowest = @anchored_below(guesses, anchor, free)
+    anchored_below_fits(self, guesses, anchor, free)
+    is_below_the_farthest(self, Line { positions: lowest }, held, ceilings)
+  }
+
+  drawn_back = List.filled_by(guesses.size, at => min(guesses[at], ceilings[at]))
+  positions = @lay_out(drawn_back)
+  proof is_beyond_the_nearest(self, Line { positions: ceilings }, drawn_back, positions)
+  positions
 }
 
 // `to` has to be at least `gap` beyond `from`.

@@ -93,6 +93,12 @@ pub spec fn have_own_landmarks(places: [Place]) -> Bool {
   }
 }
 
+pub spec fn are_leagues_apart(places: [Place]) -> Bool {
+  (every place in places { place.leagues > 0 }) and every later in 0..places.size {
+    every earlier in 0..later { places[earlier].leagues + 4 <= places[later].leagues }
+  }
+}
+
 // The coast is made of reaches, each with one place of every kind.
 const reach_count = 6
 pub const place_count = 24
@@ -103,18 +109,24 @@ const great_prominence = 100
 // The dangers and springs are added later, once it's known who saw what.
 pub fn generate(edit rng: Rng) -> Coast {
   claim result.places.size == place_count and result.cape < 16
-  claim have_own_landmarks(result.places)
+  claim have_own_landmarks(result.places) and are_leagues_apart(result.places)
 
   // Each third of the coast has one great headland, and the middle one is the cape.
   great_reaches = [rng.between(0, 1), rng.between(2, 3), rng.between(4, 5)]
   var places = List<Place>(), leagues = 0, cape = 0
   for reach in 0..reach_count {
     invariant places.size == 4 * reach and cape < 16 and have_own_landmarks(places)
+    invariant leagues >= 0
+      and are_leagues_apart(places)
+      and every place in places { place.leagues <= leagues }
 
     var kinds = Kind.all.list()
     rng.shuffle(edit kinds)
     for kind in kinds {
       invariant have_own_landmarks(places)
+      invariant leagues >= 0
+        and are_leagues_apart(places)
+        and every place in places { place.leagues <= leagues }
 
       is_great = kind is :headland and great_reaches.has(reach)
       if is_great and reach == great_reaches[1] { cape = places.size }

@@ -1,6 +1,7 @@
 // The sailing guide: one entry for each place that the player believes in, in sailing order.
 import ./chart { Chart, fits }
 import ./coast { Danger, Detail, Kind, Topic }
+import ./desk { is_chart_of }
 import ./notebook { Notebook }
 import ./reckoning { parts_per_league }
 import ./world { World }
@@ -15,6 +16,15 @@ pub spec fn is_faithful(world: World, entries: [Entry]) -> Bool {
   every entry in entries {
     (every at in entry.sightings { at < world.sightings.size }) and every note in entry.notes {
       entry.sightings.has(note.sighting) and world.is_true(note.sighting, note.topic, note.detail)
+    }
+  }
+}
+
+// An entry with a logged place is at exactly its leagues, however wrongly it's joined.
+spec fn has_logged_leagues(world: World, entry: Entry) -> Bool {
+  every at in entry.sightings {
+    if world.sightings.get(at) is some(told) and told.witness is :log {
+      entry.leagues == world.coast.places[told.place].leagues
     }
   }
 }
@@ -37,14 +47,29 @@ pub fn compose(world: World, chart: Chart, notebook: Notebook, known: [Size]) ->
   )
   claim every entry in result { are_notes_on(world, notebook, entry.sightings, entry.notes) }
   claim is_faithful(world, result)
+  claim if is_chart_of(world, chart) {
+    every entry in result { has_logged_leagues(world, entry) }
+  }
 
   positions = reckoning.positions(world, chart)
   places = places_in_order(chart, positions, known.filter(at => is_listed(world, chart, at)))
   var entries = List<Entry>()
   for at, sightings in places {
     invariant entries.map(entry => entry.sightings) == places[..at]
+    invariant if is_chart_of(world, chart) {
+      every entry in entries { has_logged_leagues(world, entry) }
+    }
 
     leagues = (positions[sightings[0]] + parts_per_league / 2) / parts_per_league
+    prove if is_chart_of(world, chart) {
+      every story in sightings {
+        if world.sightings[story].witness is :log {
+          positions[sightings[0]]
+            == world.coast.places[world.sightings[story].place].leagues * parts_per_league
+        }
+      }
+    }
+
     entries.push(Entry { leagues, sightings, notes: notes_on(world, notebook, sightings) })
   }
 
@@ -88,6 +113,9 @@ fn places_in_order(chart: Chart, positions: [Int], known: [Size]) -> List<List<S
   proved require fits(chart.tellers, chart.identifications, positions)
 
   claim follows_chart(chart, known, result)
+  claim every place in result {
+    every at in place { positions[at] == positions[place[0]] }
+  }
 
   leaders = chart.leaders()
   groups = known.group_by(at => leaders[at])

@@ -1,6 +1,7 @@
 // Turns the crews' days into leagues, as well as the mapmaker can without seeing the coast.
-import ./chart { Chart, fits }
+import ./chart { Chart, fits, has_room }
 import ./crews { Crew, habits }
+import ./desk { is_chart_of }
 import ./witness { Witness }
 import ./world { World }
 
@@ -10,31 +11,48 @@ pub const parts_per_league = 100
 // A point in a crew's account whose position is known already.
 data Fix { quarter_days: Int, position: Int }
 
+pub spec fn has_log_exact(world: World, positions: [Int]) -> Bool {
+  every at, position in positions {
+    if world.sightings.get(at) is some(told) and told.witness is :log {
+      position == world.coast.places[told.place].leagues * parts_per_league
+    }
+  }
+}
+
 // Returns a position for each sighting. A crew that's tied neither to the log nor to an earlier
 // crew is taken to have made the usual speed for its rig. Each tie pins its account there, and the
 // rest stretches to fit. A row of the log that isn't joined has no bearing on any crew's position.
 pub fn positions(world: World, chart: Chart) -> List<Int> {
   claim fits(chart.tellers, chart.identifications, result)
+  claim if is_chart_of(world, chart) { has_log_exact(world, result) }
 
   // Each sighting takes its position from the first in its entry, and that one from the log.
   leaders = chart.leaders()
   var sources = copy leaders, guesses = List.filled(world.sightings.size, 0)
-  for row in world.stories().filter(at => world.is_from_log(at)) {
+  for row in 0..world.sightings.size {
+    invariant guesses.size == world.sightings.size and has_log_exact(world, guesses[..row])
+
+    if not world.is_from_log(row) { continue }
     guesses[row] = world.place_of(row).leagues * parts_per_league
     sources[leaders[row]] = row
   }
 
   for crew in Crew.all {
+    invariant guesses.size == world.sightings.size and has_log_exact(world, guesses)
+
     told = world.told_by(crew)
     fixes = told.filter(at => sources[at] != at).map(at => {
       Fix { quarter_days: world.sightings[at].quarter_days, position: guesses[sources[at]] }
     })
 
     for at in told {
+      invariant guesses.size == world.sightings.size and has_log_exact(world, guesses)
+
       guesses[at] = reckon(crew, fixes, world.sightings[at].quarter_days)
     }
   }
 
+  prove if is_chart_of(world, chart) { has_room(chart.tellers, guesses, Witness.log.number()) }
   chart.lay_out_around(guesses, Witness.log.number())
 }
 

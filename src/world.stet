@@ -1,7 +1,7 @@
 // A coast, what each crew remembers of it, and what a captain would log at each place. Nothing here
 // changes during a game. The game decides which of these stories the player knows.
 import random { Rng }
-import ./coast { Coast, Danger, Detail, Kind, Place, Topic, have_own_landmarks }
+import ./coast { Coast, Danger, Detail, Kind, Place, Topic, are_leagues_apart, have_own_landmarks }
 import ./crews { Crew, habits }
 import ./witness { Witness }
 
@@ -20,6 +20,12 @@ pub type World { pub readonly coast: Coast, pub readonly sightings: List<Sightin
   claim every sighting in @sightings { sighting.place < @coast.places.size }
   claim @coast.cape < @coast.places.size - 1
   claim have_own_landmarks(@coast.places)
+  // So the chart has room for every story between any two places of the log.
+  claim are_leagues_apart(@coast.places) and @sightings.size <= 400
+  // A logged place's code has its true leagues.
+  claim every sighting in @sightings {
+    if sighting.witness is :log { sighting.number == @coast.places[sighting.place].leagues }
+  }
 
 // Sailors describe only places that they passed, and in their true order.
 pub spec fn is_truthful(sightings: [Sighting]) -> Bool {
@@ -40,6 +46,7 @@ pub fn generate(seed: Int) -> World {
   var shore = coast.generate(edit rng)
   var sightings = List<Sighting>()
   for at, crew in Crew.all {
+    invariant sightings.size <= 24 * at
     invariant is_truthful(sightings)
       and every sighting in sightings { sighting.witness.number() < at }
 
@@ -79,6 +86,7 @@ fn chartable(sightings: [Sighting], topic: Topic) -> List<Int> {
 fn add_dangers(edit rng: Rng, edit shore: Coast, sightings: [Sighting]) {
   claim shore.cape == old shore.cape and shore.places.size == old shore.places.size
   claim if have_own_landmarks(old shore.places) { have_own_landmarks(shore.places) }
+  claim if are_leagues_apart(old shore.places) { are_leagues_apart(shore.places) }
 
   others = chartable(sightings, :danger).filter(at => at != shore.cape)
   var dangers = Danger.all.list()
@@ -91,6 +99,7 @@ fn add_dangers(edit rng: Rng, edit shore: Coast, sightings: [Sighting]) {
 fn add_springs(edit rng: Rng, edit shore: Coast, sightings: [Sighting]) {
   claim shore.cape == old shore.cape and shore.places.size == old shore.places.size
   claim if have_own_landmarks(old shore.places) { have_own_landmarks(shore.places) }
+  claim if are_leagues_apart(old shore.places) { are_leagues_apart(shore.places) }
 
   known = chartable(sightings, :water)
   before = rng.sample(known.filter(at => at < shore.cape), springs_on_each_side)
@@ -116,6 +125,7 @@ fn most_striking(places: [Place], crew: Crew) -> List<Int> {
 
 fn account(edit rng: Rng, places: [Place], crew: Crew) -> List<Sighting> {
   claim is_truthful(result) and every sighting in result { sighting.witness == :crew(crew) }
+  claim result.size <= 24
 
   habit = habits(crew)
   remembered = most_striking(places, crew)
@@ -194,6 +204,10 @@ pub fn World.stories(self) -> List<Size> { List.filled_by(@sightings.size, at =>
 
 // Returns the numbers of the crew's sightings, in the order of its voyage.
 pub fn World.told_by(self, crew: Crew) -> List<Size> {
+  claim every at in result {
+    at < @sightings.size and @sightings[at].witness == :crew(crew)
+  }
+
   var told = List<Size>()
   for at, sighting in @sightings {
     if sighting.witness == :crew(crew) { told.push(at) }
