@@ -32,6 +32,10 @@ spec fn has_logged_leagues(world: World, entry: Entry) -> Bool {
 // A logged place stays out until it's joined. That can only be to a crew's, since two places in one
 // account are never the same.
 fn is_listed(world: World, chart: Chart, sighting: Size) -> Bool {
+  claim result
+    == (world.sightings[sighting].witness is :crew(_)
+      or any pair in chart.identifications { pair.first == sighting or pair.second == sighting })
+
   not world.is_from_log(sighting) or chart.is_joined(sighting)
 }
 

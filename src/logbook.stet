@@ -1,13 +1,16 @@
 // The log that all the captains share: which places are in it, and how it's printed.
 import ./coast { home_port }
-import ./guide { Entry }
+import ./guide { Entry, is_faithful }
 import ./prose { paragraph }
-import ./verdict { Verdict }
-import ./voyage { Event, Voyage }
+import ./verdict { Verdict, judge }
+import ./voyage { Event, Voyage, sail }
 import ./world { World }
 
 // The rows are the numbers of the log's sightings, nearest first.
 pub type Logbook { pub readonly rows: List<Size> = [] }
+  claim every later in 0..@rows.size {
+    every earlier in 0..later { @rows[earlier] < @rows[later] }
+  }
 
 pub fn Logbook.new() -> Logbook { Logbook {} }
 
@@ -20,6 +23,37 @@ fn is_worth_logging(event: Event) -> Bool {
   }
 }
 
+// The claims' own word for a place that a voyage logs.
+spec fn was_seen(
+  world: World,
+  entries: [Entry],
+  voyage: Voyage,
+  verdict: Verdict,
+  place: Int,
+) -> Bool {
+  (any each in voyage.log {
+    each.place == place and each.event is not :thirsted | :muddled(_, _) | :repeated(_, _)
+  })
+    or (verdict is :corrected(found)
+      and found.farthest_off is some(at)
+      and entries.get(at) is some(entry)
+      and entry.sightings.first() is some(story)
+      and world.is_at(story, place))
+}
+
+fn places_seen(world: World, entries: [Entry], voyage: Voyage, verdict: Verdict) -> List<Size> {
+  claim every place: Size {
+    result.has(place) == was_seen(world, entries, voyage, verdict, place)
+  }
+
+  var seen = voyage.log.filter(each => is_worth_logging(each.event)).map(each => each.place)
+  if verdict is :corrected(found) and found.farthest_off is some(at) {
+    seen.push(entries[at].place(world))
+  }
+
+  seen
+}
+
 // Logs what a ship saw with these entries as its guide, and returns the rows that are new.
 pub fn Logbook.record(
   edit self,
@@ -28,11 +62,17 @@ pub fn Logbook.record(
   voyage: Voyage,
   verdict: Verdict,
 ) -> List<Size> {
-  var seen = voyage.log.filter(each => is_worth_logging(each.event)).map(each => each.place)
-  if verdict is :corrected(found) and found.farthest_off is some(at) {
-    seen.push(entries[at].place(world))
+  // No row is ever lost, and the new ones are just those of the places that were seen.
+  claim every at: Size { @rows.has(at) == ((old @rows).has(at) or result.has(at)) }
+  claim every at in result { at < world.sightings.size }
+  claim every at, told in world.sightings {
+    result.has(at)
+      == (told.witness is :log
+        and was_seen(world, entries, voyage, verdict, told.place)
+        and not (old @rows).has(at))
   }
 
+  seen = places_seen(world, entries, voyage, verdict)
   added = world.stories().filter(at => {
     world.is_from_log(at) and seen.has(world.sightings[at].place) and not @rows.has(at)
   })
@@ -40,6 +80,16 @@ pub fn Logbook.record(
   @rows.extend(added)
   @rows.sort()
   added
+}
+
+// Nothing is logged beyond where a ship turned back.
+pub proof fn logs_only_what_was_passed(world: World, known: [Size], entries: [Entry], place: Int) {
+  require is_faithful(world, entries)
+
+  claim if sail(world, entries) returns voyage
+      and judge(world, known, entries, voyage) returns verdict {
+    if was_seen(world, entries, voyage, verdict, place) { place <= voyage.reached(world) }
+  }
 }
 
 pub fn Logbook.page(self, world: World) -> Text {

@@ -11,7 +11,7 @@ spec fn harms_before(log: [Happening], place: Int) -> Int {
 }
 
 // The last place that the ship passed.
-spec fn Voyage.reached(self, world: World) -> Int {
+pub spec fn Voyage.reached(self, world: World) -> Int {
   if @outcome is :turned_back(place) { place } else { world.coast.places.size - 1 }
 }
 
