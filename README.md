@@ -29,8 +29,18 @@ their warning of squalls to a landmark that a stranger can find. The second is r
 `ask A about dangers` covers a crew's whole voyage, `chart` lines up all the places, `undo` takes a
 declaration back, and `help` lists the rest. More crews come home after each of the first two
 voyages. You win when a ship gets through unharmed, with a guide that has all seven crews' places,
-each of them once. The captain may still correct its leagues and its order, which you can't set. A
-letter also says when a mishap was one that no crew in port could have helped you avoid.
+each of them once. The captain may still correct its leagues and its order. A letter also says when
+a mishap was one that neither the crews in port nor the log could have helped you avoid.
+
+The captains keep a log of the places where they met or feared a danger, went ashore for water or
+corrected your leagues. `hear L` prints it, with each place's true kind, landmark and leagues. On
+coast 1 the first ship is hurt at a river whose landmark no crew in port knows. After that,
+
+    same Kettle Beck and League 84
+
+gives Kettle Beck the log's landmark, stands it at exactly 84 leagues, and reckons the fishers'
+other places from there. A logged place is in the guide only once it's joined, and you can win
+without joining any.
 
 ## What's proved
 The proofs are about the game's data. None of them reaches the words on the screen.
@@ -41,9 +51,15 @@ The proofs are about the game's data. None of them reaches the words on the scre
   and the answer is true of the place that it saw. Both rest on the tables of stretches and of what
   each crew notices, which are only tested.
 
+**The captains' log**
+- A voyage adds just the places where the ship met or feared a danger or went ashore for water, and
+  the one whose leagues the captain corrected. The ship passed each of them. No row is lost or
+  repeated.
+- Its rows are in their true order, each with its place's true leagues and landmark.
+
 **The chart**
-- It never has a place both before and after another in the crews' accounts, whatever is declared
-  or undone.
+- It never has a place both before and after another in the crews' accounts and the log, whatever is
+  declared or undone.
 - A `same` is accepted whole if it could be true along with your other identifications, and adds
   nothing that it didn't say. Each of its identifications is kept, even one that already followed
   from others. A `same` that couldn't be true changes nothing, and the refusal holds a real chain of
@@ -53,10 +69,12 @@ The proofs are about the game's data. None of them reaches the words on the scre
   rest. A bare `undo` adds nothing to the chart, but its choice of the latest line is only tested.
 
 **The guide**
-- It has each known story in one entry, and keeps every crew's order. Stories share an entry just
+- It has each story of the crews in port, and each logged place that you've joined, in one entry,
+  and has no others. It keeps the order of every crew and of the log. Stories share an entry just
   when your identifications require it.
-- An entry has every answer in your notebook about its stories, and no other, and each is true of
-  the place that the story was really about.
+- An entry with a logged place is at exactly that place's leagues, however wrongly it's joined.
+- An entry has every answer in your notebook about its stories, and the landmark of its logged
+  place, and nothing else. Each is true of the place that the story was really about.
 
 **The voyage**
 - It's faultless just when the guide is right. A right guide has no two places as one and no place
@@ -64,17 +82,18 @@ The proofs are about the game's data. None of them reaches the words on the scre
   don't count toward that, and nor does the order of places that the accounts leave open.
 - The captain's verdict is that the guide is perfect just when it's right, and has every story at
   its true leagues and in its true order. Which entries are named for correction is only tested.
-- The log has every danger that the ship passed. The ship is hurt there just when the entries that
+- Every danger that the ship passed is reported. The ship is hurt there just when the entries that
   give that place's kind and landmark have no warning, or a wrong one. No two places of one kind
   have the same landmark.
-- What the log says of dangers, springs, muddled entries and repeats is true of the real shore and
+- What's reported of dangers, springs, muddled entries and repeats is true of the real shore and
   of the guide, including how many times a place is repeated.
 - The crew go thirsty just at the end of a half of the way on which the casks weren't filled.
-- The ship turns back at the fourth mishap, unless that's at the last place, and logs nothing
+- The ship turns back at the fourth mishap, unless that's at the last place, and reports nothing
   beyond.
-- A mishap has an excuse just when the best guide that the crews in port allow, with everything
-  asked and every identification right, has no advice to avoid it. Which excuse is given is only
-  tested. So is that a ship that turns back spares you the blame just when every mishap has one.
+- A mishap has an excuse just when the best guide that the crews in port and the log allow, with
+  everything asked and every identification right, has no advice to avoid it. Which excuse is given
+  is only tested. So is that a ship's own additions to the log don't count, and that a ship that
+  turns back spares you the blame just when every mishap has an excuse.
 
 Answering a line never loops forever. That doesn't rule out a panic.
 
@@ -83,7 +102,7 @@ Most of these tests type commands into generated games, and read the replies wit
 their own. They compare what they read with a plain model that's worked out from the real coast.
 - The words: that each answer is printed beside the right place and means the right thing, that a
   refusal's printed reason is true, that an undo says whether the two places are now apart, and that
-  the chart and the guide print what they hold.
+  the chart, the guide and the log print what they hold.
 - That the letters tell all that happened and nothing else, under the right names, with the right
   excuses, corrections and closing, and that the game ends just on a faultless voyage with all seven
   crews in port.
@@ -91,8 +110,12 @@ their own. They compare what they read with a plain model that's worked out from
   question puts in the notebook.
 - Generating a coast: how much each crew remembers, its names and its days, and that a right guide
   can be made from what the crews know.
-- The chart's estimates of leagues, and that they give away nothing that you weren't told.
-- That every page reads, after an undo, as if the identification had never been made.
+- The chart's estimates of leagues, how far they give way to the log, and that they give away
+  nothing that you weren't told.
+- That a place that isn't logged can't be named, is in no refusal and has no effect on any page, and
+  that a logged one has none on the chart or the guide until it's joined.
+- That every page reads, after an undo, as if the identification had never been made, with the log
+  or without.
 - That a coast can be won. A simple automatic player, which has only the printed replies to go on,
   wins on the generated coasts that the tests try.
 - That the program doesn't panic. Indexes, arithmetic and preconditions that the compiler doesn't
