@@ -370,15 +370,11 @@ pub fn Chart.lay_out_around(self, guesses: [Int], anchor: Int) -> List<Int> {
 
   // Some coast has the anchor's sightings at their guesses, so none of those was drawn back.
   prove if has_room(@tellers, guesses, anchor) { keeps(@tellers, guesses, anchor, ceilings) } by {
-    lowest = @anchored_below(guesses, anchor, free)
     anchored_below_fits(self, guesses, anchor, free)
-    is_below_the_farthest(self, Line { positions: lowest }, held, ceilings)
   }
 
   drawn_back = List.filled_by(guesses.size, at => min(guesses[at], ceilings[at]))
-  positions = @lay_out(drawn_back)
-  proof is_beyond_the_nearest(self, Line { positions: ceilings }, drawn_back, positions)
-  positions
+  @lay_out(drawn_back)
 }
 
 // `to` has to be at least `gap` beyond `from`.

@@ -27,17 +27,6 @@ spec fn rank(positions: [Int], position: Int) -> Int {
   rank(positions[..positions.size - 1], position) + if last < position { 1 } else { 0 }
 }
 
-proof fn ranks_keep_order(positions: [Int], nearer: Int, farther: Int) {
-  require nearer < farther
-
-  claim rank(positions, nearer) <= rank(positions, farther)
-  claim if positions.has(nearer) { rank(positions, nearer) < rank(positions, farther) }
-
-  if positions.size > 0 {
-    ranks_keep_order(positions[..positions.size - 1], nearer, farther)
-  }
-}
-
 // The same coast, with its gaps closed up.
 spec fn packed(positions: [Int]) -> [Int] { positions.map(position => rank(positions, position)) }
 
@@ -46,16 +35,6 @@ proof fn packed_coast_fits(chart: Chart, positions: [Int]) {
 
   claim fits(chart.tellers, chart.identifications, packed(positions))
   claim every each in packed(positions) { 0 <= each <= positions.size }
-
-  prove every a in 0..positions.size {
-    every b in 0..positions.size {
-      if positions[a] < positions[b] {
-        rank(positions, positions[a]) < rank(positions, positions[b])
-      }
-    }
-  } by {
-    if positions[a] < positions[b] { ranks_keep_order(positions, positions[a], positions[b]) }
-  }
 }
 
 // An anchor's position on the packed coast, and how far it has to move to be where it was guessed.
@@ -99,6 +78,7 @@ spec fn shifts_of(
   })
 }
 
+// There's room, so each of the anchor's sightings moves at least as far as those before it.
 proof fn anchored_coast_fits(chart: Chart, guesses: [Int], anchor: Int, tight: [Int]) {
   require has_room(chart.tellers, guesses, anchor)
   require fits(chart.tellers, chart.identifications, tight)
@@ -123,22 +103,7 @@ proof fn anchored_below_fits(chart: Chart, guesses: [Int], anchor: Int, limits: 
   claim fits(chart.tellers, chart.identifications, lowest) and is_within(lowest, limits)
   claim keeps(chart.tellers, guesses, anchor, lowest)
 
+  // Close up the imagined coast, and then open it again at the anchor's sightings.
   packed_coast_fits(chart, chart.witness.positions)
   anchored_coast_fits(chart, guesses, anchor, packed(chart.witness.positions))
-}
-
-proof fn is_below_the_farthest(chart: Chart, lowest: Line, limits: [Int], ceilings: [Int]) {
-  require chart.is_farthest_within(ceilings, limits)
-  require fits(chart.tellers, chart.identifications, lowest.positions),
-    is_within(lowest.positions, limits)
-
-  claim is_within(lowest.positions, ceilings)
-}
-
-proof fn is_beyond_the_nearest(chart: Chart, highest: Line, guesses: [Int], positions: [Int]) {
-  require chart.is_nearest_beyond(positions, guesses)
-  require fits(chart.tellers, chart.identifications, highest.positions)
-  require is_within(guesses, highest.positions)
-
-  claim is_within(positions, highest.positions)
 }

@@ -60,20 +60,8 @@ pub fn compose(world: World, chart: Chart, notebook: Notebook, known: [Size]) ->
   var entries = List<Entry>()
   for at, sightings in places {
     invariant entries.map(entry => entry.sightings) == places[..at]
-    invariant if is_chart_of(world, chart) {
-      every entry in entries { has_logged_leagues(world, entry) }
-    }
 
     leagues = (positions[sightings[0]] + parts_per_league / 2) / parts_per_league
-    prove if is_chart_of(world, chart) {
-      every story in sightings {
-        if world.sightings[story].witness is :log {
-          positions[sightings[0]]
-            == world.coast.places[world.sightings[story].place].leagues * parts_per_league
-        }
-      }
-    }
-
     entries.push(Entry { leagues, sightings, notes: notes_on(world, notebook, sightings) })
   }
 

@@ -46,12 +46,11 @@ pub fn positions(world: World, chart: Chart) -> List<Int> {
     })
 
     for at in told {
-      invariant guesses.size == world.sightings.size and has_log_exact(world, guesses)
-
       guesses[at] = reckon(crew, fixes, world.sightings[at].quarter_days)
     }
   }
 
+  // Places are at least four leagues apart, which is a part for every story that a world can have.
   prove if is_chart_of(world, chart) { has_room(chart.tellers, guesses, Witness.log.number()) }
   chart.lay_out_around(guesses, Witness.log.number())
 }
