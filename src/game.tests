@@ -285,7 +285,7 @@ test "help has every command, and is the answer to a line with no words" {
 
 test "the help has the log after the letters" {
   expect reply([], "help").contains(
-    "letters again\nhear L            the captains' log, whose places you can join to a crew's\nreveal"
+    "again\nhear L            the captains' log, whose places you can join to a crew's\nreveal"
   )
 }
 

@@ -31,7 +31,20 @@ test "additions come once, between the letters and the crews newly home" {
 
 test "the log has the places that were announced, nearest first, each as it really is" (seed: Int) {
   var sitting = Sitting.played(seed)
-  _ = sitting.send()
+  expect_true_log(edit sitting)
+
+  // A win announces nothing, and no line is read after it.
+  if not sitting.send().contains("THE END") { expect_true_log(edit sitting) }
+}
+
+test "a winning voyage announces nothing, though it saw places that weren't in the log" {
+  var sitting = Sitting.played(32)
+  sent = sitting.send()
+  expect sent.contains("THE END") and not sent.contains("New in the log")
+  expect items(sitting.say("hear L"), 2)[1..].size > sitting.logged.size
+}
+
+fn expect_true_log(edit sitting: Sitting) {
   rows = items(sitting.say(each("hear L", "ask L about wildlife")), 2)[1..]
   logged = sitting.logged.sorted_by(at => sitting.place(at).leagues)
   expect rows.size == logged.size
