@@ -1,7 +1,10 @@
 # Notes
 
 ## Open questions
-None.
+- Should the answers that `same` got for me outlast an undo? They're to "count like any others", and
+  others are kept for good. But by SPEC.md and rule 4, an undo restores both accounts exactly, and
+  the guide as if I'd never joined them. For now that rule wins: once a place is joined to nothing,
+  `hear`, the guide and the captains have only what I got of it by `ask`.
 
 ## Rules that must always hold
 1. Sailors describe only places that they passed, in their true order and at their own level of
@@ -21,6 +24,8 @@ None.
    sailed, couldn't have told me how to avoid it.
 9. The log has only places that my ships passed, truly and in their true order, and gives away
    nothing about the others.
+10. For a place that's joined to another, the guide has all that its crew knows of it.
+11. `same` asks about no place that the line doesn't name.
 
 ## Other rules
 - Every account is of the voyage out from the home port, so "before" always means "nearer home".
@@ -41,7 +46,14 @@ None.
 - A `same` line with `!=` or `≠` anywhere in it, full-width or not, changes nothing, and points to
   `undo`. No other sign is refused, so `same A5=B1` joins, and so do `<>`, `=/=` and `! =`.
 - Asking about a place gets all that the crew knows of it.
-- The guide has every place told by a crew in port, but only the details that were asked for.
+- After its usual lines, an accepted `same` prints what `ask` would for each place in the
+  identifications that it has just noted, once each, in the order typed, with no blank lines. A
+  refused line asks nothing, and nor does a pair that I already have.
+- It leaves out logged places, and any of which I've been told all that the crew knows, by place,
+  topic by topic or by an earlier `same`, even one that I've undone. If I've been told only part, it
+  prints the whole answer. A topic's list tells of the places that it passes over too.
+- The guide has every place told by a crew in port. It and `hear` have all the details of a place
+  while it's joined, and otherwise only those that I got by `ask`.
 - Days count from the home port, round up to a quarter, and vary with the wind. The chart's leagues
   are estimates from the days and the identifications, except in an entry with a logged place. The
   letters' and the log's leagues are true.
