@@ -1,5 +1,5 @@
 // One game: its state, and the reply to each line. Nothing here reads or prints.
-import ./coast { Topic, far_port, home_port }
+import ./coast { far_port, home_port }
 import ./commands { Command, Mistake }
 import ./crews { Crew }
 import ./desk { Desk, is_chart_of }
@@ -84,7 +84,10 @@ fn Game.roll_call(self) -> Text {
   text + "{away} more are at sea. Some will come home each time you send out a captain.\n"
 }
 
-fn Game.entries(self) -> List<Entry> { guide.compose(@world, @desk.chart, @notebook, @known()) }
+// What `hear` and the guide go by.
+fn Game.heard(self) -> Notebook { @notebook.with_joined_places(@desk.chart) }
+
+fn Game.entries(self) -> List<Entry> { guide.compose(@world, @desk.chart, @heard(), @known()) }
 
 // Returns whole lines, or nothing for a blank line.
 pub fn Game.respond(edit self, line: Str) -> Text {
@@ -108,13 +111,10 @@ pub fn Game.respond(edit self, line: Str) -> Text {
     :crews => @roll_call()
     :hear(crew) | :ask_topic(crew, _) if not @is_in_port(crew) =>
       "The {crew.ship} is still at sea.\n"
-    :hear(crew) => interviews.account(@world, @notebook, crew)
+    :hear(crew) => interviews.account(@world, @heard(), crew)
     :hear_log => @logbook.page(@world)
     :ask_places(places) => {
-      for at in places {
-        for topic in Topic.all { @notebook.note(at, topic) }
-      }
-
+      for at in places { @notebook.note_place(at) }
       places.map(at => interviews.about_place(@world, @notebook, at)).join("")
     }
     :ask_topic(crew, topic) => {

@@ -1,4 +1,5 @@
-import ./reading { unwrapped }
+import ./coast { Topic }
+import ./reading { items, unwrapped }
 
 fn with_every_crew_home(seed: Int) -> Game { Game { ..Game.new(seed), voyages: 2 } }
 
@@ -106,8 +107,24 @@ test "the guide joins one crew's warning to another's landmark" {
   )
 }
 
-test "the guide has nothing that wasn't asked" {
-  expect not reply(["same A5 B1"], "guide").contains(each("BEWARE", "WATER", "Know it", "It shows"))
+test "the guide has nothing that wasn't asked, except of a joined place" {
+  page = reply(["same A5 B1"], "guide")
+  expect page == reply(["ask A5 B1", "same A5 B1"], "guide")
+  others = items(page, 4).filter(entry => not entry.contains("(A5)"))
+  expect not others.join(" ").contains(each("BEWARE", "WATER", "Know it", "It shows"))
+}
+
+test "the accounts and the captains have all that's known of a joined place" {
+  line = each("hear A", "hear B", "send")
+  expect reply(["same A5 B1"], line) == reply(["ask A5 B1", "same A5 B1"], line)
+}
+
+test "an undo takes back what a join brought, and leaves what was asked or is still joined" {
+  line = each("hear A", "hear B", "hear C", "guide", "send")
+  expect reply(["same A5 B1", "undo"], line) == reply([], line)
+  expect reply(["ask A about dangers", "same A5 B1", "ask B1", "undo"], line)
+    == reply(["ask A about dangers", "ask B1"], line)
+  expect reply(["same A5 B1", "same A5 C2", "undo A5 B1"], line) == reply(["same A5 C2"], line)
 }
 
 test "the guide shows where accounts differ" {

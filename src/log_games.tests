@@ -36,10 +36,11 @@ test "a right join gives an entry its landmark and its leagues, until it's undon
   ])
   game.says("guide", [
     "6. At 37 leagues by the log, Granny's Nose (A5), a headland. Others call it Point "
-      + "Anstruther. Know it by a natural arch. BEWARE of sudden squalls, and shorten sail "
-      + "beforehand. 7.",
-    "21. At 84 leagues by the log, Kettle Beck (A12), a river. Know it by a ruined watchtower. "
-      + "BEWARE of wreckers' false lights, and pass by daylight. 22.",
+      + "Anstruther. It shows rock white as a gull. Know it by a natural arch. Look for bats, "
+      + "thick at dusk. BEWARE of sudden squalls, and shorten sail beforehand. 7.",
+    "21. At 84 leagues by the log, Kettle Beck (A12), a river. It shows rock black as tar. Know "
+      + "it by a ruined watchtower. Look for bats, thick at dusk. BEWARE of wreckers' false "
+      + "lights, and pass by daylight. 22.",
   ])
   expect game.play("undo l84") == "Undone: Kettle Beck (A12) and League 84 (L84) are apart again.\n"
   expect game.play("undo").count("are apart again") == 2
@@ -71,7 +72,8 @@ test "a wrong join stands at the log's leagues too, and misleads the next captai
   game.says("guide", [
     "5. At 12 leagues, Herring Hole (A4), a bay. 6. At 15 leagues by the log, Granny's Nose (A5),",
     "ACCOUNTS DIFFER: the Diligence has a natural arch; the log has an ancient stone circle.",
-    "22. At 84 leagues by the log, Bucket Beck (A13), a river. Know it by a ruined watchtower. 23.",
+    "22. At 84 leagues by the log, Bucket Beck (A13), a river. It shows rock red as rust. Know "
+      + "it by a ruined watchtower. Look for otters in the weed. 23.",
   ])
   game.says("send", [
     "15 leagues out, we did as you say for Granny's Nose (A5), and looked out for sudden squalls.",

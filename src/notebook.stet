@@ -1,4 +1,5 @@
 // What the player has asked. The guide can only use what's in here, and the log's landmarks.
+import ./chart { Chart }
 import ./coast { Detail, Topic }
 import ./world { World }
 
@@ -7,6 +8,22 @@ pub type Notebook { asked: Set<(Size, Topic)> }
 pub fn Notebook.new() -> Notebook { Notebook { asked: Set() } }
 
 pub fn Notebook.note(edit self, sighting: Size, topic: Topic) { _ = @asked.add((sighting, topic)) }
+
+pub fn Notebook.note_place(edit self, sighting: Size) {
+  for topic in Topic.all { @note(sighting, topic) }
+}
+
+// Returns the notebook as if every joined place had been asked about too. This is worked out from
+// the chart and never kept, so an undo has nothing to take out.
+pub fn Notebook.with_joined_places(self, chart: Chart) -> Notebook {
+  var fuller = copy self
+  for pair in chart.identifications {
+    fuller.note_place(pair.first)
+    fuller.note_place(pair.second)
+  }
+
+  fuller
+}
 
 pub spec fn Notebook.was_told(self, world: World, sighting: Size, topic: Topic) -> Bool {
   sighting < world.sightings.size

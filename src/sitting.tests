@@ -63,14 +63,14 @@ pub table topics_of(crew: Crew) -> Str {
   :traders   => "shores, landmarks, springs"
 }
 
-// Returns the true answer, if the player has asked and the crew notices such things. The log gives
-// its landmark unasked.
+// Returns the true answer, if the crew notices such things and the player has asked, or has the
+// place joined. The log gives its landmark unasked.
 pub fn Sitting.heard(self, sighting: Size, topic: Topic) -> Detail? {
   if @witness(sighting) is :log {
     return if topic is :landmark { :landmark(@place(sighting).mark) } else { none }
   }
 
-  if not @asked.has((sighting, topic)) { return none }
+  if not @asked.has((sighting, topic)) and not @is_joined(sighting) { return none }
   if not topics_of(@crew(sighting)).contains(topic.plural) { return none }
   place = @place(sighting)
   match topic {
@@ -80,6 +80,10 @@ pub fn Sitting.heard(self, sighting: Size, topic: Topic) -> Detail? {
     :danger => :danger(place.danger)
     :water => :water(place.has_spring)
   }
+}
+
+fn Sitting.is_joined(self, sighting: Size) -> Bool {
+  @declared.any(((a, b)) => a == sighting or b == sighting)
 }
 
 pub fn Sitting.all_heard(self, sighting: Size) -> List<Detail> {
@@ -128,7 +132,7 @@ fn Sitting.declare(edit self, first: Size, second: Size) {
 
 // Returns the stories that the player has as one place, for each such place.
 pub fn Sitting.groups(self) -> List<List<Size>> {
-  joined_rows = @logged.filter(row => @declared.any(((a, b)) => a == row or b == row))
+  joined_rows = @logged.filter(row => @is_joined(row))
   var groups: List<List<Size>> = (@known() + joined_rows).map(at => [at])
   for (first, second) in @declared {
     joined = groups.filter(group => group.has(first) or group.has(second))
