@@ -1,12 +1,16 @@
 // Rules 2 to 4, as the player meets them: whole lines of `same` and `undo`, against a plain model.
 import random
+import ./coast { Topic }
+import ./crews { Crew }
 import ./reading { after, items, unwrapped }
 import ./sitting { Sitting }
 
 data Pair { first: Size, second: Size }
 
-// The lines that still stand, each with the identifications that it made.
-type Model { lines: List<List<Pair>> = [] }
+type Model {
+  lines: List<List<Pair>> = [],  // those that still stand, with the identifications that each made
+  told: List<Size> = [],         // the places that a `same` has asked about
+}
 
 fn Model.pairs(self) -> List<Pair> { @lines.flat_map(line => copy line) }
 
@@ -84,7 +88,20 @@ fn Model.declare(edit self, sitting: Sitting, stories: [Size], reply: Str) {
     }
   }
 
-  expect unwrapped(reply) == expected.join(" ")
+  // The sitting has no record of these lines, so it has heard only what it got by `ask`.
+  var asker = copy sitting, answers = ""
+  for at in stories {
+    is_noted = added.any(pair => pair.first == at or pair.second == at)
+    is_left_out = sitting.logged.has(at) or @told.has(at)
+    if is_noted and not is_left_out {
+      answer = asker.ask_place(at)
+      if asker.all_heard(at) != sitting.all_heard(at) { answers.add(answer) }
+      @told.push(at)
+    }
+  }
+
+  usual = reply.strip_suffix(answers) else panic("{reply} doesn't end with {answers}")
+  expect unwrapped(usual) == expected.join(" ") and usual.ends_with(".\n")
   if not added.is_empty() { @lines.push(added) }
 }
 
@@ -135,11 +152,23 @@ test "declaring and undoing agree with a plain model, and each refusal's reason 
   seed: Int,
 ) {
   var sitting = Sitting.new(seed), model = Model {}, rng = random.new(seed)
-  blank = sitting.say("chart") + sitting.say("guide")
 
   // With only a few stories in play, the lines often repeat, cross and undo one another.
   in_play = rng.sample(sitting.known(), 12) + rng.sample(sitting.logged, rng.below(4))
+
+  // This game gets the same questions, and no `same`.
+  var unjoined = copy sitting
   for _ in 0..40 {
+    if rng.below(2) == 0 {
+      at = in_play[rng.below(in_play.size)]
+      topic = Topic.all[rng.below(Topic.all.size)]
+      if rng.below(8) > 0 and sitting.witness(at) is :crew(crew) {
+        expect sitting.ask_topic(crew, topic) == unjoined.ask_topic(crew, topic)
+      } else {
+        expect sitting.ask_place(at) == unjoined.ask_place(at)
+      }
+    }
+
     is_undo = rng.below(3) == 0
     count = if is_undo { rng.between(0, 3) } else { rng.between(2, 4) }
     stories = List.filled_by(count, _ => in_play[rng.below(in_play.size)])
@@ -158,5 +187,7 @@ test "declaring and undoing agree with a plain model, and each refusal's reason 
   }
 
   for _ in model.lines { _ = sitting.say("undo") }
-  expect sitting.say("chart") + sitting.say("guide") == blank
+  for page in Crew.all.map(crew => "hear {crew.letter}") + ["chart", "guide"] {
+    expect sitting.say(page) == unjoined.say(page)
+  }
 }

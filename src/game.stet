@@ -19,6 +19,9 @@ pub type Game {
   world: World,
   desk: Desk,
   notebook: Notebook = Notebook.new(),
+  // The places whose answers a `same` has printed. They aren't in the notebook, since an undo
+  // has to take them out of the accounts and the guide.
+  told_by_same: Set<Size> = Set(),
   logbook: Logbook = Logbook.new(),
   voyages: Int = 0,
   latest_letters: Text = "No captain has sailed yet. Try: send\n",
@@ -121,7 +124,7 @@ pub fn Game.respond(edit self, line: Str) -> Text {
       for at in @world.told_by(crew) { @notebook.note(at, topic) }
       interviews.about_topic(@world, crew, topic)
     }
-    :same(first, others) => @desk.declare(@world, first, others)
+    :same(first, others) => @join(first, others)
     :undo(places) => @desk.undo(@world, places)
     :chart => pages.chart_page(@world, @desk.chart, @entries())
     :guide => pages.guide_page(@world, @entries())
@@ -132,6 +135,20 @@ pub fn Game.respond(edit self, line: Str) -> Text {
       pages.true_coast_page(@world, @told_in_port())
     }
   }
+}
+
+fn Game.join(edit self, first: Size, others: [Size]) -> Text {
+  standing = @desk.chart.identifications.size
+  var text = @desk.declare(@world, first, others)
+  for pair in @desk.chart.identifications[standing..].list() {
+    for at in [pair.first, pair.second] {
+      if @told_by_same.has(at) or @notebook.is_complete(@world, at) { continue }
+      _ = @told_by_same.add(at)
+      text.add(interviews.about_place(@world, @heard(), at))
+    }
+  }
+
+  text
 }
 
 fn Game.send(edit self) -> Text {

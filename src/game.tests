@@ -55,11 +55,13 @@ test "a line with one refusal in it changes nothing" {
 }
 
 test "a repeat is pointed out, and the rest of its line counts" {
-  expect reply(["same A5 B1"], "same B1 A5 F1") == """
-    You already have Cape Punctual (B1) and Granny's Nose (A5) as one place.
-    Noted: Cape Punctual (B1) and Saint Brannock's Brow (F1) are one place.
+  expect reply(["same A5 B1"], "same B1 A5 F1")
+    == """
+      You already have Cape Punctual (B1) and Granny's Nose (A5) as one place.
+      Noted: Cape Punctual (B1) and Saint Brannock's Brow (F1) are one place.
 
-    """
+      """
+      + reply([], "ask F1")
 }
 
 fn standing(lines: [Str]) -> Text {
@@ -322,7 +324,7 @@ test "saying that two places aren't the same neither joins nor parts them" {
   expect reply([], denial) == only_joins
   expect reply([denial], "undo") == "There's nothing to undo.\n"
   expect reply([denial], "same A5=B1")
-    == "Noted: Granny's Nose (A5) and Cape Punctual (B1) are one place.\n"
+    == "Noted: Granny's Nose (A5) and Cape Punctual (B1) are one place.\n" + reply([], "ask A5 B1")
   expect reply(["same A5=B1"], denial) == only_joins
   expect standing(["same A5=B1", denial]) == "A5=B1"
 }

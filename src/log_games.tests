@@ -24,8 +24,16 @@ test "a right join gives an entry its landmark and its leagues, until it's undon
   before = game.play("chart\nguide")
   expect game.play("same Kettle Beck and league 84\nsame C2 L37 A5") == """
     Noted: Kettle Beck (A12) and League 84 (L84) are one place.
+    Kettle Beck (A12), river, 11¾ days out in the Marigold:
+      "We found rock black as tar; bats, thick at dusk; wreckers' false lights, so
+      pass by daylight; no water."
     Noted: Point Anstruther (C2) and League 37 (L37) are one place.
     Noted: Point Anstruther (C2) and Granny's Nose (A5) are one place.
+    Point Anstruther (C2), headland, 3¼ days out in the Diligence:
+      "We found cliffs of chalk; a natural arch."
+    Granny's Nose (A5), headland, 5 days out in the Marigold:
+      "We found rock white as a gull; bats, thick at dusk; sudden squalls, so
+      shorten sail beforehand; no water."
 
     """
   game.says("chart", [
@@ -56,6 +64,9 @@ test "logged places are refused, repeated and undone as any others are" {
         - The log has League 15 (L15) before League 84 (L84).
       That would put one place both before and after the other. Nothing is changed.
       Noted: Kettle Beck (A12) and League 84 (L84) are one place.
+      Kettle Beck (A12), river, 11¾ days out in the Marigold:
+        "We found rock black as tar; bats, thick at dusk; wreckers' false lights, so
+        pass by daylight; no water."
       Refused: Donkey Nose (A2) and Granny's Nose (A5) can't be one place.
         - The Marigold passed Donkey Nose (A2) before Granny's Nose (A5).
       That would put one place both before and after the other. Nothing is changed.

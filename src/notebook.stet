@@ -40,6 +40,11 @@ pub fn Notebook.detail(self, world: World, sighting: Size, topic: Topic) -> Deta
   if is_told { world.answer(sighting, topic) } else { none }
 }
 
+// Whether the witness has nothing more to say of the place.
+pub fn Notebook.is_complete(self, world: World, sighting: Size) -> Bool {
+  Topic.all.all(topic => @detail(world, sighting, topic) == world.answer(sighting, topic))
+}
+
 pub fn Notebook.details(self, world: World, sighting: Size) -> List<Detail> {
   Topic.all.filter_map(topic => @detail(world, sighting, topic))
 }
