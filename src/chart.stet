@@ -58,6 +58,10 @@ pub fn Chart.is_joined(self, sighting: Size) -> Bool {
   @identifications.any(pair => pair.first == sighting or pair.second == sighting)
 }
 
+pub spec fn is_named_in(identifications: [Identification], sighting: Size) -> Bool {
+  any pair in identifications { pair.first == sighting or pair.second == sighting }
+}
+
 pub spec fn Chart.has_declared(self, a: Int, b: Int) -> Bool {
   any pair in @identifications {
     (pair.first == a and pair.second == b) or (pair.first == b and pair.second == a)

@@ -1,5 +1,6 @@
 // One game: its state, and the reply to each line. Nothing here reads or prints.
-import ./coast { far_port, home_port }
+import ./chart { is_named_in }
+import ./coast { Topic, far_port, home_port }
 import ./commands { Command, Mistake }
 import ./crews { Crew }
 import ./desk { Desk, is_chart_of }
@@ -90,7 +91,21 @@ fn Game.roll_call(self) -> Text {
 // What `hear` and the guide go by.
 fn Game.heard(self) -> Notebook { @notebook.with_joined_places(@desk.chart) }
 
-fn Game.entries(self) -> List<Entry> { guide.compose(@world, @desk.chart, @heard(), @known()) }
+fn Game.entries(self) -> List<Entry> {
+  // The guide has all that a crew knows of a joined place, and of any other just what `ask` got.
+  claim every entry in result {
+    every at in entry.sightings {
+      every topic: Topic {
+        (any note in entry.notes { note.sighting == at and note.topic == topic })
+          == (@notebook.was_told(@world, at, topic)
+            or (is_named_in(@desk.chart.identifications, at)
+              and @world.sightings[at].witness.notices(topic)))
+      }
+    }
+  }
+
+  guide.compose(@world, @desk.chart, @heard(), @known())
+}
 
 // Returns whole lines, or nothing for a blank line.
 pub fn Game.respond(edit self, line: Str) -> Text {
@@ -138,6 +153,21 @@ pub fn Game.respond(edit self, line: Str) -> Text {
 }
 
 fn Game.join(edit self, first: Size, others: [Size]) -> Text {
+  // What `ask` got is left alone, so nothing of this outlasts an undo in the guide.
+  claim identical(@notebook, old @notebook)
+
+  // It asks about no place that the line doesn't name.
+  claim before interviews.about_place(_, _, at) { at == first or others.has(at) }
+
+  // The places that it asks about are just those in the new identifications of which there's more
+  // to tell.
+  claim every at: Size {
+    @told_by_same.has(at)
+      == ((old @told_by_same).has(at)
+        or (is_named_in(@desk.chart.identifications[(old @desk.chart).identifications.size..], at)
+          and not @notebook.is_complete(@world, at)))
+  }
+
   standing = @desk.chart.identifications.size
   var text = @desk.declare(@world, first, others)
   for pair in @desk.chart.identifications[standing..].list() {

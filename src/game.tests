@@ -1,4 +1,3 @@
-import ./coast { Topic }
 import ./reading { items, unwrapped }
 
 fn with_every_crew_home(seed: Int) -> Game { Game { ..Game.new(seed), voyages: 2 } }

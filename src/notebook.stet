@@ -1,5 +1,5 @@
 // What the player has asked. The guide can only use what's in here, and the log's landmarks.
-import ./chart { Chart }
+import ./chart { Chart, is_named_in }
 import ./coast { Detail, Topic }
 import ./world { World }
 
@@ -9,13 +9,30 @@ pub fn Notebook.new() -> Notebook { Notebook { asked: Set() } }
 
 pub fn Notebook.note(edit self, sighting: Size, topic: Topic) { _ = @asked.add((sighting, topic)) }
 
+pub spec fn Notebook.has_asked(self, sighting: Size, topic: Topic) -> Bool {
+  @asked.has((sighting, topic))
+}
+
 pub fn Notebook.note_place(edit self, sighting: Size) {
+  claim every at: Size {
+    every topic: Topic {
+      @has_asked(at, topic) == ((old self).has_asked(at, topic) or at == sighting)
+    }
+  }
+
   for topic in Topic.all { @note(sighting, topic) }
 }
 
 // Returns the notebook as if every joined place had been asked about too. This is worked out from
 // the chart and never kept, so an undo has nothing to take out.
 pub fn Notebook.with_joined_places(self, chart: Chart) -> Notebook {
+  claim every at: Size {
+    every topic: Topic {
+      result.has_asked(at, topic)
+        == (@has_asked(at, topic) or is_named_in(chart.identifications, at))
+    }
+  }
+
   var fuller = copy self
   for pair in chart.identifications {
     fuller.note_place(pair.first)
@@ -42,6 +59,10 @@ pub fn Notebook.detail(self, world: World, sighting: Size, topic: Topic) -> Deta
 
 // Whether the witness has nothing more to say of the place.
 pub fn Notebook.is_complete(self, world: World, sighting: Size) -> Bool {
+  claim result == every topic: Topic {
+    if world.sightings[sighting].witness.notices(topic) { @was_told(world, sighting, topic) }
+  }
+
   Topic.all.all(topic => @detail(world, sighting, topic) == world.answer(sighting, topic))
 }
 
