@@ -1,5 +1,5 @@
 // One game: its state, and the reply to each line. Nothing here reads or prints.
-import ./chart { is_named_in }
+import ./chart { Identification, is_named_in }
 import ./coast { Topic, far_port, home_port }
 import ./commands { Command, Mistake }
 import ./crews { Crew }
@@ -30,6 +30,19 @@ pub type Game {
 }
   // So what's proved of the chart's order is about the order in which the crews really told it.
   claim is_chart_of(@world, @desk.chart)
+  // So a join puts nothing in the guide that I haven't been told.
+  claim every pair in @desk.chart.identifications {
+    was_told_all(@world, @notebook, @told_by_same, pair.first)
+      and was_told_all(@world, @notebook, @told_by_same, pair.second)
+  }
+
+spec fn was_told_all(world: World, notebook: Notebook, told_by_same: Set<Size>, at: Size) -> Bool {
+  if told_by_same.has(at) { return true }
+  told = world.sightings.get(at) else return false
+  every topic: Topic {
+    if told.witness.notices(topic) { notebook.was_told(world, at, topic) }
+  }
+}
 
 pub fn Game.new(seed: Int) -> Game {
   generated = world.generate(seed)
@@ -165,20 +178,38 @@ fn Game.join(edit self, first: Size, others: [Size]) -> Text {
     @told_by_same.has(at)
       == ((old @told_by_same).has(at)
         or (is_named_in(@desk.chart.identifications[(old @desk.chart).identifications.size..], at)
-          and not @notebook.is_complete(@world, at)))
+          and not was_told_all(@world, @notebook, old @told_by_same, at)))
   }
 
   standing = @desk.chart.identifications.size
-  var text = @desk.declare(@world, first, others)
-  for pair in @desk.chart.identifications[standing..].list() {
+  text = @desk.declare(@world, first, others)
+  places = untold(@world, @notebook, @told_by_same, @desk.chart.identifications[standing..])
+  @told_by_same.extend(places)
+  text + places.map(at => interviews.about_place(@world, @heard(), at)).join("")
+}
+
+// Returns the places in these pairs that there's more to tell of, in order.
+fn untold(
+  world: World,
+  notebook: Notebook,
+  told_by_same: Set<Size>,
+  pairs: [Identification],
+) -> List<Size> {
+  claim every at: Size {
+    result.has(at)
+      == (is_named_in(pairs, at) and not was_told_all(world, notebook, told_by_same, at))
+  }
+
+  claim every at in result { result.count_of(at) == 1 }
+
+  var places = List<Size>()
+  for pair in pairs {
     for at in [pair.first, pair.second] {
-      if @told_by_same.has(at) or @notebook.is_complete(@world, at) { continue }
-      _ = @told_by_same.add(at)
-      text.add(interviews.about_place(@world, @heard(), at))
+      if not told_by_same.has(at) and not notebook.is_complete(world, at) { places.push_unique(at) }
     }
   }
 
-  text
+  places
 }
 
 fn Game.send(edit self) -> Text {
