@@ -45,3 +45,8 @@ grep -qF 'This was coast 2.' long
   awk 'BEGIN { for (i = 0; i < 5000; i++) print "same G6 L15\nchart\nsend\nhear L\nundo L15" }'
 } | "$PROGRAM" --coast 1 > logged
 [ "$(grep -cF '   15  ?         Oru Anqua (G6) = League 15 (L15)' logged)" -eq 5000 ]
+
+# A very long line asks about each of its places once.
+awk 'BEGIN { printf "same A5"; for (i = 0; i < 100000; i++) printf " B1 C2"; print "" }' \
+  | "$PROGRAM" --coast 1 > asked
+[ "$(grep -cF '"We found' asked)" -eq 3 ]
