@@ -11,14 +11,17 @@ random one. These lines are a start on coast 1:
 
     hear B
     hear A
-    ask A5 B1
+    ask A about shores
+    ask B about shores
     same Granny's Nose and Cape Punctual
     same A2 B2
     guide
     send
 
 The fishers' "rock white as a gull" is the clipper's "cliffs of chalk", so the first `same` joins
-their warning of squalls to a landmark that a stranger can find. The second is refused:
+their warning of squalls to a landmark that a stranger can find. You needn't have asked for either,
+since `same` asks about the places that it joins, and prints each answer that you haven't had in
+full. The second is refused:
 
     Refused: Donkey Nose (A2) and Cape Wager (B2) can't be one place.
       - The Marigold passed Donkey Nose (A2) before Granny's Nose (A5).
@@ -26,11 +29,14 @@ their warning of squalls to a landmark that a stranger can find. The second is r
       - The Petrel passed Cape Punctual (B1) before Cape Wager (B2).
     That would put one place both before and after the other. Nothing is changed.
 
-`ask A about dangers` covers a crew's whole voyage, `chart` lines up all the places, `undo` takes a
-declaration back, and `help` lists the rest. More crews come home after each of the first two
-voyages. You win when a ship gets through unharmed, with a guide that has all seven crews' places,
-each of them once. The captain may still correct its leagues and its order. A letter also says when
-a mishap was one that neither the crews in port nor the log could have helped you avoid.
+`ask A5` gets all that a crew knows of one place, `chart` lines up all the places, and `help` lists
+the rest. `undo` takes a declaration back, and with it the details that only the join gave to `hear`
+and the guide. What you got by `ask` stays.
+
+More crews come home after each of the first two voyages. You win when a ship gets through unharmed,
+with a guide that has all seven crews' places, each of them once. The captain may still correct its
+leagues and its order. A letter also says when a mishap was one that neither the crews in port nor
+the log could have helped you avoid.
 
 The captains keep a log of the places where they met or feared a danger, went ashore for water or
 corrected your leagues. `hear L` prints it, with each place's true kind, landmark and leagues. On
@@ -65,6 +71,9 @@ The proofs are about the game's data. None of them reaches the words on the scre
   from others. A `same` that couldn't be true changes nothing, and the refusal holds a real chain of
   accounts and declarations that rules it out. So if you've made no mistake, a true identification
   is never refused.
+- A `same` asks about no place that it doesn't name. It picks just the places in its new
+  identifications of which you haven't been told all, once each. Printing their answers, in the
+  order typed, is only tested.
 - An `undo` that names places takes back just the identifications that it should, and leaves the
   rest. A bare `undo` adds nothing to the chart, but its choice of the latest line is only tested.
 
@@ -73,8 +82,11 @@ The proofs are about the game's data. None of them reaches the words on the scre
   and has no others. It keeps the order of every crew and of the log. Stories share an entry just
   when your identifications require it.
 - An entry with a logged place is at exactly that place's leagues, however wrongly it's joined.
-- An entry has every answer in your notebook about its stories, and the landmark of its logged
-  place, and nothing else. Each is true of the place that the story was really about.
+- An entry has all that the crew knows of each story that's joined to another, every answer in your
+  notebook about a story that isn't, and the landmark of its logged place, and nothing else. Each is
+  true of the place that the story was really about. A `same` puts nothing in the notebook.
+- All that's known of a joined place is in your notebook or the log, or a `same` has picked it to
+  ask about.
 
 **The voyage**
 - It's faultless just when the guide is right. A right guide has no two places as one and no place
@@ -102,7 +114,7 @@ Most of these tests type commands into generated games, and read the replies wit
 their own. They compare what they read with a plain model that's worked out from the real coast.
 - The words: that each answer is printed beside the right place and means the right thing, that a
   refusal's printed reason is true, that an undo says whether the two places are now apart, and that
-  the chart, the guide and the log print what they hold.
+  the accounts, the chart, the guide and the log print what they hold.
 - That the letters tell all that happened and nothing else, under the right names, with the right
   excuses, corrections and closing, and that the game ends just on a faultless voyage with all seven
   crews in port.
