@@ -49,7 +49,11 @@ other places from there. A logged place is in the guide only once it's joined, a
 without joining any.
 
 ## What's proved
-The proofs are about the game's data. None of them reaches the words on the screen.
+The proofs are about the game's data. Reading what you type and printing the replies are only
+tested, and so are which crews are in port and which answers an `ask` records.
+
+Below, a story is what one crew tells of one place, and an entry is one place in your guide, with
+all the stories that you've joined there. A mishap is being hurt by a danger, or going thirsty.
 
 **The accounts**
 - Each crew's account has only places on the stretch that it sailed, in their true order, and no
@@ -71,29 +75,31 @@ The proofs are about the game's data. None of them reaches the words on the scre
   from others. A `same` that couldn't be true changes nothing, and the refusal holds a real chain of
   accounts and declarations that rules it out. So if you've made no mistake, a true identification
   is never refused.
-- A `same` asks about no place that it doesn't name. It picks just the places in its new
-  identifications of which you haven't been told all, once each. Printing their answers, in the
-  order typed, is only tested.
-- An `undo` that names places takes back just the identifications that it should, and leaves the
-  rest. A bare `undo` adds nothing to the chart, but its choice of the latest line is only tested.
+- A `same` asks about no place that it doesn't name. It picks each place in its new identifications
+  once, unless you've already been told all that's known of it. Printing their answers, in the order
+  typed, is only tested.
+- An `undo` of one place takes back just the identifications that name it. An `undo` of several
+  takes back just those between two of them. A place that's named twice counts as several, so
+  `undo Granny's Nose (A5)` takes back nothing (see REVIEWS.md).
+- A bare `undo` adds nothing to the chart. That it takes back your latest line is only tested.
 
 **The guide**
 - It has each story of the crews in port, and each logged place that you've joined, in one entry,
   and has no others. It keeps the order of every crew and of the log. Stories share an entry just
   when your identifications require it.
 - An entry with a logged place is at exactly that place's leagues, however wrongly it's joined.
-- An entry has all that the crew knows of each story that's joined to another, every answer in your
-  notebook about a story that isn't, and the landmark of its logged place, and nothing else. Each is
-  true of the place that the story was really about. A `same` puts nothing in the notebook.
-- All that's known of a joined place is in your notebook or the log, or a `same` has picked it to
-  ask about.
+- For a joined story, the guide has all that its crew knows. For any other, it has just what you got
+  by `ask`, which a `same` never adds to. For a logged place, it has the landmark. It has no other
+  details, and each is true of the place that its story was really about.
+- Every detail that a join brings to the guide is one that you got by `ask`, that's in the log, or
+  that a `same` picked to ask about.
 
 **The voyage**
 - It's faultless just when the guide is right. A right guide has no two places as one and no place
   twice, and joins every danger, and a spring on each side of the cape, to its landmark. Its leagues
   don't count toward that, and nor does the order of places that the accounts leave open.
-- The captain's verdict is that the guide is perfect just when it's right, and has every story at
-  its true leagues and in its true order. Which entries are named for correction is only tested.
+- The captain calls the guide perfect just when it's right, and has every story at its true leagues
+  and in its true order. Which entries are named for correction is only tested.
 - Every danger that the ship passed is reported. The ship is hurt there just when the entries that
   give that place's kind and landmark have no warning, or a wrong one. No two places of one kind
   have the same landmark.
@@ -102,10 +108,11 @@ The proofs are about the game's data. None of them reaches the words on the scre
 - The crew go thirsty just at the end of a half of the way on which the casks weren't filled.
 - The ship turns back at the fourth mishap, unless that's at the last place, and reports nothing
   beyond.
-- A mishap has an excuse just when the best guide that the crews in port and the log allow, with
-  everything asked and every identification right, has no advice to avoid it. Which excuse is given
-  is only tested. So is that a ship's own additions to the log don't count, and that a ship that
-  turns back spares you the blame just when every mishap has an excuse.
+- A mishap is excused just when even the best guide would have had no advice to avoid it. That's the
+  guide you'd get from the crews in port and the log, with everything asked and every place rightly
+  joined. Three things are only tested: which excuse is given, that a ship's own additions to the
+  log don't count, and that a ship that turns back spares you the blame just when every mishap is
+  excused.
 
 Answering a line never loops forever. That doesn't rule out a panic.
 
@@ -118,10 +125,10 @@ their own. They compare what they read with a plain model that's worked out from
 - That the letters tell all that happened and nothing else, under the right names, with the right
   excuses, corrections and closing, and that the game ends just on a faultless voyage with all seven
   crews in port.
-- Reading commands and handing each to the right proved code, which crews are in port, and what a
-  question puts in the notebook.
-- Generating a coast: how much each crew remembers, its names and its days, and that a right guide
-  can be made from what the crews know.
+- Reading commands and handing each to the right proved code, which crews are in port, and which
+  answers an `ask` records.
+- Generating a coast: how much each crew remembers, its names and its days, that every place can be
+  logged, and that a right guide can be made from what the crews know.
 - The chart's estimates of leagues, how far they give way to the log, and that they give away
   nothing that you weren't told.
 - That a place that isn't logged can't be named, is in no refusal and has no effect on any page, and
