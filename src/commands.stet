@@ -22,6 +22,14 @@ pub type Command =
   | letters
   | reveal_coast
 
+spec fn Command.places(self) -> [Size] {
+  match self {
+    :ask_places(places) | :undo(places) => places
+    :same(first, others) => [first] + others
+    else => []
+  }
+}
+
 // The line isn't a command. The message is for the player.
 pub data Mistake { message: Text }
 
@@ -45,6 +53,11 @@ fn has_sign(line: Str, sign: Str) -> Bool { unicode.nfkc(line).contains(sign) }
 
 // `known` are the sightings that the player may name.
 pub fn parse(line: Str, world: World, known: [Size]) -> Command {
+  // A place counts once, however often the line names it.
+  claim if succeeds {
+    every at in result.places() { result.places().count_of(at) == 1 }
+  }
+
   if line.is_blank() { return :nothing }
   words = words_of(line)
   verb = words.first() else return :help

@@ -1,3 +1,6 @@
+import random
+import ./world { Sighting }
+
 const coast_one: World = world.generate(1)
 
 fn read_on(real: World, line: Str) -> Command { parse(line, real, real.stories()) }
@@ -21,6 +24,45 @@ test "every place can be named by its code or its name" (seed: Int) {
   real = world.generate(seed)
   for at, sighting in real.sightings {
     expect read_on(real, "ask {sighting.code()}, and {sighting.name}") == :ask_places([at, at])
+  }
+}
+
+type Form = code | name | printed | listed
+
+fn Form.write(self, told: Sighting) -> Text {
+  match self {
+    :code => told.code()
+    :name => copy told.name
+    :printed => "{told.name} ({told.code()})"
+    :listed => "{told.code()}   {told.name}"
+  }
+}
+
+// With only a few places in play, a line often repeats one.
+type Pick = Int where 0 <= it < 4
+
+test "a place counts once, where it's first named, however often and in whatever form" (
+  seed: Int,
+  picks: List<(Pick, Form)>,
+) {
+  if picks.is_empty() { return }
+  real = world.generate(seed)
+  var rng = random.new(seed)
+  in_play = rng.sample(real.stories(), 4)
+  named = picks.map(((pick, _)) => in_play[pick])
+  places = in_play.filter(at => named.has(at)).sorted_by(at => named.find(at) else panic("named"))
+  typed = picks
+    .map(((pick, form)) => form.write(real.sightings[in_play[pick]]))
+    .join(each(" ", ", ", " and ", " = "))
+  expect read_on(real, "ask {typed}") == :ask_places(places)
+  expect read_on(real, "ask {typed} about water") == :ask_places(places)
+  expect read_on(real, "undo {typed}") == :undo(places)
+  if places.size == 1 {
+    expect read_on(real, "same {typed}") fails Mistake {
+      message: "Name two places or more. Try: same A3 B1",
+    }
+  } else {
+    expect read_on(real, "same {typed}") == :same(places[0], places[1..].list())
   }
 }
 
