@@ -26,6 +26,7 @@
    nothing about the others.
 10. For a place that's joined to another, the guide has all that its crew knows of it.
 11. `same` asks about no place that the line doesn't name.
+12. A line means the same whether I give a place by its code, by its name or as the game prints it.
 
 ## Other rules
 - Every account is of the voyage out from the home port, so "before" always means "nearer home".
@@ -34,6 +35,9 @@
 - There are no saved games. The same coast number and the same lines give the same game.
 - An identification is refused only for its order. Joining a bay to an island is allowed, and the
   guide shows where the accounts differ.
+- In `ask`, `same` and `undo`, a place counts once, where the line first names it, however often and
+  in whatever form it's repeated. So `undo A2 A2` is `undo A2`, and `same A3 A3` is told to name two
+  places. A name beside another place's code is two places.
 - `same` with several places ties only the first to each of the others. So after `same A5 B1 C2`,
   `undo A5` parts all three, and `undo B1 C2` finds nothing to undo. If one is refused, none is
   made.

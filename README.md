@@ -33,6 +33,8 @@ full. The second is refused:
 the rest. `undo` takes a declaration back, and with it the details that only the join gave to `hear`
 and the guide. What you got by `ask` stays.
 
+Give a place by its code, by its name or as the game prints it, as in `undo Granny's Nose (A5)`.
+
 More crews come home after each of the first two voyages. You win when a ship gets through unharmed,
 with a guide that has all seven crews' places, each of them once. The captain may still correct its
 leagues and its order. A letter also says when a mishap was one that neither the crews in port nor
@@ -49,11 +51,16 @@ other places from there. A logged place is in the guide only once it's joined, a
 without joining any.
 
 ## What's proved
-The proofs are about the game's data. Reading what you type and printing the replies are only
-tested, and so are which crews are in port and which answers an `ask` records.
+The proofs are about the game's data. Reading what you type is only tested, apart from what's under
+"Your lines". So are printing the replies, which crews are in port and which answers an `ask`
+records.
 
 Below, a story is what one crew tells of one place, and an entry is one place in your guide, with
 all the stories that you've joined there. A mishap is being hurt by a danger, or going thirsty.
+
+**Your lines**
+- No `ask`, `same` or `undo` counts a place twice. Which places the line names, and in what order, is
+  only tested.
 
 **The accounts**
 - Each crew's account has only places on the stretch that it sailed, in their true order, and no
@@ -79,8 +86,7 @@ all the stories that you've joined there. A mishap is being hurt by a danger, or
   once, unless you've already been told all that's known of it. Printing their answers, in the order
   typed, is only tested.
 - An `undo` of one place takes back just the identifications that name it. An `undo` of several
-  takes back just those between two of them. A place that's named twice counts as several, so
-  `undo Granny's Nose (A5)` takes back nothing (see REVIEWS.md).
+  takes back just those between two of them.
 - A bare `undo` adds nothing to the chart. That it takes back your latest line is only tested.
 
 **The guide**

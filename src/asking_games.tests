@@ -39,16 +39,13 @@ test "the answers come in the order typed, once each, after all the usual lines"
   expect game.play("same A5 B1 C2 C2") == """
     You already have Granny's Nose (A5) and Cape Punctual (B1) as one place.
     Noted: Granny's Nose (A5) and Point Anstruther (C2) are one place.
-    You already have Granny's Nose (A5) and Point Anstruther (C2) as one place.
     {answers("C2")}
     """
   expect game.play("same B1 C2") == b1_is_c2
-  expect game.play("same A3 A3")
-    == "You already have Nettle Lump (A3) and Nettle Lump (A3) as one place.\n"
+  expect game.play("same A3 A3") == "Name two places or more. Try: same A3 B1\n"
   expect game.play("same C5 A14 B2 A14") == """
     Noted: Point Fitzroy (C5) and Mackerel Nose (A14) are one place.
     Noted: Point Fitzroy (C5) and Cape Wager (B2) are one place.
-    You already have Point Fitzroy (C5) and Mackerel Nose (A14) as one place.
     {answers("C5 A14 B2")}
     """
   expect unwrapped(game.play("hear A")).contains("island 3 days A4")

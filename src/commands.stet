@@ -148,8 +148,13 @@ fn topic_named(words: [Text]) -> Topic? {
   Topic.all.first_where(topic => word == topic.name or word == topic.plural)
 }
 
-// Reads one or more codes or full names, with or without "and" or "as" between them.
+// Reads one or more codes or full names, with or without "and" or "as" between them. Each place is
+// returned once, where it's first named.
 fn places_named(words: [Text], world: World, known: [Size]) -> List<Size> {
+  claim if succeeds {
+    every at in result { result.count_of(at) == 1 }
+  }
+
   var places = List<Size>(), rest = words
   while rest.first() is some(word) {
     decreases rest.size
@@ -158,10 +163,10 @@ fn places_named(words: [Text], world: World, known: [Size]) -> List<Size> {
       rest = rest[1..]
     } else if known.first_where(each => world.sightings[each].code().equals_no_case_ascii(word))
         is some(at) {
-      places.push(at)
+      places.push_unique(at)
       rest = rest[1..]
     } else if leading_name(rest, world, known) is some((at, word_count)) {
-      places.push(at)
+      places.push_unique(at)
       rest = rest[word_count..]
     } else {
       fail Mistake {

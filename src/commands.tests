@@ -23,7 +23,7 @@ test "words after a command that takes none are a mistake" {
 test "every place can be named by its code or its name" (seed: Int) {
   real = world.generate(seed)
   for at, sighting in real.sightings {
-    expect read_on(real, "ask {sighting.code()}, and {sighting.name}") == :ask_places([at, at])
+    expect read_on(real, "ask {sighting.code()}, and {sighting.name}") == :ask_places([at])
   }
 }
 
@@ -118,7 +118,7 @@ test "every name is known whatever its punctuation" (seed: Int, choice: u16) {
   mark = each("{punctuation[Int(choice) % punctuation.size]}", "")
   for at, sighting in real.sightings {
     typed = sighting.name.replace(replaced, mark)
-    expect read_on(real, "ask {typed} {typed}") == :ask_places([at, at])
+    expect read_on(real, "ask {typed} {typed}") == :ask_places([at])
   }
 }
 

@@ -73,11 +73,16 @@ fn expect_refusal(sitting: Sitting, standing: [Pair], refused: Pair, reply: Str)
 }
 
 fn Model.declare(edit self, sitting: Sitting, stories: [Size], reply: Str) {
+  if stories.size == 1 {
+    expect reply == "Name two places or more. Try: same A3 B1\n"
+    return
+  }
+
   var added = List<Pair>(), expected = List<Text>()
   for second in stories[1..] {
     pair = Pair { first: stories[0], second }
     standing = @pairs() + added
-    if pair.first == second or is_among(standing, pair.first, second) {
+    if is_among(standing, pair.first, second) {
       expected.push("You already have {sitting.both(pair)} as one place.")
     } else if is_possible(sitting, standing + [pair]) {
       expected.push("Noted: {sitting.both(pair)} are one place.")
@@ -171,8 +176,9 @@ test "declaring and undoing agree with a plain model, and each refusal's reason 
 
     is_undo = rng.below(3) == 0
     count = if is_undo { rng.between(0, 3) } else { rng.between(2, 4) }
-    stories = List.filled_by(count, _ => in_play[rng.below(in_play.size)])
-    codes = stories.map(at => sitting.code(at)).join(" ")
+    typed = List.filled_by(count, _ => in_play[rng.below(in_play.size)])
+    stories = Set.of(typed).keys()
+    codes = typed.map(at => sitting.code(at)).join(" ")
     reply = sitting.say("{if is_undo { "undo" } else { "same" }} {codes}")
     if is_undo {
       model.undo(sitting, stories, reply)

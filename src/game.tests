@@ -218,7 +218,13 @@ test "that holds of the lines that were typed, however they overlap" (
   var game = guessed(seed, []), without = guessed(seed, [])
   for pair in pairs {
     _ = game.respond("same {pair.join(" ")}")
-    if pair.sorted() != undone.sorted() { _ = without.respond("same {pair.join(" ")}") }
+    is_undone = if undone[0] == undone[1] {
+      pair.has(undone[0])
+    } else {
+      pair.sorted() == undone.sorted()
+    }
+
+    if not is_undone { _ = without.respond("same {pair.join(" ")}") }
   }
 
   _ = game.respond("undo {undone.join(" ")}")
