@@ -55,3 +55,43 @@ test "`same` takes a name and its code for one place, and a name and another's c
       + a5_is_c2
       + replies("ask C2")
 }
+
+fn one_pair(verb: Str) -> Text { "Give one pair at a time. Try: {verb} A3 B1\n" }
+
+test "an `undo` of several pairs is refused, and takes nothing back" {
+  var game = Game.new(1)
+  _ = game.play("send\nsame A5 B1\nsame A5 C2\nsame C2 D1")
+  for line in ["undo A5=B1, C2=D1", "undo A5=B1 and C2=D1", "undo A5=C2, C2=D1"] {
+    expect game.play(line) == one_pair("undo")
+  }
+
+  expect game.play("chart").ends_with("Declared: A5=B1, A5=C2, C2=D1\n")
+  expect game.play("undo A5=B1") == a5_is_not_b1
+  expect game.play("undo")
+    == "Undone: Point Anstruther (C2) and Broke Oar Head (D1) are apart again.\n"
+}
+
+test "a `same` of several pairs is refused, and neither joins nor asks" {
+  var game = Game.new(1)
+  _ = game.play("send")
+  for line in ["same A2=C1, B1=D1", "same A2=C1 A5=B1", "same A2＝C1，A5＝B1"] {
+    expect game.play(line) == one_pair("same")
+  }
+
+  expect game.play("same A2=C1, A5=Z9").starts_with("No crew in port has told of \"z9\".")
+  expect game.play("same A2=C1, A5!=B1")
+    == "\"same\" only joins places. To part them, try: undo A3 B1\n"
+  expect game.play("undo") == "There's nothing to undo.\n"
+  expect game.play("hear B") == replies("hear B")
+  expect game.play("same A5=B1=C2=D1") == """
+    {a5_is_b1}{a5_is_c2}Noted: Granny's Nose (A5) and Broke Oar Head (D1) are one place.
+    {replies("ask A5 B1 C2")}Broke Oar Head (D1), headland, 2½ days out in the Grampus:
+      "We found a hole through a rock; bats, thick at dusk; no water."
+
+    """
+  expect game.play("same A14==B2, C5") == """
+    Noted: Mackerel Nose (A14) and Cape Wager (B2) are one place.
+    Noted: Mackerel Nose (A14) and Point Fitzroy (C5) are one place.
+    {replies("ask A14 B2 C5")}
+    """
+}
