@@ -171,6 +171,64 @@ test "a `same` line is refused for a not-equal sign anywhere in it, whatever it 
   }
 }
 
+type Piece = place(Pick, Form) | equals(is_wide: Bool) | comma(is_wide: Bool) | and_word
+
+// It's easy to draw a line so long that it's sure to be refused.
+type Pieces = List<Piece> where it.size <= 10
+
+fn Piece.write(self, in_play: [Sighting]) -> Text {
+  match self {
+    :place(pick, form) => " {form.write(in_play[pick])} "
+    :equals(is_wide) => if is_wide { "＝" } else { "=" }
+    :comma(is_wide) => if is_wide { "，" } else { "," }
+    :and_word => " and "
+  }
+}
+
+// Whether these pieces may stand between one equals sign and the next.
+fn is_one_link(pieces: [Piece]) -> Bool {
+  picks = pieces.filter_map(piece => if piece is :place(pick, _) { pick } else { none })
+  Set.of(picks).size <= 1 and not pieces.any(piece => piece is :comma(_))
+}
+
+fn outcome(real: World, line: Str) -> Text {
+  command = read_on(real, line) catch mistake { return mistake.message }
+  "{command}"
+}
+
+test "a line is one list of places, unless a comma or two places lie between equals signs" (
+  seed: Int,
+  before: Pieces,
+  between: Pieces,
+  behind: Pieces,
+) {
+  real = world.generate(seed)
+  var rng = random.new(seed)
+  in_play = rng.sample(real.sightings, 4)
+  sign: List<Piece> = [:equals(rng.below(2) == 0)]
+  pieces = before + each(List<Piece>(), sign + between + sign) + behind
+  stretches = pieces.split_where(piece => piece is :equals(_))
+  is_list = every at in 1..stretches.size - 1 { is_one_link(stretches[at]) }
+
+  typed = pieces.map(piece => piece.write(in_play)).join("")
+  plain = pieces
+    .map(piece => match piece {
+      :place(pick, _) => " {in_play[pick].code()}"
+      :equals(_) | :comma(_) => ""
+      :and_word => " and"
+    })
+    .join("")
+
+  for verb in ["same", "undo"] {
+    refusal = "Give one pair at a time. Try: {verb} A3 B1"
+    expect outcome(real, "{verb}{typed}")
+      == if is_list { outcome(real, "{verb}{plain}") } else { refusal }
+    expect outcome(real, "{verb}{typed} Z9").starts_with("No crew in port has told of \"z9\"")
+  }
+
+  expect outcome(real, "ask{typed}") == outcome(real, "ask{plain}")
+}
+
 test "an equal sign still joins, and an undo may say that two places aren't equal" {
   expect read_line(each("same A2=B1", "same A2 == B1", "same A2 = B1!")) == :same(1, [20])
   expect read_line("undo A2 != B1") == :undo([1, 20])

@@ -125,6 +125,9 @@ pub fn Game.respond(edit self, line: Str) -> Text {
   // No line changes the coast or an account, so an undo has nothing there to restore.
   claim identical(@world, old @world)
 
+  // A line that's refused as it's read changes nothing, and asks nothing.
+  claim if commands.parse failed _ { identical(self, old self) }
+
   // No line can hang the game.
   claim terminates
 

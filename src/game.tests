@@ -231,6 +231,20 @@ test "that holds of the lines that were typed, however they overlap" (
   expect game.every_page() == without.every_page()
 }
 
+test "the chart's list of pairs can't be typed back whole, and trying changes nothing" (
+  seed: Int,
+  guesses: List<Guess>,
+) {
+  var game = guessed(seed, guesses)
+  if game.desk.chart.identifications.size < 2 { return }
+  (_, some(pairs)) = unwrapped(game.respond("chart")).cut_text("Declared: ") else panic("no list")
+  pages = game.every_page()
+  for verb in ["undo", "same"] {
+    expect game.respond("{verb} {pairs}") == "Give one pair at a time. Try: {verb} A3 B1\n"
+    expect game.every_page() == pages
+  }
+}
+
 test "the letters tell of good advice, bad advice and none" {
   lines = ["ask A5 B1 A10 B2", "same A5 B1", "same A10 B2"]
   sent = unwrapped(reply(lines, "send"))
