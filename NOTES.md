@@ -27,6 +27,7 @@
 10. For a place that's joined to another, the guide has all that its crew knows of it.
 11. `same` asks about no place that the line doesn't name.
 12. A line means the same whether I give a place by its code, by its name or as the game prints it.
+13. A line that's refused for having several pairs changes nothing.
 
 ## Other rules
 - Every account is of the voyage out from the home port, so "before" always means "nearer home".
@@ -48,7 +49,10 @@
   `quit`, with no other word and a question mark anywhere, prints the help and changes nothing. A
   full-width question mark counts too. `undo A5?` undoes.
 - A `same` line with `!=` or `≠` anywhere in it, full-width or not, changes nothing, and points to
-  `undo`. No other sign is refused, so `same A5=B1` joins, and so do `<>`, `=/=` and `! =`.
+  `undo`. No other sign is refused by itself, so `same A5=B1` joins, and so do `<>`, `=/=` and `! =`.
+- A line with several pairs (see README.md) is refused with "Give one pair at a time", and asks
+  nothing. But an unknown place, a `same` with a not-equal sign and a bare `undo` with a question
+  mark get their own replies first. The `=` of `!=` counts in an `undo`, and `≠` doesn't.
 - Asking about a place gets all that the crew knows of it.
 - After its usual lines, an accepted `same` prints what `ask` would for each place in the
   identifications that it has just noted, once each, in the order typed, with no blank lines. A

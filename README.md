@@ -35,6 +35,12 @@ and the guide. What you got by `ask` stays.
 
 Give a place by its code, by its name or as the game prints it, as in `undo Granny's Nose (A5)`.
 
+`same` and `undo` take one pair, or one list of places, at a time. A line with a comma, or two
+different places, between one equals sign and the next is refused and changes nothing, so you can't
+paste in `A5=B1, C2=D1` from the chart. Full-width signs count too. That's the only check for pairs:
+any other line is one list of places, such as `same A5=B1=C2` or `same A14==B2, C5`. So
+`same A2 C1, A5 B1` tries to make all four one place.
+
 More crews come home after each of the first two voyages. You win when a ship gets through unharmed,
 with a guide that has all seven crews' places, each of them once. The captain may still correct its
 leagues and its order. A letter also says when a mishap was one that neither the crews in port nor
@@ -61,6 +67,8 @@ all the stories that you've joined there. A mishap is being hurt by a danger, or
 **Your lines**
 - No `ask`, `same` or `undo` counts a place twice. Which places the line names, and in what order, is
   only tested.
+- A line that's refused as it's read, as one with several pairs is, changes nothing. Which lines are
+  refused is only tested.
 
 **The accounts**
 - Each crew's account has only places on the stretch that it sailed, in their true order, and no

@@ -81,6 +81,9 @@ pub fn parse(line: Str, world: World, known: [Size]) -> Command {
     "same" if has_sign(line, "!=") or has_sign(line, "≠") => fail Mistake {
       message: "\"same\" only joins places. To part them, try: undo A3 B1",
     }
+    "same" | "undo" if has_several_pairs(line, rest, world, known) => fail Mistake {
+      message: "Give one pair at a time. Try: {verb} A3 B1",
+    }
     "same" => {
       places = places_named(rest, world, known)
       if places.size < 2 {
@@ -148,26 +151,36 @@ fn topic_named(words: [Text]) -> Topic? {
   Topic.all.first_where(topic => word == topic.name or word == topic.plural)
 }
 
-// Reads one or more codes or full names, with or without "and" or "as" between them. Each place is
-// returned once, where it's first named.
+// Reads one or more places, and returns each once, where it's first named.
 fn places_named(words: [Text], world: World, known: [Size]) -> List<Size> {
   claim if succeeds {
     every at in result { result.count_of(at) == 1 }
   }
 
-  var places = List<Size>(), rest = words
-  while rest.first() is some(word) {
-    decreases rest.size
+  var places = List<Size>()
+  for mention in mentions(words, world, known) { places.push_unique(mention.place) }
+  if places.is_empty() { fail Mistake { message: "Name a place, such as A3." } }
+  places
+}
+
+// A code or a full name, and the positions of its words.
+data Mention { place: Size, first_word: Size, last_word: Size }
+
+// Reads codes and full names, with or without "and" or "as" between them.
+fn mentions(words: [Text], world: World, known: [Size]) -> List<Mention> {
+  var found = List<Mention>(), at = 0
+  while words.get(at) is some(word) {
+    decreases words.size - at
 
     if word == "and" or word == "as" {
-      rest = rest[1..]
+      at += 1
     } else if known.first_where(each => world.sightings[each].code().equals_no_case_ascii(word))
-        is some(at) {
-      places.push_unique(at)
-      rest = rest[1..]
-    } else if leading_name(rest, world, known) is some((at, word_count)) {
-      places.push_unique(at)
-      rest = rest[word_count..]
+        is some(place) {
+      found.push(Mention { place, first_word: at, last_word: at })
+      at += 1
+    } else if leading_name(words[at..], world, known) is some((place, word_count)) {
+      found.push(Mention { place, first_word: at, last_word: at + word_count - 1 })
+      at += word_count
     } else {
       fail Mistake {
         message: "No crew in port has told of \"{word}\". Give a place's code, such as A3, or its full name.",
@@ -175,8 +188,43 @@ fn places_named(words: [Text], world: World, known: [Size]) -> List<Size> {
     }
   }
 
-  if places.is_empty() { fail Mistake { message: "Name a place, such as A3." } }
-  places
+  found
+}
+
+// Whether the line has a comma, or two different places, between one equals sign and the next.
+// `rest` is its words after the verb. An unknown place among them is a mistake, whatever the signs.
+fn has_several_pairs(line: Str, rest: [Text], world: World, known: [Size]) -> Bool {
+  parts = split_at_equals_signs(line)
+  if parts.size < 3 { return false }
+  named = mentions(rest, world, known)
+  last_part = parts.size - 1
+  if parts[1..last_part].any(part => has_sign(part, ",")) { return true }
+
+  // A sign may stand inside a name, so the places are read from the whole line, not part by part.
+  var part_of_word = List<Size>()
+  for number, part in parts { part_of_word.grow_by(words_of(part).size, number) }
+  part_of_rest = part_of_word[1..]
+  for at in 1..named.size {
+    (earlier, later) = (named[at - 1], named[at])
+    number = part_of_rest[earlier.first_word]
+    is_between_signs = 0 < number < last_part and part_of_rest[later.last_word] == number
+    if is_between_signs and earlier.place != later.place { return true }
+  }
+
+  false
+}
+
+fn split_at_equals_signs(line: Str) -> List<Text> {
+  var parts: List<Text> = [""]
+  for char in line.chars {
+    if char == '=' or (char.utf8_size() > 1 and has_sign("{char}", "=")) {
+      parts.push("")
+    } else {
+      parts[parts.size - 1].push_char(char)
+    }
+  }
+
+  parts
 }
 
 // Returns the sighting whose name the words begin with, and how many of them it takes. Only the

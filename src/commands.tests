@@ -229,6 +229,23 @@ test "a line is one list of places, unless a comma or two places lie between equ
   expect outcome(real, "ask{typed}") == outcome(real, "ask{plain}")
 }
 
+test "a sign inside a name doesn't make two places of it, or hide the others" {
+  expect read_line(
+    each("same Granny's=Nose=B1", "same A5=Cape=Punctual (B1)=", "same Granny's=Nose Cape=Punctual")
+  ) == :same(4, [20])
+  expect read_line(
+    each("same Granny's=Nose B1 C2=D1", "same A5=Cape, Punctual=C2", "=same A5 B1=")
+  ) fails Mistake { message: "Give one pair at a time. Try: same A3 B1" }
+}
+
+test "an `undo` of several pairs is refused even with `!=`, or with no place at all" {
+  expect read_line(each("undo A5!=B1, A2!=C1", "undo =,=")) fails Mistake {
+    message: "Give one pair at a time. Try: undo A3 B1",
+  }
+
+  expect read_line("undo =,=?") == :help
+}
+
 test "an equal sign still joins, and an undo may say that two places aren't equal" {
   expect read_line(each("same A2=B1", "same A2 == B1", "same A2 = B1!")) == :same(1, [20])
   expect read_line("undo A2 != B1") == :undo([1, 20])
