@@ -270,6 +270,23 @@ test "a crew that's at sea can't be heard, asked or named, and isn't in the guid
   expect not game.respond(each("chart", "guide", "send")).contains("(D1)")
 }
 
+test "a crew answers a question about a place only once it's home" {
+  var game = Game.new(1)
+  for line in ["ask D about A5", "ask the Grampus about D1", "ask D about love"] {
+    expect game.respond(line) == "The Grampus is still at sea.\n"
+  }
+
+  expect game.respond("ask F about Cape Wager") == "The Patience is still at sea.\n"
+  expect unwrapped(game.respond("ask D about"))
+    == "Ask about a place, or ask a crew about a topic. Try: ask B1, or ask A about dangers"
+  expect game.respond("ask D1").starts_with("No crew in port has told of \"d1\"")
+  expect game.respond("ask B about A5") == "Nobody on the Petrel has heard of Granny's Nose.\n"
+  _ = game.respond("send")
+  expect game.respond("ask D about A5") == "Nobody on the Grampus has heard of Granny's Nose.\n"
+  expect game.respond("ask D about D1") == reply([], "ask D1")
+  expect game.respond("ask F about D1") == "The Patience is still at sea.\n"
+}
+
 test "two more crews come home after each of the first two voyages" {
   var game = Game.new(1)
   expect game.entries().size == 20 + 3 + 9
