@@ -287,6 +287,37 @@ test "a crew answers a question about a place only once it's home" {
   expect game.respond("ask F about D1") == "The Patience is still at sea.\n"
 }
 
+test "a crew is said to be at sea just until it's home, whatever it's asked" (
+  seed: Int,
+  choices: List<u16>,
+) {
+  var game = Game.new(seed)
+  subjects: List<List<Text>> = [
+    game.world.sightings.flat_map(told => [told.code(), copy told.name, told.label()].list()),
+    Topic.all.flat_map(topic => [copy topic.name, copy topic.plural].list()),
+    Crew.all.flat_map(crew => [copy crew.letter, copy crew.ship].list()),
+    ["log", "about", "and", "love", "Z9"],
+  ]
+
+  words = choices.map(choice => {
+    kind = subjects[Int(choice) % subjects.size]
+    copy kind[Int(choice) / subjects.size % kind.size]
+  })
+
+  questions = words.first_items(4).list() + ["{words.join(" ")} water"]
+  for crews_home in [3, 5, 7] {
+    for number, crew in Crew.all {
+      name = [crew.letter, crew.ship, crew.rig, crew.speaker][(number + choices.size) % 4]
+      for line in questions.map(question => "ask {name} about {question}") + ["hear {name}"] {
+        expect (game.respond(line) == "The {crew.ship} is still at sea.\n")
+          == (number >= crews_home)
+      }
+    }
+
+    _ = game.respond("send")
+  }
+}
+
 test "two more crews come home after each of the first two voyages" {
   var game = Game.new(1)
   expect game.entries().size == 20 + 3 + 9
