@@ -28,6 +28,7 @@
 11. `same` asks about no place that the line doesn't name.
 12. A line means the same whether I give a place by its code, by its name or as the game prints it.
 13. A line that's refused for having several pairs changes nothing.
+14. A crew that's still at sea answers no question.
 
 ## Other rules
 - Every account is of the voyage out from the home port, so "before" always means "nearer home".
@@ -53,6 +54,9 @@
 - A line with several pairs (see README.md) is refused with "Give one pair at a time", and asks
   nothing. But an unknown place, a `same` with a not-equal sign and a bare `undo` with a question
   mark get their own replies first. The `=` of `!=` counts in an `undo`, and `≠` doesn't.
+- `hear` and any question to a crew at sea get "The Grampus is still at sea.", with its own ship,
+  whatever words follow "about". With none there, the reply says how to ask. Its places are unknown
+  until it's home.
 - Asking about a place gets all that the crew knows of it.
 - After its usual lines, an accepted `same` prints what `ask` would for each place in the
   identifications that it has just noted, once each, in the order typed, with no blank lines. A

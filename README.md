@@ -69,6 +69,8 @@ all the stories that you've joined there. A mishap is being hurt by a danger, or
   only tested.
 - A line that's refused as it's read, as one with several pairs is, changes nothing. Which lines are
   refused is only tested.
+- No line is read as hearing a crew that's at sea, or as asking it about a topic. That it answers no
+  question about a place is only tested.
 
 **The accounts**
 - Each crew's account has only places on the stretch that it sailed, in their true order, and no

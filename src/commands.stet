@@ -52,7 +52,10 @@ fn words_of(line: Str) -> List<Text> {
 fn has_sign(line: Str, sign: Str) -> Bool { unicode.nfkc(line).contains(sign) }
 
 // `known` are the sightings that the player may name.
-pub fn parse(line: Str, world: World, known: [Size]) -> Command {
+pub fn parse(line: Str, world: World, known: [Size], at_sea: [Crew]) -> Command {
+  // No command hears a crew that's at sea, or asks it about a topic.
+  claim if succeeds and result is :hear(crew) | :ask_topic(crew, _) { not at_sea.has(crew) }
+
   // A place counts once, however often the line names it.
   claim if succeeds {
     every at in result.places() { result.places().count_of(at) == 1 }
@@ -72,12 +75,12 @@ pub fn parse(line: Str, world: World, known: [Size]) -> Command {
     "send" => alone(verb, rest, :send)
     "letters" => alone(verb, rest, :letters)
     "reveal" => alone(verb, rest, :reveal_coast)
-    "hear" => match witness_named(rest) {
+    "hear" => match witness_addressed(rest, at_sea) {
       some(:crew(crew)) => :hear(crew)
       some(:log) => :hear_log
       none => fail Mistake { message: "Hear which crew? Try: hear A" }
     }
-    "ask" => question(rest, world, known)
+    "ask" => question(rest, world, known, at_sea)
     "same" if has_sign(line, "!=") or has_sign(line, "≠") => fail Mistake {
       message: "\"same\" only joins places. To part them, try: undo A3 B1",
     }
@@ -103,26 +106,28 @@ fn alone(verb: Str, rest: [Text], command: Command) -> Command {
 }
 
 // Reads what follows "ask": some places, or a witness and a topic or some of its places.
-fn question(words: [Text], world: World, known: [Size]) -> Command {
+fn question(words: [Text], world: World, known: [Size], at_sea: [Crew]) -> Command {
   usage = Mistake {
     message: "Ask about a place, or ask a crew about a topic. Try: ask B1, or ask A about dangers",
   }
 
   about = words.find_where(word => word == "about")
   subject = words[if about is some(at) { at + 1 } else { 0 }..]
-  if subject.is_empty() or witness_named(subject) is not none { fail usage }
+  if subject.is_empty() { fail usage }
   asked = words[..about else 0]
+  addressed = witness_addressed(asked, at_sea)
+  if witness_named(subject) is not none { fail usage }
   if asked.is_empty() {
     if topic_named(subject) is not none { fail usage }
     return :ask_places(places_named(subject, world, known))
   }
 
-  if witness_named(asked) is none and topic_named(subject) is not none {
+  if addressed is none and topic_named(subject) is not none {
     // A crew that's asked one thing about a place tells the rest too.
     return :ask_places(places_named(asked, world, known))
   }
 
-  teller = witness_named(asked) else fail usage
+  teller = addressed else fail usage
   if topic_named(subject) is some(topic) {
     return if teller is :crew(crew) { :ask_topic(crew, topic) } else { :hear_log }
   }
@@ -242,6 +247,16 @@ fn leading_name(words: [Text], world: World, known: [Size]) -> (Size, Size)? {
   }
 
   none
+}
+
+// Returns the witness that a line speaks to, which can't be a crew that's at sea.
+fn witness_addressed(words: [Text], at_sea: [Crew]) -> Witness? {
+  witness = witness_named(words)
+  if witness is some(:crew(crew)) and at_sea.has(crew) {
+    fail Mistake { message: "The {crew.ship} is still at sea." }
+  }
+
+  witness
 }
 
 fn witness_named(words: [Text]) -> Witness? {

@@ -3,7 +3,7 @@ import ./world { Sighting }
 
 const coast_one: World = world.generate(1)
 
-fn read_on(real: World, line: Str) -> Command { parse(line, real, real.stories()) }
+fn read_on(real: World, line: Str) -> Command { parse(line, real, real.stories(), at_sea: []) }
 
 fn read_line(line: Str) -> Command { read_on(coast_one, line) }
 
@@ -137,7 +137,7 @@ test "a bare command that changes the game is only asked about, wherever the que
     "{before}{verb}{mark}{behind}",
     "{before}{verb} {behind}{mark}",
   ] {
-    expect parse(line, coast_one, []) == :help
+    expect parse(line, coast_one, known: [], at_sea: []) == :help
   }
 }
 

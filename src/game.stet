@@ -87,6 +87,8 @@ pub fn Game.introduction(self) -> Text {
 
 fn Game.is_in_port(self, crew: Crew) -> Bool { crew.after <= @voyages }
 
+fn Game.at_sea(self) -> List<Crew> { Crew.all.filter(crew => not @is_in_port(crew)) }
+
 fn Game.told_in_port(self) -> List<Size> {
   @world.stories().filter(at => @world.sightings[at].witness is :crew(crew) and @is_in_port(crew))
 }
@@ -96,7 +98,7 @@ fn Game.known(self) -> List<Size> { @told_in_port() + @logbook.rows }
 
 fn Game.roll_call(self) -> Text {
   text = interviews.roll_call(@world, "In port", Crew.all.filter(crew => @is_in_port(crew)))
-  away = Crew.all.count(crew => not @is_in_port(crew))
+  away = @at_sea().size
   if away == 0 { return text }
   text + "{away} more are at sea. Some will come home each time you send out a captain.\n"
 }
@@ -131,7 +133,7 @@ pub fn Game.respond(edit self, line: Str) -> Text {
   // No line can hang the game.
   claim terminates
 
-  command = commands.parse(line, @world, @known()) catch mistake {
+  command = commands.parse(line, @world, @known(), @at_sea()) catch mistake {
     return paragraph(mistake.message)
   }
 
@@ -143,8 +145,6 @@ pub fn Game.respond(edit self, line: Str) -> Text {
       "You cap the ink. This was coast {@seed}.\n"
     }
     :crews => @roll_call()
-    :hear(crew) | :ask_topic(crew, _) if not @is_in_port(crew) =>
-      "The {crew.ship} is still at sea.\n"
     :hear(crew) => interviews.account(@world, @heard(), crew)
     :hear_log => @logbook.page(@world)
     :ask_places(places) => {
