@@ -79,6 +79,18 @@ test "an account has the crew's places in order, each with just what was asked o
   }
 }
 
+test "the fishers don't claim every stone, since the smugglers know a place between two of theirs" {
+  var sitting = Sitting.new(5)
+  [a13, e3, a14] = sitting.named_in("Nettle Lump (A13) Squire's Pocket (E3) Dumpling Beck (A14)")
+    else panic("coast 5 has changed")
+  expect sitting.place(a13).leagues < sitting.place(e3).leagues < sitting.place(a14).leagues
+  expect sitting.say("hear A").starts_with("""
+    From the Marigold, Nan Tolley: "We go slow and close in, and I know nearly
+    every stone of it as far as we fish."
+    Out from Harrowmouth, in order:
+    """)
+}
+
 test "asking a crew that's at sea learns nothing for when it's home" {
   var sitting = Sitting.new(1, voyages: 0)
   expect sitting.say("ask D about landmarks") == "The Grampus is still at sea.\n"
