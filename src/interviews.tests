@@ -91,6 +91,22 @@ test "the fishers don't claim every stone, since the smugglers know a place betw
     """)
 }
 
+test "no crew boasts of knowing more of its stretch than it tells" (seed: Int) {
+  var sitting = Sitting.new(seed)
+  for crew in Crew.all {
+    habit = crews.habits(crew)
+    told = sitting.stories_of(crew).map(at => sitting.place(at))
+    left_out =
+      sitting.truth.coast.places[habit.first..habit.end].count(place => not told.has(place))
+    boast = unwrapped(sitting.say("hear {crew.letter}")).cut_text("Out from").0.lower_ascii()
+    for word in ["every", "all ", "the whole"] {
+      if boast.contains(" {word}") {
+        expect left_out <= if boast.contains(" nearly {word}") { 1 } else { 0 }
+      }
+    }
+  }
+}
+
 test "asking a crew that's at sea learns nothing for when it's home" {
   var sitting = Sitting.new(1, voyages: 0)
   expect sitting.say("ask D about landmarks") == "The Grampus is still at sea.\n"
