@@ -7,7 +7,7 @@ import ./prose { days, labeled, paragraph }
 import ./world { World }
 
 table opening(crew: Crew) -> Str {
-  :fishers   => "We go slow and close in, and I know every stone of it as far as we fish."
+  :fishers   => "We go slow and close in, and I know nearly every stone of it as far as we fish."
   :clipper   => "I have four minutes. One does not look at the coast, one gets past it."
   :surveyors => "We kept a prudent offing, and named each feature for a Lord of the Admiralty."
   :whalers   => "We was out of sight of land the first while. It was not a lucky voyage."
