@@ -1,10 +1,7 @@
 # Notes
 
 ## Open questions
-- Should the answers that `same` got for me outlast an undo? They're to "count like any others", and
-  others are kept for good. But by SPEC.md and rule 4, an undo restores both accounts exactly, and
-  the guide as if I'd never joined them. For now that rule wins: once a place is joined to nothing,
-  `hear`, the guide and the captains have only what I got of it by `ask`.
+None.
 
 ## Rules that must always hold
 1. Sailors describe only places that they passed, in their true order and at their own level of
@@ -64,6 +61,9 @@
 - It leaves out logged places, and any of which I've been told all that the crew knows, by place,
   topic by topic or by an earlier `same`, even one that I've undone. If I've been told only part, it
   prints the whole answer. A topic's list tells of the places that it passes over too.
+- The answers that `same` got don't outlast an undo, since an undo restores both accounts exactly.
+  Once a place is joined to nothing, `hear`, the guide and the captains have only what I got of it
+  by `ask`. Joining it again doesn't print them again.
 - The guide has every place told by a crew in port. It and `hear` have all the details of a place
   while it's joined, and otherwise only those that I got by `ask`.
 - Days count from the home port, round up to a quarter, and vary with the wind. The chart's leagues

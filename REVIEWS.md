@@ -1,4 +1,6 @@
 # Reviews
+The bugs below have since been fixed, and the questions settled. README.md and NOTES.md say what
+holds today.
 
 ## 2027-01-09, at e73b9b0
 This looked where the review below didn't, and found one more small bug. The code hasn't changed, so
