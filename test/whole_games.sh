@@ -50,3 +50,14 @@ grep -qF 'This was coast 2.' long
 awk 'BEGIN { printf "same A5"; for (i = 0; i < 100000; i++) printf " B1 C2"; print "" }' \
   | "$PROGRAM" --coast 1 > asked
 [ "$(grep -cF '"We found' asked)" -eq 3 ]
+
+# A very long chain is one list, unless its very last link has two places.
+chain() {
+  awk -v end="$1" 'BEGIN {
+    printf "same A5"
+    for (i = 0; i < 100000; i++) printf " = Cape Punctual (B1) = C2"
+    print end
+  }' | "$PROGRAM" --coast 1
+}
+[ "$(chain '' | grep -cF 'Noted:')" -eq 2 ]
+chain ' A2=C1' | grep -qF 'Give one pair at a time.'
