@@ -248,5 +248,6 @@ test "an `undo` of several pairs is refused even with `!=`, or with no place at 
 
 test "an equal sign still joins, and an undo may say that two places aren't equal" {
   expect read_line(each("same A2=B1", "same A2 == B1", "same A2 = B1!")) == :same(1, [20])
+  expect read_line(each("same A2 <> B1", "same A2 =/= B1")) == :same(1, [20])
   expect read_line("undo A2 != B1") == :undo([1, 20])
 }
