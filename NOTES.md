@@ -47,7 +47,8 @@ None.
   `quit`, with no other word and a question mark anywhere, prints the help and changes nothing. A
   full-width question mark counts too. `undo A5?` undoes.
 - A `same` line with `!=` or `≠` anywhere in it, full-width or not, changes nothing, and points to
-  `undo`. No other sign is refused by itself, so `same A5=B1` joins, and so do `<>`, `=/=` and `! =`.
+  `undo`. No other sign is refused by itself, so `same A5=B1` joins, and so do `<>`, `=/=` and
+  `! =`.
 - A line with several pairs (see README.md) is refused with "Give one pair at a time", and asks
   nothing. But an unknown place, a `same` with a not-equal sign and a bare `undo` with a question
   mark get their own replies first. The `=` of `!=` counts in an `undo`, and `≠` doesn't.

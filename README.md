@@ -65,8 +65,8 @@ Below, a story is what one crew tells of one place, and an entry is one place in
 all the stories that you've joined there. A mishap is being hurt by a danger, or going thirsty.
 
 **Your lines**
-- No `ask`, `same` or `undo` counts a place twice. Which places the line names, and in what order, is
-  only tested.
+- No `ask`, `same` or `undo` counts a place twice. Which places the line names, and in what order,
+  is only tested.
 - A line that's refused as it's read, as one with several pairs is, changes nothing. Which lines are
   refused is only tested.
 - No line is read as hearing a crew that's at sea, or as asking it about a topic. That it answers no
@@ -142,9 +142,10 @@ their own. They compare what they read with a plain model that's worked out from
   excuses, corrections and closing, and that the game ends just on a faultless voyage with all seven
   crews in port.
 - Reading commands and handing each to the right proved code, which crews are in port, and which
-  answers an `ask` records.
+  answers an `ask` records. That includes that a line means the same by code, by name or as printed.
 - Generating a coast: how much each crew remembers, its names and its days, that every place can be
-  logged, and that a right guide can be made from what the crews know.
+  logged, that the fishers know nearly every place on their stretch, and that a right guide can be
+  made from what the crews know.
 - The chart's estimates of leagues, how far they give way to the log, and that they give away
   nothing that you weren't told.
 - That a place that isn't logged can't be named, is in no refusal and has no effect on any page, and
