@@ -1,4 +1,6 @@
 import random
+import ./reading { unwrapped }
+import ./sitting { Sitting }
 import ./world { Sighting }
 
 const coast_one: World = world.generate(1)
@@ -250,4 +252,59 @@ test "an equal sign still joins, and an undo may say that two places aren't equa
   expect read_line(each("same A2=B1", "same A2 == B1", "same A2 = B1!")) == :same(1, [20])
   expect read_line(each("same A2 <> B1", "same A2 =/= B1")) == :same(1, [20])
   expect read_line("undo A2 != B1") == :undo([1, 20])
+}
+
+// Each of the lines is refused with its message, in a new game.
+fn expect_refusals(refusals: [(Str, Str)]) {
+  for (line, message) in refusals {
+    expect unwrapped(Sitting.new(1, voyages: 0).say(line)) == message
+  }
+}
+
+test "a `same` or an `undo` with several faults gets the refusal that comes first" {
+  expect_refusals([
+    ("same A2=C1, Z9=B1 ≠ C2", `"same" only joins places. To part them, try: undo A3 B1`),
+    (
+      "undo A2=C1, A5=Z9",
+      `No crew in port has told of "z9". Give a place's code, such as A3, or its full name.`,
+    ),
+    ("undo A5!=B1, A2!=C1", "Give one pair at a time. Try: undo A3 B1"),
+    ("undo =,=", "Give one pair at a time. Try: undo A3 B1"),
+    ("same =,=", "Give one pair at a time. Try: same A3 B1"),
+    ("same A5=Cape, Punctual=C2", "Give one pair at a time. Try: same A3 B1"),
+    ("undo and", "Name a place, such as A3."),
+    ("same", "Name a place, such as A3."),
+  ])
+  expect Sitting.new(1, voyages: 0).say("undo =,=?") == Sitting.new(1, voyages: 0).say("help")
+}
+
+test "a question that can't be answered gets the refusal that comes first" {
+  usage = "Ask about a place, or ask a crew about a topic. Try: ask B1, or ask A about dangers"
+  expect_refusals([
+    ("ask", usage),
+    ("ask water", usage),
+    ("ask A", usage),
+    ("ask A about B", usage),
+    ("ask A5 about love", usage),
+    ("ask D about", usage),
+    ("ask D about B", "The Grampus is still at sea."),
+    ("ask Old Enoch about D1", "The Grampus is still at sea."),
+    (
+      "ask A about love",
+      "Ask a crew about one of its places, or about shores, landmarks, wildlife, dangers or water.",
+    ),
+    ("ask L about A2", "The log has no place called Donkey Nose."),
+    (
+      "ask water about water",
+      `No crew in port has told of "water". Give a place's code, such as A3, or its full name.`,
+    ),
+  ])
+}
+
+test "any other line that isn't a command is told what to try" {
+  expect_refusals([
+    ("hear H", "Hear which crew? Try: hear A"),
+    ("dance", `I don't know how to "dance". Try: help`),
+    ("chart now", `Type "chart" by itself.`),
+  ])
 }
