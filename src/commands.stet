@@ -1,8 +1,9 @@
-// Turns a line that the player typed into a command.
-import unicode
+// Turns a line that the player typed into a command. Each verb has a function that reads the rest
+// of the line, and tries its refusals in the order that they're written.
 import ./coast { Topic }
 import ./crews { Crew }
 import ./witness { Witness }
+import ./words { Word, are_words_of, equals_signs, has_sign, words_of }
 import ./world { World }
 
 pub type Command =
@@ -33,24 +34,6 @@ spec fn Command.places(self) -> [Size] {
 // The line isn't a command. The message is for the player.
 pub data Mistake { message: Text }
 
-// Splits a line into lower-case words. Only letters and digits count, so "Widow's" is "widows", and
-// any word is safe to print back.
-fn words_of(line: Str) -> List<Text> {
-  var spaced = ""
-  for char in line.lower_ascii().chars {
-    match char {
-      '\'' | '’' | 'ʼ' => {}  // Unicode counts the last as a letter.
-      _ if unicode.is_letter(char) or unicode.is_digit(char) => spaced.push_char(char)
-      else => spaced.push(' ')
-    }
-  }
-
-  spaced.words().filter(word => word != "the").map(word => copy word)
-}
-
-// A sign counts however it's encoded, as a full-width "？" does for "?".
-fn has_sign(line: Str, sign: Str) -> Bool { unicode.nfkc(line).contains(sign) }
-
 // `known` are the sightings that the player may name.
 pub fn parse(line: Str, world: World, known: [Size], at_sea: [Crew]) -> Command {
   // No command hears a crew that's at sea, or asks it about a topic.
@@ -63,11 +46,17 @@ pub fn parse(line: Str, world: World, known: [Size], at_sea: [Crew]) -> Command 
 
   if line.is_blank() { return :nothing }
   words = words_of(line)
-  verb = words.first() else return :help
+  if words.is_empty() { return :help }
+  verb = words[0].text
   rest = words[1..]
+
+  // A line such as "send?" asks what the command does, and mustn't carry it out.
+  if verb is "send" | "undo" | "reveal" | "quit" and rest.is_empty() and has_sign(line, "?") {
+    return :help
+  }
+
   match verb {
     "help" => :help
-    "send" | "undo" | "reveal" | "quit" if rest.is_empty() and has_sign(line, "?") => :help
     "quit" => alone(verb, rest, :quit)
     "crews" => alone(verb, rest, :crews)
     "chart" => alone(verb, rest, :chart)
@@ -75,56 +64,49 @@ pub fn parse(line: Str, world: World, known: [Size], at_sea: [Crew]) -> Command 
     "send" => alone(verb, rest, :send)
     "letters" => alone(verb, rest, :letters)
     "reveal" => alone(verb, rest, :reveal_coast)
-    "hear" => match witness_addressed(rest, at_sea) {
-      some(:crew(crew)) => :hear(crew)
-      some(:log) => :hear_log
-      none => fail Mistake { message: "Hear which crew? Try: hear A" }
-    }
-    "ask" => question(rest, world, known, at_sea)
-    "same" if has_sign(line, "!=") or has_sign(line, "≠") => fail Mistake {
-      message: "\"same\" only joins places. To part them, try: undo A3 B1",
-    }
-    "same" | "undo" if has_several_pairs(line, rest, world, known) => fail Mistake {
-      message: "Give one pair at a time. Try: {verb} A3 B1",
-    }
-    "same" => {
-      places = places_named(rest, world, known)
-      if places.size < 2 {
-        fail Mistake { message: "Name two places or more. Try: same A3 B1" }
-      }
-
-      :same(places[0], places[1..].list())
-    }
-    "undo" => :undo(if rest.is_empty() { [] } else { places_named(rest, world, known) })
+    "hear" => read_hear(rest, at_sea)
+    "ask" => read_ask(rest, world, known, at_sea)
+    "same" => read_same(line, rest, world, known)
+    "undo" => read_undo(line, rest, world, known)
     else => fail Mistake { message: "I don't know how to \"{verb}\". Try: help" }
   }
 }
 
-fn alone(verb: Str, rest: [Text], command: Command) -> Command {
+fn alone(verb: Str, rest: [Word], command: Command) -> Command {
   if not rest.is_empty() { fail Mistake { message: "Type \"{verb}\" by itself." } }
   command
 }
 
+fn read_hear(words: [Word], at_sea: [Crew]) -> Command {
+  witness = witness_named(words) else fail Mistake { message: "Hear which crew? Try: hear A" }
+  refuse_if_at_sea(witness, at_sea)
+  match witness {
+    :crew(crew) => :hear(crew)
+    :log => :hear_log
+  }
+}
+
 // Reads what follows "ask": some places, or a witness and a topic or some of its places.
-fn question(words: [Text], world: World, known: [Size], at_sea: [Crew]) -> Command {
+fn read_ask(words: [Word], world: World, known: [Size], at_sea: [Crew]) -> Command {
   usage = Mistake {
     message: "Ask about a place, or ask a crew about a topic. Try: ask B1, or ask A about dangers",
   }
 
-  about = words.find_where(word => word == "about")
+  about = words.find_where(word => word.text == "about")
   subject = words[if about is some(at) { at + 1 } else { 0 }..]
   if subject.is_empty() { fail usage }
   asked = words[..about else 0]
-  addressed = witness_addressed(asked, at_sea)
+  addressed = witness_named(asked)
+  if addressed is some(witness) { refuse_if_at_sea(witness, at_sea) }
   if witness_named(subject) is not none { fail usage }
   if asked.is_empty() {
     if topic_named(subject) is not none { fail usage }
-    return :ask_places(places_named(subject, world, known))
+    return :ask_places(each_once(mentions(subject, world, known)))
   }
 
   if addressed is none and topic_named(subject) is not none {
     // A crew that's asked one thing about a place tells the rest too.
-    return :ask_places(places_named(asked, world, known))
+    return :ask_places(each_once(mentions(asked, world, known)))
   }
 
   teller = addressed else fail usage
@@ -132,7 +114,7 @@ fn question(words: [Text], world: World, known: [Size], at_sea: [Crew]) -> Comma
     return if teller is :crew(crew) { :ask_topic(crew, topic) } else { :hear_log }
   }
 
-  places = places_named(subject, world, known) catch _ {
+  places = each_once(mentions(subject, world, known)) catch _ {
     fail Mistake {
       message: "Ask a crew about one of its places, or about shores, landmarks, wildlife, dangers or water.",
     }
@@ -151,97 +133,106 @@ fn question(words: [Text], world: World, known: [Size], at_sea: [Crew]) -> Comma
   :ask_places(places)
 }
 
-fn topic_named(words: [Text]) -> Topic? {
-  [word] = words else return none
-  Topic.all.first_where(topic => word == topic.name or word == topic.plural)
-}
-
-// Reads one or more places, and returns each once, where it's first named.
-fn places_named(words: [Text], world: World, known: [Size]) -> List<Size> {
-  claim if succeeds {
-    every at in result { result.count_of(at) == 1 }
+fn read_same(line: Str, words: [Word], world: World, known: [Size]) -> Command {
+  if has_sign(line, "!=") or has_sign(line, "≠") {
+    fail Mistake { message: "\"same\" only joins places. To part them, try: undo A3 B1" }
   }
 
-  var places = List<Size>()
-  for mention in mentions(words, world, known) { places.push_unique(mention.place) }
-  if places.is_empty() { fail Mistake { message: "Name a place, such as A3." } }
-  places
+  named = mentions(words, world, known)
+  if has_several_pairs(line, named) { fail one_pair_at_a_time("same") }
+  places = each_once(named)
+  if places.size < 2 {
+    fail Mistake { message: "Name two places or more. Try: same A3 B1" }
+  }
+
+  :same(places[0], places[1..].list())
 }
 
-// A code or a full name, and the positions of its words.
-data Mention { place: Size, first_word: Size, last_word: Size }
+fn read_undo(line: Str, words: [Word], world: World, known: [Size]) -> Command {
+  named = mentions(words, world, known)
+  if has_several_pairs(line, named) { fail one_pair_at_a_time("undo") }
+  :undo(if words.is_empty() { [] } else { each_once(named) })
+}
 
-// Reads codes and full names, with or without "and" or "as" between them.
-fn mentions(words: [Text], world: World, known: [Size]) -> List<Mention> {
+fn one_pair_at_a_time(verb: Str) -> Mistake {
+  Mistake { message: "Give one pair at a time. Try: {verb} A3 B1" }
+}
+
+// Whether the line has a comma, or two different places, between one equals sign and the next. A
+// sign may stand inside a name, and that place is then not between two.
+fn has_several_pairs(line: Str, named: [Mention]) -> Bool {
+  signs = equals_signs(line)
+  if signs.size < 2 { return false }
+  if has_sign(line[signs[0]..signs[signs.size - 1]], ",") { return true }
+  any at in 1..named.size {
+    named[at - 1].place != named[at].place
+      and is_between_signs(signs, named[at - 1].first_word_start, named[at].last_word_start)
+  }
+}
+
+// Whether there's a sign before `from` and another after `to`, and none in between.
+fn is_between_signs(signs: [Size], from: Size, to: Size) -> Bool {
+  next = signs.partition_point(sign => sign < from)
+  0 < next < signs.size and to < signs[next]
+}
+
+// A code or a full name, and where it is in the line.
+data Mention { place: Size, first_word_start: Size, last_word_start: Size }
+
+// Reads codes and full names, with or without "and" or "as" between them. Any other word is
+// refused.
+fn mentions(words: [Word], world: World, known: [Size]) -> List<Mention> {
   var found = List<Mention>(), at = 0
   while words.get(at) is some(word) {
     decreases words.size - at
 
-    if word == "and" or word == "as" {
+    if word.text is "and" | "as" {
       at += 1
-    } else if known.first_where(each => world.sightings[each].code().equals_no_case_ascii(word))
-        is some(place) {
-      found.push(Mention { place, first_word: at, last_word: at })
-      at += 1
-    } else if leading_name(words[at..], world, known) is some((place, word_count)) {
-      found.push(Mention { place, first_word: at, last_word: at + word_count - 1 })
-      at += word_count
-    } else {
-      fail Mistake {
-        message: "No crew in port has told of \"{word}\". Give a place's code, such as A3, or its full name.",
-      }
+      continue
     }
+
+    (place, word_count) = leading_place(words[at..], world, known) else fail Mistake {
+      message: "No crew in port has told of \"{word.text}\". Give a place's code, such as A3, or its full name.",
+    }
+
+    at += word_count
+    found.push(Mention {
+      place,
+      first_word_start: word.start,
+      last_word_start: words[at - 1].start,
+    })
   }
 
   found
 }
 
-// Whether the line has a comma, or two different places, between one equals sign and the next.
-// `rest` is its words after the verb. An unknown place among them is a mistake, whatever the signs.
-fn has_several_pairs(line: Str, rest: [Text], world: World, known: [Size]) -> Bool {
-  parts = split_at_equals_signs(line)
-  if parts.size < 3 { return false }
-  named = mentions(rest, world, known)
-  last_part = parts.size - 1
-  if parts[1..last_part].any(part => has_sign(part, ",")) { return true }
-
-  // A sign may stand inside a name, so the places are read from the whole line, not part by part.
-  var part_of_word = List<Size>()
-  for number, part in parts { part_of_word.grow_by(words_of(part).size, number) }
-  part_of_rest = part_of_word[1..]
-  for at in 1..named.size {
-    (earlier, later) = (named[at - 1], named[at])
-    number = part_of_rest[earlier.first_word]
-    is_between_signs = 0 < number < last_part and part_of_rest[later.last_word] == number
-    if is_between_signs and earlier.place != later.place { return true }
+// Returns each place once, where it's first named. Having none is refused.
+fn each_once(named: [Mention]) -> List<Size> {
+  claim if succeeds {
+    every at in result { result.count_of(at) == 1 }
   }
 
-  false
+  if named.is_empty() { fail Mistake { message: "Name a place, such as A3." } }
+  var places = List<Size>()
+  for mention in named { places.push_unique(mention.place) }
+  places
 }
 
-fn split_at_equals_signs(line: Str) -> List<Text> {
-  var parts: List<Text> = [""]
-  for char in line.chars {
-    if char == '=' or (char.utf8_size() > 1 and has_sign("{char}", "=")) {
-      parts.push("")
-    } else {
-      parts[parts.size - 1].push_char(char)
-    }
-  }
-
-  parts
-}
-
-// Returns the sighting whose name the words begin with, and how many of them it takes. Only the
-// letters have to agree, since punctuation may have split a word or joined two.
-fn leading_name(words: [Text], world: World, known: [Size]) -> (Size, Size)? {
+// Returns the sighting whose code or name the words begin with, and how many of them it takes.
+fn leading_place(words: [Word], world: World, known: [Size]) -> (Size, Size)? {
   claim if result is some((_, word_count)) { 1 <= word_count <= words.size }
 
+  first = try words.first()
   for at in known {
-    letters = words_of(world.sightings[at].name).join("")
+    if world.sightings[at].code().equals_no_case_ascii(first.text) { return (at, 1) }
+  }
+
+  // Only a name's letters have to agree, since punctuation may have split a word or joined two.
+  for at in known {
+    letters = letters_of(world.sightings[at].name)
     var left = letters[..]
     for number, word in words {
-      left = left.strip_prefix(word) else break
+      left = left.strip_prefix(word.text) else break
       if left.is_empty() { return (at, number + 1) }
     }
   }
@@ -249,23 +240,30 @@ fn leading_name(words: [Text], world: World, known: [Size]) -> (Size, Size)? {
   none
 }
 
-// Returns the witness that a line speaks to, which can't be a crew that's at sea.
-fn witness_addressed(words: [Text], at_sea: [Crew]) -> Witness? {
-  witness = witness_named(words)
-  if witness is some(:crew(crew)) and at_sea.has(crew) {
-    fail Mistake { message: "The {crew.ship} is still at sea." }
-  }
-
-  witness
+fn letters_of(name: Str) -> Text {
+  var letters = ""
+  for word in words_of(name) { letters.add(word.text) }
+  letters
 }
 
-fn witness_named(words: [Text]) -> Witness? {
-  if words is ["l"] | ["log"] { return :log }
+fn topic_named(words: [Word]) -> Topic? {
+  [word] = words else return none
+  Topic.all.first_where(topic => word.text == topic.name or word.text == topic.plural)
+}
+
+fn witness_named(words: [Word]) -> Witness? {
+  if words is [word] and word.text is "l" | "log" { return :log }
   for crew in Crew.all {
-    if [crew.letter, crew.ship, crew.rig, crew.speaker].any(name => words_of(name) == words) {
+    if [crew.letter, crew.ship, crew.rig, crew.speaker].any(name => are_words_of(name, words)) {
       return :crew(crew)
     }
   }
 
   none
+}
+
+fn refuse_if_at_sea(witness: Witness, at_sea: [Crew]) {
+  if witness is :crew(crew) and at_sea.has(crew) {
+    fail Mistake { message: "The {crew.ship} is still at sea." }
+  }
 }

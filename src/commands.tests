@@ -1,4 +1,5 @@
 import random
+import unicode
 import ./reading { unwrapped }
 import ./sitting { Sitting }
 import ./world { Sighting }
