@@ -86,51 +86,60 @@ fn read_hear(words: [Word], at_sea: [Crew]) -> Command {
   }
 }
 
-// Reads what follows "ask": some places, or a witness and a topic or some of its places.
+// What stands on one side of "about". Any other words have to be places, if they're read at all.
+type Phrase = nothing | witness(Witness) | topic(Topic) | other
+
+fn phrase(words: [Word]) -> Phrase {
+  if words.is_empty() { return :nothing }
+  if witness_named(words) is some(witness) { return :witness(witness) }
+  if topic_named(words) is some(topic) { :topic(topic) } else { :other }
+}
+
 fn read_ask(words: [Word], world: World, known: [Size], at_sea: [Crew]) -> Command {
-  usage = Mistake {
-    message: "Ask about a place, or ask a crew about a topic. Try: ask B1, or ask A about dangers",
-  }
-
   about = words.find_where(word => word.text == "about")
+  before = words[..about else 0]
   subject = words[if about is some(at) { at + 1 } else { 0 }..]
-  if subject.is_empty() { fail usage }
-  asked = words[..about else 0]
-  addressed = witness_named(asked)
-  if addressed is some(witness) { refuse_if_at_sea(witness, at_sea) }
-  if witness_named(subject) is not none { fail usage }
-  if asked.is_empty() {
-    if topic_named(subject) is not none { fail usage }
-    return :ask_places(each_once(mentions(subject, world, known)))
-  }
+  asked = phrase(before)
 
-  if addressed is none and topic_named(subject) is not none {
-    // A crew that's asked one thing about a place tells the rest too.
-    return :ask_places(each_once(mentions(asked, world, known)))
-  }
+  // A crew that's at sea says so, whatever it's asked.
+  if asked is :witness(witness) and not subject.is_empty() { refuse_if_at_sea(witness, at_sea) }
 
-  teller = addressed else fail usage
-  if topic_named(subject) is some(topic) {
-    return if teller is :crew(crew) { :ask_topic(crew, topic) } else { :hear_log }
+  match (asked, phrase(subject)) {
+    // ask A3, or ask about A3
+    (:nothing, :other) => :ask_places(each_once(mentions(subject, world, known)))
+    // ask A3 about water, which gets the rest of what the crew knows too
+    (:other | :topic(_), :topic(_)) => :ask_places(each_once(mentions(before, world, known)))
+    // ask A about water
+    (:witness(:crew(crew)), :topic(topic)) => :ask_topic(crew, topic)
+    // ask L about water
+    (:witness(:log), :topic(_)) => :hear_log
+    // ask A about A3
+    (:witness(witness), :other) => :ask_places(own_places(witness, subject, world, known))
+    else => fail Mistake {
+      message: "Ask about a place, or ask a crew about a topic. Try: ask B1, or ask A about dangers",
+    }
   }
+}
 
-  places = each_once(mentions(subject, world, known)) catch _ {
+// Reads places that all have to be this witness's.
+fn own_places(witness: Witness, words: [Word], world: World, known: [Size]) -> List<Size> {
+  places = each_once(mentions(words, world, known)) catch _ {
     fail Mistake {
       message: "Ask a crew about one of its places, or about shores, landmarks, wildlife, dangers or water.",
     }
   }
 
-  if places.first_where(at => world.sightings[at].witness != teller) is some(at) {
+  if places.first_where(at => world.sightings[at].witness != witness) is some(at) {
     name = world.sightings[at].name
     fail Mistake {
-      message: match teller {
+      message: match witness {
         :crew(crew) => "Nobody on the {crew.ship} has heard of {name}."
         :log => "The log has no place called {name}."
       },
     }
   }
 
-  :ask_places(places)
+  places
 }
 
 fn read_same(line: Str, words: [Word], world: World, known: [Size]) -> Command {
