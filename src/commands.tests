@@ -1,7 +1,7 @@
 import random
 import unicode
 import ./reading { unwrapped }
-import ./sitting { Sitting }
+import ./sitting { replies }
 import ./world { Sighting }
 
 const coast_one: World = world.generate(1)
@@ -257,9 +257,7 @@ test "an equal sign still joins, and an undo may say that two places aren't equa
 
 // Each of the lines is refused with its message, in a new game.
 fn expect_refusals(refusals: [(Str, Str)]) {
-  for (line, message) in refusals {
-    expect unwrapped(Sitting.new(1, voyages: 0).say(line)) == message
-  }
+  for (line, message) in refusals { expect unwrapped(replies(line)) == message }
 }
 
 test "a `same` or an `undo` with several faults gets the refusal that comes first" {
@@ -276,7 +274,7 @@ test "a `same` or an `undo` with several faults gets the refusal that comes firs
     ("undo and", "Name a place, such as A3."),
     ("same", "Name a place, such as A3."),
   ])
-  expect Sitting.new(1, voyages: 0).say("undo =,=?") == Sitting.new(1, voyages: 0).say("help")
+  expect replies("undo =,=?") == replies("help")
 }
 
 test "a question that can't be answered gets the refusal that comes first" {

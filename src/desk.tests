@@ -156,7 +156,7 @@ fn expect_undone(sitting: Sitting, standing: [Pair], undone: Pair, report: Str) 
 test "declaring and undoing agree with a plain model, and each refusal's reason is true" (
   seed: Int,
 ) {
-  var sitting = Sitting.new(seed), model = Model {}, rng = random.new(seed)
+  var sitting = Sitting.new(seed, voyages: 2), model = Model {}, rng = random.new(seed)
 
   // With only a few stories in play, the lines often repeat, cross and undo one another.
   in_play = rng.sample(sitting.known(), 12) + rng.sample(sitting.logged, rng.below(4))

@@ -7,7 +7,7 @@ import ./sitting { Sitting, topics_of }
 fn is_news(detail: Detail) -> Bool { detail != :danger(none) and detail != :water(false) }
 
 test "a topic's answers are true of the places that they're printed beside" (seed: Int) {
-  var sitting = Sitting.new(seed)
+  var sitting = Sitting.new(seed, voyages: 2)
   for crew in Crew.all {
     for topic in Topic.all {
       reply = sitting.ask_topic(crew, topic)
@@ -40,7 +40,7 @@ fn expect_answers(sitting: Sitting, crew: Crew, topic: Topic, rows: [Text]) {
 }
 
 test "a crew that's asked about a place tells all that it noticed there" (seed: Int) {
-  var sitting = Sitting.new(seed)
+  var sitting = Sitting.new(seed, voyages: 2)
   for at in sitting.known() {
     told = sitting.truth.sightings[at]
     crew = sitting.crew(at)
@@ -60,7 +60,7 @@ test "an account has the crew's places in order, each with just what was asked o
   topics: List<(Crew, Topic)>,
   places: List<Story>,
 ) {
-  var sitting = Sitting.new(seed)
+  var sitting = Sitting.new(seed, voyages: 2)
   for (crew, topic) in topics { _ = sitting.ask_topic(crew, topic) }
   for at in places { _ = sitting.ask_place(at) }
   for crew in Crew.all {
@@ -80,7 +80,7 @@ test "an account has the crew's places in order, each with just what was asked o
 }
 
 test "the fishers don't claim every stone, since the smugglers know a place between two of theirs" {
-  var sitting = Sitting.new(5)
+  var sitting = Sitting.new(5, voyages: 2)
   [a13, e3, a14] = sitting.named_in("Nettle Lump (A13) Squire's Pocket (E3) Dumpling Beck (A14)")
     else panic("coast 5 has changed")
   expect sitting.place(a13).leagues < sitting.place(e3).leagues < sitting.place(a14).leagues
@@ -92,7 +92,7 @@ test "the fishers don't claim every stone, since the smugglers know a place betw
 }
 
 test "no crew boasts of knowing more of its stretch than it tells" (seed: Int) {
-  var sitting = Sitting.new(seed)
+  var sitting = Sitting.new(seed, voyages: 2)
   for crew in Crew.all {
     habit = crews.habits(crew)
     told = sitting.stories_of(crew).map(at => sitting.place(at))
@@ -108,7 +108,7 @@ test "no crew boasts of knowing more of its stretch than it tells" (seed: Int) {
 }
 
 test "asking a crew that's at sea learns nothing for when it's home" {
-  var sitting = Sitting.new(1, voyages: 0)
+  var sitting = Sitting.new(1)
   expect sitting.say("ask D about landmarks") == "The Grampus is still at sea.\n"
   _ = sitting.say("send")
   expect sitting.say("hear D") == Sitting.new(1, voyages: 1).say("hear D")

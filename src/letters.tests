@@ -4,7 +4,7 @@ import ./coast { Detail, Topic }
 import ./guide { Note }
 import ./phrasebook { meanings }
 import ./reading { after, items, unwrapped }
-import ./sitting { Sitting, crews_stories }
+import ./sitting { Sitting, crews_stories, replies }
 
 // What one paragraph has to say.
 data Report {
@@ -356,8 +356,8 @@ test "a mapmaker who asks everything and makes no mistake is never blamed" (seed
 
 test "advice that happens to fit another place isn't reported under its own place's name" {
   // C3 is 69 leagues out, with a sandbank and a spring. So A14's warning and A19's water fit there.
-  var sitting = Sitting.new(1)
-  for line in ["ask A14 A19 C3", "same C3 {each("A14", "A19")}"] { _ = sitting.say(line) }
+  var sitting = Sitting.new(1, voyages: 2)
+  _ = sitting.say("ask A14 A19 C3\nsame C3 {each("A14", "A19")}")
   sent = unwrapped(sitting.send())
   expect sent.contains("We took a headland with a cascade, 69 leagues out, for ")
   expect not sent.contains("At Mackerel Nose") and not sent.contains("casks at Whelk Beck")
@@ -365,8 +365,8 @@ test "advice that happens to fit another place isn't reported under its own plac
 
 test "a warning is heeded where the guide gives it by the right landmark, whoever told of that" {
   // A12 is a river with wreckers. B2 is a headland, and each of them has a ruined watchtower.
-  var sitting = Sitting.new(1)
-  for line in ["ask A12 B2", "same A12 B2"] { _ = sitting.say(line) }
+  var sitting = Sitting.new(1, voyages: 2)
+  _ = sitting.say("ask A12 B2\nsame A12 B2")
   expect unwrapped(sitting.say("guide")).contains(
     each(
       "Kettle Beck (A12), a river or a headland.",
@@ -377,13 +377,6 @@ test "a warning is heeded where the guide gives it by the right landmark, whoeve
   sent = unwrapped(sitting.send())
   expect not sent.contains("You warn of it, but not by that landmark")
   expect sent.contains("At Kettle Beck (A12) we waited for daylight")
-}
-
-// Types the lines on a new coast, and returns the latest letters.
-fn letters_after(seed: Int, lines: Str) -> Text {
-  var sitting = Sitting.new(seed, voyages: 0)
-  for line in lines.lines() { _ = sitting.say(line) }
-  sitting.say("letters")
 }
 
 test "the captain corrects the order and the leagues of a winning guide" {
@@ -422,7 +415,7 @@ test "the captain corrects the order and the leagues of a winning guide" {
       Yours, Captain Hester Lund
 
     """
-  expect letters_after(16, lines).last_bytes(ending.size) == ending
+  expect replies("letters", after: lines, coast: 16).last_bytes(ending.size) == ending
 }
 
 test "the first captain corrects the leagues too, where the order is right" {
@@ -451,7 +444,7 @@ test "the first captain corrects the leagues too, where the order is right" {
       Yours, Captain Isolde Marrow
 
     """
-  expect letters_after(7, lines).last_bytes(ending.size) == ending
+  expect replies("letters", after: lines, coast: 7).last_bytes(ending.size) == ending
 }
 
 // A right guide with the true leagues written in, since a reckoning from days is hardly ever exact.
@@ -527,7 +520,7 @@ test "a mapmaker who made no mistake isn't blamed, then or when more crews are h
     same B3 C9
     send
     """
-  expect letters_after(5, lines) == """
+  expect replies("letters", after: lines, coast: 5) == """
     From under the great cape, 102 leagues out. Dear mapmaker,
 
       At Widow's Lump (A2) we stood a league out, and watched the swell break on
@@ -595,12 +588,14 @@ const no_landmark = "No crew that you had met knew that place's landmark."
 const no_more = "The ship will bear no more of your guide. We are turning back."
 
 test "what the crews in port could tell is no excuse, even if I didn't ask" {
-  expect blame_in(letters_after(5, "send"))
+  expect blame_in(replies("letters", after: "send", coast: 5))
     == [no_word, no_landmark, no_landmark, no_word, no_water, no_more]
-  expect blame_in(letters_after(5, "send\nsend"))
+  expect blame_in(replies("letters", after: "send\nsend", coast: 5))
     == [no_word, no_word, no_word, no_word, no_water, no_more]
-  expect blame_in(letters_after(16, "send")) == [no_landmark, no_word, no_word, no_water, no_more]
-  expect blame_in(letters_after(16, "send\nsend")) == [no_word, no_word, no_word, no_water, no_more]
+  expect blame_in(replies("letters", after: "send", coast: 16))
+    == [no_landmark, no_word, no_word, no_water, no_more]
+  expect blame_in(replies("letters", after: "send\nsend", coast: 16))
+    == [no_word, no_word, no_word, no_water, no_more]
 }
 
 test "thirst is excused if no crew in port could have led the ship to a spring" {
@@ -616,7 +611,7 @@ test "thirst is excused if no crew in port could have led the ship to a spring" 
     same A18 C8
     send
     """
-  expect blame_in(letters_after(19, lines)) == [
+  expect blame_in(replies("letters", after: lines, coast: 19)) == [
     no_landmark,
     no_landmark,
     "No crew that you had met could have led us to a spring.",
@@ -626,6 +621,8 @@ test "thirst is excused if no crew in port could have led the ship to a spring" 
 
 test "a landmark in the log is no excuse for the next ship, though I never joined it" {
   // No crew knows the landmark at 84 leagues until the last two are home.
-  expect blame_in(letters_after(1, "send")) == [no_word, no_word, no_word, no_landmark, no_more]
-  expect blame_in(letters_after(1, "send\nsend")) == [no_word, no_word, no_word, no_word, no_more]
+  expect blame_in(replies("letters", after: "send"))
+    == [no_word, no_word, no_word, no_landmark, no_more]
+  expect blame_in(replies("letters", after: "send\nsend"))
+    == [no_word, no_word, no_word, no_word, no_more]
 }

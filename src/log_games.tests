@@ -1,28 +1,22 @@
 // Games that use the captains' log, with the replies that the owner asked for.
-import ./game { Game }
-import ./reading { unwrapped }
-
-fn Game.play(edit self, lines: Str) -> Text { lines.lines().map(line => @respond(line)).join("") }
-
-fn Game.says(edit self, lines: Str, passages: [Str]) {
-  text = unwrapped(@play(lines))
-  for passage in passages { expect text.contains(passage) }
-}
+import ./reading { expect_passages }
+import ./sitting { Sitting, replies }
 
 test "a code is unknown until it's logged, whether or not a place lies there" {
-  var game = Game.new(1)
+  var sitting = Sitting.new(1)
   advice = "Give a place's code, such as A3, or its\nfull name.\n"
-  expect game.play("same A12 L84") == "No crew in port has told of \"l84\". {advice}"
-  _ = game.play("send")
+  expect sitting.say("same A12 L84") == "No crew in port has told of \"l84\". {advice}"
+  _ = sitting.say("send")
   leagues = each(92, 93)
-  expect game.play("same A13 L{leagues}") == "No crew in port has told of \"l{leagues}\". {advice}"
+  expect sitting.say("same A13 L{leagues}")
+    == "No crew in port has told of \"l{leagues}\". {advice}"
 }
 
 test "a right join gives an entry its landmark and its leagues, until it's undone" {
-  var game = Game.new(1)
-  _ = game.play("ask A about dangers\nsend")
-  before = game.play("chart\nguide")
-  expect game.play("same Kettle Beck and league 84\nsame C2 L37 A5") == """
+  var sitting = Sitting.new(1)
+  _ = sitting.say("ask A about dangers\nsend")
+  before = sitting.say("chart\nguide")
+  expect sitting.say("same Kettle Beck and league 84\nsame C2 L37 A5") == """
     Noted: Kettle Beck (A12) and League 84 (L84) are one place.
     Kettle Beck (A12), river, 11¾ days out in the Marigold:
       "We found rock black as tar; bats, thick at dusk; wreckers' false lights, so
@@ -36,13 +30,13 @@ test "a right join gives an entry its landmark and its leagues, until it's undon
       shorten sail beforehand; no water."
 
     """
-  game.says("chart", [
+  expect_passages(sitting.say("chart"), [
     "14 headland Point Pelham (C1) 17 headland Donkey Nose (A2) 22 island",
     "37 headland Granny's Nose (A5) = Point Anstruther (C2) = League 37 (L37) 42 headland",
     "83 bay Hardwick Bay (C4) 84 river Kettle Beck (A12) = League 84 (L84) 91 river",
     "198 island Mutiny Holm (D7) Declared: A12=L84, C2=L37, C2=A5",
   ])
-  game.says("guide", [
+  expect_passages(sitting.say("guide"), [
     "6. At 37 leagues by the log, Granny's Nose (A5), a headland. Others call it Point "
       + "Anstruther. It shows rock white as a gull. Know it by a natural arch. Look for bats, "
       + "thick at dusk. BEWARE of sudden squalls, and shorten sail beforehand. 7.",
@@ -50,15 +44,16 @@ test "a right join gives an entry its landmark and its leagues, until it's undon
       + "it by a ruined watchtower. Look for bats, thick at dusk. BEWARE of wreckers' false "
       + "lights, and pass by daylight. 22.",
   ])
-  expect game.play("undo l84") == "Undone: Kettle Beck (A12) and League 84 (L84) are apart again.\n"
-  expect game.play("undo").count("are apart again") == 2
-  expect game.play("chart\nguide") == before
+  expect sitting.say("undo l84")
+    == "Undone: Kettle Beck (A12) and League 84 (L84) are apart again.\n"
+  expect sitting.say("undo").count("are apart again") == 2
+  expect sitting.say("chart\nguide") == before
 }
 
 test "logged places are refused, repeated and undone as any others are" {
-  var game = Game.new(1)
-  _ = game.play("send")
-  expect game.play("same L15 L84\nsame A12 L84\nsame A2 L15 A5\nsame L84 A12\nundo A12 L84\nundo")
+  var sitting = Sitting.new(1)
+  _ = sitting.say("send")
+  expect sitting.say("same L15 L84\nsame A12 L84\nsame A2 L15 A5\nsame L84 A12\nundo A12 L84\nundo")
     == """
       Refused: League 15 (L15) and League 84 (L84) can't be one place.
         - The log has League 15 (L15) before League 84 (L84).
@@ -78,15 +73,15 @@ test "logged places are refused, repeated and undone as any others are" {
 }
 
 test "a wrong join stands at the log's leagues too, and misleads the next captain" {
-  var game = Game.new(1)
-  _ = game.play("ask A about dangers\nask C about landmarks\nsend\nsame A5 C2 L15\nsame A13 L84")
-  game.says("guide", [
+  var sitting = Sitting.new(1)
+  _ = sitting.say("ask A about dangers\nask C about landmarks\nsend\nsame A5 C2 L15\nsame A13 L84")
+  expect_passages(sitting.say("guide"), [
     "5. At 12 leagues, Herring Hole (A4), a bay. 6. At 15 leagues by the log, Granny's Nose (A5),",
     "ACCOUNTS DIFFER: the Diligence has a natural arch; the log has an ancient stone circle.",
     "22. At 84 leagues by the log, Bucket Beck (A13), a river. It shows rock red as rust. Know "
       + "it by a ruined watchtower. Look for otters in the weed. 23.",
   ])
-  game.says("send", [
+  expect_passages(sitting.say("send"), [
     "15 leagues out, we did as you say for Granny's Nose (A5), and looked out for sudden squalls.",
     "You have Granny's Nose (A5) and League 15 (L15) as one place.",
     "not by that landmark. You have Bucket Beck (A13) and League 84 (L84) as one place.",
@@ -97,8 +92,8 @@ test "a wrong join stands at the log's leagues too, and misleads the next captai
 }
 
 // Coast 5, after a first voyage with the best guide that three crews allow.
-fn after_the_best_start() -> Game {
-  var game = Game.new(5)
+fn after_the_best_start() -> Sitting {
+  var sitting = Sitting.new(5)
   lines = """
     same A1 B1 C1
     same A2 C2
@@ -115,8 +110,10 @@ fn after_the_best_start() -> Game {
     ask C about landmarks
     send
     """
-  game.says(lines, ["New in the log: L12, L41, L68, L72, L102, L108, L116, L150. Try: hear L"])
-  _ = game.play("""
+  expect_passages(sitting.say(lines), [
+    "New in the log: L12, L41, L68, L72, L102, L108, L116, L150. Try: hear L",
+  ])
+  _ = sitting.say("""
     same A6 D1
     same A10 D2
     same A11 E1
@@ -131,24 +128,24 @@ fn after_the_best_start() -> Game {
     ask D about landmarks
     ask E about dangers
     """)
-  game
+  sitting
 }
 
 test "a ship that's hurt for want of a logged landmark has no excuse" {
-  var game = after_the_best_start()
-  game.says("send", [
+  var sitting = after_the_best_start()
+  expect_passages(sitting.say("send"), [
     "Turnip Hole (A11). You warn of it, but not by that landmark. At Bodkin Nose",
     "took us for a wreck. Yours, Captain Tobias Quill New in the log: L89, L137. Try: hear L",
   ])
 }
 
 test "joining the log saves that ship, and the place whose leagues it corrects is logged" {
-  var game = after_the_best_start()
+  var sitting = after_the_best_start()
   for pair in "A2 L12,A6 L41,A10 L68,A11 L72,A15 L102,A16 L108,A17 L116,B3 L150".split(',') {
-    _ = game.play("same {pair}")
+    _ = sitting.say("same {pair}")
   }
 
-  game.says("send", [
+  expect_passages(sitting.say("send"), [
     "At Turnip Hole (A11) we lay by for slack water",
     "are worst at Squire's Pocket (E3). You have 90, and we logged 93.",
     "New in the log: L89, L93, L137. Try: hear L",
@@ -156,7 +153,7 @@ test "joining the log saves that ship, and the place whose leagues it corrects i
 }
 
 test "a game that's won with the log lists no additions, and ends with seven names" {
-  var game = Game.new(1)
+  var sitting = Sitting.new(1)
   first = """
     same A2 C1
     same A5 B1 C2
@@ -173,7 +170,9 @@ test "a game that's won with the log lists no additions, and ends with seven nam
     ask C about landmarks
     send
     """
-  game.says(first, ["New in the log: L15, L37, L69, L75, L84, L99, L112, L137, L152. Try: hear L"])
+  expect_passages(sitting.say(first), [
+    "New in the log: L15, L37, L69, L75, L84, L99, L112, L137, L152. Try: hear L",
+  ])
   second = """
     same A2 L15
     same A5 D1 L37
@@ -193,7 +192,10 @@ test "a game that's won with the log lists no additions, and ends with seven nam
     ask E about dangers
     send
     """
-  game.says(second, ["(D7). You have 161, and we logged 156.", "New in the log: L156. Try: hear L"])
+  expect_passages(sitting.say(second), [
+    "(D7). You have 161, and we logged 156.",
+    "New in the log: L156. Try: hear L",
+  ])
   third = """
     same A5 F1 G1
     same A8 F2
@@ -208,7 +210,7 @@ test "a game that's won with the log lists no additions, and ends with seven nam
     ask G about landmarks
     send
     """
-  game.says(third, [
+  expect_passages(sitting.say(third), [
     "are worst at Cobbler's Beck (A1). You have 7, and we logged 6.",
     "Hester Lund The guide goes to the printer",
     "Saint Petroc's Brow and Kao Kessai. You leave all seven in. THE END (coast 1)",
@@ -217,7 +219,6 @@ test "a game that's won with the log lists no additions, and ends with seven nam
 
 test "a first ship logs as far as it gets, on other coasts too" {
   for (seed, codes) in [(5, "L12, L41, L72, L102"), (16, "L41, L49, L67")] {
-    var game = Game.new(seed)
-    game.says("send", ["New in the log: {codes}. Try: hear L"])
+    expect_passages(replies("send", coast: seed), ["New in the log: {codes}. Try: hear L"])
   }
 }

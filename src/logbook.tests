@@ -1,7 +1,7 @@
 // Rule 9, as the player reads it. Which places a voyage logs is checked with its letters.
 import ./phrasebook { meanings }
 import ./reading { after, items, unwrapped }
-import ./sitting { Sitting }
+import ./sitting { Sitting, replies }
 
 const first_log = """
   The captains' log, in leagues from Harrowmouth:
@@ -14,14 +14,14 @@ const first_log = """
 
 test "the log is empty until a ship has sailed" {
   line = each("hear L", "hear log", "Hear the log.", "ask L about dangers", "ask log about water")
-  var sitting = Sitting.new(1, voyages: 0)
+  var sitting = Sitting.new(1)
   expect sitting.say(line) == "The log is empty. Try: send\n"
   _ = sitting.send()
   expect sitting.say(line) == first_log
 }
 
 test "additions come once, between the letters and the crews newly home" {
-  var sitting = Sitting.new(1, voyages: 0)
+  var sitting = Sitting.new(1)
   expect sitting.send().contains(
     "Marrow\n\nNew in the log: L15, L37, L69, L84. Try: hear L\n\nNewly home from the sea:\n"
   )
@@ -55,22 +55,13 @@ fn expect_true_log(edit sitting: Sitting) {
   }
 }
 
-// Coast 1 after its first voyage, and then these lines.
-fn after_a_voyage(lines: [Str]) -> Sitting {
-  var sitting = Sitting.new(1, voyages: 1)
-  for line in lines { _ = sitting.say(line) }
-  sitting
-}
-
-fn reply(lines: [Str], last: Str) -> Text {
-  var sitting = after_a_voyage(lines)
-  sitting.say(last)
-}
-
 test "asking about a logged place gets its row alone" {
-  expect reply([], each("ask L84", "ask league 84", "ask L about L84", "ask L84 about dangers"))
-    == "  L84   river     a ruined watchtower\n"
-  expect reply([], "ask A about L84") == "Nobody on the Marigold has heard of League 84.\n"
+  expect replies(
+    each("ask L84", "ask league 84", "ask L about L84", "ask L84 about dangers"),
+    voyages: 1,
+  ) == "  L84   river     a ruined watchtower\n"
+  expect replies("ask A about L84", voyages: 1)
+    == "Nobody on the Marigold has heard of League 84.\n"
 }
 
 test "a place that isn't logged is answered like one that isn't there" (seed: Int) {
@@ -85,7 +76,7 @@ test "a place that isn't logged is answered like one that isn't there" (seed: In
 }
 
 test "the log's order binds as a crew's does" {
-  expect reply(["same A12 L84"], "same A14 L69") == """
+  expect replies("same A14 L69", after: "same A12 L84", voyages: 1) == """
     Refused: Mackerel Nose (A14) and League 69 (L69) can't be one place.
       - The log has League 69 (L69) before League 84 (L84).
       - You say that League 84 (L84) is Kettle Beck (A12).
@@ -96,19 +87,21 @@ test "the log's order binds as a crew's does" {
 }
 
 test "a logged place is on no page until it's joined, and never in the roll call or the answer" {
-  expect not reply([], each("chart", "guide")).contains(each("League", "log"))
+  expect not replies(each("chart", "guide"), voyages: 1).contains(each("League", "log"))
   page = each("crews", "reveal")
-  expect reply(["same A12 L84"], page) == reply([], page)
-  expect not reply([], page).contains(each("League", "log"))
+  expect replies(page, after: "same A12 L84", voyages: 1) == replies(page, voyages: 1)
+  expect not replies(page, voyages: 1).contains(each("League", "log"))
 }
 
 test "a captain knows a place by the log's landmark" {
-  expect unwrapped(reply(["ask A12", "same A12 L84"], "send"))
+  expect unwrapped(replies("send", after: "ask A12\nsame A12 L84", voyages: 1))
     .contains("At Kettle Beck (A12) we waited for daylight")
 }
 
 test "a wrong join with the log is two places in one entry, and a place twice" {
-  expect unwrapped(reply(["ask A2 A5", "same A2 L15", "same A5 L37", "same A13 L84"], "send"))
+  expect unwrapped(
+    replies("send", after: "ask A2 A5\nsame A2 L15\nsame A5 L37\nsame A13 L84", voyages: 1)
+  )
     .contains(
       each("You have Bucket Beck (A13) and League 84 (L84) as one", "Kettle Beck (A12) twice")
     )
@@ -135,7 +128,7 @@ test "once every join with the log is undone, the pages are those of a game that
   seed: Int,
   guesses: List<(u8, u8)>,
 ) {
-  var sitting = Sitting.new(seed)
+  var sitting = Sitting.new(seed, voyages: 2)
   before = sitting.say("chart") + sitting.say("guide")
   rows = sitting.logged.map(at => sitting.code(at))
   for (story, row) in guesses {

@@ -115,7 +115,7 @@ fn expect_directions(sitting: Sitting, stories: [Size], sentences: [Text]) {
 test "the chart's leagues come from the days and the identifications" {
   // The Marigold usually makes 7 leagues a day, the Petrel 42 and the Diligence 14. A5 is 5 days
   // out, B1 is 1 day and B2 is 2½, and C1 is 1¼ days and C2 is 3¼.
-  var sitting = Sitting.new(1, voyages: 0)
+  var sitting = Sitting.new(1)
   expect leagues_of(edit sitting, ["A5", "B1", "B2", "C1", "C2"]) == [35, 42, 105, 18, 46]
   _ = sitting.say("same A5 B1 C2")
   expect leagues_of(edit sitting, ["A5", "B1", "B2", "C1", "C2"]) == [35, 35, 98, 13, 35]
@@ -135,12 +135,12 @@ test "a crew is reckoned from the log, even the first crew and even if it's wron
 test "estimates give way to the log, and no farther than they must" {
   // The Marigold isn't tied to the log, but A5 is now before a place that's at 15 leagues.
   var sitting = Sitting.new(1, voyages: 1)
-  for line in ["same A5 C2", "same C3 L15"] { _ = sitting.say(line) }
+  _ = sitting.say("same A5 C2\nsame C3 L15")
   expect leagues_of(edit sitting, ["A1", "A2", "A5", "C3", "A6"]) == [7, 15, 15, 15, 42]
 }
 
 test "the log's leagues hold with all the crews' accounts strung end to end before it" {
-  var sitting = Sitting.new(1)
+  var sitting = Sitting.new(1, voyages: 2)
   for pair in ["A20 B1", "B3 C1", "C9 D1", "D7 E1", "E8 F1", "F5 G1", "G6 L15"] {
     expect sitting.say("same {pair}").starts_with("Noted")
   }

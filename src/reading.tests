@@ -25,3 +25,9 @@ pub fn after(text: Str, start: Str) -> Text {
   expect text.first_bytes(start.size) == start
   copy text[start.size..]
 }
+
+// The reply has each of the passages, however it's wrapped.
+pub fn expect_passages(reply: Str, passages: [Str]) {
+  text = unwrapped(reply)
+  for passage in passages { expect text.contains(passage) }
+}

@@ -1,5 +1,8 @@
-// A game that's played through its commands alone. Beside it are the real coast and a plain record
-// of what the player has done, from which a test works out what each reply should say.
+// How the tests play a game. `Sitting.say` types lines, and `replies` does so in a new game.
+//
+// Beside the game, a sitting has the real coast and a plain record of what the player has done,
+// from which a test can work out what each reply should say. `ask_topic`, `ask_place`, `declare`
+// and `send` keep that record, and `say` doesn't.
 import random
 import ./coast { Detail, Topic }
 import ./crews { Crew }
@@ -10,21 +13,32 @@ import ./world { World }
 
 pub type Sitting {
   pub readonly truth: World,
-  game: Game,
+  pub readonly game: Game,
   pub readonly voyages: Int = 0,
   asked: Set<(Size, Topic)> = Set(),
   pub readonly declared: List<(Size, Size)> = [],
   pub readonly logged: List<Size> = [],  // the log's rows, in the order that they were announced
 }
 
-// Crews come home after each of the first two voyages.
-pub fn Sitting.new(seed: Int, voyages: Int = 2) -> Sitting {
+// Begins by sending this many ships with a blank guide, so the log has what they saw. Every crew is
+// home after two.
+pub fn Sitting.new(seed: Int, voyages: Int = 0) -> Sitting {
   var sitting = Sitting { truth: world.generate(seed), game: Game.new(seed) }
   for _ in 0..voyages { _ = sitting.send() }
   sitting
 }
 
-pub fn Sitting.say(edit self, line: Str) -> Text { @game.respond(line) }
+// Types the lines, and returns all the replies.
+pub fn Sitting.say(edit self, lines: Str) -> Text {
+  lines.lines().map(line => @game.respond(line)).join("")
+}
+
+// Returns the replies to `lines` in a new sitting, once the lines of `after` have been typed.
+pub fn replies(lines: Str, after: Str = "", coast: Int = 1, voyages: Int = 0) -> Text {
+  var sitting = Sitting.new(coast, voyages)
+  _ = sitting.say(after)
+  sitting.say(lines)
+}
 
 pub fn Sitting.code(self, sighting: Size) -> Text {
   told = @truth.sightings[sighting]
@@ -148,7 +162,7 @@ pub fn Sitting.groups(self) -> List<List<Size>> {
 // identifications are left out.
 pub fn Sitting.played(seed: Int) -> Sitting {
   var rng = random.new(seed)
-  var sitting = Sitting.new(seed, voyages: 0)
+  var sitting = Sitting.new(seed)
   for _ in 0..min(rng.below(4), 2) {
     // A ship with a guide gets farther, and logs more.
     if rng.below(4) == 0 { sitting.work(edit rng) }
