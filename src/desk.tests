@@ -2,7 +2,7 @@
 import random
 import ./coast { Topic }
 import ./crews { Crew }
-import ./reading { after, items, unwrapped }
+import ./reading { after, declared_in, items, unwrapped }
 import ./sitting { Sitting }
 
 data Pair { first: Size, second: Size }
@@ -188,8 +188,7 @@ test "declaring and undoing agree with a plain model, and each refusal's reason 
 
     page = sitting.say("chart")
     pairs = model.pairs().map(pair => "{sitting.code(pair.first)}={sitting.code(pair.second)}")
-    expect after(items(page, 4).last() else "", "Declared: ")
-      == if pairs.is_empty() { "nothing yet" } else { pairs.join(", ") }
+    expect declared_in(page) == if pairs.is_empty() { "nothing yet" } else { pairs.join(", ") }
   }
 
   for _ in model.lines { _ = sitting.say("undo") }

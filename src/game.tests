@@ -1,21 +1,8 @@
-import ./reading { items, unwrapped }
-
-fn with_every_crew_home(seed: Int) -> Game { Game { ..Game.new(seed), voyages: 2 } }
-
-// Coast 1, after these lines.
-fn played(lines: [Str]) -> Game {
-  var game = with_every_crew_home(1)
-  for line in lines { _ = game.respond(line) }
-  game
-}
-
-fn reply(lines: [Str], last: Str) -> Text {
-  var game = played(lines)
-  game.respond(last)
-}
+import ./reading { declared_in, items, unwrapped }
+import ./sitting { Guess, Sitting, replies }
 
 test "crews describe one place in their own words" {
-  expect reply([], "ask A5 B1") == """
+  expect replies("ask A5 B1") == """
     Granny's Nose (A5), headland, 5 days out in the Marigold:
       "We found rock white as a gull; bats, thick at dusk; sudden squalls, so
       shorten sail beforehand; no water."
@@ -26,19 +13,19 @@ test "crews describe one place in their own words" {
 }
 
 test "an account shows only the details that were asked for" {
-  expect not reply([], "hear B").contains("chalk")
-  account = reply(["ask B about shores"], "hear B")
+  expect not replies("hear B").contains("chalk")
+  account = replies("hear B", after: "ask B about shores")
   expect account.contains("chalk") and not account.contains("natural arch")
 }
 
 test "a crew can't be made to tell what it didn't notice" {
-  expect reply([], "ask B about dangers")
+  expect replies("ask B about dangers")
     == "The Petrel can't say: \"At fourteen knots? I think not.\"\n"
-  expect reply(["ask B about dangers"], "hear B") == reply([], "hear B")
+  expect replies("hear B", after: "ask B about dangers") == replies("hear B")
 }
 
 test "a crossing is refused with the reason" {
-  expect reply(["same A5 B2"], "same Pudding Nose and Cape Punctual") == """
+  expect replies("same Pudding Nose and Cape Punctual", after: "same A5 B2") == """
     Refused: Pudding Nose (A10) and Cape Punctual (B1) can't be one place.
       - The Petrel passed Cape Punctual (B1) before Cape Wager (B2).
       - You say that Cape Wager (B2) is Granny's Nose (A5).
@@ -49,59 +36,57 @@ test "a crossing is refused with the reason" {
 }
 
 test "a line with one refusal in it changes nothing" {
-  expect played(["same A5 B1 F1 A6"]).desk.chart.identifications.is_empty()
-  expect reply(["same A5 B1 F1 A6"], "undo") == "There's nothing to undo.\n"
+  expect standing("same A5 B1 F1 A6") == "nothing yet"
+  expect replies("undo", after: "same A5 B1 F1 A6", voyages: 2) == "There's nothing to undo.\n"
 }
 
 test "a repeat is pointed out, and the rest of its line counts" {
-  expect reply(["same A5 B1"], "same B1 A5 F1")
+  expect replies("same B1 A5 F1", after: "same A5 B1", voyages: 2)
     == """
       You already have Cape Punctual (B1) and Granny's Nose (A5) as one place.
       Noted: Cape Punctual (B1) and Saint Brannock's Brow (F1) are one place.
 
       """
-      + reply([], "ask F1")
+      + replies("ask F1", voyages: 2)
 }
 
-fn standing(lines: [Str]) -> Text {
-  game = played(lines)
-  code = game.world.sightings.map(sighting => sighting.code())
-  game.desk.chart.identifications.map(pair => "{code[pair.first]}={code[pair.second]}").join(" ")
-}
+// Returns the chart's list of pairs, after these lines.
+fn standing(lines: Str) -> Text { declared_in(replies("chart", after: lines, voyages: 2)) }
 
 test "undo takes back just what it's asked to" {
   one = "same A5 B1 F1"
   two = "same A14 B2"
-  expect standing([one, two]) == "A5=B1 A5=F1 A14=B2"
-  expect standing([one, two, "undo"]) == "A5=B1 A5=F1"
-  expect standing([two, one, "undo"]) == "A14=B2"
-  expect standing([one, two, "undo B1 A5"]) == "A5=F1 A14=B2"
-  expect standing([one, two, "undo A5"]) == "A14=B2"
-  expect standing([one, two, "undo B1 F1"]) == "A5=B1 A5=F1 A14=B2"
-  expect standing([one, two, "undo B2", "undo"]) == ""
-  expect standing([one, two, two, "undo", "undo", "undo"]) == ""
+  expect standing("{one}\n{two}") == "A5=B1, A5=F1, A14=B2"
+  expect standing("{one}\n{two}\nundo") == "A5=B1, A5=F1"
+  expect standing("{two}\n{one}\nundo") == "A14=B2"
+  expect standing("{one}\n{two}\nundo B1 A5") == "A5=F1, A14=B2"
+  expect standing("{one}\n{two}\nundo A5") == "A14=B2"
+  expect standing("{one}\n{two}\nundo B1 F1") == "A5=B1, A5=F1, A14=B2"
+  expect standing("{one}\n{two}\nundo B2\nundo") == "nothing yet"
+  expect standing("{one}\n{two}\n{two}\nundo\nundo\nundo") == "nothing yet"
 }
 
 test "an identification that followed from others outlasts them, and is undone by itself" {
   // B1 and C2 really are one place, and A2 is another.
-  expect standing(["same A2 B1", "same A2 C2", "same B1 C2", "undo A2"]) == "B1=C2"
-  expect standing(["same A5 B1 C2", "same A14 B2", "same B1 C2", "undo"]) == "A5=B1 A5=C2 A14=B2"
+  expect standing("same A2 B1\nsame A2 C2\nsame B1 C2\nundo A2") == "B1=C2"
+  expect standing("same A5 B1 C2\nsame A14 B2\nsame B1 C2\nundo") == "A5=B1, A5=C2, A14=B2"
 }
 
 test "an undo says so if other identifications still join the two" {
-  expect reply(["same A5 B1 C2", "same B1 C2"], "undo A5 B1") == """
+  expect replies("undo A5 B1", after: "same A5 B1 C2\nsame B1 C2") == """
     Undone: but Granny's Nose (A5) and Cape Punctual (B1) are still one place, by
     what else you've declared.
       - You say that Granny's Nose (A5) is Point Anstruther (C2).
       - You say that Point Anstruther (C2) is Cape Punctual (B1).
 
     """
-  expect reply(["same A5 B1 C2", "same B1 C2"], "undo B1").count("apart again") == 2
+  expect replies("undo B1", after: "same A5 B1 C2\nsame B1 C2").count("apart again") == 2
 }
 
 test "the guide joins one crew's warning to another's landmark" {
-  expect unwrapped(reply(["ask A5"], "guide")).contains("beforehand. (No landmark is given")
-  expect unwrapped(reply(["ask A5 B1", "same A5 B1"], "guide")).contains(
+  expect unwrapped(replies("guide", after: "ask A5", voyages: 2))
+    .contains("beforehand. (No landmark is given")
+  expect unwrapped(replies("guide", after: "ask A5 B1\nsame A5 B1", voyages: 2)).contains(
     "At 35 leagues, Granny's Nose (A5), a headland. Others call it Cape Punctual. It shows rock "
       + "white as a gull. Know it by a natural arch. Look for bats, thick at dusk. BEWARE of sudden "
       + "squalls, and shorten sail beforehand."
@@ -109,60 +94,43 @@ test "the guide joins one crew's warning to another's landmark" {
 }
 
 test "the guide has nothing that wasn't asked, except of a joined place" {
-  page = reply(["same A5 B1"], "guide")
-  expect page == reply(["ask A5 B1", "same A5 B1"], "guide")
+  page = replies("guide", after: "same A5 B1", voyages: 2)
+  expect page == replies("guide", after: "ask A5 B1\nsame A5 B1", voyages: 2)
   others = items(page, 4).filter(entry => not entry.contains("(A5)"))
   expect not others.join(" ").contains(each("BEWARE", "WATER", "Know it", "It shows"))
 }
 
 test "the accounts and the captains have all that's known of a joined place" {
   line = each("hear A", "hear B", "send")
-  expect reply(["same A5 B1"], line) == reply(["ask A5 B1", "same A5 B1"], line)
+  expect replies(line, after: "same A5 B1", voyages: 2)
+    == replies(line, after: "ask A5 B1\nsame A5 B1", voyages: 2)
 }
 
 test "an undo takes back what a join brought, and leaves what was asked or is still joined" {
   line = each("hear A", "hear B", "hear C", "guide", "send")
-  expect reply(["same A5 B1", "undo"], line) == reply([], line)
-  expect reply(["ask A about dangers", "same A5 B1", "ask B1", "undo"], line)
-    == reply(["ask A about dangers", "ask B1"], line)
-  expect reply(["same A5 B1", "same A5 C2", "undo A5 B1"], line) == reply(["same A5 C2"], line)
+  expect replies(line, after: "same A5 B1\nundo", voyages: 2) == replies(line, voyages: 2)
+  expect replies(line, after: "ask A about dangers\nsame A5 B1\nask B1\nundo", voyages: 2)
+    == replies(line, after: "ask A about dangers\nask B1", voyages: 2)
+  expect replies(line, after: "same A5 B1\nsame A5 C2\nundo A5 B1", voyages: 2)
+    == replies(line, after: "same A5 C2", voyages: 2)
 }
 
 test "the guide shows where accounts differ" {
-  expect unwrapped(reply(["ask A5 B2", "same A5 B2"], "guide")).contains(
+  expect unwrapped(replies("guide", after: "ask A5 B2\nsame A5 B2", voyages: 2)).contains(
     "ACCOUNTS DIFFER: the Marigold has rock white as a gull; the Petrel has a line of dunes."
   )
-  expect reply(["same A3 B1"], "guide").contains("an island or a headland")
+  expect replies("guide", after: "same A3 B1", voyages: 2).contains("an island or a headland")
 }
 
-type SightingNumber = Int where 0 <= it < 58
-data Guess { first: SightingNumber, second: SightingNumber }
-
-fn Game.try_guess(edit self, guess: Guess) -> Text {
-  @respond("same {@world.sightings[guess.first].code()} {@world.sightings[guess.second].code()}")
-}
-
-fn guessed(seed: Int, guesses: [Guess]) -> Game {
-  var game = with_every_crew_home(seed)
-  for crew in Crew.all {
-    for topic in Topic.all { _ = game.respond("ask {crew.letter} about {topic.name}") }
-  }
-
-  for guess in guesses { _ = game.try_guess(guess) }
-  game
-}
-
-fn Game.every_page(edit self) -> Text {
-  Crew.all.map(crew => @respond("hear {crew.letter}")).join("")
-    + @respond("chart")
-    + @respond("guide")
+fn every_page(edit sitting: Sitting) -> Text {
+  sitting.say(Crew.all.map(crew => "hear {crew.letter}\n").join("") + "chart\nguide")
 }
 
 test "whatever is declared, the guide has each story once, in its crew's order" (
   seed: Int,
   guesses: List<Guess>,
 ) {
-  game = guessed(seed, guesses)
+  game = Sitting.guessed(seed, guesses).game
   entries = game.entries()
   printed = entries.flat_map(entry => copy entry.sightings)
   for crew in Crew.all {
@@ -191,17 +159,14 @@ test "after an undo, every page is as if that identification had never been made
   guesses: List<Guess>,
   choice: u8,
 ) {
-  var game = guessed(seed, guesses)
-  var standing_guesses = game.desk.chart.identifications.map(pair => {
-    Guess { first: pair.first, second: pair.second }
-  })
-
+  var sitting = Sitting.guessed(seed, guesses)
+  var standing_guesses = sitting.declared.map(((first, second)) => Guess { first, second })
   if standing_guesses.is_empty() { return }
   undone = standing_guesses.remove(Int(choice) % standing_guesses.size)
-  sightings = copy game.world.sightings
-  _ = game.respond("undo {sightings[undone.first].name} and {sightings[undone.second].name}")
-  var without = guessed(seed, standing_guesses)
-  expect game.every_page() == without.every_page()
+  sightings = copy sitting.truth.sightings
+  _ = sitting.say("undo {sightings[undone.first].name} and {sightings[undone.second].name}")
+  var without = Sitting.guessed(seed, standing_guesses)
+  expect every_page(edit sitting) == every_page(edit without)
 }
 
 // Every crew tells of the cape, so none of these is refused, and many follow from the others.
@@ -215,39 +180,39 @@ test "that holds of the lines that were typed, however they overlap" (
   capes = real.sightings.filter(each => each.place == real.coast.cape).map(each => each.code())
   pairs = crews.map(((a, b)) => [copy capes[Int(a)], copy capes[Int(b)]])
   undone = pairs[Int(choice) % pairs.size]
-  var game = guessed(seed, []), without = guessed(seed, [])
+  var sitting = Sitting.guessed(seed, []), without = copy sitting
   for pair in pairs {
-    _ = game.respond("same {pair.join(" ")}")
+    _ = sitting.say("same {pair.join(" ")}")
     is_undone = if undone[0] == undone[1] {
       pair.has(undone[0])
     } else {
       pair.sorted() == undone.sorted()
     }
 
-    if not is_undone { _ = without.respond("same {pair.join(" ")}") }
+    if not is_undone { _ = without.say("same {pair.join(" ")}") }
   }
 
-  _ = game.respond("undo {undone.join(" ")}")
-  expect game.every_page() == without.every_page()
+  _ = sitting.say("undo {undone.join(" ")}")
+  expect every_page(edit sitting) == every_page(edit without)
 }
 
 test "the chart's list of pairs can't be typed back whole, and trying changes nothing" (
   seed: Int,
   guesses: List<Guess>,
 ) {
-  var game = guessed(seed, guesses)
-  if game.desk.chart.identifications.size < 2 { return }
-  (_, some(pairs)) = unwrapped(game.respond("chart")).cut_text("Declared: ") else panic("no list")
-  pages = game.every_page()
+  var sitting = Sitting.guessed(seed, guesses)
+  if sitting.declared.size < 2 { return }
+  pairs = declared_in(sitting.say("chart"))
+  pages = every_page(edit sitting)
   for verb in ["undo", "same"] {
-    expect game.respond("{verb} {pairs}") == "Give one pair at a time. Try: {verb} A3 B1\n"
-    expect game.every_page() == pages
+    expect sitting.say("{verb} {pairs}") == "Give one pair at a time. Try: {verb} A3 B1\n"
+    expect every_page(edit sitting) == pages
   }
 }
 
 test "the letters tell of good advice, bad advice and none" {
-  lines = ["ask A5 B1 A10 B2", "same A5 B1", "same A10 B2"]
-  sent = unwrapped(reply(lines, "send"))
+  lines = "ask A5 B1 A10 B2\nsame A5 B1\nsame A10 B2"
+  sent = unwrapped(replies("send", after: lines, voyages: 2))
   expect sent.contains(
     each(
       "At a headland with an ancient stone circle, 15 leagues out, a tide race spun us",
@@ -258,42 +223,42 @@ test "the letters tell of good advice, bad advice and none" {
 }
 
 test "the letters can be read again, and don't change with the chart" {
-  expect reply([], "letters") == "No captain has sailed yet. Try: send\n"
-  expect reply([], "send").contains(reply(["send", "ask A5 B1", "same A5 B1"], "letters"))
+  expect replies("letters") == "No captain has sailed yet. Try: send\n"
+  expect replies("send", voyages: 2)
+    .contains(replies("letters", after: "send\nask A5 B1\nsame A5 B1", voyages: 2))
 }
 
 test "a crew that's at sea can't be heard, asked or named, and isn't in the guide" {
-  var game = Game.new(1)
-  expect game.respond(each("hear D", "ask D about water")) == "The Grampus is still at sea.\n"
-  expect game.respond(each("ask D1", "same A5 D1"))
-    .starts_with("No crew in port has told of \"d1\"")
-  expect not game.respond(each("chart", "guide", "send")).contains("(D1)")
+  var sitting = Sitting.new(1)
+  expect sitting.say(each("hear D", "ask D about water")) == "The Grampus is still at sea.\n"
+  expect sitting.say(each("ask D1", "same A5 D1")).starts_with("No crew in port has told of \"d1\"")
+  expect not sitting.say(each("chart", "guide", "send")).contains("(D1)")
 }
 
 test "a crew answers a question about a place only once it's home" {
-  var game = Game.new(1)
+  var sitting = Sitting.new(1)
   for line in ["ask D about A5", "ask the Grampus about D1", "ask D about love"] {
-    expect game.respond(line) == "The Grampus is still at sea.\n"
+    expect sitting.say(line) == "The Grampus is still at sea.\n"
   }
 
-  expect game.respond("ask F about Cape Wager") == "The Patience is still at sea.\n"
-  expect unwrapped(game.respond("ask D about"))
+  expect sitting.say("ask F about Cape Wager") == "The Patience is still at sea.\n"
+  expect unwrapped(sitting.say("ask D about"))
     == "Ask about a place, or ask a crew about a topic. Try: ask B1, or ask A about dangers"
-  expect game.respond("ask D1").starts_with("No crew in port has told of \"d1\"")
-  expect game.respond("ask B about A5") == "Nobody on the Petrel has heard of Granny's Nose.\n"
-  _ = game.respond("send")
-  expect game.respond("ask D about A5") == "Nobody on the Grampus has heard of Granny's Nose.\n"
-  expect game.respond("ask D about D1") == reply([], "ask D1")
-  expect game.respond("ask F about D1") == "The Patience is still at sea.\n"
+  expect sitting.say("ask D1").starts_with("No crew in port has told of \"d1\"")
+  expect sitting.say("ask B about A5") == "Nobody on the Petrel has heard of Granny's Nose.\n"
+  _ = sitting.say("send")
+  expect sitting.say("ask D about A5") == "Nobody on the Grampus has heard of Granny's Nose.\n"
+  expect sitting.say("ask D about D1") == replies("ask D1", voyages: 2)
+  expect sitting.say("ask F about D1") == "The Patience is still at sea.\n"
 }
 
 test "a crew is said to be at sea just until it's home, whatever it's asked" (
   seed: Int,
   choices: List<u16>,
 ) {
-  var game = Game.new(seed)
+  var sitting = Sitting.new(seed)
   subjects: List<List<Text>> = [
-    game.world.sightings.flat_map(told => [told.code(), copy told.name, told.label()].list()),
+    sitting.truth.sightings.flat_map(told => [told.code(), copy told.name, told.label()].list()),
     Topic.all.flat_map(topic => [copy topic.name, copy topic.plural].list()),
     Crew.all.flat_map(crew => [copy crew.letter, copy crew.ship].list()),
     ["log", "about", "and", "love", "Z9"],
@@ -309,34 +274,33 @@ test "a crew is said to be at sea just until it's home, whatever it's asked" (
     for number, crew in Crew.all {
       name = [crew.letter, crew.ship, crew.rig, crew.speaker][(number + choices.size) % 4]
       for line in questions.map(question => "ask {name} about {question}") + ["hear {name}"] {
-        expect (game.respond(line) == "The {crew.ship} is still at sea.\n")
-          == (number >= crews_home)
+        expect (sitting.say(line) == "The {crew.ship} is still at sea.\n") == (number >= crews_home)
       }
     }
 
-    _ = game.respond("send")
+    _ = sitting.say("send")
   }
 }
 
 test "two more crews come home after each of the first two voyages" {
-  var game = Game.new(1)
-  expect game.entries().size == 20 + 3 + 9
-  expect game.respond("send").contains("Newly home from the sea:\n  D  the Grampus")
-  expect game.respond("hear E").contains("Smith") and game.respond("hear F").contains("at sea")
-  expect game.respond("send").contains("Newly home from the sea:\n  F  the Patience")
-  expect game.entries().size == 58
-  expect not game.respond("send").contains("Newly home")
+  var sitting = Sitting.new(1)
+  expect sitting.game.entries().size == 20 + 3 + 9
+  expect sitting.say("send").contains("Newly home from the sea:\n  D  the Grampus")
+  expect sitting.say("hear E").contains("Smith") and sitting.say("hear F").contains("at sea")
+  expect sitting.say("send").contains("Newly home from the sea:\n  F  the Patience")
+  expect sitting.game.entries().size == 58
+  expect not sitting.say("send").contains("Newly home")
 }
 
 test "giving up shows the real coast, and ends the game" {
-  var game = Game.new(1)
-  expect game.respond("reveal").contains("   15  headland  Donkey Nose (A2) = Point Pelham (C1)\n")
-  expect game.is_over
+  var sitting = Sitting.new(1)
+  expect sitting.say("reveal").contains("   15  headland  Donkey Nose (A2) = Point Pelham (C1)\n")
+  expect sitting.game.is_over
 }
 
 test "the roll call has the crews in port, and counts the rest" {
-  var game = Game.new(1)
-  expect game.respond("crews") == """
+  var sitting = Sitting.new(1)
+  expect sitting.say("crews") == """
     In port:
       A  the Marigold, a fishing boat        remembers 20 places
       B  the Petrel, a mail clipper          remembers 3 places
@@ -344,13 +308,13 @@ test "the roll call has the crews in port, and counts the rest" {
     4 more are at sea. Some will come home each time you send out a captain.
 
     """
-  expect reply([], "crews").ends_with("salt trader         remembers 6 places\n")
-  expect reply([], "hear G").starts_with("From the Amaranta, Mistress Ilu: ")
+  expect replies("crews", voyages: 2).ends_with("salt trader         remembers 6 places\n")
+  expect replies("hear G", voyages: 2).starts_with("From the Amaranta, Mistress Ilu: ")
 }
 
 test "help has every command, and is the answer to a line with no words" {
-  var game = Game.new(1)
-  verbs = game.respond(each("help", "?")).lines().map(line => line.cut(' ').0)
+  var sitting = Sitting.new(1)
+  verbs = sitting.say(each("help", "?")).lines().map(line => line.cut(' ').0)
   expect verbs.has(
     each(
       "crews",
@@ -366,21 +330,21 @@ test "help has every command, and is the answer to a line with no words" {
       "quit",
     )
   )
-  expect not game.is_over
+  expect not sitting.game.is_over
 }
 
 test "the help has the log after the letters" {
-  expect reply([], "help").contains(
+  expect replies("help").contains(
     "again\nhear L            the captains' log, whose places you can join to a crew's\nreveal"
   )
 }
 
 test "asking what a command does doesn't carry it out" {
-  var game = Game.new(1)
-  _ = game.respond("same A5 B1")
-  for line in ["undo ?", "send?", "reveal ?", "quit ?"] { expect game.respond(line) == "{help}\n" }
-  expect not game.is_over and game.voyages == 0
-  expect game.respond(each("undo", "undo A5?"))
+  var sitting = Sitting.new(1)
+  _ = sitting.say("same A5 B1")
+  for line in ["undo ?", "send?", "reveal ?", "quit ?"] { expect sitting.say(line) == "{help}\n" }
+  expect not sitting.game.is_over and sitting.game.voyages == 0
+  expect sitting.say(each("undo", "undo A5?"))
     == "Undone: Granny's Nose (A5) and Cape Punctual (B1) are apart again.\n"
 }
 
@@ -388,10 +352,10 @@ const only_joins = "\"same\" only joins places. To part them, try: undo A3 B1\n"
 
 test "saying that two places aren't the same neither joins nor parts them" {
   denial = each("same A5 != B1", "same A5≠B1")
-  expect reply([], denial) == only_joins
-  expect reply([denial], "undo") == "There's nothing to undo.\n"
-  expect reply([denial], "same A5=B1")
-    == "Noted: Granny's Nose (A5) and Cape Punctual (B1) are one place.\n" + reply([], "ask A5 B1")
-  expect reply(["same A5=B1"], denial) == only_joins
-  expect standing(["same A5=B1", denial]) == "A5=B1"
+  expect replies(denial) == only_joins
+  expect replies("undo", after: denial) == "There's nothing to undo.\n"
+  expect replies("same A5=B1", after: denial)
+    == "Noted: Granny's Nose (A5) and Cape Punctual (B1) are one place.\n" + replies("ask A5 B1")
+  expect replies(denial, after: "same A5=B1") == only_joins
+  expect standing("same A5=B1\n{denial}") == "A5=B1"
 }

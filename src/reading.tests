@@ -31,3 +31,8 @@ pub fn expect_passages(reply: Str, passages: [Str]) {
   text = unwrapped(reply)
   for passage in passages { expect text.contains(passage) }
 }
+
+// Returns the list of pairs that a chart ends with, such as "A5=B1, A5=C2".
+pub fn declared_in(chart: Str) -> Text {
+  after(items(chart, 4).last() else panic("the chart is blank"), "Declared: ")
+}

@@ -201,6 +201,20 @@ fn Sitting.work(edit self, edit rng: random.Rng) {
   }
 }
 
+pub type SightingNumber = Int where 0 <= it < 58
+pub data Guess { first: SightingNumber, second: SightingNumber }
+
+// Brings every crew home, asks them everything, and then tries each of the guesses.
+pub fn Sitting.guessed(seed: Int, guesses: [Guess]) -> Sitting {
+  var sitting = Sitting.new(seed, voyages: 2)
+  for crew in Crew.all {
+    for topic in Topic.all { _ = sitting.ask_topic(crew, topic) }
+  }
+
+  for guess in guesses { sitting.declare(guess.first, guess.second) }
+  sitting
+}
+
 // Plays up to a voyage with every question asked and every identification right.
 pub fn Sitting.played_perfectly(seed: Int, voyages: Int) -> Sitting {
   var sitting = Sitting.new(seed, voyages)
