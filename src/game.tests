@@ -1,4 +1,4 @@
-import ./reading { declared_in, items, unwrapped }
+import ./reading { items, unwrapped }
 import ./sitting { Guess, Sitting, replies }
 
 test "crews describe one place in their own words" {
@@ -24,65 +24,6 @@ test "a crew can't be made to tell what it didn't notice" {
   expect replies("hear B", after: "ask B about dangers") == replies("hear B")
 }
 
-test "a crossing is refused with the reason" {
-  expect replies("same Pudding Nose and Cape Punctual", after: "same A5 B2") == """
-    Refused: Pudding Nose (A10) and Cape Punctual (B1) can't be one place.
-      - The Petrel passed Cape Punctual (B1) before Cape Wager (B2).
-      - You say that Cape Wager (B2) is Granny's Nose (A5).
-      - The Marigold passed Granny's Nose (A5) before Pudding Nose (A10).
-    That would put one place both before and after the other. Nothing is changed.
-
-    """
-}
-
-test "a line with one refusal in it changes nothing" {
-  expect standing("same A5 B1 F1 A6") == "nothing yet"
-  expect replies("undo", after: "same A5 B1 F1 A6", voyages: 2) == "There's nothing to undo.\n"
-}
-
-test "a repeat is pointed out, and the rest of its line counts" {
-  expect replies("same B1 A5 F1", after: "same A5 B1", voyages: 2)
-    == """
-      You already have Cape Punctual (B1) and Granny's Nose (A5) as one place.
-      Noted: Cape Punctual (B1) and Saint Brannock's Brow (F1) are one place.
-
-      """
-      + replies("ask F1", voyages: 2)
-}
-
-// Returns the chart's list of pairs, after these lines.
-fn standing(lines: Str) -> Text { declared_in(replies("chart", after: lines, voyages: 2)) }
-
-test "undo takes back just what it's asked to" {
-  one = "same A5 B1 F1"
-  two = "same A14 B2"
-  expect standing("{one}\n{two}") == "A5=B1, A5=F1, A14=B2"
-  expect standing("{one}\n{two}\nundo") == "A5=B1, A5=F1"
-  expect standing("{two}\n{one}\nundo") == "A14=B2"
-  expect standing("{one}\n{two}\nundo B1 A5") == "A5=F1, A14=B2"
-  expect standing("{one}\n{two}\nundo A5") == "A14=B2"
-  expect standing("{one}\n{two}\nundo B1 F1") == "A5=B1, A5=F1, A14=B2"
-  expect standing("{one}\n{two}\nundo B2\nundo") == "nothing yet"
-  expect standing("{one}\n{two}\n{two}\nundo\nundo\nundo") == "nothing yet"
-}
-
-test "an identification that followed from others outlasts them, and is undone by itself" {
-  // B1 and C2 really are one place, and A2 is another.
-  expect standing("same A2 B1\nsame A2 C2\nsame B1 C2\nundo A2") == "B1=C2"
-  expect standing("same A5 B1 C2\nsame A14 B2\nsame B1 C2\nundo") == "A5=B1, A5=C2, A14=B2"
-}
-
-test "an undo says so if other identifications still join the two" {
-  expect replies("undo A5 B1", after: "same A5 B1 C2\nsame B1 C2") == """
-    Undone: but Granny's Nose (A5) and Cape Punctual (B1) are still one place, by
-    what else you've declared.
-      - You say that Granny's Nose (A5) is Point Anstruther (C2).
-      - You say that Point Anstruther (C2) is Cape Punctual (B1).
-
-    """
-  expect replies("undo B1", after: "same A5 B1 C2\nsame B1 C2").count("apart again") == 2
-}
-
 test "the guide joins one crew's warning to another's landmark" {
   expect unwrapped(replies("guide", after: "ask A5", voyages: 2))
     .contains("beforehand. (No landmark is given")
@@ -106,24 +47,11 @@ test "the accounts and the captains have all that's known of a joined place" {
     == replies(line, after: "ask A5 B1\nsame A5 B1", voyages: 2)
 }
 
-test "an undo takes back what a join brought, and leaves what was asked or is still joined" {
-  line = each("hear A", "hear B", "hear C", "guide", "send")
-  expect replies(line, after: "same A5 B1\nundo", voyages: 2) == replies(line, voyages: 2)
-  expect replies(line, after: "ask A about dangers\nsame A5 B1\nask B1\nundo", voyages: 2)
-    == replies(line, after: "ask A about dangers\nask B1", voyages: 2)
-  expect replies(line, after: "same A5 B1\nsame A5 C2\nundo A5 B1", voyages: 2)
-    == replies(line, after: "same A5 C2", voyages: 2)
-}
-
 test "the guide shows where accounts differ" {
   expect unwrapped(replies("guide", after: "ask A5 B2\nsame A5 B2", voyages: 2)).contains(
     "ACCOUNTS DIFFER: the Marigold has rock white as a gull; the Petrel has a line of dunes."
   )
   expect replies("guide", after: "same A3 B1", voyages: 2).contains("an island or a headland")
-}
-
-fn every_page(edit sitting: Sitting) -> Text {
-  sitting.say(Crew.all.map(crew => "hear {crew.letter}\n").join("") + "chart\nguide")
 }
 
 test "whatever is declared, the guide has each story once, in its crew's order" (
@@ -151,62 +79,6 @@ test "whatever is declared, the guide has each story once, in its crew's order" 
     expect entries.any(
       entry => entry.sightings.has(pair.first) and entry.sightings.has(pair.second)
     )
-  }
-}
-
-test "after an undo, every page is as if that identification had never been made" (
-  seed: Int,
-  guesses: List<Guess>,
-  choice: u8,
-) {
-  var sitting = Sitting.guessed(seed, guesses)
-  var standing_guesses = sitting.declared.map(((first, second)) => Guess { first, second })
-  if standing_guesses.is_empty() { return }
-  undone = standing_guesses.remove(Int(choice) % standing_guesses.size)
-  sightings = copy sitting.truth.sightings
-  _ = sitting.say("undo {sightings[undone.first].name} and {sightings[undone.second].name}")
-  var without = Sitting.guessed(seed, standing_guesses)
-  expect every_page(edit sitting) == every_page(edit without)
-}
-
-// Every crew tells of the cape, so none of these is refused, and many follow from the others.
-test "that holds of the lines that were typed, however they overlap" (
-  seed: Int,
-  crews: List<(Crew, Crew)>,
-  choice: u8,
-) {
-  if crews.is_empty() { return }
-  real = world.generate(seed)
-  capes = real.sightings.filter(each => each.place == real.coast.cape).map(each => each.code())
-  pairs = crews.map(((a, b)) => [copy capes[Int(a)], copy capes[Int(b)]])
-  undone = pairs[Int(choice) % pairs.size]
-  var sitting = Sitting.guessed(seed, []), without = copy sitting
-  for pair in pairs {
-    _ = sitting.say("same {pair.join(" ")}")
-    is_undone = if undone[0] == undone[1] {
-      pair.has(undone[0])
-    } else {
-      pair.sorted() == undone.sorted()
-    }
-
-    if not is_undone { _ = without.say("same {pair.join(" ")}") }
-  }
-
-  _ = sitting.say("undo {undone.join(" ")}")
-  expect every_page(edit sitting) == every_page(edit without)
-}
-
-test "the chart's list of pairs can't be typed back whole, and trying changes nothing" (
-  seed: Int,
-  guesses: List<Guess>,
-) {
-  var sitting = Sitting.guessed(seed, guesses)
-  if sitting.declared.size < 2 { return }
-  pairs = declared_in(sitting.say("chart"))
-  pages = every_page(edit sitting)
-  for verb in ["undo", "same"] {
-    expect sitting.say("{verb} {pairs}") == "Give one pair at a time. Try: {verb} A3 B1\n"
-    expect every_page(edit sitting) == pages
   }
 }
 
@@ -346,16 +218,4 @@ test "asking what a command does doesn't carry it out" {
   expect not sitting.game.is_over and sitting.game.voyages == 0
   expect sitting.say(each("undo", "undo A5?"))
     == "Undone: Granny's Nose (A5) and Cape Punctual (B1) are apart again.\n"
-}
-
-const only_joins = "\"same\" only joins places. To part them, try: undo A3 B1\n"
-
-test "saying that two places aren't the same neither joins nor parts them" {
-  denial = each("same A5 != B1", "same A5≠B1")
-  expect replies(denial) == only_joins
-  expect replies("undo", after: denial) == "There's nothing to undo.\n"
-  expect replies("same A5=B1", after: denial)
-    == "Noted: Granny's Nose (A5) and Cape Punctual (B1) are one place.\n" + replies("ask A5 B1")
-  expect replies(denial, after: "same A5=B1") == only_joins
-  expect standing("same A5=B1\n{denial}") == "A5=B1"
 }

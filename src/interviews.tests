@@ -1,7 +1,7 @@
 // Rule 1, as the player reads it: each answer is printed beside the place that it's true of.
 import ./phrasebook { meanings }
 import ./reading { after, items, unwrapped }
-import ./sitting { Sitting, topics_of }
+import ./sitting { Sitting, replies, topics_of }
 
 // A list leaves out that a place has no danger, or no water.
 fn is_news(detail: Detail) -> Bool { detail != :danger(none) and detail != :water(false) }
@@ -111,5 +111,16 @@ test "asking a crew that's at sea learns nothing for when it's home" {
   var sitting = Sitting.new(1)
   expect sitting.say("ask D about landmarks") == "The Grampus is still at sea.\n"
   _ = sitting.say("send")
-  expect sitting.say("hear D") == Sitting.new(1, voyages: 1).say("hear D")
+  expect sitting.say("hear D") == replies("hear D", voyages: 1)
+}
+
+test "`ask` answers once for each place, where the line first names it" {
+  expect replies(each("ask Granny's Nose (A5)", "ask A about Granny's Nose (A5)")) == """
+    Granny's Nose (A5), headland, 5 days out in the Marigold:
+      "We found rock white as a gull; bats, thick at dusk; sudden squalls, so
+      shorten sail beforehand; no water."
+
+    """
+  expect replies("ask Cape Punctual (B1) about water") == replies("ask B1")
+  expect replies("ask B2 A2 B2") == replies("ask B2\nask A2")
 }

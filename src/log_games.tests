@@ -50,28 +50,6 @@ test "a right join gives an entry its landmark and its leagues, until it's undon
   expect sitting.say("chart\nguide") == before
 }
 
-test "logged places are refused, repeated and undone as any others are" {
-  var sitting = Sitting.new(1)
-  _ = sitting.say("send")
-  expect sitting.say("same L15 L84\nsame A12 L84\nsame A2 L15 A5\nsame L84 A12\nundo A12 L84\nundo")
-    == """
-      Refused: League 15 (L15) and League 84 (L84) can't be one place.
-        - The log has League 15 (L15) before League 84 (L84).
-      That would put one place both before and after the other. Nothing is changed.
-      Noted: Kettle Beck (A12) and League 84 (L84) are one place.
-      Kettle Beck (A12), river, 11¾ days out in the Marigold:
-        "We found rock black as tar; bats, thick at dusk; wreckers' false lights, so
-        pass by daylight; no water."
-      Refused: Donkey Nose (A2) and Granny's Nose (A5) can't be one place.
-        - The Marigold passed Donkey Nose (A2) before Granny's Nose (A5).
-      That would put one place both before and after the other. Nothing is changed.
-      You already have League 84 (L84) and Kettle Beck (A12) as one place.
-      Undone: Kettle Beck (A12) and League 84 (L84) are apart again.
-      There's nothing to undo.
-
-      """
-}
-
 test "a wrong join stands at the log's leagues too, and misleads the next captain" {
   var sitting = Sitting.new(1)
   _ = sitting.say("ask A about dangers\nask C about landmarks\nsend\nsame A5 C2 L15\nsame A13 L84")

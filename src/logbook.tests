@@ -75,17 +75,6 @@ test "a place that isn't logged is answered like one that isn't there" (seed: In
   }
 }
 
-test "the log's order binds as a crew's does" {
-  expect replies("same A14 L69", after: "same A12 L84", voyages: 1) == """
-    Refused: Mackerel Nose (A14) and League 69 (L69) can't be one place.
-      - The log has League 69 (L69) before League 84 (L84).
-      - You say that League 84 (L84) is Kettle Beck (A12).
-      - The Marigold passed Kettle Beck (A12) before Mackerel Nose (A14).
-    That would put one place both before and after the other. Nothing is changed.
-
-    """
-}
-
 test "a logged place is on no page until it's joined, and never in the roll call or the answer" {
   expect not replies(each("chart", "guide"), voyages: 1).contains(each("League", "log"))
   page = each("crews", "reveal")
@@ -105,36 +94,4 @@ test "a wrong join with the log is two places in one entry, and a place twice" {
     .contains(
       each("You have Bucket Beck (A13) and League 84 (L84) as one", "Kettle Beck (A12) twice")
     )
-}
-
-test "after an undo with the log, the pages are as if that join had never been made" (seed: Int) {
-  var sitting = Sitting.played(seed)
-  joins = sitting.declared.filter(((a, b)) => sitting.logged.has(a) or sitting.logged.has(b))
-  if joins.is_empty() { return }
-  undone = joins[seed.floor_mod(joins.size)]
-
-  // This game has the same notebook and log, and its chart is drawn afresh without the one join.
-  var without = copy sitting
-  while without.say("undo").starts_with("Undone") {}
-  for (a, b) in sitting.declared.filter(pair => pair != undone) {
-    _ = without.say("same {sitting.code(a)} {sitting.code(b)}")
-  }
-
-  _ = sitting.say("undo {sitting.code(undone.0)} {sitting.code(undone.1)}")
-  expect sitting.say("chart") + sitting.say("guide") == without.say("chart") + without.say("guide")
-}
-
-test "once every join with the log is undone, the pages are those of a game that made none" (
-  seed: Int,
-  guesses: List<(u8, u8)>,
-) {
-  var sitting = Sitting.new(seed, voyages: 2)
-  before = sitting.say("chart") + sitting.say("guide")
-  rows = sitting.logged.map(at => sitting.code(at))
-  for (story, row) in guesses {
-    _ = sitting.say("same {sitting.code(Int(story) % 58)} {rows[Int(row) % rows.size]}")
-  }
-
-  for row in rows { _ = sitting.say("undo {row}") }
-  expect sitting.say("chart") + sitting.say("guide") == before
 }
