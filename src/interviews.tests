@@ -107,11 +107,15 @@ test "no crew boasts of knowing more of its stretch than it tells" (seed: Int) {
   }
 }
 
-test "asking a crew that's at sea learns nothing for when it's home" {
-  var sitting = Sitting.new(1)
-  expect sitting.say("ask D about landmarks") == "The Grampus is still at sea.\n"
-  _ = sitting.say("send")
-  expect sitting.say("hear D") == replies("hear D", voyages: 1)
+test "crews describe one place in their own words" {
+  expect replies("ask A5 B1") == """
+    Granny's Nose (A5), headland, 5 days out in the Marigold:
+      "We found rock white as a gull; bats, thick at dusk; sudden squalls, so
+      shorten sail beforehand; no water."
+    Cape Punctual (B1), headland, 1 day out in the Petrel:
+      "We found cliffs of chalk; a natural arch."
+
+    """
 }
 
 test "`ask` answers once for each place, where the line first names it" {
@@ -123,4 +127,77 @@ test "`ask` answers once for each place, where the line first names it" {
     """
   expect replies("ask Cape Punctual (B1) about water") == replies("ask B1")
   expect replies("ask B2 A2 B2") == replies("ask B2\nask A2")
+}
+
+test "an account shows only the details that were asked for" {
+  expect not replies("hear B").contains("chalk")
+  account = replies("hear B", after: "ask B about shores")
+  expect account.contains("chalk") and not account.contains("natural arch")
+}
+
+test "a crew can't be made to tell what it didn't notice" {
+  expect replies("ask B about dangers")
+    == "The Petrel can't say: \"At fourteen knots? I think not.\"\n"
+  expect replies("hear B", after: "ask B about dangers") == replies("hear B")
+}
+
+test "a crew that's at sea can't be heard, asked or named, and isn't in the guide" {
+  var sitting = Sitting.new(1)
+  expect sitting.say(each("hear D", "ask D about water")) == "The Grampus is still at sea.\n"
+  expect sitting.say(each("ask D1", "same A5 D1")).starts_with("No crew in port has told of \"d1\"")
+  expect not sitting.say(each("chart", "guide", "send")).contains("(D1)")
+}
+
+test "asking a crew that's at sea learns nothing for when it's home" {
+  var sitting = Sitting.new(1)
+  expect sitting.say("ask D about landmarks") == "The Grampus is still at sea.\n"
+  _ = sitting.say("send")
+  expect sitting.say("hear D") == replies("hear D", voyages: 1)
+}
+
+test "a crew answers a question about a place only once it's home" {
+  var sitting = Sitting.new(1)
+  for line in ["ask D about A5", "ask the Grampus about D1", "ask D about love"] {
+    expect sitting.say(line) == "The Grampus is still at sea.\n"
+  }
+
+  expect sitting.say("ask F about Cape Wager") == "The Patience is still at sea.\n"
+  expect unwrapped(sitting.say("ask D about"))
+    == "Ask about a place, or ask a crew about a topic. Try: ask B1, or ask A about dangers"
+  expect sitting.say("ask D1").starts_with("No crew in port has told of \"d1\"")
+  expect sitting.say("ask B about A5") == "Nobody on the Petrel has heard of Granny's Nose.\n"
+  _ = sitting.say("send")
+  expect sitting.say("ask D about A5") == "Nobody on the Grampus has heard of Granny's Nose.\n"
+  expect sitting.say("ask D about D1") == replies("ask D1", voyages: 2)
+  expect sitting.say("ask F about D1") == "The Patience is still at sea.\n"
+}
+
+test "a crew is said to be at sea just until it's home, whatever it's asked" (
+  seed: Int,
+  choices: List<u16>,
+) {
+  var sitting = Sitting.new(seed)
+  subjects: List<List<Text>> = [
+    sitting.truth.sightings.flat_map(told => [told.code(), copy told.name, told.label()].list()),
+    Topic.all.flat_map(topic => [copy topic.name, copy topic.plural].list()),
+    Crew.all.flat_map(crew => [copy crew.letter, copy crew.ship].list()),
+    ["log", "about", "and", "love", "Z9"],
+  ]
+
+  words = choices.map(choice => {
+    kind = subjects[Int(choice) % subjects.size]
+    copy kind[Int(choice) / subjects.size % kind.size]
+  })
+
+  questions = words.first_items(4).list() + ["{words.join(" ")} water"]
+  for crews_home in [3, 5, 7] {
+    for number, crew in Crew.all {
+      name = [crew.letter, crew.ship, crew.rig, crew.speaker][(number + choices.size) % 4]
+      for line in questions.map(question => "ask {name} about {question}") + ["hear {name}"] {
+        expect (sitting.say(line) == "The {crew.ship} is still at sea.\n") == (number >= crews_home)
+      }
+    }
+
+    _ = sitting.say("send")
+  }
 }

@@ -626,3 +626,21 @@ test "a landmark in the log is no excuse for the next ship, though I never joine
   expect blame_in(replies("letters", after: "send\nsend"))
     == [no_word, no_word, no_word, no_word, no_more]
 }
+
+test "the letters tell of good advice, bad advice and none" {
+  lines = "ask A5 B1 A10 B2\nsame A5 B1\nsame A10 B2"
+  sent = unwrapped(replies("send", after: lines, voyages: 2))
+  expect sent.contains(
+    each(
+      "At a headland with an ancient stone circle, 15 leagues out, a tide race spun us",
+      "At Granny's Nose (A5) we had two reefs in",
+      "We are turning back.",
+    )
+  )
+}
+
+test "the letters can be read again, and don't change with the chart" {
+  expect replies("letters") == "No captain has sailed yet. Try: send\n"
+  expect replies("send", voyages: 2)
+    .contains(replies("letters", after: "send\nask A5 B1\nsame A5 B1", voyages: 2))
+}

@@ -3,8 +3,8 @@
 import ./coast { Detail }
 import ./crews { Crew }
 import ./phrasebook { meanings }
-import ./reading { after, items }
-import ./sitting { Sitting }
+import ./reading { after, items, unwrapped }
+import ./sitting { Sitting, replies }
 
 data ChartRow { leagues: Int, kind: Text, stories: List<Size> }
 
@@ -165,4 +165,28 @@ test "giving up shows every real place, with the names that the crews in port ga
     kind: place.kind.name,
     stories: sitting.known().filter(at => sitting.place(at) == place),
   })
+}
+
+test "the guide joins one crew's warning to another's landmark" {
+  expect unwrapped(replies("guide", after: "ask A5", voyages: 2))
+    .contains("beforehand. (No landmark is given")
+  expect unwrapped(replies("guide", after: "ask A5 B1\nsame A5 B1", voyages: 2)).contains(
+    "At 35 leagues, Granny's Nose (A5), a headland. Others call it Cape Punctual. It shows rock "
+      + "white as a gull. Know it by a natural arch. Look for bats, thick at dusk. BEWARE of sudden "
+      + "squalls, and shorten sail beforehand."
+  )
+}
+
+test "the guide shows where accounts differ" {
+  expect unwrapped(replies("guide", after: "ask A5 B2\nsame A5 B2", voyages: 2)).contains(
+    "ACCOUNTS DIFFER: the Marigold has rock white as a gull; the Petrel has a line of dunes."
+  )
+  expect replies("guide", after: "same A3 B1", voyages: 2).contains("an island or a headland")
+}
+
+test "the guide has nothing that wasn't asked, except of a joined place" {
+  page = replies("guide", after: "same A5 B1", voyages: 2)
+  expect page == replies("guide", after: "ask A5 B1\nsame A5 B1", voyages: 2)
+  others = items(page, 4).filter(entry => not entry.contains("(A5)"))
+  expect not others.join(" ").contains(each("BEWARE", "WATER", "Know it", "It shows"))
 }

@@ -191,3 +191,9 @@ test "saying that two places aren't the same neither joins nor parts them" {
   expect replies(denial, after: "same A5=B1") == only_joins
   expect declared_in(replies("chart", after: "same A5=B1\n{denial}")) == "A5=B1"
 }
+
+test "the accounts and the captains have all that's known of a joined place" {
+  line = each("hear A", "hear B", "send")
+  expect replies(line, after: "same A5 B1", voyages: 2)
+    == replies(line, after: "ask A5 B1\nsame A5 B1", voyages: 2)
+}
