@@ -3,7 +3,7 @@ import random
 import ./coast { Topic }
 import ./crews { Crew }
 import ./reading { after, declared_in, items, unwrapped }
-import ./sitting { Sitting }
+import ./sitting { Sitting, sighting_count }
 
 data Pair { first: Size, second: Size }
 
@@ -20,7 +20,7 @@ fn is_among(pairs: [Pair], a: Size, b: Size) -> Bool {
 
 // Gives the stories of one place the same number.
 fn numbered(pairs: [Pair]) -> List<Int> {
-  var numbers = List.filled_by(58 + 24, at => at)
+  var numbers = List.filled_by(sighting_count, at => at)
   for pair in pairs {
     (kept, dropped) = (numbers[pair.first], numbers[pair.second])
     numbers = numbers.map(number => if number == dropped { kept } else { number })

@@ -1,5 +1,5 @@
 // The game as a whole: the guide's entries, who is in port, the help and giving up.
-import ./sitting { Guess, Sitting, replies }
+import ./sitting { Guess, Sitting, crew_sighting_count, replies }
 
 test "whatever is declared, the guide has each story once, in its crew's order" (
   seed: Int,
@@ -35,7 +35,7 @@ test "two more crews come home after each of the first two voyages" {
   expect sitting.say("send").contains("Newly home from the sea:\n  D  the Grampus")
   expect sitting.say("hear E").contains("Smith") and sitting.say("hear F").contains("at sea")
   expect sitting.say("send").contains("Newly home from the sea:\n  F  the Patience")
-  expect sitting.game.entries().size == 58
+  expect sitting.game.entries().size == crew_sighting_count
   expect not sitting.say("send").contains("Newly home")
 }
 

@@ -1,7 +1,7 @@
 // Rule 1, as the player reads it: each answer is printed beside the place that it's true of.
 import ./phrasebook { meanings }
 import ./reading { after, items, unwrapped }
-import ./sitting { Sitting, replies, topics_of }
+import ./sitting { CrewSighting, Sitting, replies, topics_of }
 
 // A list leaves out that a place has no danger, or no water.
 fn is_news(detail: Detail) -> Bool { detail != :danger(none) and detail != :water(false) }
@@ -53,12 +53,10 @@ test "a crew that's asked about a place tells all that it noticed there" (seed: 
   }
 }
 
-type Story = Int where 0 <= it < 58
-
 test "an account has the crew's places in order, each with just what was asked of it" (
   seed: Int,
   topics: List<(Crew, Topic)>,
-  places: List<Story>,
+  places: List<CrewSighting>,
 ) {
   var sitting = Sitting.new(seed, voyages: 2)
   for (crew, topic) in topics { _ = sitting.ask_topic(crew, topic) }

@@ -4,7 +4,7 @@ import ./coast { Detail, Topic }
 import ./guide { Note }
 import ./phrasebook { meanings }
 import ./reading { after, items, unwrapped }
-import ./sitting { Sitting, crews_stories, replies }
+import ./sitting { Sitting, crews_stories, last_place, replies }
 
 // What one paragraph has to say.
 data Report {
@@ -196,7 +196,7 @@ fn check_leg(sitting: Sitting, take letter: Letter, first: Size, last: Size, edi
       if excuse is not none { tally.excused += 1 }
     }
 
-    if tally.mishaps >= 4 and place < 23 {
+    if tally.mishaps >= 4 and place < last_place {
       tally.turned_back_at = place
       break
     }
@@ -287,13 +287,13 @@ fn check_voyage(sitting: Sitting) -> Text {
     expect letters.size == 2 and letters[0].ending.contains("We go on")
     expect letters[0].corrections.is_empty()
     expect letters[0].from == "From under the great cape, {leagues} leagues out. Dear mapmaker,"
-    check_leg(sitting, letters[1], shore.cape + 1, 23, edit tally)
+    check_leg(sitting, letters[1], shore.cape + 1, last_place, edit tally)
   } else {
     expect letters.size == 1
   }
 
   // Each wrong entry is laughed at once, unless the ship turned back short of some of its places.
-  reached = tally.turned_back_at else 23
+  reached = tally.turned_back_at else last_place
   for group in sitting.groups() {
     places = Set.of(group.map(at => sitting.truth.sightings[at].place))
     laughs = tally.laughed_at.count(at => group.has(at))

@@ -11,6 +11,14 @@ import ./reading { unwrapped }
 import ./witness { Witness }
 import ./world { World }
 
+// These hold of every coast, and are written out so that they don't follow a slip in the game's own
+// tables. The crews' sightings are numbered first, and the log then has a row for each place.
+pub const crew_sighting_count = 58
+pub const last_place = 23
+pub const sighting_count = crew_sighting_count + last_place + 1
+
+pub type CrewSighting = Int where 0 <= it < crew_sighting_count
+
 pub type Sitting {
   pub readonly truth: World,
   pub readonly game: Game,
@@ -201,8 +209,7 @@ fn Sitting.work(edit self, edit rng: random.Rng) {
   }
 }
 
-pub type SightingNumber = Int where 0 <= it < 58
-pub data Guess { first: SightingNumber, second: SightingNumber }
+pub data Guess { first: CrewSighting, second: CrewSighting }
 
 // Brings every crew home, asks them everything, and then tries each of the guesses.
 pub fn Sitting.guessed(seed: Int, guesses: [Guess]) -> Sitting {

@@ -2,7 +2,7 @@
 // desk.tests compares drawn lines with a model.
 import ./crews { Crew }
 import ./reading { declared_in }
-import ./sitting { Guess, Sitting, replies }
+import ./sitting { Guess, Sitting, crew_sighting_count, replies }
 import ./world
 
 const a5_is_not_b1 = "Undone: Granny's Nose (A5) and Cape Punctual (B1) are apart again.\n"
@@ -171,7 +171,8 @@ test "once every join with the log is undone, the pages are those of a game that
   before = sitting.say("chart") + sitting.say("guide")
   rows = sitting.logged.map(at => sitting.code(at))
   for (story, row) in guesses {
-    _ = sitting.say("same {sitting.code(Int(story) % 58)} {rows[Int(row) % rows.size]}")
+    code = sitting.code(Int(story) % crew_sighting_count)
+    _ = sitting.say("same {code} {rows[Int(row) % rows.size]}")
   }
 
   for row in rows { _ = sitting.say("undo {row}") }

@@ -2,7 +2,7 @@ import random
 import ./chart { Chart }
 import ./coast { Topic }
 import ./notebook { Notebook }
-import ./sitting { crews_stories }
+import ./sitting { crews_stories, last_place }
 
 fn asking(world: World, topics: [Topic]) -> Notebook {
   var notebook = Notebook.new()
@@ -60,7 +60,7 @@ test "without water the ship arrives, but goes thirsty twice" (seed: Int) {
   expect voyage.outcome == :battered
   expect voyage.log.filter(each => each.event.is_mishap()) == [
     Happening { place: real.coast.cape, event: :thirsted },
-    Happening { place: 23, event: :thirsted },
+    Happening { place: last_place, event: :thirsted },
   ]
 }
 
@@ -177,7 +177,7 @@ fn thirsty_places(voyage: Voyage) -> List<Size> {
 test "the casks have to be filled on each side of the cape, and once is enough" {
   expect sailed_without([], [10, 19]).outcome == :faultless
   expect sailed_without([], [11, 16]).outcome == :faultless
-  expect thirsty_places(sailed_without([], [16, 19])) == [23]
+  expect thirsty_places(sailed_without([], [16, 19])) == [last_place]
   expect thirsty_places(sailed_without([], [10, 11])) == [place_of_a(14)]
 }
 
