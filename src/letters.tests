@@ -644,3 +644,64 @@ test "the letters can be read again, and don't change with the chart" {
   expect replies("send", voyages: 2)
     .contains(replies("letters", after: "send\nask A5 B1\nsame A5 B1", voyages: 2))
 }
+
+test "wrong joins send a ship ashore in vain, and sometimes save it by chance" {
+  expect replies("send", after: "same A5 B1\nsame C3 A14\nsame C4 A19", voyages: 2) == """
+    A ship sails with your guide. The season passes, and the post comes.
+
+    From under the great cape, 99 leagues out. Dear mapmaker,
+
+      We took a river with an ancient stone circle, 6 leagues out, for Whelk Beck
+      (A19), and rolled the casks ashore. We rolled them back empty.
+
+      At a headland with an ancient stone circle, 15 leagues out, a tide race spun
+      us twice around and took the boat off the deck. Your guide has no word of
+      that.
+
+      At Granny's Nose (A5) we had two reefs in when the squall came, and lost
+      only the cook's hat.
+
+      We took a headland with a cascade, 69 leagues out, for Mackerel Nose (A14),
+      and there we kept close in, with the sandbank roaring to seaward.
+
+      We took a bay with an ancient stone circle, 75 leagues out, for Whelk Beck
+      (A19), and filled our casks there.
+
+      At a river with a ruined watchtower, 84 leagues out, we followed a wreckers'
+      light into the surf, and left an anchor there. Your guide has no word of
+      that.
+
+      At a headland with a ruined watchtower, 99 leagues out, we ran on a
+      sandbank, and threw a third of the cargo over to get off. I learn that this
+      was Mackerel Nose (A14). You warn of it, but not by that landmark.
+
+      You have Mackerel Nose (A14) and Point Melville (C3) as one place. I have
+      asked ashore, and they laughed.
+
+      We wasted days looking for places that we had already passed. Under one name
+      or another, you have Donkey Nose (A2) twice, Granny's Nose (A5) 5 times,
+      Crumpet Lump (A7) twice, Turnip Hole (A8) 3 times, Mutton Lump (A9) twice,
+      Pudding Nose (A10) twice, Dumpling Hole (A11) 4 times, Kettle Beck (A12)
+      twice and Mackerel Nose (A14) 7 times.
+
+      I send this by a fisherman. We go on at dawn.
+
+      Yours, Captain Hester Lund
+
+    From a beach 112 leagues out. Dear mapmaker,
+
+      At an island with a volcanic cone, 112 leagues out, a squall caught us under
+      full sail and carried away a topmast. Your guide has no word of that.
+
+      We wasted days looking for places that we had already passed. Under one name
+      or another, you have Parson's Hole (A15) 4 times and Tinker's Lump (A16) 4
+      times.
+
+      The ship will bear no more of your guide. We are turning back.
+
+      Yours, Captain Hester Lund
+
+    New in the log: L6, L75, L99, L112. Try: hear L
+
+    """
+}

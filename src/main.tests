@@ -1,5 +1,6 @@
 // These tests run the real main on a simulated machine.
 import server/scenarios { becomes_true, run_command, start_command }
+import ./sitting { replies }
 
 fn with_tool(scene: fn()) { scenarios.run(main, autostart: false, scene) }
 
@@ -21,8 +22,20 @@ test "the game ends with its input, even partway through a line" with scenarios 
   })
 }
 
+test "no line is read after `quit` or `reveal`" with scenarios {
+  with_tool(() => {
+    last = each("quit", "reveal")
+    played = run_command("--coast 1", input: "{last}\nhear A\ncrews\n")
+    expect played.exit_code == 0 and played.stdout.ends_with("help\n\n{replies(last)}\n")
+    expect replies("quit") == "You cap the ink. This was coast 1.\n"
+  })
+}
+
 test "a coast's number has to be a number" with scenarios {
-  with_tool(() => { expect run_command("--coast north").exit_code == 2 })
+  with_tool(() => {
+    refused = run_command("--coast north")
+    expect refused.exit_code == 2 and refused.stdout == "" and refused.stderr.contains("integer")
+  })
 }
 
 test "a reader that goes away ends the tool with 141" with scenarios {

@@ -190,3 +190,70 @@ test "the guide has nothing that wasn't asked, except of a joined place" {
   others = items(page, 4).filter(entry => not entry.contains("(A5)"))
   expect not others.join(" ").contains(each("BEWARE", "WATER", "Know it", "It shows"))
 }
+
+test "estimates that gave way to the log go back when the join is undone" {
+  var sitting = Sitting.new(1, voyages: 1)
+  _ = sitting.say("same A5 C2\nsame C3 L15")
+  expect sitting.say("chart").starts_with("""
+    Your chart, by your own reckoning of the leagues from Harrowmouth:
+        7  river     Cobbler's Beck (A1)
+       13  headland  Point Pelham (C1)
+       15  headland  Donkey Nose (A2)
+       15  island    Nettle Lump (A3)
+       15  bay       Herring Hole (A4)
+       15  headland  Granny's Nose (A5) = Point Anstruther (C2)
+       15  headland  Point Melville (C3) = League 15 (L15)
+       22  bay       Hardwick Bay (C4)
+       42  river     Porridge Beck (A6)
+
+    """)
+  expect sitting.say("undo L15")
+    == "Undone: Point Melville (C3) and League 15 (L15) are apart again.\n"
+  expect sitting.say("chart").starts_with("""
+    Your chart, by your own reckoning of the leagues from Harrowmouth:
+        7  river     Cobbler's Beck (A1)
+       13  headland  Point Pelham (C1)
+       16  headland  Donkey Nose (A2)
+       21  island    Nettle Lump (A3)
+       28  bay       Herring Hole (A4)
+       35  headland  Granny's Nose (A5) = Point Anstruther (C2)
+       42  river     Porridge Beck (A6)
+
+    """)
+  expect sitting.say("chart") == replies("chart", after: "same A5 C2", voyages: 1)
+}
+
+test "giving up leaves out the log, and has no name for a place that no crew in port told of" {
+  expect replies("reveal", after: "send\nsame A2 L12", coast: 5) == """
+    The coast as it really is, in leagues from Harrowmouth:
+        7  headland  Thimble Nose (A1) = Cape Wager (B1) = Point Hardwick (C1)
+       12  island    Widow's Lump (A2) = Melville Island (C2)
+       20  bay       Crumpet Hole (A3) = Talbot Bay (C3)
+       26  river     Bucket Beck (A4)
+       34  bay       Herring Hole (A5)
+       41  island    Whelk Lump (A6) = No Luck Holm (D1)
+       48  headland  Sprat Nose (A7)
+       57  river     Cobbler's Beck (A8)
+       62  headland  Porridge Nose (A9)
+       68  island    Parson's Lump (A10) = Cavendish Island (C4) = Last Biscuit
+                     Holm (D2)
+       72  bay       Turnip Hole (A11) = Judge's Pocket (E1)
+       80  river     Granny's Beck (A12) = River Anstruther (C5) = Jailer's Tap
+                     (E2)
+       89  island    Nettle Lump (A13) = Dead Calf Holm (D3)
+       93  bay       Squire's Pocket (E3)
+       97  river     Dumpling Beck (A14)
+      102  headland  Bodkin Nose (A15) = Cape Premium (B2) = Point Grenville (C6)
+                     = Wet Powder Head (D4) = Duchess's Elbow (E4)
+      108  island    Tinker's Lump (A16) = Stove Boat Holm (D5)
+      116  river     Donkey Beck (A17) = River Lennox (C7) = Mayor's Tap (E5)
+      124  bay       Kettle Hole (A18) = Wyndham Bay (C8) = Sergeant's Pocket (E6)
+      129  headland  Lazy Nose (A19)
+      137  island    Pudding Lump (A20) = Cold Supper Holm (D6)
+      146  river     (nameless)
+      150  headland  Cape Dispatch (B3) = Point Carteret (C9) = Mutiny Head (D7) =
+                     Bishop's Elbow (E7)
+      155  bay       Hangman's Pocket (E8)
+
+    """
+}

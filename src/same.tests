@@ -197,3 +197,18 @@ test "the accounts and the captains have all that's known of a joined place" {
   expect replies(line, after: "same A5 B1", voyages: 2)
     == replies(line, after: "ask A5 B1\nsame A5 B1", voyages: 2)
 }
+
+test "a line whose signs don't mark out pairs is one list of places" {
+  var sitting = Sitting.new(1)
+  expect sitting.say("same A2 C1, A5 B1") == """
+    Refused: Donkey Nose (A2) and Granny's Nose (A5) can't be one place.
+      - The Marigold passed Donkey Nose (A2) before Granny's Nose (A5).
+    That would put one place both before and after the other. Nothing is changed.
+
+    """
+  expect sitting.say("same Granny's=Nose=B1") == a5_is_b1 + replies("ask A5 B1")
+  expect sitting.say("same A14 <> B2")
+    == "Noted: Mackerel Nose (A14) and Cape Wager (B2) are one place.\n" + replies("ask A14 B2")
+  expect sitting.say("undo A14 != B2")
+    == "Undone: Mackerel Nose (A14) and Cape Wager (B2) are apart again.\n"
+}

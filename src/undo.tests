@@ -86,6 +86,39 @@ test "joining again after an undo doesn't repeat the answers, and the pages have
   expect sitting.say("hear A\nhear B\nguide") == joined
 }
 
+test "an account loses a join's details at an undo, until I ask for them" {
+  var sitting = Sitting.new(1)
+  bare = sitting.say("hear B")
+  detailed = replies("hear B", after: "ask B1")
+  expect detailed.contains("1 day\n       cliffs of chalk; a natural arch\n  B2")
+  _ = sitting.say("same A5 B1")
+  expect sitting.say("hear B") == detailed
+  expect sitting.say("undo\nhear B") == a5_is_not_b1 + bare
+  expect sitting.say("same B1 A5\nhear B")
+    == "Noted: Cape Punctual (B1) and Granny's Nose (A5) are one place.\n" + detailed
+  expect sitting.say("ask B1") == replies("ask B1")
+  _ = sitting.say("undo B1")
+  expect sitting.say("hear B") == detailed
+  expect sitting.say("send") == replies("send")
+}
+
+test "a list is tied by its first place, and what's left of each line is undone in turn" {
+  var sitting = Sitting.new(1)
+  _ = sitting.say("same A5 B1 C2")
+  expect sitting.say("undo B1 C2\nsame B1 C2\nundo A5 B1\nundo A5\nundo\nundo") == """
+    You've declared no such identification. For those you have, try: chart
+    Noted: Cape Punctual (B1) and Point Anstruther (C2) are one place.
+    Undone: but Granny's Nose (A5) and Cape Punctual (B1) are still one place, by
+    what else you've declared.
+      - You say that Granny's Nose (A5) is Point Anstruther (C2).
+      - You say that Point Anstruther (C2) is Cape Punctual (B1).
+    Undone: Granny's Nose (A5) and Point Anstruther (C2) are apart again.
+    Undone: Cape Punctual (B1) and Point Anstruther (C2) are apart again.
+    There's nothing to undo.
+
+    """
+}
+
 fn every_page(edit sitting: Sitting) -> Text {
   sitting.say(Crew.all.map(crew => "hear {crew.letter}\n").join("") + "chart\nguide")
 }
