@@ -1,5 +1,5 @@
 // One game: its state, and the reply to each line. Nothing here reads or prints.
-import ./chart { Identification, is_named_in }
+import ./chart { is_named_in }
 import ./coast { Topic, far_port, home_port }
 import ./commands { Command, Mistake }
 import ./crews { Crew }
@@ -20,9 +20,6 @@ pub type Game {
   world: World,
   desk: Desk,
   notebook: Notebook = Notebook.new(),
-  // The places whose answers a `same` has printed. They aren't in the notebook, since an undo
-  // has to take them out of the accounts and the guide.
-  told_by_same: Set<Size> = Set(),
   logbook: Logbook = Logbook.new(),
   voyages: Int = 0,
   latest_letters: Text = "No captain has sailed yet. Try: send\n",
@@ -32,17 +29,9 @@ pub type Game {
   claim is_chart_of(@world, @desk.chart)
   // So a join puts nothing in the guide that I haven't been told.
   claim every pair in @desk.chart.identifications {
-    was_told_all(@world, @notebook, @told_by_same, pair.first)
-      and was_told_all(@world, @notebook, @told_by_same, pair.second)
+    @notebook.was_printed_in_full(@world, pair.first)
+      and @notebook.was_printed_in_full(@world, pair.second)
   }
-
-spec fn was_told_all(world: World, notebook: Notebook, told_by_same: Set<Size>, at: Size) -> Bool {
-  if told_by_same.has(at) { return true }
-  told = world.sightings.get(at) else return false
-  every topic: Topic {
-    if told.witness.notices(topic) { notebook.was_told(world, at, topic) }
-  }
-}
 
 pub fn Game.new(seed: Int) -> Game {
   generated = world.generate(seed)
@@ -103,23 +92,20 @@ fn Game.roll_call(self) -> Text {
   text + "{away} more are at sea. Some will come home each time you send out a captain.\n"
 }
 
-// What `hear` and the guide go by.
-fn Game.heard(self) -> Notebook { @notebook.with_joined_places(@desk.chart) }
-
 fn Game.entries(self) -> List<Entry> {
   // The guide has all that a crew knows of a joined place, and of any other just what `ask` got.
   claim every entry in result {
     every at in entry.sightings {
       every topic: Topic {
         (any note in entry.notes { note.sighting == at and note.topic == topic })
-          == (@notebook.was_told(@world, at, topic)
+          == (@notebook.asked.was_told(@world, at, topic)
             or (is_named_in(@desk.chart.identifications, at)
               and @world.sightings[at].witness.notices(topic)))
       }
     }
   }
 
-  guide.compose(@world, @desk.chart, @heard(), @known())
+  guide.compose(@world, @desk.chart, @notebook.asked_or_lent(@desk.chart), @known())
 }
 
 // Returns whole lines, or nothing for a blank line.
@@ -145,14 +131,14 @@ pub fn Game.respond(edit self, line: Str) -> Text {
       "You cap the ink. This was coast {@seed}.\n"
     }
     :crews => @roll_call()
-    :hear(crew) => interviews.account(@world, @heard(), crew)
+    :hear(crew) => interviews.account(@world, @notebook.asked_or_lent(@desk.chart), crew)
     :hear_log => @logbook.page(@world)
     :ask_places(places) => {
-      for at in places { @notebook.note_place(at) }
-      places.map(at => interviews.about_place(@world, @notebook, at)).join("")
+      @notebook.ask_everything(places)
+      places.map(at => interviews.about_place(@world, at)).join("")
     }
     :ask_topic(crew, topic) => {
-      for at in @world.told_by(crew) { @notebook.note(at, topic) }
+      @notebook.ask_topic(@world.told_by(crew), topic)
       interviews.about_topic(@world, crew, topic)
     }
     :same(first, others) => @join(first, others)
@@ -170,49 +156,24 @@ pub fn Game.respond(edit self, line: Str) -> Text {
 
 fn Game.join(edit self, first: Size, others: [Size]) -> Text {
   // What `ask` got is left alone, so nothing of this outlasts an undo in the guide.
-  claim identical(@notebook, old @notebook)
+  claim identical(@notebook.asked, (old @notebook).asked)
 
   // It asks about no place that the line doesn't name.
-  claim before interviews.about_place(_, _, at) { at == first or others.has(at) }
+  claim before interviews.about_place(_, at) { at == first or others.has(at) }
 
   // The places that it asks about are just those in the new identifications of which there's more
   // to tell.
   claim every at: Size {
-    @told_by_same.has(at)
-      == ((old @told_by_same).has(at)
+    @notebook.printed_by_same.has(at)
+      == ((old @notebook).printed_by_same.has(at)
         or (is_named_in(@desk.chart.identifications[(old @desk.chart).identifications.size..], at)
-          and not was_told_all(@world, @notebook, old @told_by_same, at)))
+          and not (old @notebook).was_printed_in_full(@world, at)))
   }
 
   standing = @desk.chart.identifications.size
   text = @desk.declare(@world, first, others)
-  places = untold(@world, @notebook, @told_by_same, @desk.chart.identifications[standing..])
-  @told_by_same.extend(places)
-  text + places.map(at => interviews.about_place(@world, @heard(), at)).join("")
-}
-
-// Returns the places in these pairs that there's more to tell of, in order.
-fn untold(
-  world: World,
-  notebook: Notebook,
-  told_by_same: Set<Size>,
-  pairs: [Identification],
-) -> List<Size> {
-  claim every at: Size {
-    result.has(at)
-      == (is_named_in(pairs, at) and not was_told_all(world, notebook, told_by_same, at))
-  }
-
-  claim every at in result { result.count_of(at) == 1 }
-
-  var places = List<Size>()
-  for pair in pairs {
-    for at in [pair.first, pair.second] {
-      if not told_by_same.has(at) and not notebook.is_complete(world, at) { places.push_unique(at) }
-    }
-  }
-
-  places
+  places = @notebook.note_joins(@world, @desk.chart.identifications[standing..])
+  text + places.map(at => interviews.about_place(@world, at)).join("")
 }
 
 fn Game.send(edit self) -> Text {

@@ -2,7 +2,7 @@
 import ./chart { Chart, fits }
 import ./coast { Danger, Detail, Kind, Topic }
 import ./desk { is_chart_of }
-import ./notebook { Notebook }
+import ./notebook { Answers }
 import ./reckoning { parts_per_league }
 import ./world { World }
 
@@ -40,7 +40,7 @@ fn is_listed(world: World, chart: Chart, sighting: Size) -> Bool {
 }
 
 // The `known` sightings are those of the crews in port, and then the log's.
-pub fn compose(world: World, chart: Chart, notebook: Notebook, known: [Size]) -> List<Entry> {
+pub fn compose(world: World, chart: Chart, answers: Answers, known: [Size]) -> List<Entry> {
   require world.sightings.size == chart.tellers.size
   require every at in known { at < world.sightings.size }
 
@@ -49,7 +49,7 @@ pub fn compose(world: World, chart: Chart, notebook: Notebook, known: [Size]) ->
     known.filter(at => is_listed(world, chart, at)),
     result.map(entry => entry.sightings),
   )
-  claim every entry in result { are_notes_on(world, notebook, entry.sightings, entry.notes) }
+  claim every entry in result { are_notes_on(world, answers, entry.sightings, entry.notes) }
   claim is_faithful(world, result)
   claim if is_chart_of(world, chart) {
     every entry in result { has_logged_leagues(world, entry) }
@@ -62,7 +62,7 @@ pub fn compose(world: World, chart: Chart, notebook: Notebook, known: [Size]) ->
     invariant entries.map(entry => entry.sightings) == places[..at]
 
     leagues = (positions[sightings[0]] + parts_per_league / 2) / parts_per_league
-    entries.push(Entry { leagues, sightings, notes: notes_on(world, notebook, sightings) })
+    entries.push(Entry { leagues, sightings, notes: notes_on(world, answers, sightings) })
   }
 
   entries
@@ -142,33 +142,28 @@ fn places_in_order(chart: Chart, positions: [Int], known: [Size]) -> List<List<S
 
 // The notes are the answers that the player was given about these stories: all of them, and no
 // more.
-pub spec fn are_notes_on(
-  world: World,
-  notebook: Notebook,
-  sightings: [Size],
-  notes: [Note],
-) -> Bool {
+pub spec fn are_notes_on(world: World, answers: Answers, sightings: [Size], notes: [Note]) -> Bool {
   (every note in notes {
     sightings.has(note.sighting)
-      and notebook.was_told(world, note.sighting, note.topic)
+      and answers.was_told(world, note.sighting, note.topic)
       and world.is_true(note.sighting, note.topic, note.detail)
   })
     and every at in sightings {
       every topic: Topic {
-        if notebook.was_told(world, at, topic) {
+        if answers.was_told(world, at, topic) {
           any note in notes { note.sighting == at and note.topic == topic }
         }
       }
     }
 }
 
-fn notes_on(world: World, notebook: Notebook, sightings: [Size]) -> List<Note> {
-  claim are_notes_on(world, notebook, sightings, result)
+fn notes_on(world: World, answers: Answers, sightings: [Size]) -> List<Note> {
+  claim are_notes_on(world, answers, sightings, result)
 
   var notes = List<Note>()
   for sighting in sightings {
     for topic in Topic.all {
-      if notebook.detail(world, sighting, topic) is some(detail) {
+      if answers.detail(world, sighting, topic) is some(detail) {
         notes.push(Note { sighting, topic, detail })
       }
     }

@@ -2,7 +2,7 @@
 import ./coast { Detail, Topic, home_port }
 import ./crews { Crew, notices }
 import ./logbook
-import ./notebook { Notebook }
+import ./notebook { Answers }
 import ./prose { days, labeled, paragraph }
 import ./world { World }
 
@@ -36,8 +36,8 @@ pub fn roll_call(world: World, heading: Str, crews: [Crew]) -> Text {
   text
 }
 
-// The account, with whatever the player has asked about it so far.
-pub fn account(world: World, notebook: Notebook, crew: Crew) -> Text {
+// The crew's places in order, each with whichever of its details are among the answers.
+pub fn account(world: World, answers: Answers, crew: Crew) -> Text {
   var text = paragraph("From the {crew.ship}, {crew.speaker}: \"{opening(crew)}\"")
   text.add("Out from {home_port}, in order:\n")
   for at in world.told_by(crew) {
@@ -45,7 +45,7 @@ pub fn account(world: World, notebook: Notebook, crew: Crew) -> Text {
     kind = world.place_of(at).kind.name
     row = "{sighting.code().pad_end(5)}{sighting.name.pad_end(24)}{kind.pad_end(10)}"
     text.add("  {row}{days(sighting.quarter_days)}\n")
-    noted = notebook.details(world, at).filter(detail => is_worth_saying(detail))
+    noted = answers.details(world, at).filter(detail => is_worth_saying(detail))
     if not noted.is_empty() { text.add(labeled("       ", in_own_words(crew, noted))) }
   }
 
@@ -59,11 +59,13 @@ fn in_own_words(crew: Crew, details: [Detail]) -> Text {
   details.map(detail => crew.describe(detail)).join("; ")
 }
 
-pub fn about_place(world: World, notebook: Notebook, at: Size) -> Text {
+// All that the witness knows of the place.
+pub fn about_place(world: World, at: Size) -> Text {
   sighting = world.sightings[at]
   :crew(crew) = sighting.witness else return logbook.row(world, at)
+  details = Topic.all.filter_map(topic => world.answer(at, topic))
   "{sighting.label()}, {world.place_of(at).kind.name}, {days(sighting.quarter_days)} out in the {crew.ship}:\n"
-    + labeled("  ", "\"We found {in_own_words(crew, notebook.details(world, at))}.\"")
+    + labeled("  ", "\"We found {in_own_words(crew, details)}.\"")
 }
 
 pub fn about_topic(world: World, crew: Crew, topic: Topic) -> Text {

@@ -1,16 +1,16 @@
 import random
 import ./chart { Chart }
 import ./coast { Topic }
-import ./notebook { Notebook }
+import ./notebook { Answers }
 import ./sitting { crews_stories, last_place }
 
-fn asking(world: World, topics: [Topic]) -> Notebook {
-  var notebook = Notebook.new()
+fn asking(world: World, topics: [Topic]) -> Answers {
+  var answers = Answers.new()
   for at in 0..world.sightings.size {
-    for topic in topics { notebook.note(at, topic) }
+    for topic in topics { answers.add(at, topic) }
   }
 
-  notebook
+  answers
 }
 
 fn blank_chart(world: World) -> Chart {
@@ -153,17 +153,15 @@ test "a wrong identification carries a warning to the wrong place" {
 // and A19.
 fn sailed_without(dangers: [Int], springs: [Int]) -> Voyage {
   real = world.generate(1)
-  var notebook = Notebook.new()
+  var answers = Answers.new()
   for at, sighting in real.sightings {
-    notebook.note(at, :landmark)
-    if not dangers.any(number => place_of_a(number) == sighting.place) {
-      notebook.note(at, :danger)
-    }
+    answers.add(at, :landmark)
+    if not dangers.any(number => place_of_a(number) == sighting.place) { answers.add(at, :danger) }
 
-    if not springs.any(number => place_of_a(number) == sighting.place) { notebook.note(at, :water) }
+    if not springs.any(number => place_of_a(number) == sighting.place) { answers.add(at, :water) }
   }
 
-  sail(real, guide.compose(real, true_chart(real), notebook, crews_stories(real)))
+  sail(real, guide.compose(real, true_chart(real), answers, crews_stories(real)))
 }
 
 const fishers_places: List<Size> = world.generate(1).sightings[..20].map(each => each.place)

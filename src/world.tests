@@ -1,7 +1,7 @@
 import ./chart { Chart }
 import ./crews { notices }
 import ./guide
-import ./notebook { Notebook }
+import ./notebook { Answers }
 import ./pages
 import ./sitting { crews_stories }
 
@@ -104,9 +104,9 @@ fn pages_of(world: World, logged: [Place], guesses: [(u8, u8)]) -> Text {
     drawn.identify(known[Int(a) % count], known[Int(b) % count]) catch _ {}
   }
 
-  var notebook = Notebook.new()
-  for at in known { notebook.note(at, :shore) }
-  entries = guide.compose(world, drawn, notebook, known)
+  var answers = Answers.new()
+  for at in known { answers.add(at, :shore) }
+  entries = guide.compose(world, drawn, answers, known)
   pages.chart_page(world, drawn, entries) + pages.guide_page(world, entries)
 }
 
