@@ -9,26 +9,26 @@ part chart_room
 pub data Identification { first: Size, second: Size }
 
 pub type Chart {
-  pub readonly tellers: List<Int>,  // the witness that told each sighting
+  pub readonly witnesses: List<Int>,  // the number of the witness that told each sighting
   pub readonly identifications: List<Identification> = [],
-  witness: ProofOnly<Line>,
+  imagined: ProofOnly<ImaginedCoast>,
 }
   // There's always some coast on which all the accounts and identifications are true at once.
-  claim fits(@tellers, @identifications, @witness.positions)
+  claim fits(@witnesses, @identifications, @imagined.positions)
 
 // A position on an imagined coast for each sighting.
-spec data Line { positions: List<Int> }
+spec data ImaginedCoast { positions: List<Int> }
 
-pub spec fn fits(tellers: [Int], identifications: [Identification], positions: [Int]) -> Bool {
-  positions.size == tellers.size
-    and (every later in 0..tellers.size {
+pub spec fn fits(witnesses: [Int], identifications: [Identification], positions: [Int]) -> Bool {
+  positions.size == witnesses.size
+    and (every later in 0..witnesses.size {
       every earlier in 0..later {
-        if tellers[earlier] == tellers[later] { positions[earlier] < positions[later] }
+        if witnesses[earlier] == witnesses[later] { positions[earlier] < positions[later] }
       }
     })
     and every pair in identifications {
-      pair.first < tellers.size
-        and pair.second < tellers.size
+      pair.first < witnesses.size
+        and pair.second < witnesses.size
         and positions[pair.first] == positions[pair.second]
     }
 }
@@ -38,15 +38,15 @@ pub type Refusal =
   // The chart has one of the two before the other. This is the trail that shows it.
   | out_of_order(List<Size>)
 
-pub fn Chart.new(take tellers: List<Int>) -> Chart {
-  claim result.tellers == old tellers and result.identifications.is_empty()
+pub fn Chart.new(take witnesses: List<Int>) -> Chart {
+  claim result.witnesses == old witnesses and result.identifications.is_empty()
 
-  spec in_a_row = Line { positions: range_list(0, tellers.size) }
-  Chart { tellers, witness: proof_only(in_a_row) }
+  spec in_a_row = ImaginedCoast { positions: range_list(0, witnesses.size) }
+  Chart { witnesses, imagined: proof_only(in_a_row) }
 }
 
 pub fn Chart.is_told_before(self, earlier: Size, later: Size) -> Bool {
-  earlier < later < @tellers.size and @tellers[earlier] == @tellers[later]
+  earlier < later < @witnesses.size and @witnesses[earlier] == @witnesses[later]
 }
 
 fn Chart.is_identified(self, a: Size, b: Size) -> Bool {
@@ -69,9 +69,9 @@ pub spec fn Chart.has_declared(self, a: Int, b: Int) -> Bool {
 }
 
 pub spec fn Chart.is_step(self, from: Int, to: Int) -> Bool {
-  0 <= from < @tellers.size
-    and 0 <= to < @tellers.size
-    and ((from < to and @tellers[from] == @tellers[to]) or @has_declared(from, to))
+  0 <= from < @witnesses.size
+    and 0 <= to < @witnesses.size
+    and ((from < to and @witnesses[from] == @witnesses[to]) or @has_declared(from, to))
 }
 
 // A trail is a list of sightings, each of which is told before the next or identified with it. So
@@ -80,7 +80,7 @@ pub spec fn Chart.is_trail(self, trail: [Size], from: Int, to: Int) -> Bool {
   trail.size > 0
     and trail[0] == from
     and trail[trail.size - 1] == to
-    and (every sighting in trail { sighting < @tellers.size })
+    and (every sighting in trail { sighting < @witnesses.size })
     and every at in 1..trail.size { @is_step(trail[at - 1], trail[at]) }
 }
 
@@ -92,7 +92,7 @@ pub fn Chart.goes_onward(self, trail: [Size]) -> Bool {
 // On any coast that fits the chart, a trail ends beyond its start if it goes onward, and at its
 // start if it doesn't.
 pub proof fn trails_keep_order(chart: Chart, trail: [Size], from: Int, to: Int, positions: [Int]) {
-  require chart.is_trail(trail, from, to), fits(chart.tellers, chart.identifications, positions)
+  require chart.is_trail(trail, from, to), fits(chart.witnesses, chart.identifications, positions)
 
   claim if chart.goes_onward(trail) {
     positions[from] < positions[to]
@@ -111,7 +111,7 @@ pub proof fn never_before_and_after(chart: Chart, trail: [Size], sighting: Int) 
 
   claim not chart.goes_onward(trail)
 
-  trails_keep_order(chart, trail, sighting, sighting, chart.witness.positions)
+  trails_keep_order(chart, trail, sighting, sighting, chart.imagined.positions)
 }
 
 // No step leads from a sighting that has a trail to one that has none.
@@ -123,18 +123,18 @@ spec fn Chart.is_closed(self, trails: [List<Size>], from: Int) -> Bool {
 
 // Returns a shortest trail from `start` to each sighting, or an empty list where there's none.
 fn Chart.trails_from(self, start: Size) -> List<List<Size>> {
-  require start < @tellers.size
+  require start < @witnesses.size
 
-  claim result.size == @tellers.size and result[start].size > 0
+  claim result.size == @witnesses.size and result[start].size > 0
   claim every to in 0..result.size {
     if result[to].size > 0 { @is_trail(result[to], start, to) and @is_closed(result, to) }
   }
 
-  var trails = List.filled(@tellers.size, List<Size>())
+  var trails = List.filled(@witnesses.size, List<Size>())
   trails[start] = [start]
   var queue: List<Size> = [start], done = 0
   while done < queue.size {
-    invariant trails.size == @tellers.size and trails[start].size > 0 and 0 <= done <= queue.size
+    invariant trails.size == @witnesses.size and trails[start].size > 0 and 0 <= done <= queue.size
     invariant every each in queue { each < trails.size and trails[each].size > 0 }
 
     // Every trail that's been found is real, and its end is in the queue. So when the queue runs
@@ -148,8 +148,8 @@ fn Chart.trails_from(self, start: Size) -> List<List<Size>> {
 
     spec work = queue.size + trails.count(trail => trail.is_empty())
     from = queue[done]
-    for to in 0..@tellers.size {
-      invariant trails.size == @tellers.size and trails[start].size > 0
+    for to in 0..@witnesses.size {
+      invariant trails.size == @witnesses.size and trails[start].size > 0
       invariant done < queue.size and queue[done] == from
       invariant queue.size + trails.count(trail => trail.is_empty()) == work
       invariant every each in queue { each < trails.size and trails[each].size > 0 }
@@ -186,9 +186,9 @@ spec fn pushed_on(positions: [Int], trails: [List<Size>], distance: Int) -> [Int
 
 // Declares that two sightings are of the same place, or fails with a Refusal.
 pub fn Chart.identify(edit self, first: Size, second: Size) {
-  require first < @tellers.size, second < @tellers.size
+  require first < @witnesses.size, second < @witnesses.size
 
-  claim @tellers == old @tellers
+  claim @witnesses == old @witnesses
   claim if succeeds {
     @identifications == old @identifications + [Identification { first, second }]
   }
@@ -210,11 +210,11 @@ pub fn Chart.identify(edit self, first: Size, second: Size) {
   trail = if onward[second].is_empty() { back[first] } else { onward[second] }
   if not trail.is_empty() {
     if @goes_onward(trail) { fail Refusal.out_of_order(trail) }
-    proof trails_keep_order(self, trail, trail[0], trail[trail.size - 1], @witness.positions)
+    proof trails_keep_order(self, trail, trail[0], trail[trail.size - 1], @imagined.positions)
   }
 
   // On the imagined coast, the nearer sighting moves up to the other, with all that lies beyond it.
-  spec positions = @witness.positions
+  spec positions = @imagined.positions
   spec gap = positions[second] - positions[first]
   spec moved = if gap >= 0 {
     pushed_on(positions, onward, gap)
@@ -222,7 +222,7 @@ pub fn Chart.identify(edit self, first: Size, second: Size) {
     pushed_on(positions, back, -gap)
   }
 
-  @witness = proof_only(Line { positions: moved })
+  @imagined = proof_only(ImaginedCoast { positions: moved })
   @identifications.push(Identification { first, second })
 }
 
@@ -230,7 +230,7 @@ pub fn Chart.identify(edit self, first: Size, second: Size) {
 pub fn Chart.undo(edit self, at: Size) -> Identification {
   require at < @identifications.size
 
-  claim @tellers == old @tellers and result == (old @identifications)[at]
+  claim @witnesses == old @witnesses and result == (old @identifications)[at]
   claim @identifications == (old @identifications)[..at] + (old @identifications)[at + 1..]
 
   @identifications.remove(at)
@@ -239,7 +239,7 @@ pub fn Chart.undo(edit self, at: Size) -> Identification {
 // The two are one place on every coast that fits the chart.
 pub spec fn Chart.must_be_same(self, a: Size, b: Size) -> Bool {
   every positions: [Int] {
-    if fits(@tellers, @identifications, positions) {
+    if fits(@witnesses, @identifications, positions) {
       a < positions.size and b < positions.size and positions[a] == positions[b]
     }
   }
@@ -247,7 +247,7 @@ pub spec fn Chart.must_be_same(self, a: Size, b: Size) -> Bool {
 
 spec fn Chart.is_forced(self, leaders: [Size]) -> Bool {
   every positions: [Int] {
-    if fits(@tellers, @identifications, positions) and leaders.size == positions.size {
+    if fits(@witnesses, @identifications, positions) and leaders.size == positions.size {
       every sighting, leader in leaders {
         leader < positions.size and positions[sighting] == positions[leader]
       }
@@ -257,7 +257,7 @@ spec fn Chart.is_forced(self, leaders: [Size]) -> Bool {
 
 // Returns, for each sighting, the lowest-numbered sighting that the chart has as the same place.
 pub fn Chart.leaders(self) -> List<Size> {
-  claim result.size == @tellers.size
+  claim result.size == @witnesses.size
   claim every pair in @identifications { result[pair.first] == result[pair.second] }
 
   // Sightings are put together only where the identifications leave no choice.
@@ -268,7 +268,7 @@ pub fn Chart.leaders(self) -> List<Size> {
     }
   }
 
-  var leaders: List<Size> = List.filled_by(@tellers.size, sighting => sighting)
+  var leaders: List<Size> = List.filled_by(@witnesses.size, sighting => sighting)
   for pair in @identifications {
     kept = min(leaders[pair.first], leaders[pair.second])
     dropped = max(leaders[pair.first], leaders[pair.second])
@@ -292,8 +292,8 @@ spec fn is_within(positions: [Int], limits: [Int]) -> Bool {
 // Each sighting has been moved outward from its guess, and no farther than any fitting coast has
 // it.
 spec fn Chart.is_nearest_beyond(self, positions: [Int], guesses: [Int]) -> Bool {
-  is_within(guesses, positions) and every other: Line {
-    if fits(@tellers, @identifications, other.positions) and is_within(guesses, other.positions) {
+  is_within(guesses, positions) and every other: ImaginedCoast {
+    if fits(@witnesses, @identifications, other.positions) and is_within(guesses, other.positions) {
       is_within(positions, other.positions)
     }
   }
@@ -301,8 +301,8 @@ spec fn Chart.is_nearest_beyond(self, positions: [Int], guesses: [Int]) -> Bool 
 
 // The same, toward home.
 spec fn Chart.is_farthest_within(self, positions: [Int], guesses: [Int]) -> Bool {
-  is_within(positions, guesses) and every other: Line {
-    if fits(@tellers, @identifications, other.positions) and is_within(other.positions, guesses) {
+  is_within(positions, guesses) and every other: ImaginedCoast {
+    if fits(@witnesses, @identifications, other.positions) and is_within(other.positions, guesses) {
       is_within(other.positions, positions)
     }
   }
@@ -312,15 +312,15 @@ spec fn Chart.is_farthest_within(self, positions: [Int], guesses: [Int]) -> Bool
 // positions agree with every account and identification. That always ends, since no trail goes
 // onward and comes back.
 pub fn Chart.lay_out(self, guesses: [Int]) -> List<Int> {
-  require guesses.size == @tellers.size
+  require guesses.size == @witnesses.size
 
-  claim fits(@tellers, @identifications, result)
+  claim fits(@witnesses, @identifications, result)
   claim terminates
   claim @is_nearest_beyond(result, guesses)
 
   // No sighting is ever moved past where it is on the imagined coast, once that's been shifted to
   // lie beyond all the guesses.
-  spec imagined = @witness.positions
+  spec imagined = @imagined.positions
   spec shift = farthest(guesses) + farthest(imagined)
   spec limits = imagined.map(position => position + shift)
 
@@ -337,13 +337,13 @@ pub fn Chart.lay_out(self, guesses: [Int]) -> List<Int> {
 
 // The same as `lay_out`, except that it moves sightings toward home.
 fn Chart.pull_in(self, guesses: [Int]) -> List<Int> {
-  require guesses.size == @tellers.size
+  require guesses.size == @witnesses.size
 
-  claim fits(@tellers, @identifications, result)
+  claim fits(@witnesses, @identifications, result)
   claim terminates
   claim @is_farthest_within(result, guesses)
 
-  spec imagined = @witness.positions
+  spec imagined = @imagined.positions
   spec shift = farthest(guesses) + farthest(imagined)
   spec limits = imagined.map(position => position - shift)
 
@@ -358,22 +358,24 @@ fn Chart.pull_in(self, guesses: [Int]) -> List<Int> {
   positions
 }
 
-// Lays the sightings out, but keeps one teller's where they were guessed. Any other that would push
-// one of those outward is first drawn back, just far enough.
+// Lays the sightings out, but keeps one witness's where they were guessed. Any other that would
+// push one of those outward is first drawn back, just far enough.
 pub fn Chart.lay_out_around(self, guesses: [Int], anchor: Int) -> List<Int> {
-  require guesses.size == @tellers.size
+  require guesses.size == @witnesses.size
 
-  claim fits(@tellers, @identifications, result)
-  claim if has_room(@tellers, guesses, anchor) { keeps(@tellers, guesses, anchor, result) }
+  claim fits(@witnesses, @identifications, result)
+  claim if has_room(@witnesses, guesses, anchor) { keeps(@witnesses, guesses, anchor, result) }
 
   free = @lay_out(guesses)
   held =
-    List.filled_by(free.size, at => if @tellers[at] == anchor { guesses[at] } else { free[at] })
+    List.filled_by(free.size, at => if @witnesses[at] == anchor { guesses[at] } else { free[at] })
   if held == free { return free }
   ceilings = @pull_in(held)
 
   // Some coast has the anchor's sightings at their guesses, so none of those was drawn back.
-  prove if has_room(@tellers, guesses, anchor) { keeps(@tellers, guesses, anchor, ceilings) } by {
+  prove if has_room(@witnesses, guesses, anchor) {
+    keeps(@witnesses, guesses, anchor, ceilings)
+  } by {
     anchored_below_fits(self, guesses, anchor, free)
   }
 
@@ -386,9 +388,9 @@ data Step { from: Size, to: Size, gap: Int }
 
 // Returns a step of an account or an identification that the positions are at odds with.
 fn Chart.misplaced(self, positions: [Int]) -> Step? {
-  require positions.size == @tellers.size
+  require positions.size == @witnesses.size
 
-  claim if result is none { fits(@tellers, @identifications, positions) }
+  claim if result is none { fits(@witnesses, @identifications, positions) }
   claim if result is some(step) {
     step.from < positions.size
       and step.to < positions.size
@@ -409,7 +411,8 @@ fn Chart.misplaced(self, positions: [Int]) -> Step? {
 
   // An account is in order if each sighting is beyond the one just before it.
   for later in 0..positions.size {
-    earlier = @tellers[..later].find_last_where(teller => teller == @tellers[later]) else continue
+    earlier =
+      @witnesses[..later].find_last_where(witness => witness == @witnesses[later]) else continue
     if positions[later] <= positions[earlier] { return Step { from: earlier, to: later, gap: 1 } }
   }
 

@@ -1,22 +1,24 @@
-// Why one teller's sightings can always stay where they were guessed, if they're far enough apart.
+// Why one witness's sightings can always stay where they were guessed, if they're far enough apart.
 // None of this is ever run.
 part of chart
 
 // Whether every sighting there is would fit between any two of the anchor's.
-pub spec fn has_room(tellers: [Int], guesses: [Int], anchor: Int) -> Bool {
-  guesses.size == tellers.size and every later in 0..tellers.size {
+pub spec fn has_room(witnesses: [Int], guesses: [Int], anchor: Int) -> Bool {
+  guesses.size == witnesses.size and every later in 0..witnesses.size {
     every earlier in 0..later {
-      if tellers[earlier] == anchor and tellers[later] == anchor {
-        guesses[earlier] + tellers.size <= guesses[later]
+      if witnesses[earlier] == anchor and witnesses[later] == anchor {
+        guesses[earlier] + witnesses.size <= guesses[later]
       }
     }
   }
 }
 
-pub spec fn keeps(tellers: [Int], guesses: [Int], anchor: Int, positions: [Int]) -> Bool {
-  guesses.size == tellers.size and positions.size == tellers.size and every at, teller in tellers {
-    if teller == anchor { positions[at] == guesses[at] }
-  }
+pub spec fn keeps(witnesses: [Int], guesses: [Int], anchor: Int, positions: [Int]) -> Bool {
+  guesses.size == witnesses.size
+    and positions.size == witnesses.size
+    and every at, witness in witnesses {
+      if witness == anchor { positions[at] == guesses[at] }
+    }
 }
 
 // How many of the positions are nearer home than this one.
@@ -31,9 +33,9 @@ spec fn rank(positions: [Int], position: Int) -> Int {
 spec fn packed(positions: [Int]) -> [Int] { positions.map(position => rank(positions, position)) }
 
 proof fn packed_coast_fits(chart: Chart, positions: [Int]) {
-  require fits(chart.tellers, chart.identifications, positions)
+  require fits(chart.witnesses, chart.identifications, positions)
 
-  claim fits(chart.tellers, chart.identifications, packed(positions))
+  claim fits(chart.witnesses, chart.identifications, packed(positions))
   claim every each in packed(positions) { 0 <= each <= positions.size }
 }
 
@@ -55,14 +57,14 @@ spec fn shift_at(shifts: [Shift], least: Int, position: Int) -> Int {
 }
 
 // The packed coast, opened up again just before each of the anchor's sightings.
-spec fn anchored(tellers: [Int], guesses: [Int], anchor: Int, tight: [Int]) -> [Int] {
-  least = -farthest(guesses) - tellers.size
-  shifts = shifts_of(tellers, guesses, anchor, tight, least)
+spec fn anchored(witnesses: [Int], guesses: [Int], anchor: Int, tight: [Int]) -> [Int] {
+  least = -farthest(guesses) - witnesses.size
+  shifts = shifts_of(witnesses, guesses, anchor, tight, least)
   tight.map(position => position + shift_at(shifts, least, position))
 }
 
 spec fn shifts_of(
-  tellers: [Int],
+  witnesses: [Int],
   guesses: [Int],
   anchor: Int,
   tight: [Int],
@@ -70,7 +72,7 @@ spec fn shifts_of(
 ) -> [Shift] {
   range_list(0, tight.size).map(at => Shift {
     from: tight[at],
-    distance: if tellers.get(at) == anchor and at < guesses.size {
+    distance: if witnesses.get(at) == anchor and at < guesses.size {
       guesses[at] - tight[at]
     } else {
       least
@@ -80,30 +82,30 @@ spec fn shifts_of(
 
 // There's room, so each of the anchor's sightings moves at least as far as those before it.
 proof fn anchored_coast_fits(chart: Chart, guesses: [Int], anchor: Int, tight: [Int]) {
-  require has_room(chart.tellers, guesses, anchor)
-  require fits(chart.tellers, chart.identifications, tight)
+  require has_room(chart.witnesses, guesses, anchor)
+  require fits(chart.witnesses, chart.identifications, tight)
   require every each in tight { 0 <= each <= tight.size }
 
-  spec opened = anchored(chart.tellers, guesses, anchor, tight)
-  claim fits(chart.tellers, chart.identifications, opened)
-  claim keeps(chart.tellers, guesses, anchor, opened)
+  spec opened = anchored(chart.witnesses, guesses, anchor, tight)
+  claim fits(chart.witnesses, chart.identifications, opened)
+  claim keeps(chart.witnesses, guesses, anchor, opened)
 }
 
 // Each sighting is where the anchored coast has it or where `limits` do, whichever is nearer home.
 spec fn Chart.anchored_below(self, guesses: [Int], anchor: Int, limits: [Int]) -> [Int] {
-  opened = anchored(@tellers, guesses, anchor, packed(@witness.positions))
+  opened = anchored(@witnesses, guesses, anchor, packed(@imagined.positions))
   range_list(0, min(opened.size, limits.size)).map(at => min(opened[at], limits[at]))
 }
 
 proof fn anchored_below_fits(chart: Chart, guesses: [Int], anchor: Int, limits: [Int]) {
-  require has_room(chart.tellers, guesses, anchor)
-  require fits(chart.tellers, chart.identifications, limits), is_within(guesses, limits)
+  require has_room(chart.witnesses, guesses, anchor)
+  require fits(chart.witnesses, chart.identifications, limits), is_within(guesses, limits)
 
   spec lowest = chart.anchored_below(guesses, anchor, limits)
-  claim fits(chart.tellers, chart.identifications, lowest) and is_within(lowest, limits)
-  claim keeps(chart.tellers, guesses, anchor, lowest)
+  claim fits(chart.witnesses, chart.identifications, lowest) and is_within(lowest, limits)
+  claim keeps(chart.witnesses, guesses, anchor, lowest)
 
   // Close up the imagined coast, and then open it again at the anchor's sightings.
-  packed_coast_fits(chart, chart.witness.positions)
-  anchored_coast_fits(chart, guesses, anchor, packed(chart.witness.positions))
+  packed_coast_fits(chart, chart.imagined.positions)
+  anchored_coast_fits(chart, guesses, anchor, packed(chart.imagined.positions))
 }

@@ -12,8 +12,8 @@ pub type Desk {
 
 // Whether the chart has the world's stories, each under the witness that told it.
 pub spec fn is_chart_of(world: World, chart: Chart) -> Bool {
-  chart.tellers.size == world.sightings.size
-    and every at, sighting in world.sightings { chart.tellers[at] == sighting.witness.number() }
+  chart.witnesses.size == world.sightings.size
+    and every at, sighting in world.sightings { chart.witnesses[at] == sighting.witness.number() }
 }
 
 // The real coast fits any chart whose identifications are true. So, by the claims of `declare`, a
@@ -24,7 +24,7 @@ pub proof fn the_real_coast_fits(world: World, chart: Chart) {
     world.sightings[pair.first].place == world.sightings[pair.second].place
   }
 
-  claim fits(chart.tellers, chart.identifications, world.sightings.map(each => Int(each.place)))
+  claim fits(chart.witnesses, chart.identifications, world.sightings.map(each => Int(each.place)))
 }
 
 pub fn Desk.new(world: World) -> Desk {
@@ -46,7 +46,7 @@ spec fn extends(chart: Chart, before: Chart, first: Size, others: [Size]) -> Boo
 
 // Whether the chart and the line are both true of a coast with these positions.
 spec fn allows(chart: Chart, first: Size, others: [Size], positions: [Int]) -> Bool {
-  fits(chart.tellers, chart.identifications, positions) and every other in others {
+  fits(chart.witnesses, chart.identifications, positions) and every other in others {
     first < positions.size and other < positions.size and positions[other] == positions[first]
   }
 }
@@ -59,7 +59,7 @@ spec fn has_all(chart: Chart, first: Size, others: [Size]) -> Bool {
 // Identifies the first place with each of the others. If one is refused, they all are.
 pub fn Desk.declare(edit self, world: World, first: Size, others: [Size]) -> Text {
   spec before = old @chart
-  claim @chart.tellers == before.tellers
+  claim @chart.witnesses == before.witnesses
 
   // Nothing is taken off the chart, and nothing is added that the line didn't say.
   claim extends(@chart, before, first, others)
@@ -135,7 +135,7 @@ spec fn is_named(pair: Identification, places: [Size]) -> Bool {
 // With no places, undoes the latest line that still stands. With one, undoes each identification
 // that names it, and with more, each that's between two of them.
 pub fn Desk.undo(edit self, world: World, places: [Size]) -> Text {
-  claim @chart.tellers == old @chart.tellers
+  claim @chart.witnesses == old @chart.witnesses
   claim every pair in @chart.identifications { (old @chart).identifications.has(pair) }
   claim if places.size > 0 {
     every pair in (old @chart).identifications {

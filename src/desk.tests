@@ -56,10 +56,10 @@ fn expect_refusal(sitting: Sitting, standing: [Pair], refused: Pair, reply: Str)
     if trail.is_empty() { trail.push(from) }
     expect trail.last() == from
     trail.push(to)
-    teller = sitting.witness(from)
-    says = if teller is :crew(crew) { "{crew.ship} passed" } else { "log has" }
+    witness = sitting.witness(from)
+    says = if witness is :crew(crew) { "{crew.ship} passed" } else { "log has" }
     if step == "- The {says} {sitting.label(from)} before {sitting.label(to)}." {
-      expect sitting.witness(to) == teller and sitting.nameable().has(to)
+      expect sitting.witness(to) == witness and sitting.nameable().has(to)
       expect sitting.place(from).leagues < sitting.place(to).leagues
       goes_onward = true
     } else {

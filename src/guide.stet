@@ -41,7 +41,7 @@ fn is_listed(world: World, chart: Chart, sighting: Size) -> Bool {
 
 // The `known` sightings are those of the crews in port, and then the log's.
 pub fn compose(world: World, chart: Chart, answers: Answers, known: [Size]) -> List<Entry> {
-  require world.sightings.size == chart.tellers.size
+  require world.sightings.size == chart.witnesses.size
   require every at in known { at < world.sightings.size }
 
   claim follows_chart(
@@ -101,8 +101,8 @@ pub spec fn follows_chart(chart: Chart, known: [Size], places: [List<Size>]) -> 
 }
 
 fn places_in_order(chart: Chart, positions: [Int], known: [Size]) -> List<List<Size>> {
-  proved require every at in known { at < chart.tellers.size }
-  proved require fits(chart.tellers, chart.identifications, positions)
+  proved require every at in known { at < chart.witnesses.size }
+  proved require fits(chart.witnesses, chart.identifications, positions)
 
   claim follows_chart(chart, known, result)
   claim every place in result {

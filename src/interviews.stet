@@ -16,7 +16,7 @@ table opening(crew: Crew) -> Str {
   :traders   => "These places have had names for a thousand years. You may borrow them."
 }
 
-table excuse(crew: Crew) -> Str {
+table why_unnoticed(crew: Crew) -> Str {
   :fishers   => "We're too close under the land to see what's on top of it."
   :clipper   => "At fourteen knots? I think not."
   :surveyors => "That was not in our orders."
@@ -70,7 +70,7 @@ pub fn about_place(world: World, at: Size) -> Text {
 
 pub fn about_topic(world: World, crew: Crew, topic: Topic) -> Text {
   if not notices(crew, topic) {
-    return paragraph("The {crew.ship} can't say: \"{excuse(crew)}\"")
+    return paragraph("The {crew.ship} can't say: \"{why_unnoticed(crew)}\"")
   }
 
   var text = "The {crew.ship}, on {topic.plural}:\n", told = 0

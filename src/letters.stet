@@ -49,13 +49,13 @@ pub fn write(
 ) -> Text {
   cape = world.coast.cape
   captain = captains[(number - 1) % captains.size]
-  outward = news(world, known, voyage.log, 0, cape + 1)
+  outward = news(world, known, voyage.happenings, 0, cape + 1)
   ending = closing(verdict)
   if voyage.outcome is :turned_back(place) and place <= cape {
     return letter(origin(world, voyage.outcome), outward, ending, captain)
   }
 
-  var onward = news(world, known, voyage.log, cape + 1, world.coast.places.size)
+  var onward = news(world, known, voyage.happenings, cape + 1, world.coast.places.size)
   if verdict is :corrected(found) { onward.append(corrections(world, entries, found)) }
   from_cape = "under the great cape, {world.coast.places[cape].leagues} leagues out"
   letter(from_cape, outward, "I send this by a fisherman. We go on at dawn.", captain)
@@ -103,14 +103,14 @@ fn letter(from: Str, paragraphs: [Text], ending: Str, captain: Str) -> Text {
 }
 
 // Returns the paragraphs about the places from `first` up to but not including `end`.
-fn news(world: World, known: [Size], whole_log: [Happening], first: Int, end: Int) -> List<Text> {
-  log = whole_log.filter(each => first <= each.place < end)
-  var paragraphs = log.filter_map(each => {
-    text = try sentence(world, whole_log, each)
+fn news(world: World, known: [Size], happenings: [Happening], first: Int, end: Int) -> List<Text> {
+  on_leg = happenings.filter(each => first <= each.place < end)
+  var paragraphs = on_leg.filter_map(each => {
+    text = try sentence(world, happenings, each)
     if excuse(world, known, each) is some(reason) { "{text} {pardon(reason)}" } else { text }
   })
 
-  springs = log.filter_map(each => {
+  springs = on_leg.filter_map(each => {
     :watered(promised) = each.event else return none
     if is_of(world, promised, each.place) { world.label(promised) } else { none }
   })
@@ -119,7 +119,7 @@ fn news(world: World, known: [Size], whole_log: [Happening], first: Int, end: In
     paragraphs.push("We filled our casks at {listed(springs)}, just as you said.")
   }
 
-  repeats = log.filter_map(each => {
+  repeats = on_leg.filter_map(each => {
     :repeated(here, entries) = each.event else return none
     "{world.label(here)} {if entries == 2 { "twice" } else { "{entries} times" }}"
   })
@@ -141,12 +141,12 @@ fn is_of(world: World, sighting: Size, place: Size) -> Bool {
 }
 
 // Repeats, and springs that were where the guide said, are listed together and have no sentence.
-fn sentence(world: World, log: [Happening], happening: Happening) -> Text? {
+fn sentence(world: World, happenings: [Happening], happening: Happening) -> Text? {
   place = world.coast.places[happening.place]
   seen = "{place.kind.with_article()} with {place.mark.learned}, {place.leagues} leagues out"
   match happening.event {
     :warned(warning) => {
-      is_again = log.any(each => {
+      is_again = happenings.any(each => {
         each.place < happening.place
           and each.event is :warned(earlier)
           and earlier.danger == warning.danger

@@ -31,7 +31,7 @@ spec fn was_seen(
   verdict: Verdict,
   place: Int,
 ) -> Bool {
-  (any each in voyage.log {
+  (any each in voyage.happenings {
     each.place == place and each.event is not :thirsted | :muddled(_, _) | :repeated(_, _)
   })
     or (verdict is :corrected(found)
@@ -46,7 +46,7 @@ fn places_seen(world: World, entries: [Entry], voyage: Voyage, verdict: Verdict)
     result.has(place) == was_seen(world, entries, voyage, verdict, place)
   }
 
-  var seen = voyage.log.filter(each => is_worth_logging(each.event)).map(each => each.place)
+  var seen = voyage.happenings.filter(each => is_worth_logging(each.event)).map(each => each.place)
   if verdict is :corrected(found) and found.farthest_off is some(at) {
     seen.push(entries[at].place(world))
   }

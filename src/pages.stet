@@ -95,8 +95,8 @@ fn advice(world: World, note: Note) -> Text? {
 
 fn dispute(world: World, versions: [Note]) -> Text {
   reports = versions.map(note => {
-    teller = world.sightings[note.sighting].witness
-    "the {teller.title()} has {teller.describe(note.detail)}"
+    witness = world.sightings[note.sighting].witness
+    "the {witness.title()} has {witness.describe(note.detail)}"
   })
 
   "ACCOUNTS DIFFER: {reports.join("; ")}."

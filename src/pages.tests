@@ -91,8 +91,8 @@ fn expect_directions(sitting: Sitting, stories: [Size], sentences: [Text]) {
       expect reports.flat_map(report => meanings(report)) == versions
       for at, report in reports {
         expect stories.any(story => {
-          teller = if sitting.logged.has(story) { "log" } else { sitting.crew(story).ship }
-          report.starts_with("the {teller} has ") and sitting.heard(story, topic) == versions[at]
+          witness = if sitting.logged.has(story) { "log" } else { sitting.crew(story).ship }
+          report.starts_with("the {witness} has ") and sitting.heard(story, topic) == versions[at]
         })
       }
 

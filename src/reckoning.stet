@@ -23,7 +23,7 @@ pub spec fn has_log_exact(world: World, positions: [Int]) -> Bool {
 // crew is taken to have made the usual speed for its rig. Each tie pins its account there, and the
 // rest stretches to fit. A row of the log that isn't joined has no bearing on any crew's position.
 pub fn positions(world: World, chart: Chart) -> List<Int> {
-  claim fits(chart.tellers, chart.identifications, result)
+  claim fits(chart.witnesses, chart.identifications, result)
   claim if is_chart_of(world, chart) { has_log_exact(world, result) }
 
   // Each sighting takes its position from the first in its entry, and that one from the log.
@@ -51,7 +51,7 @@ pub fn positions(world: World, chart: Chart) -> List<Int> {
   }
 
   // Places are at least four leagues apart, which is a part for every story that a world can have.
-  prove if is_chart_of(world, chart) { has_room(chart.tellers, guesses, Witness.log.number()) }
+  prove if is_chart_of(world, chart) { has_room(chart.witnesses, guesses, Witness.log.number()) }
   chart.lay_out_around(guesses, Witness.log.number())
 }
 

@@ -25,7 +25,7 @@ pub type Verdict =
 pub fn judge(world: World, known: [Size], entries: [Entry], voyage: Voyage) -> Verdict {
   match voyage.outcome {
     :turned_back(_) => {
-      mishaps = voyage.log.filter(each => each.event.is_mishap())
+      mishaps = voyage.happenings.filter(each => each.event.is_mishap())
       is_blameless = mishaps.all(each => excuse(world, known, each) is not none)
       if is_blameless { :turned_back_blameless } else { :turned_back }
     }

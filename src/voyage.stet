@@ -33,50 +33,55 @@ pub data Happening { place: Size, event: Event }
 
 pub type Outcome = turned_back(place: Size) | battered | unharmed | faultless
 
-pub data Voyage { log: List<Happening>, outcome: Outcome }
+pub data Voyage { happenings: List<Happening>, outcome: Outcome }
 
 pub fn sail(world: World, entries: [Entry]) -> Voyage {
   proved require is_faithful(world, entries)
 
   // All that's reported is true, and no danger that was passed is left out.
-  claim every each in result.log { is_true(world, entries, each.place, each.event) }
-  claim every place in 0..=result.reached(world) { covers(world, entries, result.log, place) }
+  claim every each in result.happenings { is_true(world, entries, each.place, each.event) }
+  claim every place in 0..=result.reached(world) {
+    covers(world, entries, result.happenings, place)
+  }
 
   // The ship turns back at the fourth mishap, unless it has arrived, and sees nothing beyond.
-  claim every each in result.log { each.place <= result.reached(world) }
-  claim harms_before(result.log, result.reached(world)) < 4
+  claim every each in result.happenings { each.place <= result.reached(world) }
+  claim harms_before(result.happenings, result.reached(world)) < 4
   claim if result.outcome is :turned_back(place) {
-    place < world.coast.places.size - 1 and harms_before(result.log, place + 1) >= 4
+    place < world.coast.places.size - 1 and harms_before(result.happenings, place + 1) >= 4
   }
 
   // It's called unharmed just when it is.
   claim (result.outcome is :unharmed | :faultless)
-    == every each in result.log { not each.event.is_harm() }
+    == every each in result.happenings { not each.event.is_harm() }
 
   // It's called faultless just when there's nothing to report but good advice, and then no entry
   // has two places in it.
-  claim (result.outcome is :faultless) == every each in result.log { each.event.is_welcome() }
+  claim (result.outcome is :faultless)
+    == every each in result.happenings { each.event.is_welcome() }
   claim if result.outcome is :faultless {
     every entry in entries { is_one_place(world, entry) }
   }
 
   // The crew go thirsty at the end of each half of the way that had no water, and nowhere else.
   claim every place in 0..=result.reached(world) {
-    has_thirsted(result.log, place) == goes_dry(world, result.log, place)
+    has_thirsted(result.happenings, place) == goes_dry(world, result.happenings, place)
   }
 
-  var log = List<Happening>(), has_water = false
+  var happenings = List<Happening>(), has_water = false
   last = world.coast.places.size - 1
   for place in 0..world.coast.places.size {
-    invariant every each in log { each.place < place }
-    invariant (any each in log { each.event is :muddled(_, _) }) or every entry in entries {
+    invariant every each in happenings { each.place < place }
+    invariant (any each in happenings { each.event is :muddled(_, _) }) or every entry in entries {
       if main_place(world, entry) is some(main) and main < place { is_one_place(world, entry) }
     }
 
-    invariant every passed in 0..place { covers(world, entries, log, passed) }
-    invariant harms_before(log, min(place, last)) < 4
-    invariant if place <= last { has_water == has_watered(world, log, place) }
-    invariant every passed in 0..place { has_thirsted(log, passed) == goes_dry(world, log, passed) }
+    invariant every passed in 0..place { covers(world, entries, happenings, passed) }
+    invariant harms_before(happenings, min(place, last)) < 4
+    invariant if place <= last { has_water == has_watered(world, happenings, place) }
+    invariant every passed in 0..place {
+      has_thirsted(happenings, passed) == goes_dry(world, happenings, passed)
+    }
 
     var events = pass(world, entries, place)
 
@@ -87,32 +92,32 @@ pub fn sail(world: World, entries: [Entry]) -> Voyage {
       has_water = false
     }
 
-    spec before = log
-    log.append(events.map(event => Happening { place, event }))
+    spec before = happenings
+    happenings.append(events.map(event => Happening { place, event }))
     prove every event in events {
-      any each in log { each.place == place and each.event == event }
+      any each in happenings { each.place == place and each.event == event }
     }
 
-    prove covers(world, entries, log, place)
-    prove harms_before(log, place) == harms_before(before, place)
-    prove has_watered(world, log, place)
+    prove covers(world, entries, happenings, place)
+    prove harms_before(happenings, place) == harms_before(before, place)
+    prove has_watered(world, happenings, place)
       == (has_watered(world, before, place) or any event in events { event is :watered(_) })
-    prove has_thirsted(log, place) == any event in events { event is :thirsted }
+    prove has_thirsted(happenings, place) == any event in events { event is :thirsted }
 
-    if place < last and log.count(each => each.event.is_mishap()) >= mishap_limit {
-      return Voyage { log, outcome: :turned_back(place) }
+    if place < last and happenings.count(each => each.event.is_mishap()) >= mishap_limit {
+      return Voyage { happenings, outcome: :turned_back(place) }
     }
   }
 
-  outcome: Outcome = if log.any(each => each.event.is_mishap()) {
+  outcome: Outcome = if happenings.any(each => each.event.is_mishap()) {
     :battered
-  } else if log.all(each => each.event is :warned(_) | :watered(_)) {
+  } else if happenings.all(each => each.event is :warned(_) | :watered(_)) {
     :faultless
   } else {
     :unharmed
   }
 
-  Voyage { log, outcome }
+  Voyage { happenings, outcome }
 }
 
 // A right guide gets the ship through, and no other is ever faultless.
@@ -125,16 +130,16 @@ pub proof fn is_faultless_just_when_right(world: World, entries: [Entry]) {
 
   if sail(world, entries) returns voyage {
     if is_right(world, entries) {
-      prove every each in voyage.log { each.event.is_welcome() } by {
+      prove every each in voyage.happenings { each.event.is_welcome() } by {
         if each.event is :thirsted {
-          prove has_thirsted(voyage.log, each.place)
+          prove has_thirsted(voyage.happenings, each.place)
         } else {
           right_guide_is_welcome(world, entries, each.place, each.event)
         }
       }
     } else if voyage.outcome is :faultless {
-      prove not has_thirsted(voyage.log, world.coast.cape)
-      prove not has_thirsted(voyage.log, world.coast.places.size - 1)
+      prove not has_thirsted(voyage.happenings, world.coast.cape)
+      prove not has_thirsted(voyage.happenings, world.coast.places.size - 1)
     }
   }
 }

@@ -40,7 +40,7 @@ test "a right guide gets the ship through" (seed: Int) {
   expect voyage.outcome == :faultless
   for at, place in real.coast.places {
     if place.danger is some(danger) {
-      expect voyage.log.any(
+      expect voyage.happenings.any(
         each => each.place == at and each.event is :warned(by) and by.danger == danger
       )
     }
@@ -58,7 +58,7 @@ test "without water the ship arrives, but goes thirsty twice" (seed: Int) {
   real = world.generate(seed)
   voyage = sailed(real, true_chart(real), [:landmark, :danger])
   expect voyage.outcome == :battered
-  expect voyage.log.filter(each => each.event.is_mishap()) == [
+  expect voyage.happenings.filter(each => each.event.is_mishap()) == [
     Happening { place: real.coast.cape, event: :thirsted },
     Happening { place: last_place, event: :thirsted },
   ]
@@ -106,7 +106,7 @@ test "the captain's reports are true of a guide that's all guesswork" (
 }
 
 fn expect_true_reports(real: World, leaders: [Size], voyage: Voyage) {
-  for happening in voyage.log {
+  for happening in voyage.happenings {
     place = real.coast.places[happening.place]
     match happening.event {
       :warned(warning) | :unrecognized(warning) => expect place.danger == warning.danger
@@ -135,7 +135,7 @@ fn events_after(first: Str, second: Str) -> List<Event> {
     codes.find(first) else panic("no such code"),
     codes.find(second) else panic("no such code"),
   )
-  sailed(real, drawn, Topic.all).log.map(each => each.event)
+  sailed(real, drawn, Topic.all).happenings.map(each => each.event)
 }
 
 test "a wrong identification carries a warning to the wrong place" {
@@ -169,7 +169,7 @@ const fishers_places: List<Size> = world.generate(1).sightings[..20].map(each =>
 fn place_of_a(number: Int) -> Size { fishers_places[number - 1] }
 
 fn thirsty_places(voyage: Voyage) -> List<Size> {
-  voyage.log.filter(each => each.event is :thirsted).map(each => each.place)
+  voyage.happenings.filter(each => each.event is :thirsted).map(each => each.place)
 }
 
 test "the casks have to be filled on each side of the cape, and once is enough" {
@@ -184,12 +184,14 @@ test "the ship goes on after three mishaps, and turns back at the fourth" {
   expect sailed_without([2, 5, 10, 12], []).outcome == :turned_back(place_of_a(12))
   expect sailed_without([2, 5, 10, 16], []).outcome == :turned_back(place_of_a(16))
   expect sailed_without([2, 5, 10], [10, 11]).outcome == :turned_back(place_of_a(14))
-  expect sailed_without([2, 5, 10, 12, 14, 16], []).log.all(each => each.place <= place_of_a(12))
+  expect sailed_without([2, 5, 10, 12, 14, 16], []).happenings
+    .all(each => each.place <= place_of_a(12))
 }
 
 test "a ship whose fourth mishap is at the last place has already arrived" {
   voyage = sailed_without([2, 5, 10], [16, 19])
-  expect voyage.log.count(each => each.event.is_mishap()) == 4 and voyage.outcome == :battered
+  expect voyage.happenings.count(each => each.event.is_mishap()) == 4
+    and voyage.outcome == :battered
 }
 
 test "an entry with two places in it is reported at the one that most of it is about" {
@@ -197,6 +199,6 @@ test "an entry with two places in it is reported at the one that most of it is a
   var drawn = blank_chart(real)
   drawn.identify(1, 20)   // A2 and B1, which are two headlands
   drawn.identify(20, 24)  // B1 and C2, which are both the second
-  muddles = sailed(real, drawn, Topic.all).log.filter(each => each.event is :muddled(_, _))
+  muddles = sailed(real, drawn, Topic.all).happenings.filter(each => each.event is :muddled(_, _))
   expect muddles == [Happening { place: place_of_a(5), event: :muddled(20, 1) }]
 }

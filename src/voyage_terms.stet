@@ -6,8 +6,8 @@ spec fn Event.is_harm(self) -> Bool {
   self is :misled(_, _) | :unrecognized(_) | :unwarned(_) | :thirsted
 }
 
-spec fn harms_before(log: [Happening], place: Int) -> Int {
-  log.count(each => each.place < place and each.event.is_harm())
+spec fn harms_before(happenings: [Happening], place: Int) -> Int {
+  happenings.count(each => each.place < place and each.event.is_harm())
 }
 
 // The last place that the ship passed.
@@ -16,21 +16,21 @@ pub spec fn Voyage.reached(self, world: World) -> Int {
 }
 
 // Whether the casks were filled on this side of the cape, at this place or before it.
-spec fn has_watered(world: World, log: [Happening], place: Int) -> Bool {
-  any each in log {
+spec fn has_watered(world: World, happenings: [Happening], place: Int) -> Bool {
+  any each in happenings {
     each.event is :watered(_)
       and each.place <= place
       and (each.place <= world.coast.cape) == (place <= world.coast.cape)
   }
 }
 
-spec fn has_thirsted(log: [Happening], place: Int) -> Bool {
-  any each in log { each.place == place and each.event is :thirsted }
+spec fn has_thirsted(happenings: [Happening], place: Int) -> Bool {
+  any each in happenings { each.place == place and each.event is :thirsted }
 }
 
-spec fn goes_dry(world: World, log: [Happening], place: Int) -> Bool {
+spec fn goes_dry(world: World, happenings: [Happening], place: Int) -> Bool {
   (place == world.coast.cape or place == world.coast.places.size - 1)
-    and not has_watered(world, log, place)
+    and not has_watered(world, happenings, place)
 }
 
 spec fn is_about(world: World, entry: Entry, place: Int) -> Bool {
@@ -107,17 +107,18 @@ spec fn Event.meets_danger(self) -> Bool {
   self is :warned(_) | :misled(_, _) | :unrecognized(_) | :unwarned(_)
 }
 
-// Whether the log has this place's danger, any spring that the guide led to, and any repeat of it.
-spec fn covers(world: World, entries: [Entry], log: [Happening], place: Int) -> Bool {
+// Whether the happenings have this place's danger, any spring that the guide led to, and any repeat
+// of it.
+spec fn covers(world: World, entries: [Entry], happenings: [Happening], place: Int) -> Bool {
   real = world.coast.places.get(place) else return false
   (if real.danger is not none {
-    any each in log { each.place == place and each.event.meets_danger() }
+    any each in happenings { each.place == place and each.event.meets_danger() }
   })
     and (if entries.count(entry => is_about(world, entry, place)) > 1 {
-      any each in log { each.place == place and each.event is :repeated(_, _) }
+      any each in happenings { each.place == place and each.event is :repeated(_, _) }
     })
     and if real.has_spring and promises_water(world, entries, place) {
-      any each in log { each.place == place and each.event is :watered(_) }
+      any each in happenings { each.place == place and each.event is :watered(_) }
     }
 }
 
