@@ -13,7 +13,7 @@ pub type Command =
   | crews
   | hear(Crew)
   | hear_log
-  | ask_places(List<Size>)
+  | ask_sightings(List<Size>)
   | ask_topic(Crew, Topic)
   | same(first: Size, others: List<Size>)
   | undo(List<Size>)
@@ -23,9 +23,9 @@ pub type Command =
   | letters
   | reveal_coast
 
-spec fn Command.places(self) -> [Size] {
+spec fn Command.sightings(self) -> [Size] {
   match self {
-    :ask_places(places) | :undo(places) => places
+    :ask_sightings(sightings) | :undo(sightings) => sightings
     :same(first, others) => [first] + others
     else => []
   }
@@ -39,9 +39,9 @@ pub fn parse(line: Str, world: World, known: [Size], at_sea: [Crew]) -> Command 
   // No command hears a crew that's at sea, or asks it about a topic.
   claim if succeeds and result is :hear(crew) | :ask_topic(crew, _) { not at_sea.has(crew) }
 
-  // A place counts once, however often the line names it.
+  // A sighting counts once, however often the line names it.
   claim if succeeds {
-    every at in result.places() { result.places().count_of(at) == 1 }
+    every at in result.sightings() { result.sightings().count_of(at) == 1 }
   }
 
   if line.is_blank() { return :nothing }
@@ -86,7 +86,7 @@ fn read_hear(words: [Word], at_sea: [Crew]) -> Command {
   }
 }
 
-// What stands on one side of "about". Any other words have to be places, if they're read at all.
+// What stands on one side of "about". Any other words have to be sightings, if they're read at all.
 type Phrase = nothing | witness(Witness) | topic(Topic) | other
 
 fn phrase(words: [Word]) -> Phrase {
@@ -106,30 +106,30 @@ fn read_ask(words: [Word], world: World, known: [Size], at_sea: [Crew]) -> Comma
 
   match (asked, phrase(subject)) {
     // ask A3, or ask about A3
-    (:nothing, :other) => :ask_places(each_once(mentions(subject, world, known)))
+    (:nothing, :other) => :ask_sightings(each_once(mentions(subject, world, known)))
     // ask A3 about water, which gets the rest of what the crew knows too
-    (:other | :topic(_), :topic(_)) => :ask_places(each_once(mentions(before, world, known)))
+    (:other | :topic(_), :topic(_)) => :ask_sightings(each_once(mentions(before, world, known)))
     // ask A about water
     (:witness(:crew(crew)), :topic(topic)) => :ask_topic(crew, topic)
     // ask L about water
     (:witness(:log), :topic(_)) => :hear_log
     // ask A about A3
-    (:witness(witness), :other) => :ask_places(own_places(witness, subject, world, known))
+    (:witness(witness), :other) => :ask_sightings(own_sightings(witness, subject, world, known))
     else => fail Mistake {
       message: "Ask about a place, or ask a crew about a topic. Try: ask B1, or ask A about dangers",
     }
   }
 }
 
-// Reads places that all have to be this witness's.
-fn own_places(witness: Witness, words: [Word], world: World, known: [Size]) -> List<Size> {
-  places = each_once(mentions(words, world, known)) catch _ {
+// Reads sightings that all have to be this witness's.
+fn own_sightings(witness: Witness, words: [Word], world: World, known: [Size]) -> List<Size> {
+  sightings = each_once(mentions(words, world, known)) catch _ {
     fail Mistake {
       message: "Ask a crew about one of its places, or about shores, landmarks, wildlife, dangers or water.",
     }
   }
 
-  if places.first_where(at => world.sightings[at].witness != witness) is some(at) {
+  if sightings.first_where(at => world.sightings[at].witness != witness) is some(at) {
     name = world.sightings[at].name
     fail Mistake {
       message: match witness {
@@ -139,7 +139,7 @@ fn own_places(witness: Witness, words: [Word], world: World, known: [Size]) -> L
     }
   }
 
-  places
+  sightings
 }
 
 fn read_same(line: Str, words: [Word], world: World, known: [Size]) -> Command {
@@ -149,12 +149,12 @@ fn read_same(line: Str, words: [Word], world: World, known: [Size]) -> Command {
 
   named = mentions(words, world, known)
   if has_several_pairs(line, named) { fail one_pair_at_a_time("same") }
-  places = each_once(named)
-  if places.size < 2 {
+  sightings = each_once(named)
+  if sightings.size < 2 {
     fail Mistake { message: "Name two places or more. Try: same A3 B1" }
   }
 
-  :same(places[0], places[1..].list())
+  :same(sightings[0], sightings[1..].list())
 }
 
 fn read_undo(line: Str, words: [Word], world: World, known: [Size]) -> Command {
@@ -167,14 +167,14 @@ fn one_pair_at_a_time(verb: Str) -> Mistake {
   Mistake { message: "Give one pair at a time. Try: {verb} A3 B1" }
 }
 
-// Whether the line has a comma, or two different places, between one equals sign and the next. A
-// sign may stand inside a name, and that place is then not between two.
+// Whether the line has a comma, or two different sightings, between one equals sign and the next. A
+// sign may stand inside a name, and that sighting is then not between two.
 fn has_several_pairs(line: Str, named: [Mention]) -> Bool {
   signs = equals_signs(line)
   if signs.size < 2 { return false }
   if has_sign(line[signs[0]..signs[signs.size - 1]], ",") { return true }
   any at in 1..named.size {
-    named[at - 1].place != named[at].place
+    named[at - 1].sighting != named[at].sighting
       and is_between_signs(signs, named[at - 1].first_word_start, named[at].last_word_start)
   }
 }
@@ -186,7 +186,7 @@ fn is_between_signs(signs: [Size], from: Size, to: Size) -> Bool {
 }
 
 // A code or a full name, and where it is in the line.
-data Mention { place: Size, first_word_start: Size, last_word_start: Size }
+data Mention { sighting: Size, first_word_start: Size, last_word_start: Size }
 
 // Reads codes and full names, with or without "and" or "as" between them. Any other word is
 // refused.
@@ -200,13 +200,13 @@ fn mentions(words: [Word], world: World, known: [Size]) -> List<Mention> {
       continue
     }
 
-    (place, word_count) = leading_place(words[at..], world, known) else fail Mistake {
+    (sighting, word_count) = leading_sighting(words[at..], world, known) else fail Mistake {
       message: "No crew in port has told of \"{word.text}\". Give a place's code, such as A3, or its full name.",
     }
 
     at += word_count
     found.push(Mention {
-      place,
+      sighting,
       first_word_start: word.start,
       last_word_start: words[at - 1].start,
     })
@@ -215,20 +215,20 @@ fn mentions(words: [Word], world: World, known: [Size]) -> List<Mention> {
   found
 }
 
-// Returns each place once, where it's first named. Having none is refused.
+// Returns each sighting once, where it's first named. Having none is refused.
 fn each_once(named: [Mention]) -> List<Size> {
   claim if succeeds {
     every at in result { result.count_of(at) == 1 }
   }
 
   if named.is_empty() { fail Mistake { message: "Name a place, such as A3." } }
-  var places = List<Size>()
-  for mention in named { places.push_unique(mention.place) }
-  places
+  var sightings = List<Size>()
+  for mention in named { sightings.push_unique(mention.sighting) }
+  sightings
 }
 
 // Returns the sighting whose code or name the words begin with, and how many of them it takes.
-fn leading_place(words: [Word], world: World, known: [Size]) -> (Size, Size)? {
+fn leading_sighting(words: [Word], world: World, known: [Size]) -> (Size, Size)? {
   claim if result is some((_, word_count)) { 1 <= word_count <= words.size }
 
   first = try words.first()

@@ -26,7 +26,7 @@ test "words after a command that takes none are a mistake" {
 test "every place can be named by its code or its name" (seed: Int) {
   real = world.generate(seed)
   for at, sighting in real.sightings {
-    expect read_on(real, "ask {sighting.code()}, and {sighting.name}") == :ask_places([at])
+    expect read_on(real, "ask {sighting.code()}, and {sighting.name}") == :ask_sightings([at])
   }
 }
 
@@ -41,7 +41,7 @@ fn Form.write(self, told: Sighting) -> Text {
   }
 }
 
-// With only a few places in play, a line often repeats one.
+// With only a few sightings in play, a line often repeats one.
 type Pick = Int where 0 <= it < 4
 
 test "a place counts once, where it's first named, however often and in whatever form" (
@@ -53,28 +53,29 @@ test "a place counts once, where it's first named, however often and in whatever
   var rng = random.new(seed)
   in_play = rng.sample(real.stories(), 4)
   named = picks.map(((pick, _)) => in_play[pick])
-  places = in_play.filter(at => named.has(at)).sorted_by(at => named.find(at) else panic("named"))
+  sightings =
+    in_play.filter(at => named.has(at)).sorted_by(at => named.find(at) else panic("named"))
   typed = picks
     .map(((pick, form)) => form.write(real.sightings[in_play[pick]]))
     .join(each(" ", ", ", " and ", " = "))
-  expect read_on(real, "ask {typed}") == :ask_places(places)
-  expect read_on(real, "ask {typed} about water") == :ask_places(places)
-  expect read_on(real, "undo {typed}") == :undo(places)
-  if places.size == 1 {
+  expect read_on(real, "ask {typed}") == :ask_sightings(sightings)
+  expect read_on(real, "ask {typed} about water") == :ask_sightings(sightings)
+  expect read_on(real, "undo {typed}") == :undo(sightings)
+  if sightings.size == 1 {
     expect read_on(real, "same {typed}") fails Mistake {
       message: "Name two places or more. Try: same A3 B1",
     }
   } else {
-    expect read_on(real, "same {typed}") == :same(places[0], places[1..].list())
+    expect read_on(real, "same {typed}") == :same(sightings[0], sightings[1..].list())
   }
 }
 
 test "the ways to ask" {
   expect read_line(each("ask a2", "ask about Donkey Nose", "ask the Marigold about A2"))
-    == :ask_places([1])
-  expect read_line("ask B1 about water") == :ask_places([20])
+    == :ask_sightings([1])
+  expect read_line("ask B1 about water") == :ask_sightings([20])
   expect read_line("ask Nan Tolley about water") == :ask_topic(:fishers, :water)
-  expect read_line("ask Granny’s Nose") == :ask_places([4])
+  expect read_line("ask Granny’s Nose") == :ask_sightings([4])
   expect read_line(each("ask A about danger", "ask marigold about dangers"))
     == :ask_topic(:fishers, :danger)
   expect read_line(
@@ -107,7 +108,7 @@ test "a word in other letters isn't taken for no word at all" {
 }
 
 test "a name is known whichever apostrophe the keyboard gives" {
-  expect read_line("ask Granny{each("´", "`", "‘", "ʼ")}s Nose") == :ask_places([4])
+  expect read_line("ask Granny{each("´", "`", "‘", "ʼ")}s Nose") == :ask_sightings([4])
 }
 
 const punctuation: List<Char> = List
@@ -121,7 +122,7 @@ test "every name is known whatever its punctuation" (seed: Int, choice: u16) {
   mark = each("{punctuation[Int(choice) % punctuation.size]}", "")
   for at, sighting in real.sightings {
     typed = sighting.name.replace(replaced, mark)
-    expect read_on(real, "ask {typed} {typed}") == :ask_places([at])
+    expect read_on(real, "ask {typed} {typed}") == :ask_sightings([at])
   }
 }
 
@@ -174,14 +175,14 @@ test "a `same` line is refused for a not-equal sign anywhere in it, whatever it 
   }
 }
 
-type Piece = place(Pick, Form) | equals(is_wide: Bool) | comma(is_wide: Bool) | and_word
+type Piece = sighting(Pick, Form) | equals(is_wide: Bool) | comma(is_wide: Bool) | and_word
 
 // It's easy to draw a line so long that it's sure to be refused.
 type Pieces = List<Piece> where it.size <= 10
 
 fn Piece.write(self, in_play: [Sighting]) -> Text {
   match self {
-    :place(pick, form) => " {form.write(in_play[pick])} "
+    :sighting(pick, form) => " {form.write(in_play[pick])} "
     :equals(is_wide) => if is_wide { "＝" } else { "=" }
     :comma(is_wide) => if is_wide { "，" } else { "," }
     :and_word => " and "
@@ -190,7 +191,7 @@ fn Piece.write(self, in_play: [Sighting]) -> Text {
 
 // Whether these pieces may stand between one equals sign and the next.
 fn is_one_link(pieces: [Piece]) -> Bool {
-  picks = pieces.filter_map(piece => if piece is :place(pick, _) { pick } else { none })
+  picks = pieces.filter_map(piece => if piece is :sighting(pick, _) { pick } else { none })
   Set.of(picks).size <= 1 and not pieces.any(piece => piece is :comma(_))
 }
 
@@ -216,7 +217,7 @@ test "a line is one list of places, unless a comma or two places lie between equ
   typed = pieces.map(piece => piece.write(in_play)).join("")
   plain = pieces
     .map(piece => match piece {
-      :place(pick, _) => " {in_play[pick].code()}"
+      :sighting(pick, _) => " {in_play[pick].code()}"
       :equals(_) | :comma(_) => ""
       :and_word => " and"
     })

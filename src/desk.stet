@@ -56,7 +56,7 @@ spec fn has_all(chart: Chart, first: Size, others: [Size]) -> Bool {
   every other in others { other == first or chart.has_declared(first, other) }
 }
 
-// Identifies the first place with each of the others. If one is refused, they all are.
+// Identifies the first sighting with each of the others. If one is refused, they all are.
 pub fn Desk.declare(edit self, world: World, first: Size, others: [Size]) -> Text {
   spec before = old @chart
   claim @chart.witnesses == before.witnesses
@@ -124,31 +124,31 @@ fn steps(world: World, trail: [Size]) -> Text {
   text
 }
 
-spec fn is_named(pair: Identification, places: [Size]) -> Bool {
-  if places.size == 1 {
-    places.has(pair.first) or places.has(pair.second)
+spec fn is_named(pair: Identification, sightings: [Size]) -> Bool {
+  if sightings.size == 1 {
+    sightings.has(pair.first) or sightings.has(pair.second)
   } else {
-    places.has(pair.first) and places.has(pair.second)
+    sightings.has(pair.first) and sightings.has(pair.second)
   }
 }
 
-// With no places, undoes the latest line that still stands. With one, undoes each identification
+// With no sightings, undoes the latest line that still stands. With one, undoes each identification
 // that names it, and with more, each that's between two of them.
-pub fn Desk.undo(edit self, world: World, places: [Size]) -> Text {
+pub fn Desk.undo(edit self, world: World, sightings: [Size]) -> Text {
   claim @chart.witnesses == old @chart.witnesses
   claim every pair in @chart.identifications { (old @chart).identifications.has(pair) }
-  claim if places.size > 0 {
+  claim if sightings.size > 0 {
     every pair in (old @chart).identifications {
-      @chart.identifications.has(pair) == not is_named(pair, places)
+      @chart.identifications.has(pair) == not is_named(pair, sightings)
     }
   }
 
   spec before = @chart.identifications
   pairs = @chart.identifications
-  chosen: List<Identification> = match places {
+  chosen: List<Identification> = match sightings {
     [] => copy (@lines.last() else return "There's nothing to undo.\n")
-    [place] => pairs.filter(pair => pair.first == place or pair.second == place)
-    else => pairs.filter(pair => places.has(pair.first) and places.has(pair.second))
+    [sighting] => pairs.filter(pair => pair.first == sighting or pair.second == sighting)
+    else => pairs.filter(pair => sightings.has(pair.first) and sightings.has(pair.second))
   }
 
   if chosen.is_empty() {
@@ -164,9 +164,9 @@ pub fn Desk.undo(edit self, world: World, places: [Size]) -> Text {
     @chart.identifications.count_of(each) == before.count_of(each) - chosen.count_of(each)
   }
 
-  prove if places.size > 0 {
+  prove if sightings.size > 0 {
     every each in before {
-      chosen.count_of(each) == if is_named(each, places) { before.count_of(each) } else { 0 }
+      chosen.count_of(each) == if is_named(each, sightings) { before.count_of(each) } else { 0 }
     }
   }
 

@@ -9,7 +9,7 @@ data Pair { first: Size, second: Size }
 
 type Model {
   lines: List<List<Pair>> = [],  // those that still stand, with the identifications that each made
-  told: List<Size> = [],         // the places that a `same` has asked about
+  told: List<Size> = [],         // the sightings that a `same` has asked about
 }
 
 fn Model.pairs(self) -> List<Pair> { @lines.flat_map(line => copy line) }
@@ -33,7 +33,7 @@ fn numbered(pairs: [Pair]) -> List<Int> {
 // of every witness that tells of it.
 fn is_possible(sitting: Sitting, pairs: [Pair]) -> Bool {
   numbers = numbered(pairs)
-  var left = sitting.nameable()
+  var left = sitting.known()
   while not left.is_empty() {
     waiting =
       left.chunks_by(at => sitting.witness(at)).flat_map(told => told[1..].map(at => numbers[at]))
@@ -59,7 +59,7 @@ fn expect_refusal(sitting: Sitting, standing: [Pair], refused: Pair, reply: Str)
     witness = sitting.witness(from)
     says = if witness is :crew(crew) { "{crew.ship} passed" } else { "log has" }
     if step == "- The {says} {sitting.label(from)} before {sitting.label(to)}." {
-      expect sitting.witness(to) == witness and sitting.nameable().has(to)
+      expect sitting.witness(to) == witness and sitting.known().has(to)
       expect sitting.place(from).leagues < sitting.place(to).leagues
       goes_onward = true
     } else {
@@ -99,7 +99,7 @@ fn Model.declare(edit self, sitting: Sitting, stories: [Size], reply: Str) {
     is_noted = added.any(pair => pair.first == at or pair.second == at)
     is_left_out = sitting.logged.has(at) or @told.has(at)
     if is_noted and not is_left_out {
-      answer = asker.ask_place(at)
+      answer = asker.ask_sighting(at)
       if asker.all_heard(at) != sitting.all_heard(at) { answers.add(answer) }
       @told.push(at)
     }
@@ -159,7 +159,7 @@ test "declaring and undoing agree with a plain model, and each refusal's reason 
   var sitting = Sitting.new(seed, voyages: 2), model = Model {}, rng = random.new(seed)
 
   // With only a few stories in play, the lines often repeat, cross and undo one another.
-  in_play = rng.sample(sitting.known(), 12) + rng.sample(sitting.logged, rng.below(4))
+  in_play = rng.sample(sitting.told_in_port(), 12) + rng.sample(sitting.logged, rng.below(4))
 
   // This game gets the same questions, and no `same`.
   var unjoined = copy sitting
@@ -170,7 +170,7 @@ test "declaring and undoing agree with a plain model, and each refusal's reason 
       if rng.below(8) > 0 and sitting.witness(at) is :crew(crew) {
         expect sitting.ask_topic(crew, topic) == unjoined.ask_topic(crew, topic)
       } else {
-        expect sitting.ask_place(at) == unjoined.ask_place(at)
+        expect sitting.ask_sighting(at) == unjoined.ask_sighting(at)
       }
     }
 

@@ -93,7 +93,7 @@ fn Game.roll_call(self) -> Text {
 }
 
 fn Game.entries(self) -> List<Entry> {
-  // The guide has all that a crew knows of a joined place, and of any other just what `ask` got.
+  // The guide has all that a crew knows of a joined sighting, and of any other just what `ask` got.
   claim every entry in result {
     every at in entry.sightings {
       every topic: Topic {
@@ -133,16 +133,16 @@ pub fn Game.respond(edit self, line: Str) -> Text {
     :crews => @roll_call()
     :hear(crew) => interviews.account(@world, @notebook.asked_or_lent(@desk.chart), crew)
     :hear_log => @logbook.page(@world)
-    :ask_places(places) => {
-      @notebook.ask_everything(places)
-      places.map(at => interviews.about_place(@world, at)).join("")
+    :ask_sightings(sightings) => {
+      @notebook.ask_everything(sightings)
+      sightings.map(at => interviews.about_sighting(@world, at)).join("")
     }
     :ask_topic(crew, topic) => {
       @notebook.ask_topic(@world.told_by(crew), topic)
       interviews.about_topic(@world, crew, topic)
     }
     :same(first, others) => @join(first, others)
-    :undo(places) => @desk.undo(@world, places)
+    :undo(sightings) => @desk.undo(@world, sightings)
     :chart => pages.chart_page(@world, @desk.chart, @entries())
     :guide => pages.guide_page(@world, @entries())
     :send => @send()
@@ -158,11 +158,11 @@ fn Game.join(edit self, first: Size, others: [Size]) -> Text {
   // What `ask` got is left alone, so nothing of this outlasts an undo in the guide.
   claim identical(@notebook.asked, (old @notebook).asked)
 
-  // It asks about no place that the line doesn't name.
-  claim before interviews.about_place(_, at) { at == first or others.has(at) }
+  // It asks about no sighting that the line doesn't name.
+  claim before interviews.about_sighting(_, at) { at == first or others.has(at) }
 
-  // The places that it asks about are just those in the new identifications of which there's more
-  // to tell.
+  // The sightings that it asks about are just those in the new identifications of which there's
+  // more to tell.
   claim every at: Size {
     @notebook.printed_by_same.has(at)
       == ((old @notebook).printed_by_same.has(at)
@@ -172,8 +172,8 @@ fn Game.join(edit self, first: Size, others: [Size]) -> Text {
 
   standing = @desk.chart.identifications.size
   text = @desk.declare(@world, first, others)
-  places = @notebook.note_joins(@world, @desk.chart.identifications[standing..])
-  text + places.map(at => interviews.about_place(@world, at)).join("")
+  sightings = @notebook.note_joins(@world, @desk.chart.identifications[standing..])
+  text + sightings.map(at => interviews.about_sighting(@world, at)).join("")
 }
 
 fn Game.send(edit self) -> Text {

@@ -15,13 +15,13 @@ test "whatever is declared, the guide has each story once, in its crew's order" 
 
   expect entries.is_sorted_by(entry => entry.leagues)
   pairs = game.desk.chart.identifications
-  var places = List.filled_by(printed.size, at => at)
+  var groups = List.filled_by(printed.size, at => at)
   for pair in pairs {
-    (kept, dropped) = (places[pair.first], places[pair.second])
-    places = places.map(place => if place == dropped { kept } else { place })
+    (kept, dropped) = (groups[pair.first], groups[pair.second])
+    groups = groups.map(group => if group == dropped { kept } else { group })
   }
 
-  expect entries.size == Set.of(places).size
+  expect entries.size == Set.of(groups).size
   for pair in pairs {
     expect entries.any(
       entry => entry.sightings.has(pair.first) and entry.sightings.has(pair.second)

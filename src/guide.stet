@@ -56,10 +56,10 @@ pub fn compose(world: World, chart: Chart, answers: Answers, known: [Size]) -> L
   }
 
   positions = reckoning.positions(world, chart)
-  places = places_in_order(chart, positions, known.filter(at => is_listed(world, chart, at)))
+  groups = groups_in_order(chart, positions, known.filter(at => is_listed(world, chart, at)))
   var entries = List<Entry>()
-  for at, sightings in places {
-    invariant entries.map(entry => entry.sightings) == places[..at]
+  for at, sightings in groups {
+    invariant entries.map(entry => entry.sightings) == groups[..at]
 
     leagues = (positions[sightings[0]] + parts_per_league / 2) / parts_per_league
     entries.push(Entry { leagues, sightings, notes: notes_on(world, answers, sightings) })
@@ -68,29 +68,29 @@ pub fn compose(world: World, chart: Chart, answers: Answers, known: [Size]) -> L
   entries
 }
 
-// The places hold the known stories and no others. Two stories are together if the player declared
+// The groups hold the known stories and no others. Two stories are together if the player declared
 // so, and only if that follows from what was declared. Every witness's order is kept.
-pub spec fn follows_chart(chart: Chart, known: [Size], places: [List<Size>]) -> Bool {
+pub spec fn follows_chart(chart: Chart, known: [Size], groups: [List<Size>]) -> Bool {
   (every at in known {
-    any place in places { place.has(at) }
+    any group in groups { group.has(at) }
   })
-    and (every place in places {
-      place.size > 0 and every at in place { known.has(at) }
+    and (every group in groups {
+      group.size > 0 and every at in group { known.has(at) }
     })
-    and (every place in places {
+    and (every group in groups {
       every pair in chart.identifications {
         if known.has(pair.first) and known.has(pair.second) {
-          place.has(pair.first) == place.has(pair.second)
+          group.has(pair.first) == group.has(pair.second)
         }
       }
     })
-    and (every place in places {
-      every a in place {
-        every b in place { chart.must_be_same(a, b) }
+    and (every group in groups {
+      every a in group {
+        every b in group { chart.must_be_same(a, b) }
       }
     })
-    and every i, first in places {
-      every j, second in places {
+    and every i, first in groups {
+      every j, second in groups {
         every a in first {
           every b in second {
             (if a == b { i == j }) and if chart.is_told_before(a, b) { i < j }
@@ -100,44 +100,44 @@ pub spec fn follows_chart(chart: Chart, known: [Size], places: [List<Size>]) -> 
     }
 }
 
-fn places_in_order(chart: Chart, positions: [Int], known: [Size]) -> List<List<Size>> {
+fn groups_in_order(chart: Chart, positions: [Int], known: [Size]) -> List<List<Size>> {
   proved require every at in known { at < chart.witnesses.size }
   proved require fits(chart.witnesses, chart.identifications, positions)
 
   claim follows_chart(chart, known, result)
-  claim every place in result {
-    every at in place { positions[at] == positions[place[0]] }
+  claim every group in result {
+    every at in group { positions[at] == positions[group[0]] }
   }
 
   leaders = chart.leaders()
-  groups = known.group_by(at => leaders[at])
-  var places = groups.values()
-  prove every place in places {
-    every at in place { known.has(at) and leaders[at] == leaders[place[0]] }
+  by_leader = known.group_by(at => leaders[at])
+  var groups = by_leader.values()
+  prove every group in groups {
+    every at in group { known.has(at) and leaders[at] == leaders[group[0]] }
   }
 
-  prove every place in places {
+  prove every group in groups {
     every at in known {
-      if leaders[at] == leaders[place[0]] { place.has(at) }
+      if leaders[at] == leaders[group[0]] { group.has(at) }
     }
   }
 
   prove every at in known {
-    any place in places { place.has(at) }
+    any group in groups { group.has(at) }
   }
 
-  places.sort_by_int(place => positions[place[0]])
+  groups.sort_by_int(group => positions[group[0]])
 
   // The positions fit the chart, so sorting by them keeps every crew's order.
-  prove every j in 0..places.size {
-    every i in 0..j { positions[places[i][0]] <= positions[places[j][0]] }
+  prove every j in 0..groups.size {
+    every i in 0..j { positions[groups[i][0]] <= positions[groups[j][0]] }
   }
 
-  prove every place in places {
-    every at in place { positions[at] == positions[place[0]] }
+  prove every group in groups {
+    every at in group { positions[at] == positions[group[0]] }
   }
 
-  places
+  groups
 }
 
 // The notes are the answers that the player was given about these stories: all of them, and no

@@ -36,7 +36,7 @@ pub fn roll_call(world: World, heading: Str, crews: [Crew]) -> Text {
   text
 }
 
-// The crew's places in order, each with whichever of its details are among the answers.
+// The crew's sightings in order, each with whichever of its details are among the answers.
 pub fn account(world: World, answers: Answers, crew: Crew) -> Text {
   var text = paragraph("From the {crew.ship}, {crew.speaker}: \"{opening(crew)}\"")
   text.add("Out from {home_port}, in order:\n")
@@ -60,7 +60,7 @@ fn in_own_words(crew: Crew, details: [Detail]) -> Text {
 }
 
 // All that the witness knows of the place.
-pub fn about_place(world: World, at: Size) -> Text {
+pub fn about_sighting(world: World, at: Size) -> Text {
   sighting = world.sightings[at]
   :crew(crew) = sighting.witness else return logbook.row(world, at)
   details = Topic.all.filter_map(topic => world.answer(at, topic))

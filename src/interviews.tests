@@ -41,10 +41,11 @@ fn expect_answers(sitting: Sitting, crew: Crew, topic: Topic, rows: [Text]) {
 
 test "a crew that's asked about a place tells all that it noticed there" (seed: Int) {
   var sitting = Sitting.new(seed, voyages: 2)
-  for at in sitting.known() {
+  for at in sitting.told_in_port() {
     told = sitting.truth.sightings[at]
     crew = sitting.crew(at)
-    (heading, some(words)) = unwrapped(sitting.ask_place(at)).cut_text(": ") else panic("no answer")
+    (heading, some(words)) =
+      unwrapped(sitting.ask_sighting(at)).cut_text(": ") else panic("no answer")
     kind = sitting.place(at).kind.name
     expect heading
       == "{sitting.label(at)}, {kind}, {days(told.quarter_days)} out in the {crew.ship}"
@@ -56,11 +57,11 @@ test "a crew that's asked about a place tells all that it noticed there" (seed: 
 test "an account has the crew's places in order, each with just what was asked of it" (
   seed: Int,
   topics: List<(Crew, Topic)>,
-  places: List<CrewSighting>,
+  asked: List<CrewSighting>,
 ) {
   var sitting = Sitting.new(seed, voyages: 2)
   for (crew, topic) in topics { _ = sitting.ask_topic(crew, topic) }
-  for at in places { _ = sitting.ask_place(at) }
+  for at in asked { _ = sitting.ask_sighting(at) }
   for crew in Crew.all {
     (_, some(list)) = sitting.say("hear {crew.letter}")
         .cut_text("Out from Harrowmouth, in order:\n")

@@ -34,7 +34,7 @@ data Passage {
 
 fn passage(sitting: Sitting, place: Size) -> Passage {
   real = sitting.truth.coast.places[place]
-  own = sitting.nameable().filter(at => sitting.place(at) == real)
+  own = sitting.known().filter(at => sitting.place(at) == real)
   groups = sitting.groups()
 
   // The captain has only the page to go on, and can't tell which place a story was really about.
@@ -346,7 +346,7 @@ test "a mapmaker who asks everything and makes no mistake is never blamed" (seed
   for letter in read_letters(sailed.say("letters")) {
     expect not letter.ending.contains("your guide")
     for text in letter.paragraphs.filter(each => not each.starts_with("We filled our casks")) {
-      is_escape = sitting.known().any(at => text.starts_with("At {sitting.label(at)} we"))
+      is_escape = sitting.told_in_port().any(at => text.starts_with("At {sitting.label(at)} we"))
       expect text.contains("No crew that you had met") == not is_escape
     }
   }

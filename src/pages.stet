@@ -30,11 +30,12 @@ pub fn guide_page(world: World, entries: [Entry]) -> Text {
   text
 }
 
-// The answer to the puzzle, with the names of the `known` sightings.
-pub fn true_coast_page(world: World, known: [Size]) -> Text {
+// The answer to the puzzle, with the names that the crews in port gave.
+pub fn true_coast_page(world: World, told_in_port: [Size]) -> Text {
   var text = "The coast as it really is, in leagues from {home_port}:\n"
   for at, place in world.coast.places {
-    names = known.filter(each => world.sightings[each].place == at).map(each => world.label(each))
+    names =
+      told_in_port.filter(each => world.sightings[each].place == at).map(each => world.label(each))
     text.add(
       row(
         place.leagues,

@@ -163,7 +163,7 @@ test "giving up shows every real place, with the names that the crews in port ga
   expect rows_of(sitting, page) == sitting.truth.coast.places.map(place => ChartRow {
     leagues: place.leagues,
     kind: place.kind.name,
-    stories: sitting.known().filter(at => sitting.place(at) == place),
+    stories: sitting.told_in_port().filter(at => sitting.place(at) == place),
   })
 }
 

@@ -1,7 +1,7 @@
 // How the tests play a game. `Sitting.say` types lines, and `replies` does so in a new game.
 //
 // Beside the game, a sitting has the real coast and a plain record of what the player has done,
-// from which a test can work out what each reply should say. `ask_topic`, `ask_place`, `declare`
+// from which a test can work out what each reply should say. `ask_topic`, `ask_sighting`, `declare`
 // and `send` keep that record, and `say` doesn't.
 import random
 import ./coast { Detail, Topic }
@@ -117,7 +117,7 @@ pub fn Sitting.ask_topic(edit self, crew: Crew, topic: Topic) -> Text {
   @say("ask {crew.letter} about {topic.plural}")
 }
 
-pub fn Sitting.ask_place(edit self, sighting: Size) -> Text {
+pub fn Sitting.ask_sighting(edit self, sighting: Size) -> Text {
   for topic in Topic.all { _ = @asked.add((sighting, topic)) }
   @say("ask {@code(sighting)}")
 }
@@ -136,14 +136,14 @@ pub fn Sitting.send(edit self) -> Text {
 }
 
 // The stories of the crews in port.
-pub fn Sitting.known(self) -> List<Size> {
+pub fn Sitting.told_in_port(self) -> List<Size> {
   crews_home = [3, 5, 7][min(@voyages, 2)]
   Crew.all.first_items(crews_home).flat_map(crew => @stories_of(crew))
 }
 
 // The stories that a line may name: the crews', and then the log's, nearest first.
-pub fn Sitting.nameable(self) -> List<Size> {
-  @known() + @logged.sorted_by(at => @place(at).leagues)
+pub fn Sitting.known(self) -> List<Size> {
+  @told_in_port() + @logged.sorted_by(at => @place(at).leagues)
 }
 
 fn Sitting.declare(edit self, first: Size, second: Size) {
@@ -155,7 +155,7 @@ fn Sitting.declare(edit self, first: Size, second: Size) {
 // Returns the stories that the player has as one place, for each such place.
 pub fn Sitting.groups(self) -> List<List<Size>> {
   joined_rows = @logged.filter(row => @is_joined(row))
-  var groups: List<List<Size>> = (@known() + joined_rows).map(at => [at])
+  var groups: List<List<Size>> = (@told_in_port() + joined_rows).map(at => [at])
   for (first, second) in @declared {
     joined = groups.filter(group => group.has(first) or group.has(second))
     groups.retain(group => not joined.has(group))
@@ -185,8 +185,8 @@ fn Sitting.work(edit self, edit rng: random.Rng) {
   guesses = [0, 0, 1, 3, 10, 60][rng.below(6)]
   unasked_percent = [0, 0, 10, 40][rng.below(4)]
   untied_percent = [0, 0, 5, 30][rng.below(4)]
-  known = @known()
-  in_play = if rng.below(3) == 0 { copy known } else { @nameable() }
+  in_port = @told_in_port()
+  in_play = if rng.below(3) == 0 { copy in_port } else { @known() }
   for _ in 0..guesses {
     @declare(in_play[rng.below(in_play.size)], in_play[rng.below(in_play.size)])
   }
@@ -198,10 +198,10 @@ fn Sitting.work(edit self, edit rng: random.Rng) {
 
   if rng.below(2) == 0 {
     for at in in_play {
-      if rng.below(100) >= unasked_percent { _ = @ask_place(at) }
+      if rng.below(100) >= unasked_percent { _ = @ask_sighting(at) }
     }
   } else {
-    for crew in Crew.all.filter(crew => known.has(@stories_of(crew)[0])) {
+    for crew in Crew.all.filter(crew => in_port.has(@stories_of(crew)[0])) {
       for topic in Topic.all {
         if rng.below(100) >= unasked_percent { _ = @ask_topic(crew, topic) }
       }
@@ -225,9 +225,9 @@ pub fn Sitting.guessed(seed: Int, guesses: [Guess]) -> Sitting {
 // Plays up to a voyage with every question asked and every identification right.
 pub fn Sitting.played_perfectly(seed: Int, voyages: Int) -> Sitting {
   var sitting = Sitting.new(seed, voyages)
-  known = sitting.nameable()
+  known = sitting.known()
   for number, at in known {
-    _ = sitting.ask_place(at)
+    _ = sitting.ask_sighting(at)
     if known[..number].first_where(other => sitting.place(other) == sitting.place(at))
         is some(twin) {
       sitting.declare(twin, at)
@@ -240,7 +240,7 @@ pub fn Sitting.played_perfectly(seed: Int, voyages: Int) -> Sitting {
 // Whether the log or some crew in port would answer that question about the place.
 pub fn Sitting.could_hear(self, place: coast.Place, topic: Topic) -> Bool {
   if topic is :landmark and @logged.any(at => @place(at) == place) { return true }
-  @known().any(at => @place(at) == place and topics_of(@crew(at)).contains(topic.plural))
+  @told_in_port().any(at => @place(at) == place and topics_of(@crew(at)).contains(topic.plural))
 }
 
 // Returns the stories that the text names with their codes, in the order that it first does.
