@@ -1,8 +1,8 @@
-// The mapmaker's decisions about which stories are of the same place. The accounts are never merged
-// or rewritten. The chart only lists identifications, and all else is worked out from that list, so
-// there's nothing to repair when one is undone.
+// The mapmaker's decisions about which sightings are of the same place. The accounts are never
+// merged or rewritten. The chart only lists identifications, and all else is worked out from that
+// list, so there's nothing to repair when one is undone.
 //
-// A sighting is one witness's story of one place. Sightings are numbered from 0, and each witness's
+// Sightings are numbered from 0, and each witness's
 // numbers rise with the distance from home.
 part chart_room
 

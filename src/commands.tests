@@ -6,7 +6,9 @@ import ./world { Sighting }
 
 const coast_one: World = world.generate(1)
 
-fn read_on(real: World, line: Str) -> Command { parse(line, real, real.stories(), at_sea: []) }
+fn read_on(real: World, line: Str) -> Command {
+  parse(line, real, real.sighting_numbers(), at_sea: [])
+}
 
 fn read_line(line: Str) -> Command { read_on(coast_one, line) }
 
@@ -51,7 +53,7 @@ test "a place counts once, where it's first named, however often and in whatever
   if picks.is_empty() { return }
   real = world.generate(seed)
   var rng = random.new(seed)
-  in_play = rng.sample(real.stories(), 4)
+  in_play = rng.sample(real.sighting_numbers(), 4)
   named = picks.map(((pick, _)) => in_play[pick])
   sightings =
     in_play.filter(at => named.has(at)).sorted_by(at => named.find(at) else panic("named"))

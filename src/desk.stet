@@ -10,7 +10,7 @@ pub type Desk {
   lines: List<List<Identification>> = [],
 }
 
-// Whether the chart has the world's stories, each under the witness that told it.
+// Whether the chart has the world's sightings, each under the witness that told it.
 pub spec fn is_chart_of(world: World, chart: Chart) -> Bool {
   chart.witnesses.size == world.sightings.size
     and every at, sighting in world.sightings { chart.witnesses[at] == sighting.witness.number() }

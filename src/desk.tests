@@ -18,7 +18,7 @@ fn is_among(pairs: [Pair], a: Size, b: Size) -> Bool {
   pairs.any(pair => [pair.first, pair.second].sorted() == [a, b].sorted())
 }
 
-// Gives the stories of one place the same number.
+// Gives the sightings of one place the same number.
 fn numbered(pairs: [Pair]) -> List<Int> {
   var numbers = List.filled_by(sighting_count, at => at)
   for pair in pairs {
@@ -72,15 +72,15 @@ fn expect_refusal(sitting: Sitting, standing: [Pair], refused: Pair, reply: Str)
   expect [trail[0], trail[trail.size - 1]].sorted() == [refused.first, refused.second].sorted()
 }
 
-fn Model.declare(edit self, sitting: Sitting, stories: [Size], reply: Str) {
-  if stories.size == 1 {
+fn Model.declare(edit self, sitting: Sitting, sightings: [Size], reply: Str) {
+  if sightings.size == 1 {
     expect reply == "Name two places or more. Try: same A3 B1\n"
     return
   }
 
   var added = List<Pair>(), expected = List<Text>()
-  for second in stories[1..] {
-    pair = Pair { first: stories[0], second }
+  for second in sightings[1..] {
+    pair = Pair { first: sightings[0], second }
     standing = @pairs() + added
     if is_among(standing, pair.first, second) {
       expected.push("You already have {sitting.both(pair)} as one place.")
@@ -95,7 +95,7 @@ fn Model.declare(edit self, sitting: Sitting, stories: [Size], reply: Str) {
 
   // The sitting has no record of these lines, so it has heard only what it got by `ask`.
   var asker = copy sitting, answers = ""
-  for at in stories {
+  for at in sightings {
     is_noted = added.any(pair => pair.first == at or pair.second == at)
     is_left_out = sitting.logged.has(at) or @told.has(at)
     if is_noted and not is_left_out {
@@ -110,18 +110,18 @@ fn Model.declare(edit self, sitting: Sitting, stories: [Size], reply: Str) {
   if not added.is_empty() { @lines.push(added) }
 }
 
-fn Model.undo(edit self, sitting: Sitting, stories: [Size], reply: Str) {
-  undone = @pairs().filter(pair => match stories.size {
+fn Model.undo(edit self, sitting: Sitting, sightings: [Size], reply: Str) {
+  undone = @pairs().filter(pair => match sightings.size {
     0 => @lines[@lines.size - 1].has(pair)
-    1 => stories.has(pair.first) or stories.has(pair.second)
-    else => stories.has(pair.first) and stories.has(pair.second)
+    1 => sightings.has(pair.first) or sightings.has(pair.second)
+    else => sightings.has(pair.first) and sightings.has(pair.second)
   })
 
   @lines =
     @lines.map(line => line.filter(pair => not undone.has(pair))).filter(line => line.size > 0)
   if undone.is_empty() {
     expect reply.starts_with(
-      if stories.is_empty() { "There's nothing" } else { "You've declared no" }
+      if sightings.is_empty() { "There's nothing" } else { "You've declared no" }
     )
     return
   }
@@ -158,7 +158,7 @@ test "declaring and undoing agree with a plain model, and each refusal's reason 
 ) {
   var sitting = Sitting.new(seed, voyages: 2), model = Model {}, rng = random.new(seed)
 
-  // With only a few stories in play, the lines often repeat, cross and undo one another.
+  // With only a few sightings in play, the lines often repeat, cross and undo one another.
   in_play = rng.sample(sitting.told_in_port(), 12) + rng.sample(sitting.logged, rng.below(4))
 
   // This game gets the same questions, and no `same`.
@@ -177,13 +177,13 @@ test "declaring and undoing agree with a plain model, and each refusal's reason 
     is_undo = rng.below(3) == 0
     count = if is_undo { rng.between(0, 3) } else { rng.between(2, 4) }
     typed = List.filled_by(count, _ => in_play[rng.below(in_play.size)])
-    stories = Set.of(typed).keys()
+    sightings = Set.of(typed).keys()
     codes = typed.map(at => sitting.code(at)).join(" ")
     reply = sitting.say("{if is_undo { "undo" } else { "same" }} {codes}")
     if is_undo {
-      model.undo(sitting, stories, reply)
+      model.undo(sitting, sightings, reply)
     } else {
-      model.declare(sitting, stories, reply)
+      model.declare(sitting, sightings, reply)
     }
 
     page = sitting.say("chart")

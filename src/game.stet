@@ -79,7 +79,8 @@ fn Game.is_in_port(self, crew: Crew) -> Bool { crew.after <= @voyages }
 fn Game.at_sea(self) -> List<Crew> { Crew.all.filter(crew => not @is_in_port(crew)) }
 
 fn Game.told_in_port(self) -> List<Size> {
-  @world.stories().filter(at => @world.sightings[at].witness is :crew(crew) and @is_in_port(crew))
+  @world.sighting_numbers()
+    .filter(at => @world.sightings[at].witness is :crew(crew) and @is_in_port(crew))
 }
 
 // Returns the numbers of the sightings that the player can hear of, in order.

@@ -1,7 +1,7 @@
 // The game as a whole: the guide's entries, who is in port, the help and giving up.
 import ./sitting { Guess, Sitting, crew_sighting_count, replies }
 
-test "whatever is declared, the guide has each story once, in its crew's order" (
+test "whatever is declared, the guide has each sighting once, in its crew's order" (
   seed: Int,
   guesses: List<Guess>,
 ) {

@@ -11,7 +11,7 @@ pub data Note { sighting: Size, topic: Topic, detail: Detail }
 
 pub data Entry { leagues: Int, sightings: List<Size>, notes: List<Note> }
 
-// Whatever the entries say of a story is true of the place that it was really about.
+// Whatever the entries say of a sighting is true of the place that it was really about.
 pub spec fn is_faithful(world: World, entries: [Entry]) -> Bool {
   every entry in entries {
     (every at in entry.sightings { at < world.sightings.size }) and every note in entry.notes {
@@ -68,8 +68,8 @@ pub fn compose(world: World, chart: Chart, answers: Answers, known: [Size]) -> L
   entries
 }
 
-// The groups hold the known stories and no others. Two stories are together if the player declared
-// so, and only if that follows from what was declared. Every witness's order is kept.
+// The groups hold the known sightings and no others. Two sightings are together if the player
+// declared so, and only if that follows from what was declared. Every witness's order is kept.
 pub spec fn follows_chart(chart: Chart, known: [Size], groups: [List<Size>]) -> Bool {
   (every at in known {
     any group in groups { group.has(at) }
@@ -140,7 +140,7 @@ fn groups_in_order(chart: Chart, positions: [Int], known: [Size]) -> List<List<S
   groups
 }
 
-// The notes are the answers that the player was given about these stories: all of them, and no
+// The notes are the answers that the player was given about these sightings: all of them, and no
 // more.
 pub spec fn are_notes_on(world: World, answers: Answers, sightings: [Size], notes: [Note]) -> Bool {
   (every note in notes {

@@ -22,7 +22,7 @@ test "a topic's answers are true of the places that they're printed beside" (see
 
 fn expect_answers(sitting: Sitting, crew: Crew, topic: Topic, rows: [Text]) {
   expect rows[0] == "The {crew.ship}, on {topic.plural}:"
-  answers = sitting.stories_of(crew).filter_map(at => {
+  answers = sitting.told_by(crew).filter_map(at => {
     detail = try sitting.heard(at, topic)
     if is_news(detail) { (at, detail) } else { none }
   })
@@ -67,9 +67,9 @@ test "an account has the crew's places in order, each with just what was asked o
         .cut_text("Out from Harrowmouth, in order:\n")
       else panic("no account")
     rows = items(list, 2)
-    stories = sitting.stories_of(crew)
-    expect rows[stories.size..] == ["They can be asked about: {topics_of(crew)}."]
-    for number, at in stories {
+    sightings = sitting.told_by(crew)
+    expect rows[sightings.size..] == ["They can be asked about: {topics_of(crew)}."]
+    for number, at in sightings {
       told = sitting.truth.sightings[at]
       kind = sitting.place(at).kind.name
       words = after(rows[number], "{sitting.code(at)} {told.name} {kind} {days(told.quarter_days)}")
@@ -94,7 +94,7 @@ test "no crew boasts of knowing more of its stretch than it tells" (seed: Int) {
   var sitting = Sitting.new(seed, voyages: 2)
   for crew in Crew.all {
     habit = crews.habits(crew)
-    told = sitting.stories_of(crew).map(at => sitting.place(at))
+    told = sitting.told_by(crew).map(at => sitting.place(at))
     left_out =
       sitting.truth.coast.places[habit.first..habit.end].count(place => not told.has(place))
     boast = unwrapped(sitting.say("hear {crew.letter}")).cut_text("Out from").0.lower_ascii()

@@ -4,13 +4,13 @@ import ./coast { Detail, Topic }
 import ./guide { Note }
 import ./phrasebook { meanings }
 import ./reading { after, items, unwrapped }
-import ./sitting { Sitting, crews_stories, last_place, replies }
+import ./sitting { Sitting, told_by_crews, last_place, replies }
 
 // What one paragraph has to say.
 data Report {
   phrases: List<Text>,
   means: List<Detail> = [],      // the details that it speaks of, in order
-  names: List<List<Size>> = [],  // for each place that it names, the stories that would do
+  names: List<List<Size>> = [],  // for each place that it names, the sightings that would do
   is_mishap: Bool = false,
   excuse: Text? = none,  // what follows "No crew that you had met", to the paragraph's end
 }
@@ -21,14 +21,14 @@ fn Report.fits(self, sitting: Sitting, text: Str) -> Bool {
     and text.cut_text(" No crew that you had met ").1 == @excuse
     and meanings(text) == @means
     and named.size == @names.size
-    and every at, story in named { @names[at].has(story) }
+    and every at, sighting in named { @names[at].has(sighting) }
 }
 
 // The guide, as it bears on one real place.
 data Passage {
   real: coast.Place,
-  own: List<Size>,     // the stories that really are of it
-  heeded: List<Size>,  // the stories in the entries that give its kind and landmark
+  own: List<Size>,     // the sightings that really are of it
+  heeded: List<Size>,  // the sightings in the entries that give its kind and landmark
   entries: Int,
 }
 
@@ -37,7 +37,7 @@ fn passage(sitting: Sitting, place: Size) -> Passage {
   own = sitting.known().filter(at => sitting.place(at) == real)
   groups = sitting.groups()
 
-  // The captain has only the page to go on, and can't tell which place a story was really about.
+  // The captain has only the page to go on, and can't tell which place a sighting was really about.
   recognized = groups.filter(group => {
     group.any(at => sitting.place(at).kind == real.kind)
       and group.any(at => sitting.heard(at, :landmark) == :landmark(real.mark))
@@ -223,9 +223,9 @@ data Line { title: Text, leagues: Int, real_leagues: Int }
 // Returns what's wrong with the order and the leagues on the page, if each entry is one place.
 fn corrections_due(sitting: Sitting, page: Str) -> List<Text> {
   lines = items(page, 4)[1..].map(entry => {
-    story = sitting.named_in(entry)[0]
+    sighting = sitting.named_in(entry)[0]
     leagues = entry.words().list()[2].to_int() else panic("{entry} has no leagues")
-    Line { title: sitting.label(story), leagues, real_leagues: sitting.place(story).leagues }
+    Line { title: sitting.label(sighting), leagues, real_leagues: sitting.place(sighting).leagues }
   })
 
   var due = List<Text>()
@@ -251,8 +251,8 @@ fn corrections_due(sitting: Sitting, page: Str) -> List<Text> {
 
 fn has_each_place_once(sitting: Sitting) -> Bool {
   groups = sitting.groups()
-  stories = groups.flat_map(group => copy group).sorted()
-  stories.all(a => groups.has(stories.filter(b => sitting.place(a) == sitting.place(b))))
+  sightings = groups.flat_map(group => copy group).sorted()
+  sightings.all(a => groups.has(sightings.filter(b => sitting.place(a) == sitting.place(b))))
 }
 
 fn ending_of(sitting: Sitting, tally: Tally, corrections: [Text]) -> Str {
@@ -449,8 +449,8 @@ test "the first captain corrects the leagues too, where the order is right" {
 
 // A right guide with the true leagues written in, since a reckoning from days is hardly ever exact.
 fn exact_guide(real: World) -> List<Entry> {
-  stories = crews_stories(real)
-  groups = stories.group_by(at => real.sightings[at].place).values()
+  sightings = told_by_crews(real)
+  groups = sightings.group_by(at => real.sightings[at].place).values()
   groups.sorted_by(group => real.sightings[group[0]].place).map(group => {
     notes = group.flat_map(sighting => {
       Topic.all.filter_map(topic => Note {
@@ -465,7 +465,7 @@ fn exact_guide(real: World) -> List<Entry> {
 }
 
 fn last_words(real: World, entries: [Entry]) -> List<Text> {
-  known = crews_stories(real)
+  known = told_by_crews(real)
   sailed = voyage.sail(real, entries)
   judged = verdict.judge(real, known, entries, sailed)
   final = read_letters(write(real, known, entries, sailed, judged, 1))[1]

@@ -37,8 +37,8 @@ spec fn was_seen(
     or (verdict is :corrected(found)
       and found.farthest_off is some(at)
       and entries.get(at) is some(entry)
-      and entry.sightings.first() is some(story)
-      and world.is_at(story, place))
+      and entry.sightings.first() is some(sighting)
+      and world.is_at(sighting, place))
 }
 
 fn places_seen(world: World, entries: [Entry], voyage: Voyage, verdict: Verdict) -> List<Size> {
@@ -73,7 +73,7 @@ pub fn Logbook.record(
   }
 
   seen = places_seen(world, entries, voyage, verdict)
-  added = world.stories().filter(at => {
+  added = world.sighting_numbers().filter(at => {
     world.is_from_log(at) and seen.has(world.sightings[at].place) and not @rows.has(at)
   })
 

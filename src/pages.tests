@@ -6,31 +6,31 @@ import ./phrasebook { meanings }
 import ./reading { after, items, unwrapped }
 import ./sitting { Sitting, replies }
 
-data ChartRow { leagues: Int, kind: Text, stories: List<Size> }
+data ChartRow { leagues: Int, kind: Text, sightings: List<Size> }
 
 // Reads the rows of `chart` or `reveal`, such as "35 headland Granny's Nose (A5) = …".
 fn rows_of(sitting: Sitting, page: Str) -> List<ChartRow> {
   items(page, 4).filter_map(row => {
     words = row.words().list()
-    ChartRow { leagues: try words[0].to_int(), kind: words[1], stories: sitting.named_in(row) }
+    ChartRow { leagues: try words[0].to_int(), kind: words[1], sightings: sitting.named_in(row) }
   })
 }
 
-fn kinds_of(sitting: Sitting, stories: [Size]) -> List<Text> {
-  Set.of(stories.map(at => copy sitting.place(at).kind.name)).keys()
+fn kinds_of(sitting: Sitting, sightings: [Size]) -> List<Text> {
+  Set.of(sightings.map(at => copy sitting.place(at).kind.name)).keys()
 }
 
 test "the chart has the places as they were declared, in every witness's order" (seed: Int) {
   var sitting = Sitting.played(seed)
   page = sitting.say("chart")
   rows = rows_of(sitting, page)
-  expect rows.map(row => copy row.stories).sorted() == sitting.groups().sorted()
+  expect rows.map(row => copy row.sightings).sorted() == sitting.groups().sorted()
   expect rows.is_sorted_by(row => row.leagues)
   for row in rows {
-    expect row.kind == if kinds_of(sitting, row.stories) is [only] { only } else { "?" }
+    expect row.kind == if kinds_of(sitting, row.sightings) is [only] { only } else { "?" }
   }
 
-  printed = rows.flat_map(row => copy row.stories)
+  printed = rows.flat_map(row => copy row.sightings)
   for crew in Crew.all {
     expect printed.filter(at => sitting.witness(at) == :crew(crew)).is_sorted()
   }
@@ -51,10 +51,11 @@ test "the guide has the chart's places, each with all that was heard of it and n
   entries = items(sitting.say("guide"), 4)[1..]
   expect entries.size == rows.size
   for at, row in rows {
-    kinds = kinds_of(sitting, row.stories)
+    kinds = kinds_of(sitting, row.sightings)
     kind = kinds.map(each => if each == "island" { "an island" } else { "a {each}" }).join(" or ")
-    title = sitting.label(row.stories[0])
-    leagues = if row.stories.first_where(story => sitting.logged.has(story)) is some(logged) {
+    title = sitting.label(row.sightings[0])
+    leagues = if row.sightings.first_where(sighting => sitting.logged.has(sighting))
+        is some(logged) {
       expect row.leagues == sitting.place(logged).leagues
       "{row.leagues} leagues by the log"
     } else {
@@ -62,10 +63,10 @@ test "the guide has the chart's places, each with all that was heard of it and n
     }
 
     var rest = after(entries[at], "{at + 1}. At {leagues}, {title}, {kind}.")
-    others = row.stories[1..].filter(story => not sitting.logged.has(story))
-    aliases = others.map(story => copy sitting.truth.sightings[story].name)
+    others = row.sightings[1..].filter(sighting => not sitting.logged.has(sighting))
+    aliases = others.map(sighting => copy sitting.truth.sightings[sighting].name)
     if not aliases.is_empty() { rest = after(rest, " Others call it {listed(aliases)}.") }
-    expect_directions(sitting, row.stories, rest.split('.').map(part => copy part.trim()))
+    expect_directions(sitting, row.sightings, rest.split('.').map(part => copy part.trim()))
   }
 }
 
@@ -81,18 +82,19 @@ fn opening_words(detail: Detail) -> Text? {
   }
 }
 
-fn expect_directions(sitting: Sitting, stories: [Size], sentences: [Text]) {
+fn expect_directions(sitting: Sitting, sightings: [Size], sentences: [Text]) {
   var rest = sentences, has_advice = false
   for topic in Topic.all {
-    versions = Set.of(stories.filter_map(at => sitting.heard(at, topic))).keys()
+    versions = Set.of(sightings.filter_map(at => sitting.heard(at, topic))).keys()
     if versions.any(detail => detail is :danger(some(_)) | :water(true)) { has_advice = true }
     if versions.size > 1 {
       reports = after(rest[0], "ACCOUNTS DIFFER: ").split_text("; ").list()
       expect reports.flat_map(report => meanings(report)) == versions
       for at, report in reports {
-        expect stories.any(story => {
-          witness = if sitting.logged.has(story) { "log" } else { sitting.crew(story).ship }
-          report.starts_with("the {witness} has ") and sitting.heard(story, topic) == versions[at]
+        expect sightings.any(sighting => {
+          witness = if sitting.logged.has(sighting) { "log" } else { sitting.crew(sighting).ship }
+          report.starts_with("the {witness} has ")
+            and sitting.heard(sighting, topic) == versions[at]
         })
       }
 
@@ -103,7 +105,7 @@ fn expect_directions(sitting: Sitting, stories: [Size], sentences: [Text]) {
     }
   }
 
-  lacks_landmark = has_advice and stories.all(at => sitting.heard(at, :landmark) is none)
+  lacks_landmark = has_advice and sightings.all(at => sitting.heard(at, :landmark) is none)
   expect rest.join(".")
     == if lacks_landmark {
       "(No landmark is given, so a stranger won't know the place.)"
@@ -153,7 +155,7 @@ fn leagues_of(edit sitting: Sitting, codes: [Str]) -> List<Int> {
   page = sitting.say("chart")
   rows = rows_of(sitting, page)
   codes.filter_map(code => {
-    rows.first_where(row => row.stories.any(at => sitting.code(at) == code))?.leagues
+    rows.first_where(row => row.sightings.any(at => sitting.code(at) == code))?.leagues
   })
 }
 
@@ -163,7 +165,7 @@ test "giving up shows every real place, with the names that the crews in port ga
   expect rows_of(sitting, page) == sitting.truth.coast.places.map(place => ChartRow {
     leagues: place.leagues,
     kind: place.kind.name,
-    stories: sitting.told_in_port().filter(at => sitting.place(at) == place),
+    sightings: sitting.told_in_port().filter(at => sitting.place(at) == place),
   })
 }
 

@@ -6,16 +6,16 @@ import ./phrasebook { meanings }
 import ./reading { items, unwrapped }
 
 // One place in a crew's account, as the player understood it.
-data Story { code: Text, label: Text, kind: Text, details: List<Detail> }
+data Sighting { code: Text, label: Text, kind: Text, details: List<Detail> }
 
-// A line of the chart. `stories` are positions in the player's list of them.
-data Row { leagues: Int, stories: List<Size> }
+// A line of the chart. `sightings` are positions in the player's list of them.
+data Row { leagues: Int, sightings: List<Size> }
 
-type Player { game: Game, stories: List<Story> = [], post: Text = "" }
+type Player { game: Game, sightings: List<Sighting> = [], post: Text = "" }
 
 // Asks every crew in port what it looked at, and reads its account.
 fn Player.interview(edit self) {
-  @stories.clear()
+  @sightings.clear()
   for crew in @game.respond("crews").lines().filter(line => line.starts_with("  ")) {
     letter = crew.trim().first_bytes(1)
     for topic in ["shores", "landmarks", "wildlife", "dangers", "water"] {
@@ -24,16 +24,16 @@ fn Player.interview(edit self) {
 
     (_, some(list)) =
       @game.respond("hear {letter}").cut_text("in order:\n") else panic("no account")
-    @stories.append(items(list, 2).filter_map(row => story(row)))
+    @sightings.append(items(list, 2).filter_map(row => read_sighting(row)))
   }
 }
 
 // Reads a row such as "B1 Cape Punctual headland 1 day cliffs of chalk".
-fn story(row: Str) -> Story? {
+fn read_sighting(row: Str) -> Sighting? {
   (code, some(rest)) = row.cut(' ') else return none
   kind = try ["headland", "bay", "island", "river"].first_where(each => rest.contains(" {each} "))
   (name, some(words)) = rest.cut_text(" {kind} ") else return none
-  Story { code, label: "{name} ({code})", kind, details: meanings(words) }
+  Sighting { code, label: "{name} ({code})", kind, details: meanings(words) }
 }
 
 fn Player.read_chart(edit self) -> List<Row> {
@@ -42,8 +42,8 @@ fn Player.read_chart(edit self) -> List<Row> {
     codes = row.split('(').list()[1..].map(part => part.cut(')').0)
     Row {
       leagues,
-      stories: codes.map(
-        code => @stories.find_where(each => each.code == code) else panic("{row}")
+      sightings: codes.map(
+        code => @sightings.find_where(each => each.code == code) else panic("{row}")
       ),
     }
   })
@@ -53,29 +53,30 @@ fn disagree(a: Detail, b: Detail) -> Bool {
   a != b and (a, b) is (:shore(_), :shore(_)) | (:landmark(_), :landmark(_)) | (:life(_), :life(_))
 }
 
-// Whether neither the crews nor the captains have ruled out that two stories are of one place.
-fn Player.could_be_same(self, a: Story, b: Story) -> Bool {
+// Whether neither the crews nor the captains have ruled out that two sightings are of one place.
+fn Player.could_be_same(self, a: Sighting, b: Sighting) -> Bool {
   a.kind == b.kind
     and not a.details.any(of_a => b.details.any(of_b => disagree(of_a, of_b)))
     and not @post.contains("{a.label} and {b.label} as one")
     and not @post.contains("{b.label} and {a.label} as one")
 }
 
-// Draws the chart afresh, as a careful player would. Each story is tied to the nearest row within
-// `reach` leagues that isn't ruled out.
+// Draws the chart afresh, as a careful player would. Each sighting is tied to the nearest row
+// within `reach` leagues that isn't ruled out.
 fn Player.draw_chart(edit self, reach: Int) {
   while @game.respond("undo").starts_with("Undone") {}
   @interview()
   var rows = @read_chart()
-  for at, told in copy @stories {
-    own = rows.first_where(row => row.stories.has(at)) else panic("it's on the chart")
+  for at, told in copy @sightings {
+    own = rows.first_where(row => row.sightings.has(at)) else panic("it's on the chart")
     fitting = rows.filter(row => {
       (row.leagues - own.leagues).abs() <= reach
-        and row.stories.all(other => other < at and @could_be_same(told, @stories[other]))
+        and row.sightings.all(other => other < at and @could_be_same(told, @sightings[other]))
     })
 
     for row in fitting.sorted_by(row => (row.leagues - own.leagues).abs()) {
-      if @game.respond("same {@stories[row.stories[0]].code} {told.code}").starts_with("Noted") {
+      if @game.respond("same {@sightings[row.sightings[0]].code} {told.code}")
+          .starts_with("Noted") {
         rows = @read_chart()
         break
       }

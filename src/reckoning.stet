@@ -50,7 +50,8 @@ pub fn positions(world: World, chart: Chart) -> List<Int> {
     }
   }
 
-  // Places are at least four leagues apart, which is a part for every story that a world can have.
+  // Places are at least four leagues apart, which is a part for every sighting that a world can
+  // have.
   prove if is_chart_of(world, chart) { has_room(chart.witnesses, guesses, Witness.log.number()) }
   chart.lay_out_around(guesses, Witness.log.number())
 }

@@ -69,11 +69,11 @@ pub fn Sitting.place(self, sighting: Size) -> coast.Place {
   @truth.coast.places[@truth.sightings[sighting].place]
 }
 
-pub fn Sitting.stories_of(self, crew: Crew) -> List<Size> {
+pub fn Sitting.told_by(self, crew: Crew) -> List<Size> {
   List.filled_by(@truth.sightings.size, at => Size(at)).filter(at => @witness(at) == :crew(crew))
 }
 
-pub fn crews_stories(real: World) -> List<Size> { Crew.all.flat_map(crew => real.told_by(crew)) }
+pub fn told_by_crews(real: World) -> List<Size> { Crew.all.flat_map(crew => real.told_by(crew)) }
 
 pub table topics_of(crew: Crew) -> Str {
   :fishers   => "shores, wildlife, dangers, springs"
@@ -113,7 +113,7 @@ pub fn Sitting.all_heard(self, sighting: Size) -> List<Detail> {
 }
 
 pub fn Sitting.ask_topic(edit self, crew: Crew, topic: Topic) -> Text {
-  for at in @stories_of(crew) { _ = @asked.add((at, topic)) }
+  for at in @told_by(crew) { _ = @asked.add((at, topic)) }
   @say("ask {crew.letter} about {topic.plural}")
 }
 
@@ -127,7 +127,8 @@ pub fn Sitting.send(edit self) -> Text {
   reply = @say("send")
   if unwrapped(reply).cut_text("New in the log: ").1 is some(rest) {
     for code in rest.cut_text(". Try: hear L").0.split_text(", ") {
-      row = @truth.stories().first_where(at => @code(at) == code) else panic("no place is {code}")
+      row = @truth.sighting_numbers().first_where(at => @code(at) == code)
+        else panic("no place is {code}")
       @logged.push(row)
     }
   }
@@ -135,13 +136,13 @@ pub fn Sitting.send(edit self) -> Text {
   reply
 }
 
-// The stories of the crews in port.
+// The sightings of the crews in port.
 pub fn Sitting.told_in_port(self) -> List<Size> {
   crews_home = [3, 5, 7][min(@voyages, 2)]
-  Crew.all.first_items(crews_home).flat_map(crew => @stories_of(crew))
+  Crew.all.first_items(crews_home).flat_map(crew => @told_by(crew))
 }
 
-// The stories that a line may name: the crews', and then the log's, nearest first.
+// The sightings that a line may name: the crews', and then the log's, nearest first.
 pub fn Sitting.known(self) -> List<Size> {
   @told_in_port() + @logged.sorted_by(at => @place(at).leagues)
 }
@@ -152,7 +153,7 @@ fn Sitting.declare(edit self, first: Size, second: Size) {
   }
 }
 
-// Returns the stories that the player has as one place, for each such place.
+// Returns the sightings that the player has as one place, for each such place.
 pub fn Sitting.groups(self) -> List<List<Size>> {
   joined_rows = @logged.filter(row => @is_joined(row))
   var groups: List<List<Size>> = (@told_in_port() + joined_rows).map(at => [at])
@@ -201,7 +202,7 @@ fn Sitting.work(edit self, edit rng: random.Rng) {
       if rng.below(100) >= unasked_percent { _ = @ask_sighting(at) }
     }
   } else {
-    for crew in Crew.all.filter(crew => in_port.has(@stories_of(crew)[0])) {
+    for crew in Crew.all.filter(crew => in_port.has(@told_by(crew)[0])) {
       for topic in Topic.all {
         if rng.below(100) >= unasked_percent { _ = @ask_topic(crew, topic) }
       }
@@ -243,7 +244,7 @@ pub fn Sitting.could_hear(self, place: coast.Place, topic: Topic) -> Bool {
   @told_in_port().any(at => @place(at) == place and topics_of(@crew(at)).contains(topic.plural))
 }
 
-// Returns the stories that the text names with their codes, in the order that it first does.
+// Returns the sightings that the text names with their codes, in the order that it first does.
 pub fn Sitting.named_in(self, text: Str) -> List<Size> {
   all = List.filled_by(@truth.sightings.size, at => Size(at))
   found = all.filter_map(at => (try text.find_bytes(@label(at)), at))

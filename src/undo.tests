@@ -203,8 +203,8 @@ test "once every join with the log is undone, the pages are those of a game that
   var sitting = Sitting.new(seed, voyages: 2)
   before = sitting.say("chart") + sitting.say("guide")
   rows = sitting.logged.map(at => sitting.code(at))
-  for (story, row) in guesses {
-    code = sitting.code(Int(story) % crew_sighting_count)
+  for (sighting, row) in guesses {
+    code = sitting.code(Int(sighting) % crew_sighting_count)
     _ = sitting.say("same {code} {rows[Int(row) % rows.size]}")
   }
 

@@ -89,7 +89,8 @@ fn farthest_off(world: World, entries: [Entry]) -> Size? {
   if errors[worst] == 0 { none } else { worst }
 }
 
-// Whether every story in the guide is at its true leagues, and in its true order with every other.
+// Whether every sighting in the guide is at its true leagues, and in its true order with every
+// other.
 spec fn is_exact(world: World, entries: [Entry]) -> Bool {
   (every entry in entries {
     every at in entry.sightings {
@@ -121,7 +122,7 @@ pub proof fn is_perfect_just_when_exact(world: World, known: [Size], entries: [E
 }
 
 // Whether this is the guide of a player who has asked the crews in port everything, and has joined
-// just the stories that are of one place, the log's included.
+// just the sightings that are of one place, the log's included.
 spec fn is_best(world: World, known: [Size], entries: [Entry]) -> Bool {
   (every at in known { at < world.sightings.size })
     and is_faithful(world, entries)

@@ -2,7 +2,7 @@ import random
 import ./chart { Chart }
 import ./coast { Topic }
 import ./notebook { Answers }
-import ./sitting { crews_stories, last_place }
+import ./sitting { told_by_crews, last_place }
 
 fn asking(world: World, topics: [Topic]) -> Answers {
   var answers = Answers.new()
@@ -20,7 +20,7 @@ fn blank_chart(world: World) -> Chart {
 // No identification here may be refused, since they're all true.
 fn true_chart(world: World) -> Chart {
   var drawn = blank_chart(world)
-  for at in crews_stories(world) {
+  for at in told_by_crews(world) {
     place = world.sightings[at].place
     if world.sightings[..at].find_where(each => each.place == place) is some(first) {
       drawn.identify(first, at)
@@ -31,7 +31,7 @@ fn true_chart(world: World) -> Chart {
 }
 
 fn sailed(world: World, drawn: Chart, topics: [Topic]) -> Voyage {
-  sail(world, guide.compose(world, drawn, asking(world, topics), crews_stories(world)))
+  sail(world, guide.compose(world, drawn, asking(world, topics), told_by_crews(world)))
 }
 
 test "a right guide gets the ship through" (seed: Int) {
@@ -72,7 +72,7 @@ test "a guide is faultless only if it has every place once, and no two as one" (
   real = world.generate(seed)
   var drawn = true_chart(real)
   if undone is some(choice) { _ = drawn.undo(Int(choice) % drawn.identifications.size) }
-  count = crews_stories(real).size
+  count = told_by_crews(real).size
   for (a, b) in guesses {
     drawn.identify(Int(a) % count, Int(b) % count) catch _ {}
   }
@@ -96,7 +96,7 @@ test "the captain's reports are true of a guide that's all guesswork" (
 ) {
   real = world.generate(seed)
   var drawn = blank_chart(real), rng = random.new(seed)
-  count = crews_stories(real).size
+  count = told_by_crews(real).size
   for _ in 0..100 {
     drawn.identify(rng.below(count), rng.below(count)) catch _ {}
   }
@@ -161,7 +161,7 @@ fn sailed_without(dangers: [Int], springs: [Int]) -> Voyage {
     if not springs.any(number => place_of_a(number) == sighting.place) { answers.add(at, :water) }
   }
 
-  sail(real, guide.compose(real, true_chart(real), answers, crews_stories(real)))
+  sail(real, guide.compose(real, true_chart(real), answers, told_by_crews(real)))
 }
 
 const fishers_places: List<Size> = world.generate(1).sightings[..20].map(each => each.place)

@@ -37,7 +37,7 @@ spec fn is_about(world: World, entry: Entry, place: Int) -> Bool {
   any at in entry.sightings { world.is_at(at, place) }
 }
 
-// Whether the entry gives this place's kind and landmark, whichever stories those came from.
+// Whether the entry gives this place's kind and landmark, whichever sightings those came from.
 pub spec fn identifies(world: World, entry: Entry, place: Int) -> Bool {
   real = world.coast.places.get(place) else return false
   (any at in entry.sightings { world.is_of_kind(at, real.kind) })
@@ -122,7 +122,7 @@ spec fn covers(world: World, entries: [Entry], happenings: [Happening], place: I
     }
 }
 
-// `about_here` are all the entries that have a story of the place.
+// `about_here` are all the entries that have a sighting of the place.
 spec fn is_fault(world: World, about_here: [Entry], place: Int, event: Event) -> Bool {
   match event {
     :muddled(here, elsewhere) => world.is_at(here, place)

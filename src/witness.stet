@@ -1,4 +1,4 @@
-// Who tells a story: one of the crews, or the log that all the captains share.
+// Who a sighting is from: one of the crews, or the log that all the captains share.
 import ./coast { Detail, Topic }
 import ./crews { Crew }
 

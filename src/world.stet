@@ -1,11 +1,12 @@
 // A coast, what each crew remembers of it, and what a captain would log at each place. Nothing here
-// changes during a game. The game decides which of these stories the player knows.
+// changes during a game. The game decides which of these sightings the player knows.
 import random { Rng }
 import ./coast { Coast, Danger, Detail, Kind, Place, Topic, are_leagues_apart, have_own_landmarks }
 import ./crews { Crew, habits }
 import ./witness { Witness }
 
-// One witness's story of one place.
+// What one witness tells of one place. The game's own text calls that a story, or just a place, but
+// in the code a place is always a real one.
 pub data Sighting {
   witness: Witness,
   number: Int,  // counts from 1 in a crew's account, and is the leagues in the log
@@ -16,11 +17,11 @@ pub data Sighting {
 
 pub type World { pub readonly coast: Coast, pub readonly sightings: List<Sighting> }
   claim is_truthful(@sightings)
-  // Every story is of a real place, and there's some coast beyond the cape.
+  // Every sighting is of a real place, and there's some coast beyond the cape.
   claim every sighting in @sightings { sighting.place < @coast.places.size }
   claim @coast.cape < @coast.places.size - 1
   claim have_own_landmarks(@coast.places)
-  // So the chart has room for every story between any two places of the log.
+  // So the chart has room for every sighting between any two places of the log.
   claim are_leagues_apart(@coast.places) and @sightings.size <= 400
   // A logged place's code has its true leagues.
   claim every sighting in @sightings {
@@ -59,7 +60,7 @@ pub fn generate(seed: Int) -> World {
   World { coast: shore, sightings }
 }
 
-// These come after the crews' stories, so that a logged place is the last in its entry.
+// These come after the crews' sightings, so that a logged place is the last in its entry.
 fn log_rows(places: [Place]) -> List<Sighting> {
   List.filled_by(places.size, place => {
     leagues = places[place].leagues
@@ -70,7 +71,7 @@ fn log_rows(places: [Place]) -> List<Sighting> {
 const dangers_besides_the_cape = 6
 const springs_on_each_side = 2
 
-// Whether one of these stories is of the place, from a witness that can be asked about the topic.
+// Whether one of these sightings is of the place, from a witness that can be asked about the topic.
 pub fn can_tell(sightings: [Sighting], place: Int, topic: Topic) -> Bool {
   sightings.any(sighting => sighting.place == place and sighting.witness.notices(topic))
 }
@@ -163,7 +164,7 @@ pub fn World.is_from_log(self, sighting: Size) -> Bool { @sightings[sighting].wi
 
 pub fn World.place_of(self, sighting: Size) -> Place { @coast.places[@sightings[sighting].place] }
 
-// Whether the story is really about this place.
+// Whether the sighting is really about this place.
 pub spec fn World.is_at(self, sighting: Size, place: Int) -> Bool {
   sighting < @sightings.size and @sightings[sighting].place == place
 }
@@ -173,7 +174,7 @@ pub spec fn World.is_of_kind(self, sighting: Size, kind: Kind) -> Bool {
   @coast.places.get(told.place) is some(place) and place.kind == kind
 }
 
-// Whether this is the right answer on the topic, for the place that the story is really about.
+// Whether this is the right answer on the topic, for the place that the sighting is really about.
 pub spec fn World.is_true(self, sighting: Size, topic: Topic, detail: Detail) -> Bool {
   if sighting >= @sightings.size or @sightings[sighting].place >= @coast.places.size {
     return false
@@ -199,8 +200,7 @@ pub fn World.answer(self, sighting: Size, topic: Topic) -> Detail? {
   if @sightings[sighting].witness.notices(topic) { @place_of(sighting).detail(topic) } else { none }
 }
 
-// Returns the numbers of all the sightings.
-pub fn World.stories(self) -> List<Size> { List.filled_by(@sightings.size, at => at) }
+pub fn World.sighting_numbers(self) -> List<Size> { List.filled_by(@sightings.size, at => at) }
 
 // Returns the numbers of the crew's sightings, in the order of its voyage.
 pub fn World.told_by(self, crew: Crew) -> List<Size> {

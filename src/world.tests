@@ -3,7 +3,7 @@ import ./crews { notices }
 import ./guide
 import ./notebook { Answers }
 import ./pages
-import ./sitting { crews_stories }
+import ./sitting { told_by_crews }
 
 fn World.account_of(self, crew: Crew) -> List<Sighting> { @told_by(crew).map(at => @sightings[at]) }
 
@@ -38,7 +38,7 @@ test "no crew forgets a place and remembers a lesser one of its kind" (seed: Int
 
 test "the cape has seven names, and no name is used twice" (seed: Int) {
   world = generate(seed)
-  expect crews_stories(world).count(at => world.sightings[at].place == world.coast.cape) == 7
+  expect told_by_crews(world).count(at => world.sightings[at].place == world.coast.cape) == 7
   expect Set.of(world.sightings.map(sighting => sighting.name)).size == world.sightings.size
 }
 
@@ -69,7 +69,7 @@ test "a name fits the kind of place, and is made of the crew's own words" (seed:
 
 test "the log has a row ready for each place, with its landmark and nothing else" (seed: Int) {
   world = generate(seed)
-  rows = world.stories().filter(at => world.is_from_log(at))
+  rows = world.sighting_numbers().filter(at => world.is_from_log(at))
   expect rows.map(at => world.place_of(at)) == world.coast.places
   for at in rows {
     place = world.place_of(at)
@@ -96,8 +96,9 @@ test "each leg's days are its true leagues at the crew's speed, give or take the
 
 // Returns the pages of a player who has asked about the shores, and made some guesses.
 fn pages_of(world: World, logged: [Place], guesses: [(u8, u8)]) -> Text {
-  rows = world.stories().filter(at => world.is_from_log(at) and logged.has(world.place_of(at)))
-  known = crews_stories(world) + rows
+  rows =
+    world.sighting_numbers().filter(at => world.is_from_log(at) and logged.has(world.place_of(at)))
+  known = told_by_crews(world) + rows
   count = known.size
   var drawn = Chart.new(world.sightings.map(sighting => sighting.witness.number()))
   for (a, b) in guesses {
@@ -125,7 +126,7 @@ test "the chart and the guide don't depend on anything that the player wasn't to
   expect pages_of(moved_to(world, other), [], guesses) == pages_of(world, [], guesses)
 }
 
-// The same crews' stories, on another coast.
+// The same crews' sightings, on another coast.
 fn moved_to(world: World, other: Coast) -> World {
   told = world.sightings.filter(each => each.witness != :log)
   World { coast: other, sightings: told + log_rows(other.places) }
