@@ -2,22 +2,20 @@
 // merged or rewritten. The chart only lists identifications, and all else is worked out from that
 // list, so there's nothing to repair when one is undone.
 //
-// Sightings are numbered from 0, and each witness's
-// numbers rise with the distance from home.
-part chart_room
+// Sightings are numbered from 0, and each witness's numbers rise with the distance from home.
 
 pub data Identification { first: Size, second: Size }
 
 pub type Chart {
   pub readonly witnesses: List<Int>,  // the number of the witness that told each sighting
   pub readonly identifications: List<Identification> = [],
-  imagined: ProofOnly<ImaginedCoast>,
+  pub readonly imagined: ProofOnly<ImaginedCoast>,
 }
   // There's always some coast on which all the accounts and identifications are true at once.
   claim fits(@witnesses, @identifications, @imagined.positions)
 
 // A position on an imagined coast for each sighting.
-spec data ImaginedCoast { positions: List<Int> }
+pub spec data ImaginedCoast { positions: List<Int> }
 
 pub spec fn fits(witnesses: [Int], identifications: [Identification], positions: [Int]) -> Bool {
   positions.size == witnesses.size
@@ -49,7 +47,7 @@ pub fn Chart.is_told_before(self, earlier: Size, later: Size) -> Bool {
   earlier < later < @witnesses.size and @witnesses[earlier] == @witnesses[later]
 }
 
-fn Chart.is_identified(self, a: Size, b: Size) -> Bool {
+pub fn Chart.is_identified(self, a: Size, b: Size) -> Bool {
   @identifications.has(Identification { first: a, second: b })
     or @identifications.has(Identification { first: b, second: a })
 }
@@ -276,145 +274,4 @@ pub fn Chart.leaders(self) -> List<Size> {
   }
 
   leaders
-}
-
-spec fn farthest(positions: [Int]) -> Int {
-  claim result >= 0 and every position in positions { -result <= position <= result }
-
-  last = positions.last() else return 0
-  max(farthest(positions[..positions.size - 1]), max(last, -last))
-}
-
-spec fn is_within(positions: [Int], limits: [Int]) -> Bool {
-  positions.size == limits.size and every at, position in positions { position <= limits[at] }
-}
-
-// Each sighting has been moved outward from its guess, and no farther than any fitting coast has
-// it.
-spec fn Chart.is_nearest_beyond(self, positions: [Int], guesses: [Int]) -> Bool {
-  is_within(guesses, positions) and every other: ImaginedCoast {
-    if fits(@witnesses, @identifications, other.positions) and is_within(guesses, other.positions) {
-      is_within(positions, other.positions)
-    }
-  }
-}
-
-// The same, toward home.
-spec fn Chart.is_farthest_within(self, positions: [Int], guesses: [Int]) -> Bool {
-  is_within(positions, guesses) and every other: ImaginedCoast {
-    if fits(@witnesses, @identifications, other.positions) and is_within(other.positions, guesses) {
-      is_within(other.positions, positions)
-    }
-  }
-}
-
-// Takes a guess at each sighting's position along the coast, and moves sightings outward until the
-// positions agree with every account and identification. That always ends, since no trail goes
-// onward and comes back.
-pub fn Chart.lay_out(self, guesses: [Int]) -> List<Int> {
-  require guesses.size == @witnesses.size
-
-  claim fits(@witnesses, @identifications, result)
-  claim terminates
-  claim @is_nearest_beyond(result, guesses)
-
-  // No sighting is ever moved past where it is on the imagined coast, once that's been shifted to
-  // lie beyond all the guesses.
-  spec imagined = @imagined.positions
-  spec shift = farthest(guesses) + farthest(imagined)
-  spec limits = imagined.map(position => position + shift)
-
-  var positions = guesses.list()
-  while @misplaced(positions) is some(step) {
-    invariant is_within(positions, limits) and @is_nearest_beyond(positions, guesses)
-    decreases limits.sum() - positions.sum()
-
-    positions[step.to] = positions[step.from] + step.gap
-  }
-
-  positions
-}
-
-// The same as `lay_out`, except that it moves sightings toward home.
-fn Chart.pull_in(self, guesses: [Int]) -> List<Int> {
-  require guesses.size == @witnesses.size
-
-  claim fits(@witnesses, @identifications, result)
-  claim terminates
-  claim @is_farthest_within(result, guesses)
-
-  spec imagined = @imagined.positions
-  spec shift = farthest(guesses) + farthest(imagined)
-  spec limits = imagined.map(position => position - shift)
-
-  var positions = guesses.list()
-  while @misplaced(positions) is some(step) {
-    invariant is_within(limits, positions) and @is_farthest_within(positions, guesses)
-    decreases positions.sum() - limits.sum()
-
-    positions[step.from] = positions[step.to] - step.gap
-  }
-
-  positions
-}
-
-// Lays the sightings out, but keeps one witness's where they were guessed. Any other that would
-// push one of those outward is first drawn back, just far enough.
-pub fn Chart.lay_out_around(self, guesses: [Int], anchor: Int) -> List<Int> {
-  require guesses.size == @witnesses.size
-
-  claim fits(@witnesses, @identifications, result)
-  claim if has_room(@witnesses, guesses, anchor) { keeps(@witnesses, guesses, anchor, result) }
-
-  free = @lay_out(guesses)
-  held =
-    List.filled_by(free.size, at => if @witnesses[at] == anchor { guesses[at] } else { free[at] })
-  if held == free { return free }
-  ceilings = @pull_in(held)
-
-  // Some coast has the anchor's sightings at their guesses, so none of those was drawn back.
-  prove if has_room(@witnesses, guesses, anchor) {
-    keeps(@witnesses, guesses, anchor, ceilings)
-  } by {
-    anchored_below_fits(self, guesses, anchor, free)
-  }
-
-  drawn_back = List.filled_by(guesses.size, at => min(guesses[at], ceilings[at]))
-  @lay_out(drawn_back)
-}
-
-// `to` has to be at least `gap` beyond `from`.
-data Step { from: Size, to: Size, gap: Int }
-
-// Returns a step of an account or an identification that the positions are at odds with.
-fn Chart.misplaced(self, positions: [Int]) -> Step? {
-  require positions.size == @witnesses.size
-
-  claim if result is none { fits(@witnesses, @identifications, positions) }
-  claim if result is some(step) {
-    step.from < positions.size
-      and step.to < positions.size
-      and positions[step.to] < positions[step.from] + step.gap
-      and ((step.gap == 0 and @is_identified(step.from, step.to))
-        or (step.gap == 1 and @is_told_before(step.from, step.to)))
-  }
-
-  for pair in @identifications {
-    if positions[pair.first] < positions[pair.second] {
-      return Step { from: pair.second, to: pair.first, gap: 0 }
-    }
-
-    if positions[pair.second] < positions[pair.first] {
-      return Step { from: pair.first, to: pair.second, gap: 0 }
-    }
-  }
-
-  // An account is in order if each sighting is beyond the one just before it.
-  for later in 0..positions.size {
-    earlier =
-      @witnesses[..later].find_last_where(witness => witness == @witnesses[later]) else continue
-    if positions[later] <= positions[earlier] { return Step { from: earlier, to: later, gap: 1 } }
-  }
-
-  none
 }

@@ -1,5 +1,5 @@
 // Three crews, who tell of sightings 0 to 2, 3 to 5 and 6 to 8.
-fn three_crews() -> Chart { Chart.new([0, 0, 0, 1, 1, 1, 2, 2, 2]) }
+pub fn three_crews() -> Chart { Chart.new([0, 0, 0, 1, 1, 1, 2, 2, 2]) }
 
 test "two places in one account are never the same" {
   var chart = three_crews()
@@ -32,7 +32,7 @@ test "a repeat isn't recorded again, but what only follows from others is" {
   expect chart.leaders() == [0, 1, 2, 0, 4, 5, 0, 7, 8]
 }
 
-type Nine = Int where 0 <= it < 9
+pub type Nine = Int where 0 <= it < 9
 type Move = declare(Nine, Nine) | take_back(Nine)
 
 // The model: which sightings are the same, and which come before which, by applying "and so" until
@@ -87,28 +87,5 @@ test "the chart agrees with a plain model" (moves: List<Move>) {
     for a in 0..9 {
       for b in 0..9 { expect (leaders[a] == leaders[b]) == same.has((a, b)) }
     }
-  }
-}
-
-type Guess = Int where -20 <= it <= 40
-
-test "around an anchor, a sighting is moved only as far as a step forces it" (
-  pairs: List<(Nine, Nine)>,
-  others: [Guess; 6],
-) {
-  var chart = three_crews()
-  for (a, b) in pairs {
-    chart.identify(a, b) catch _ {}
-  }
-
-  guesses = others.map(guess => Int(guess)) + [0, 9, 18]
-  laid = chart.lay_out_around(guesses, 2)
-  expect chart.misplaced(laid) is none and laid[6..] == [0, 9, 18]
-  for at in 0..6 {
-    // One that's moved back is hard against an anchor, with no room to spare on the way.
-    var moved = copy laid
-    moved[at] += (guesses[at] - laid[at]).sign()
-    if laid[at] > guesses[at] { expect chart.misplaced(moved) is not none }
-    if laid[at] < guesses[at] { expect chart.lay_out(moved)[6..] != [0, 9, 18] }
   }
 }

@@ -1,7 +1,8 @@
 // Turns the crews' days into leagues, as well as the mapmaker can without seeing the coast.
-import ./chart { Chart, fits, has_room }
+import ./chart { Chart, fits }
 import ./crews { Crew, habits }
 import ./desk { is_chart_of }
+import ./layout { has_room, lay_out_around }
 import ./witness { Witness }
 import ./world { World }
 
@@ -53,7 +54,7 @@ pub fn positions(world: World, chart: Chart) -> List<Int> {
   // Places are at least four leagues apart, which is a part for every sighting that a world can
   // have.
   prove if is_chart_of(world, chart) { has_room(chart.witnesses, guesses, Witness.log.number()) }
-  chart.lay_out_around(guesses, Witness.log.number())
+  lay_out_around(chart, guesses, Witness.log.number())
 }
 
 fn reckon(crew: Crew, fixes: [Fix], quarter_days: Int) -> Int {

@@ -1,25 +1,6 @@
-// Why one witness's sightings can always stay where they were guessed, if they're far enough apart.
-// None of this is ever run.
-part of chart
-
-// Whether every sighting there is would fit between any two of the anchor's.
-pub spec fn has_room(witnesses: [Int], guesses: [Int], anchor: Int) -> Bool {
-  guesses.size == witnesses.size and every later in 0..witnesses.size {
-    every earlier in 0..later {
-      if witnesses[earlier] == anchor and witnesses[later] == anchor {
-        guesses[earlier] + witnesses.size <= guesses[later]
-      }
-    }
-  }
-}
-
-pub spec fn keeps(witnesses: [Int], guesses: [Int], anchor: Int, positions: [Int]) -> Bool {
-  guesses.size == witnesses.size
-    and positions.size == witnesses.size
-    and every at, witness in witnesses {
-      if witness == anchor { positions[at] == guesses[at] }
-    }
-}
+// Why `lay_out_around` can always keep one witness's sightings where they were guessed, if they're
+// far enough apart. None of this is ever run.
+part of layout
 
 // How many of the positions are nearer home than this one.
 spec fn rank(positions: [Int], position: Int) -> Int {
@@ -92,8 +73,8 @@ proof fn anchored_coast_fits(chart: Chart, guesses: [Int], anchor: Int, tight: [
 }
 
 // Each sighting is where the anchored coast has it or where `limits` do, whichever is nearer home.
-spec fn Chart.anchored_below(self, guesses: [Int], anchor: Int, limits: [Int]) -> [Int] {
-  opened = anchored(@witnesses, guesses, anchor, packed(@imagined.positions))
+spec fn anchored_below(chart: Chart, guesses: [Int], anchor: Int, limits: [Int]) -> [Int] {
+  opened = anchored(chart.witnesses, guesses, anchor, packed(chart.imagined.positions))
   range_list(0, min(opened.size, limits.size)).map(at => min(opened[at], limits[at]))
 }
 
@@ -101,7 +82,7 @@ proof fn anchored_below_fits(chart: Chart, guesses: [Int], anchor: Int, limits: 
   require has_room(chart.witnesses, guesses, anchor)
   require fits(chart.witnesses, chart.identifications, limits), is_within(guesses, limits)
 
-  spec lowest = chart.anchored_below(guesses, anchor, limits)
+  spec lowest = anchored_below(chart, guesses, anchor, limits)
   claim fits(chart.witnesses, chart.identifications, lowest) and is_within(lowest, limits)
   claim keeps(chart.witnesses, guesses, anchor, lowest)
 
