@@ -3,6 +3,7 @@
 // list, so there's nothing to repair when one is undone.
 //
 // Sightings are numbered from 0, and each witness's numbers rise with the distance from home.
+import ./world { World }
 
 pub data Identification { first: Size, second: Size }
 
@@ -36,11 +37,34 @@ pub type Refusal =
   // The chart has one of the two before the other. This is the trail that shows it.
   | out_of_order(List<Size>)
 
-pub fn Chart.new(take witnesses: List<Int>) -> Chart {
+fn Chart.new(take witnesses: List<Int>) -> Chart {
   claim result.witnesses == old witnesses and result.identifications.is_empty()
 
   spec in_a_row = ImaginedCoast { positions: range_list(0, witnesses.size) }
   Chart { witnesses, imagined: proof_only(in_a_row) }
+}
+
+pub fn Chart.of(world: World) -> Chart {
+  claim is_chart_of(world, result) and result.identifications.is_empty()
+
+  Chart.new(world.sightings.map(sighting => sighting.witness.number()))
+}
+
+// Whether the chart has the world's sightings, each under the witness that told it.
+pub spec fn is_chart_of(world: World, chart: Chart) -> Bool {
+  chart.witnesses.size == world.sightings.size
+    and every at, sighting in world.sightings { chart.witnesses[at] == sighting.witness.number() }
+}
+
+// The real coast fits any chart whose identifications are true. So, by the claims of
+// `Desk.declare`, a player who has made no mistake is never refused a true identification.
+pub proof fn the_real_coast_fits(world: World, chart: Chart) {
+  require is_chart_of(world, chart)
+  require every pair in chart.identifications {
+    world.sightings[pair.first].place == world.sightings[pair.second].place
+  }
+
+  claim fits(chart.witnesses, chart.identifications, world.sightings.map(each => Int(each.place)))
 }
 
 pub fn Chart.is_told_before(self, earlier: Size, later: Size) -> Bool {

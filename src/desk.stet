@@ -1,5 +1,5 @@
 // The player's work on the chart: declaring and undoing, and the words for what came of it.
-import ./chart { Chart, Identification, Refusal, fits }
+import ./chart { Chart, Identification, Refusal, fits, is_chart_of }
 import ./prose { labeled, paragraph }
 import ./world { World }
 
@@ -10,27 +10,10 @@ pub type Desk {
   lines: List<List<Identification>> = [],
 }
 
-// Whether the chart has the world's sightings, each under the witness that told it.
-pub spec fn is_chart_of(world: World, chart: Chart) -> Bool {
-  chart.witnesses.size == world.sightings.size
-    and every at, sighting in world.sightings { chart.witnesses[at] == sighting.witness.number() }
-}
-
-// The real coast fits any chart whose identifications are true. So, by the claims of `declare`, a
-// player who has made no mistake is never refused a true identification.
-pub proof fn the_real_coast_fits(world: World, chart: Chart) {
-  require is_chart_of(world, chart)
-  require every pair in chart.identifications {
-    world.sightings[pair.first].place == world.sightings[pair.second].place
-  }
-
-  claim fits(chart.witnesses, chart.identifications, world.sightings.map(each => Int(each.place)))
-}
-
 pub fn Desk.new(world: World) -> Desk {
   claim is_chart_of(world, result.chart) and result.chart.identifications.is_empty()
 
-  Desk { chart: Chart.new(world.sightings.map(sighting => sighting.witness.number())) }
+  Desk { chart: Chart.of(world) }
 }
 
 fn pair_text(world: World, first: Size, second: Size) -> Text {

@@ -1,9 +1,9 @@
 // One game: its state, and the reply to each line. Nothing here reads or prints.
-import ./chart { is_named_in }
+import ./chart { is_chart_of, is_named_in }
 import ./coast { Topic, far_port, home_port }
 import ./commands { Command, Mistake }
 import ./crews { Crew }
-import ./desk { Desk, is_chart_of }
+import ./desk { Desk }
 import ./guide { Entry }
 import ./interviews
 import ./letters

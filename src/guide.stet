@@ -1,7 +1,6 @@
 // The sailing guide: one entry for each place that the player believes in, in sailing order.
-import ./chart { Chart, fits }
+import ./chart { Chart, fits, is_chart_of }
 import ./coast { Danger, Detail, Kind, Topic }
-import ./desk { is_chart_of }
 import ./notebook { Answers }
 import ./reckoning { parts_per_league }
 import ./world { World }

@@ -1,7 +1,6 @@
 // Turns the crews' days into leagues, as well as the mapmaker can without seeing the coast.
-import ./chart { Chart, fits }
+import ./chart { Chart, fits, is_chart_of }
 import ./crews { Crew, habits }
-import ./desk { is_chart_of }
 import ./layout { has_room, lay_out_around }
 import ./witness { Witness }
 import ./world { World }

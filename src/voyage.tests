@@ -13,13 +13,9 @@ fn asking(world: World, topics: [Topic]) -> Answers {
   answers
 }
 
-fn blank_chart(world: World) -> Chart {
-  Chart.new(world.sightings.map(sighting => sighting.witness.number()))
-}
-
 // No identification here may be refused, since they're all true.
 fn true_chart(world: World) -> Chart {
-  var drawn = blank_chart(world)
+  var drawn = Chart.of(world)
   for at in told_by_crews(world) {
     place = world.sightings[at].place
     if world.sightings[..at].find_where(each => each.place == place) is some(first) {
@@ -49,7 +45,7 @@ test "a right guide gets the ship through" (seed: Int) {
 
 test "neither questions nor identifications are enough alone" (seed: Int) {
   real = world.generate(seed)
-  expect sailed(real, blank_chart(real), Topic.all).outcome is :turned_back(_)
+  expect sailed(real, Chart.of(real), Topic.all).outcome is :turned_back(_)
   expect sailed(real, true_chart(real), []).outcome is :turned_back(_)
   expect sailed(real, true_chart(real), [:danger, :water]).outcome is :turned_back(_)
 }
@@ -95,7 +91,7 @@ test "the captain's reports are true of a guide that's all guesswork" (
   asks_dangers: Bool,
 ) {
   real = world.generate(seed)
-  var drawn = blank_chart(real), rng = random.new(seed)
+  var drawn = Chart.of(real), rng = random.new(seed)
   count = told_by_crews(real).size
   for _ in 0..100 {
     drawn.identify(rng.below(count), rng.below(count)) catch _ {}
@@ -130,7 +126,7 @@ fn expect_true_reports(real: World, leaders: [Size], voyage: Voyage) {
 fn events_after(first: Str, second: Str) -> List<Event> {
   real = world.generate(1)
   codes = real.sightings.map(sighting => sighting.code())
-  var drawn = blank_chart(real)
+  var drawn = Chart.of(real)
   drawn.identify(
     codes.find(first) else panic("no such code"),
     codes.find(second) else panic("no such code"),
@@ -196,7 +192,7 @@ test "a ship whose fourth mishap is at the last place has already arrived" {
 
 test "an entry with two places in it is reported at the one that most of it is about" {
   real = world.generate(1)
-  var drawn = blank_chart(real)
+  var drawn = Chart.of(real)
   drawn.identify(1, 20)   // A2 and B1, which are two headlands
   drawn.identify(20, 24)  // B1 and C2, which are both the second
   muddles = sailed(real, drawn, Topic.all).happenings.filter(each => each.event is :muddled(_, _))

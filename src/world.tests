@@ -100,7 +100,7 @@ fn pages_of(world: World, logged: [Place], guesses: [(u8, u8)]) -> Text {
     world.sighting_numbers().filter(at => world.is_from_log(at) and logged.has(world.place_of(at)))
   known = told_by_crews(world) + rows
   count = known.size
-  var drawn = Chart.new(world.sightings.map(sighting => sighting.witness.number()))
+  var drawn = Chart.of(world)
   for (a, b) in guesses {
     drawn.identify(known[Int(a) % count], known[Int(b) % count]) catch _ {}
   }
