@@ -93,9 +93,17 @@ pub spec fn have_own_landmarks(places: [Place]) -> Bool {
   }
 }
 
+pub const min_leagues_apart = 4
+
+// The chart's positions are in small parts of a league, so that moving one to keep the order hardly
+// shows.
+pub const parts_per_league = 100
+
 pub spec fn are_leagues_apart(places: [Place]) -> Bool {
   (every place in places { place.leagues > 0 }) and every later in 0..places.size {
-    every earlier in 0..later { places[earlier].leagues + 4 <= places[later].leagues }
+    every earlier in 0..later {
+      places[earlier].leagues + min_leagues_apart <= places[later].leagues
+    }
   }
 }
 

@@ -1,8 +1,8 @@
 // The sailing guide: one entry for each place that the player believes in, in sailing order.
 import ./chart { Chart, fits, is_chart_of }
-import ./coast { Danger, Detail, Kind, Topic }
+import ./coast { Danger, Detail, Kind, Topic, parts_per_league }
 import ./notebook { Answers }
-import ./reckoning { parts_per_league }
+import ./reckoning
 import ./world { World }
 
 // One answer that the player was given.

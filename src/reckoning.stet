@@ -1,12 +1,10 @@
 // Turns the crews' days into leagues, as well as the mapmaker can without seeing the coast.
 import ./chart { Chart, fits, is_chart_of }
+import ./coast { parts_per_league }
 import ./crews { Crew, habits }
 import ./layout { has_room, lay_out_around }
 import ./witness { Witness }
 import ./world { World }
-
-// Positions are in small parts of a league, so that moving one to keep the order hardly shows.
-pub const parts_per_league = 100
 
 // A point in a crew's account whose position is known already.
 data Fix { quarter_days: Int, position: Int }
@@ -50,8 +48,7 @@ pub fn positions(world: World, chart: Chart) -> List<Int> {
     }
   }
 
-  // Places are at least four leagues apart, which is a part for every sighting that a world can
-  // have.
+  // This is what the world's `max_sightings` is for.
   prove if is_chart_of(world, chart) { has_room(chart.witnesses, guesses, Witness.log.number()) }
   lay_out_around(chart, guesses, Witness.log.number())
 }

@@ -1,7 +1,10 @@
 // A coast, what each crew remembers of it, and what a captain would log at each place. Nothing here
 // changes during a game. The game decides which of these sightings the player knows.
 import random { Rng }
-import ./coast { Coast, Danger, Detail, Kind, Place, Topic, are_leagues_apart, have_own_landmarks }
+import ./coast {
+  Coast, Danger, Detail, Kind, Place, Topic, are_leagues_apart, have_own_landmarks,
+  min_leagues_apart, parts_per_league,
+}
 import ./crews { Crew, habits }
 import ./witness { Witness }
 
@@ -15,14 +18,17 @@ pub data Sighting {
   place: Size,        // where it really is
 }
 
+// A wrong chart may put any number of sightings between two rows of the log, and each needs a
+// position of its own. This many fit between the nearest two, so no row ever has to move.
+const max_sightings = min_leagues_apart * parts_per_league
+
 pub type World { pub readonly coast: Coast, pub readonly sightings: List<Sighting> }
   claim is_truthful(@sightings)
   // Every sighting is of a real place, and there's some coast beyond the cape.
   claim every sighting in @sightings { sighting.place < @coast.places.size }
   claim @coast.cape < @coast.places.size - 1
   claim have_own_landmarks(@coast.places)
-  // So the chart has room for every sighting between any two places of the log.
-  claim are_leagues_apart(@coast.places) and @sightings.size <= 400
+  claim are_leagues_apart(@coast.places) and @sightings.size <= max_sightings
   // A logged place's code has its true leagues.
   claim every sighting in @sightings {
     if sighting.witness is :log { sighting.number == @coast.places[sighting.place].leagues }
@@ -47,7 +53,7 @@ pub fn generate(seed: Int) -> World {
   var shore = coast.generate(edit rng)
   var sightings = List<Sighting>()
   for at, crew in Crew.all {
-    invariant sightings.size <= 24 * at
+    invariant sightings.size <= coast.place_count * at
     invariant is_truthful(sightings)
       and every sighting in sightings { sighting.witness.number() < at }
 
@@ -126,7 +132,7 @@ fn most_striking(places: [Place], crew: Crew) -> List<Int> {
 
 fn account(edit rng: Rng, places: [Place], crew: Crew) -> List<Sighting> {
   claim is_truthful(result) and every sighting in result { sighting.witness == :crew(crew) }
-  claim result.size <= 24
+  claim result.size <= coast.place_count
 
   habit = habits(crew)
   remembered = most_striking(places, crew)
