@@ -58,6 +58,28 @@ pub table Topic | plural: Str {
 
 pub type Detail = shore(Shore) | landmark(Mark) | life(Life) | danger(Danger?) | water(Bool)
 
+pub type Voice = plain | learned | fanciful
+
+pub fn Voice.describe(self, detail: Detail) -> Text {
+  match detail {
+    :shore(shore) => @choose(shore.plain, shore.learned, shore.fanciful)
+    :landmark(mark) => @choose(mark.plain, mark.learned, mark.fanciful)
+    :life(life) => @choose(life.plain, life.learned, life.fanciful)
+    :danger(some(danger)) => "{danger.what}, so {danger.remedy}"
+    :danger(none) => "no danger"
+    :water(true) => "a spring of sweet water"
+    :water(false) => "no water"
+  }
+}
+
+fn Voice.choose(self, plain: Str, learned: Str, fanciful: Str) -> Text {
+  match self {
+    :plain => plain
+    :learned => learned
+    :fanciful => fanciful
+  }
+}
+
 pub data Place {
   kind: Kind,
   leagues: Int,     // from the home port

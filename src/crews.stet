@@ -1,5 +1,5 @@
 // The seven crews: where they sailed, how much they remember and what they call things.
-import ./coast { Detail, Kind, Topic }
+import ./coast { Detail, Kind, Topic, Voice }
 
 // The order is that in which they come home. Each is in port once `after` captains have sailed.
 pub table Crew | letter: Str | ship: Str   | rig: Str            | speaker: Str         | after: Int {
@@ -40,26 +40,14 @@ pub table notices(crew: Crew, topic: Topic) -> Bool {
   _                                  | _         => false
 }
 
-// Returns the detail in this crew's own words.
-pub fn Crew.describe(self, detail: Detail) -> Text {
-  match detail {
-    :shore(shore) => @voice(shore.plain, shore.learned, shore.fanciful)
-    :landmark(mark) => @voice(mark.plain, mark.learned, mark.fanciful)
-    :life(life) => @voice(life.plain, life.learned, life.fanciful)
-    :danger(some(danger)) => "{danger.what}, so {danger.remedy}"
-    :danger(none) => "no danger"
-    :water(true) => "a spring of sweet water"
-    :water(false) => "no water"
-  }
+table voice(crew: Crew) -> Voice {
+  :fishers or :whalers or :smugglers => :plain
+  :clipper or :surveyors             => :learned
+  :pilgrims or :traders              => :fanciful
 }
 
-fn Crew.voice(self, plain: Str, learned: Str, fanciful: Str) -> Text {
-  match self {
-    :fishers | :whalers | :smugglers => plain
-    :clipper | :surveyors => learned
-    :pilgrims | :traders => fanciful
-  }
-}
+// Returns the detail in this crew's own words.
+pub fn Crew.describe(self, detail: Detail) -> Text { voice(self).describe(detail) }
 
 // No word is in two lists, so no two places are ever given the same name.
 pub fn Crew.name_words(self) -> List<Text> {

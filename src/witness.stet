@@ -1,5 +1,5 @@
 // Who a sighting is from: one of the crews, or the log that all the captains share.
-import ./coast { Detail, Topic }
+import ./coast { Detail, Topic, Voice }
 import ./crews { Crew }
 
 pub type Witness = crew(Crew) | log
@@ -34,11 +34,10 @@ pub fn Witness.notices(self, topic: Topic) -> Bool {
   }
 }
 
-// The log has the same words for a landmark as the letters do.
+// The captains write the log in the same voice as their letters.
 pub fn Witness.describe(self, detail: Detail) -> Text {
-  match (self, detail) {
-    (:crew(crew), _) => crew.describe(detail)
-    (:log, :landmark(mark)) => mark.learned
-    (:log, _) => panic("the log notices only landmarks")
+  match self {
+    :crew(crew) => crew.describe(detail)
+    :log => Voice.learned.describe(detail)
   }
 }
