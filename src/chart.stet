@@ -47,13 +47,13 @@ fn Chart.new(take witnesses: List<Int>) -> Chart {
 pub fn Chart.of(world: World) -> Chart {
   claim is_chart_of(world, result) and result.identifications.is_empty()
 
-  Chart.new(world.sightings.map(sighting => sighting.witness.number()))
+  Chart.new(world.sightings.map(sighting => sighting.witness().number()))
 }
 
 // Whether the chart has the world's sightings, each under the witness that told it.
 pub spec fn is_chart_of(world: World, chart: Chart) -> Bool {
   chart.witnesses.size == world.sightings.size
-    and every at, sighting in world.sightings { chart.witnesses[at] == sighting.witness.number() }
+    and every at, sighting in world.sightings { chart.witnesses[at] == sighting.witness().number() }
 }
 
 // The real coast fits any chart whose identifications are true. So, by the claims of

@@ -129,7 +129,7 @@ fn own_sightings(witness: Witness, words: [Word], world: World, known: [Size]) -
     }
   }
 
-  if sightings.first_where(at => world.sightings[at].witness != witness) is some(at) {
+  if sightings.first_where(at => world.sightings[at].witness() != witness) is some(at) {
     name = world.sightings[at].name
     fail Mistake {
       message: match witness {

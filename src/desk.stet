@@ -95,8 +95,8 @@ fn steps(world: World, trail: [Size]) -> Text {
   for at in 1..trail.size {
     from = world.sightings[trail[at - 1]]
     to = world.sightings[trail[at]]
-    step = match from.witness {
-      _ if from.witness != to.witness => "You say that {from.label()} is {to.label()}."
+    step = match from.witness() {
+      _ if from.witness() != to.witness() => "You say that {from.label()} is {to.label()}."
       :crew(crew) => "The {crew.ship} passed {from.label()} before {to.label()}."
       :log => "The log has {from.label()} before {to.label()}."
     }

@@ -80,7 +80,7 @@ fn Game.at_sea(self) -> List<Crew> { Crew.all.filter(crew => not @is_in_port(cre
 
 fn Game.told_in_port(self) -> List<Size> {
   @world.sighting_numbers()
-    .filter(at => @world.sightings[at].witness is :crew(crew) and @is_in_port(crew))
+    .filter(at => @world.sightings[at].witness() is :crew(crew) and @is_in_port(crew))
 }
 
 // Returns the numbers of the sightings that the player can hear of, in order.
@@ -101,7 +101,7 @@ fn Game.entries(self) -> List<Entry> {
         (any note in entry.notes { note.sighting == at and note.topic == topic })
           == (@notebook.asked.was_told(@world, at, topic)
             or (is_named_in(@desk.chart.identifications, at)
-              and @world.sightings[at].witness.notices(topic)))
+              and @world.sightings[at].witness().notices(topic)))
       }
     }
   }
@@ -136,7 +136,7 @@ pub fn Game.respond(edit self, line: Str) -> Text {
     :hear_log => @logbook.page(@world)
     :ask_sightings(sightings) => {
       @notebook.ask_everything(sightings)
-      sightings.map(at => interviews.about_sighting(@world, at)).join("")
+      sightings.map(at => full_answer(@world, at)).join("")
     }
     :ask_topic(crew, topic) => {
       @notebook.ask_topic(@world.told_by(crew), topic)
@@ -155,12 +155,20 @@ pub fn Game.respond(edit self, line: Str) -> Text {
   }
 }
 
+// All that its witness has to say of a sighting.
+fn full_answer(world: World, at: Size) -> Text {
+  match world.sightings[at].source {
+    :account(recalled) => interviews.about_sighting(world, at, recalled)
+    :log(_) => logbook.row(world, at)
+  }
+}
+
 fn Game.join(edit self, first: Size, others: [Size]) -> Text {
   // What `ask` got is left alone, so nothing of this outlasts an undo in the guide.
   claim identical(@notebook.asked, (old @notebook).asked)
 
   // It asks about no sighting that the line doesn't name.
-  claim before interviews.about_sighting(_, at) { at == first or others.has(at) }
+  claim before full_answer(_, at) { at == first or others.has(at) }
 
   // The sightings that it asks about are just those in the new identifications of which there's
   // more to tell.
@@ -174,7 +182,7 @@ fn Game.join(edit self, first: Size, others: [Size]) -> Text {
   standing = @desk.chart.identifications.size
   text = @desk.declare(@world, first, others)
   sightings = @notebook.note_joins(@world, @desk.chart.identifications[standing..])
-  text + sightings.map(at => interviews.about_sighting(@world, at)).join("")
+  text + sightings.map(at => full_answer(@world, at)).join("")
 }
 
 fn Game.send(edit self) -> Text {
@@ -203,7 +211,7 @@ fn Game.send(edit self) -> Text {
 }
 
 fn Game.ending(self) -> Text {
-  told = @world.sightings.filter(each => each.place == @world.coast.cape and each.witness != :log)
+  told = @world.sightings.filter(each => each.place == @world.coast.cape and each.witness() != :log)
   names = told.map(each => copy each.name)
   paragraph(
     "The guide goes to the printer, after {@voyages} voyages. Its best page is about a headland "

@@ -9,7 +9,7 @@ test "whatever is declared, the guide has each sighting once, in its crew's orde
   entries = game.entries()
   printed = entries.flat_map(entry => copy entry.sightings)
   for crew in Crew.all {
-    expect printed.filter(at => game.world.sightings[at].witness == :crew(crew))
+    expect printed.filter(at => game.world.sightings[at].witness() == :crew(crew))
       == game.world.told_by(crew)
   }
 

@@ -22,7 +22,7 @@ pub spec fn is_faithful(world: World, entries: [Entry]) -> Bool {
 // An entry with a logged place is at exactly its leagues, however wrongly it's joined.
 spec fn has_logged_leagues(world: World, entry: Entry) -> Bool {
   every at in entry.sightings {
-    if world.sightings.get(at) is some(told) and told.witness is :log {
+    if world.sightings.get(at) is some(told) and told.witness() is :log {
       entry.leagues == world.coast.places[told.place].leagues
     }
   }
@@ -32,7 +32,7 @@ spec fn has_logged_leagues(world: World, entry: Entry) -> Bool {
 // account are never the same.
 fn is_listed(world: World, chart: Chart, sighting: Size) -> Bool {
   claim result
-    == (world.sightings[sighting].witness is :crew(_)
+    == (world.sightings[sighting].witness() is :crew(_)
       or any pair in chart.identifications { pair.first == sighting or pair.second == sighting })
 
   not world.is_from_log(sighting) or chart.is_joined(sighting)

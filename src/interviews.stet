@@ -1,10 +1,9 @@
 // What the crews say in the mapmaker's office.
 import ./coast { Detail, Topic, home_port }
 import ./crews { Crew, notices }
-import ./logbook
 import ./notebook { Answers }
 import ./prose { days, labeled, paragraph }
-import ./world { World }
+import ./world { Recollection, World }
 
 table opening(crew: Crew) -> Str {
   :fishers   => "We go slow and close in, and I know nearly every stone of it as far as we fish."
@@ -40,11 +39,11 @@ pub fn roll_call(world: World, heading: Str, crews: [Crew]) -> Text {
 pub fn account(world: World, answers: Answers, crew: Crew) -> Text {
   var text = paragraph("From the {crew.ship}, {crew.speaker}: \"{opening(crew)}\"")
   text.add("Out from {home_port}, in order:\n")
-  for at in world.told_by(crew) {
+  for (at, recalled) in world.account_of(crew) {
     sighting = world.sightings[at]
     kind = world.place_of(at).kind.name
     row = "{sighting.code().pad_end(5)}{sighting.name.pad_end(24)}{kind.pad_end(10)}"
-    text.add("  {row}{days(sighting.quarter_days)}\n")
+    text.add("  {row}{days(recalled.quarter_days)}\n")
     noted = answers.details(world, at).filter(detail => is_worth_saying(detail))
     if not noted.is_empty() { text.add(labeled("       ", in_own_words(crew, noted))) }
   }
@@ -59,13 +58,11 @@ fn in_own_words(crew: Crew, details: [Detail]) -> Text {
   details.map(detail => crew.describe(detail)).join("; ")
 }
 
-// All that the witness knows of the place.
-pub fn about_sighting(world: World, at: Size) -> Text {
-  sighting = world.sightings[at]
-  :crew(crew) = sighting.witness else return logbook.row(world, at)
+// All that the crew knows of the place.
+pub fn about_sighting(world: World, at: Size, recalled: Recollection) -> Text {
   details = Topic.all.filter_map(topic => world.answer(at, topic))
-  "{sighting.label()}, {world.place_of(at).kind.name}, {days(sighting.quarter_days)} out in the {crew.ship}:\n"
-    + labeled("  ", "\"We found {in_own_words(crew, details)}.\"")
+  "{world.label(at)}, {world.place_of(at).kind.name}, {days(recalled.quarter_days)} out in the {recalled.crew.ship}:\n"
+    + labeled("  ", "\"We found {in_own_words(recalled.crew, details)}.\"")
 }
 
 pub fn about_topic(world: World, crew: Crew, topic: Topic) -> Text {

@@ -1,7 +1,7 @@
 // Rule 1, as the player reads it: each answer is printed beside the place that it's true of.
 import ./phrasebook { meanings }
 import ./reading { after, items, unwrapped }
-import ./sitting { CrewSighting, Sitting, replies, topics_of }
+import ./sitting { CrewSighting, Sitting, recalled, replies, topics_of }
 
 // A list leaves out that a place has no danger, or no water.
 fn is_news(detail: Detail) -> Bool { detail != :danger(none) and detail != :water(false) }
@@ -48,7 +48,7 @@ test "a crew that's asked about a place tells all that it noticed there" (seed: 
       unwrapped(sitting.ask_sighting(at)).cut_text(": ") else panic("no answer")
     kind = sitting.place(at).kind.name
     expect heading
-      == "{sitting.label(at)}, {kind}, {days(told.quarter_days)} out in the {crew.ship}"
+      == "{sitting.label(at)}, {kind}, {days(recalled(told).quarter_days)} out in the {crew.ship}"
     expect meanings(words) == sitting.all_heard(at)
     expect sitting.all_heard(at).all(detail => words.contains(crew.describe(detail)))
   }
@@ -72,7 +72,10 @@ test "an account has the crew's places in order, each with just what was asked o
     for number, at in sightings {
       told = sitting.truth.sightings[at]
       kind = sitting.place(at).kind.name
-      words = after(rows[number], "{sitting.code(at)} {told.name} {kind} {days(told.quarter_days)}")
+      words = after(
+        rows[number],
+        "{sitting.code(at)} {told.name} {kind} {days(recalled(told).quarter_days)}",
+      )
       expect meanings(words) == sitting.all_heard(at).filter(detail => is_news(detail))
     }
   }

@@ -67,7 +67,7 @@ pub fn Logbook.record(
   claim every at in result { at < world.sightings.size }
   claim every at, told in world.sightings {
     result.has(at)
-      == (told.witness is :log
+      == (told.witness() is :log
         and was_seen(world, entries, voyage, verdict, told.place)
         and not (old @rows).has(at))
   }

@@ -59,7 +59,7 @@ pub spec fn Notebook.was_printed_in_full(self, world: World, at: Size) -> Bool {
   if @printed_by_same.has(at) { return true }
   told = world.sightings.get(at) else return false
   every topic: Topic {
-    if told.witness.notices(topic) { @asked.was_told(world, at, topic) }
+    if told.witness().notices(topic) { @asked.was_told(world, at, topic) }
   }
 }
 
@@ -114,8 +114,8 @@ fn Answers.add_every_topic(edit self, sighting: Size) {
 
 pub spec fn Answers.was_told(self, world: World, sighting: Size, topic: Topic) -> Bool {
   sighting < world.sightings.size
-    and (@questions.has((sighting, topic)) or world.sightings[sighting].witness is :log)
-    and world.sightings[sighting].witness.notices(topic)
+    and (@questions.has((sighting, topic)) or world.sightings[sighting].witness() is :log)
+    and world.sightings[sighting].witness().notices(topic)
 }
 
 // Returns the witness's answer, if it has one and the player has been told it.
@@ -134,7 +134,7 @@ pub fn Answers.details(self, world: World, sighting: Size) -> List<Detail> {
 // Whether the witness has nothing more to say of the sighting.
 fn Answers.is_complete(self, world: World, sighting: Size) -> Bool {
   claim result == every topic: Topic {
-    if world.sightings[sighting].witness.notices(topic) { @was_told(world, sighting, topic) }
+    if world.sightings[sighting].witness().notices(topic) { @was_told(world, sighting, topic) }
   }
 
   Topic.all.all(topic => @detail(world, sighting, topic) == world.answer(sighting, topic))

@@ -83,7 +83,7 @@ fn directions(world: World, entry: Entry) -> Text {
 }
 
 fn advice(world: World, note: Note) -> Text? {
-  words = world.sightings[note.sighting].witness.describe(note.detail)
+  words = world.sightings[note.sighting].witness().describe(note.detail)
   match note.detail {
     :shore(_) => "It shows {words}."
     :landmark(_) => "Know it by {words}."
@@ -96,7 +96,7 @@ fn advice(world: World, note: Note) -> Text? {
 
 fn dispute(world: World, versions: [Note]) -> Text {
   reports = versions.map(note => {
-    witness = world.sightings[note.sighting].witness
+    witness = world.sightings[note.sighting].witness()
     "the {witness.title()} has {witness.describe(note.detail)}"
   })
 

@@ -11,7 +11,7 @@ data Fix { quarter_days: Int, position: Int }
 
 pub spec fn has_log_exact(world: World, positions: [Int]) -> Bool {
   every at, position in positions {
-    if world.sightings.get(at) is some(told) and told.witness is :log {
+    if world.sightings.get(at) is some(told) and told.witness() is :log {
       position == world.coast.places[told.place].leagues * parts_per_league
     }
   }
@@ -38,14 +38,12 @@ pub fn positions(world: World, chart: Chart) -> List<Int> {
   for crew in Crew.all {
     invariant guesses.size == world.sightings.size and has_log_exact(world, guesses)
 
-    told = world.told_by(crew)
-    fixes = told.filter(at => sources[at] != at).map(at => {
-      Fix { quarter_days: world.sightings[at].quarter_days, position: guesses[sources[at]] }
+    account = world.account_of(crew)
+    fixes = account.filter(((at, _)) => sources[at] != at).map(((at, recalled)) => {
+      Fix { quarter_days: recalled.quarter_days, position: guesses[sources[at]] }
     })
 
-    for at in told {
-      guesses[at] = reckon(crew, fixes, world.sightings[at].quarter_days)
-    }
+    for (at, recalled) in account { guesses[at] = reckon(crew, fixes, recalled.quarter_days) }
   }
 
   // This is what the world's `max_sightings` is for.

@@ -9,7 +9,7 @@ import ./crews { Crew }
 import ./game { Game }
 import ./reading { unwrapped }
 import ./witness { Witness }
-import ./world { World }
+import ./world { Recollection, Sighting, World }
 
 // These hold of every coast, and are written out so that they don't follow a slip in the game's own
 // tables. The crews' sightings are numbered first, and the log then has a row for each place.
@@ -50,19 +50,21 @@ pub fn replies(lines: Str, after: Str = "", coast: Int = 1, voyages: Int = 0) ->
 
 pub fn Sitting.code(self, sighting: Size) -> Text {
   told = @truth.sightings[sighting]
-  :crew(crew) = told.witness else return "L{@place(sighting).leagues}"
-  "{crew.letter}{@truth.sightings[..sighting].count(each => each.witness == told.witness) + 1}"
+  :crew(crew) = told.witness() else return "L{@place(sighting).leagues}"
+  "{crew.letter}{@truth.sightings[..sighting].count(each => each.witness() == told.witness()) + 1}"
 }
 
 pub fn Sitting.label(self, sighting: Size) -> Text {
   "{@truth.sightings[sighting].name} ({@code(sighting)})"
 }
 
-pub fn Sitting.witness(self, sighting: Size) -> Witness { @truth.sightings[sighting].witness }
+pub fn Sitting.witness(self, sighting: Size) -> Witness { @truth.sightings[sighting].witness() }
 
-pub fn Sitting.crew(self, sighting: Size) -> Crew {
-  :crew(crew) = @witness(sighting) else panic("{@code(sighting)} isn't a crew's")
-  crew
+pub fn Sitting.crew(self, sighting: Size) -> Crew { recalled(@truth.sightings[sighting]).crew }
+
+pub fn recalled(sighting: Sighting) -> Recollection {
+  :account(recollection) = sighting.source else panic("{sighting.name} isn't a crew's")
+  recollection
 }
 
 pub fn Sitting.place(self, sighting: Size) -> coast.Place {

@@ -137,7 +137,7 @@ spec fn is_best(world: World, known: [Size], entries: [Entry]) -> Bool {
               == (world.sightings[other].place == world.sightings[at].place)
           })
           and every topic: Topic {
-            world.sightings[at].witness.notices(topic)
+            world.sightings[at].witness().notices(topic)
               == any note in entry.notes { note.sighting == at and note.topic == topic }
           }
       }
@@ -191,7 +191,7 @@ spec fn is_chartable(world: World, known: [Size], place: Int, topic: Topic) -> B
 
 spec fn is_told(world: World, known: [Size], place: Int, topic: Topic) -> Bool {
   any at in known {
-    world.is_at(at, place) and world.sightings[at].witness.notices(topic)
+    world.is_at(at, place) and world.sightings[at].witness().notices(topic)
   }
 }
 

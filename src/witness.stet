@@ -12,13 +12,6 @@ pub fn Witness.number(self) -> Int {
   }
 }
 
-pub fn Witness.letter(self) -> Str {
-  match self {
-    :crew(crew) => crew.letter
-    :log => "L"
-  }
-}
-
 // This follows "the".
 pub fn Witness.title(self) -> Str {
   match self {

@@ -11,11 +11,21 @@ import ./witness { Witness }
 // What one witness tells of one place. The game's own text calls that a story, or just a place, but
 // in the code a place is always a real one.
 pub data Sighting {
-  witness: Witness,
-  number: Int,  // counts from 1 in a crew's account, and is the leagues in the log
+  source: Source,
   name: Text,
-  quarter_days: Int,  // from the home port, at the crew's own speed, or 0 in the log
-  place: Size,        // where it really is
+  place: Size,  // where it really is
+}
+
+// A row of the log is named, joined and kept in order just as a crew's sighting is. But it has true
+// leagues where a crew has days, it gives only a landmark (`Witness.notices`), it needs no asking
+// (`Answers.detail`), and it's in the guide only while it's joined (`guide.is_listed`). Every place
+// has a row from the start, and the logbook says which of those a captain has written in.
+pub type Source = account(Recollection) | log(leagues: Int)
+
+pub data Recollection {
+  crew: Crew,
+  number: Int,        // counts from 1 in the crew's account
+  quarter_days: Int,  // from the home port, at the crew's own speed
 }
 
 // A wrong chart may put any number of sightings between two rows of the log, and each needs a
@@ -29,19 +39,19 @@ pub type World { pub readonly coast: Coast, pub readonly sightings: List<Sightin
   claim @coast.cape < @coast.places.size - 1
   claim have_own_landmarks(@coast.places)
   claim are_leagues_apart(@coast.places) and @sightings.size <= max_sightings
-  // A logged place's code has its true leagues.
+  // A row of the log has its true leagues.
   claim every sighting in @sightings {
-    if sighting.witness is :log { sighting.number == @coast.places[sighting.place].leagues }
+    if sighting.source is :log(leagues) { leagues == @coast.places[sighting.place].leagues }
   }
 
 // Sailors describe only places that they passed, and in their true order.
 pub spec fn is_truthful(sightings: [Sighting]) -> Bool {
   (every sighting in sightings {
-    if sighting.witness is :crew(crew) { habits(crew).first <= sighting.place < habits(crew).end }
+    if sighting.witness() is :crew(crew) { habits(crew).first <= sighting.place < habits(crew).end }
   })
     and every later in 0..sightings.size {
       every earlier in 0..later {
-        if sightings[earlier].witness == sightings[later].witness {
+        if sightings[earlier].witness() == sightings[later].witness() {
           sightings[earlier].place < sightings[later].place
         }
       }
@@ -55,7 +65,7 @@ pub fn generate(seed: Int) -> World {
   for at, crew in Crew.all {
     invariant sightings.size <= coast.place_count * at
     invariant is_truthful(sightings)
-      and every sighting in sightings { sighting.witness.number() < at }
+      and every sighting in sightings { sighting.witness().number() < at }
 
     sightings.append(account(edit rng, shore.places, crew))
   }
@@ -70,7 +80,7 @@ pub fn generate(seed: Int) -> World {
 fn log_rows(places: [Place]) -> List<Sighting> {
   List.filled_by(places.size, place => {
     leagues = places[place].leagues
-    Sighting { witness: :log, number: leagues, name: "League {leagues}", quarter_days: 0, place }
+    Sighting { source: :log(leagues), name: "League {leagues}", place }
   })
 }
 
@@ -79,7 +89,7 @@ const springs_on_each_side = 2
 
 // Whether one of these sightings is of the place, from a witness that can be asked about the topic.
 pub fn can_tell(sightings: [Sighting], place: Int, topic: Topic) -> Bool {
-  sightings.any(sighting => sighting.place == place and sighting.witness.notices(topic))
+  sightings.any(sighting => sighting.place == place and sighting.witness().notices(topic))
 }
 
 // Returns the places that a guide could give advice on: some crew knows the landmark, and some crew
@@ -131,7 +141,7 @@ fn most_striking(places: [Place], crew: Crew) -> List<Int> {
 }
 
 fn account(edit rng: Rng, places: [Place], crew: Crew) -> List<Sighting> {
-  claim is_truthful(result) and every sighting in result { sighting.witness == :crew(crew) }
+  claim is_truthful(result) and every sighting in result { sighting.witness() == :crew(crew) }
   claim result.size <= coast.place_count
 
   habit = habits(crew)
@@ -143,7 +153,7 @@ fn account(edit rng: Rng, places: [Place], crew: Crew) -> List<Sighting> {
   var sightings = List<Sighting>(), leagues = 0, quarter_days = 0
   for at in habit.first..habit.end {
     invariant every sighting in sightings {
-      sighting.witness == :crew(crew) and sighting.place < at
+      sighting.witness() == :crew(crew) and sighting.place < at
     }
 
     if not remembered.has(at) { continue }
@@ -152,21 +162,33 @@ fn account(edit rng: Rng, places: [Place], crew: Crew) -> List<Sighting> {
     quarter_days += (4 * leg).ceil_div(habit.leagues_per_day * 100 * 100)
     leagues = place.leagues
     name = crew.place_name(place.kind, words[sightings.size])
-    number = sightings.size + 1
-    sightings.push(Sighting { witness: :crew(crew), number, name, quarter_days, place: at })
+    recalled = Recollection { crew, number: sightings.size + 1, quarter_days }
+    sightings.push(Sighting { source: :account(recalled), name, place: at })
   }
 
   sightings
 }
 
-// The short way to name it, such as A3.
-pub fn Sighting.code(self) -> Text { "{@witness.letter()}{@number}" }
+pub fn Sighting.witness(self) -> Witness {
+  match @source {
+    :account(recalled) => :crew(recalled.crew)
+    :log(_) => :log
+  }
+}
+
+// The short way to name it, such as A3 or L84.
+pub fn Sighting.code(self) -> Text {
+  match @source {
+    :account(recalled) => "{recalled.crew.letter}{recalled.number}"
+    :log(leagues) => "L{leagues}"
+  }
+}
 
 pub fn Sighting.label(self) -> Text { "{@name} ({@code()})" }
 
 pub fn World.label(self, sighting: Size) -> Text { @sightings[sighting].label() }
 
-pub fn World.is_from_log(self, sighting: Size) -> Bool { @sightings[sighting].witness is :log }
+pub fn World.is_from_log(self, sighting: Size) -> Bool { @sightings[sighting].witness() is :log }
 
 pub fn World.place_of(self, sighting: Size) -> Place { @coast.places[@sightings[sighting].place] }
 
@@ -199,11 +221,15 @@ pub spec fn World.is_true(self, sighting: Size, topic: Topic, detail: Detail) ->
 // Returns what the witness says when it's asked, or none if it doesn't notice such things.
 pub fn World.answer(self, sighting: Size, topic: Topic) -> Detail? {
   spec told = @sightings[sighting]
-  claim (result is not none) == told.witness.notices(topic)
+  claim (result is not none) == told.witness().notices(topic)
   claim if result is some(detail) { detail == @coast.places[told.place].detail(topic) }
   claim if result is some(detail) { @is_true(sighting, topic, detail) }
 
-  if @sightings[sighting].witness.notices(topic) { @place_of(sighting).detail(topic) } else { none }
+  if @sightings[sighting].witness().notices(topic) {
+    @place_of(sighting).detail(topic)
+  } else {
+    none
+  }
 }
 
 pub fn World.sighting_numbers(self) -> List<Size> { List.filled_by(@sightings.size, at => at) }
@@ -211,12 +237,26 @@ pub fn World.sighting_numbers(self) -> List<Size> { List.filled_by(@sightings.si
 // Returns the numbers of the crew's sightings, in the order of its voyage.
 pub fn World.told_by(self, crew: Crew) -> List<Size> {
   claim every at in result {
-    at < @sightings.size and @sightings[at].witness == :crew(crew)
+    at < @sightings.size and @sightings[at].witness() == :crew(crew)
   }
 
   var told = List<Size>()
   for at, sighting in @sightings {
-    if sighting.witness == :crew(crew) { told.push(at) }
+    if sighting.witness() == :crew(crew) { told.push(at) }
+  }
+
+  told
+}
+
+// The same, each with what the crew recalls of it.
+pub fn World.account_of(self, crew: Crew) -> List<(Size, Recollection)> {
+  claim every (at, _) in result {
+    at < @sightings.size and @sightings[at].witness() == :crew(crew)
+  }
+
+  var told = List<(Size, Recollection)>()
+  for at, sighting in @sightings {
+    if sighting.source is :account(recalled) and recalled.crew == crew { told.push((at, recalled)) }
   }
 
   told

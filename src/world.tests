@@ -3,9 +3,11 @@ import ./crews { notices }
 import ./guide
 import ./notebook { Answers }
 import ./pages
-import ./sitting { told_by_crews }
+import ./sitting { recalled, told_by_crews }
 
-fn World.account_of(self, crew: Crew) -> List<Sighting> { @told_by(crew).map(at => @sightings[at]) }
+fn World.sightings_of(self, crew: Crew) -> List<Sighting> {
+  @told_by(crew).map(at => @sightings[at])
+}
 
 test "the clipper remembers three headlands, and the fishing boat twenty places" (seed: Int) {
   world = generate(seed)
@@ -15,11 +17,11 @@ test "the clipper remembers three headlands, and the fishing boat twenty places"
 }
 
 test "an account goes on from place to place and from day to day" (seed: Int, crew: Crew) {
-  told = generate(seed).account_of(crew)
-  expect told[0].quarter_days > 0
+  told = generate(seed).sightings_of(crew)
+  expect recalled(told[0]).quarter_days > 0
   for at in 1..told.size {
     expect told[at - 1].place < told[at].place
-    expect told[at - 1].quarter_days < told[at].quarter_days
+    expect recalled(told[at - 1]).quarter_days < recalled(told[at]).quarter_days
     expect told[at].code() == "{crew.letter}{at + 1}"
   }
 }
@@ -27,7 +29,7 @@ test "an account goes on from place to place and from day to day" (seed: Int, cr
 test "no crew forgets a place and remembers a lesser one of its kind" (seed: Int, crew: Crew) {
   world = generate(seed)
   places = world.coast.places
-  remembered = world.account_of(crew).map(sighting => sighting.place)
+  remembered = world.sightings_of(crew).map(sighting => sighting.place)
   for passed in habits(crew).first..habits(crew).end {
     if remembered.has(passed) { continue }
     for kept in remembered.filter(at => places[at].kind == places[passed].kind) {
@@ -62,7 +64,7 @@ test "a name fits the kind of place, and is made of the crew's own words" (seed:
   world = generate(seed)
   for sighting in world.sightings {
     kind = world.coast.places[sighting.place].kind
-    :crew(crew) = sighting.witness else continue
+    :crew(crew) = sighting.witness() else continue
     expect crew.name_words().any(word => sighting.name == crew.place_name(kind, word))
   }
 }
@@ -82,14 +84,16 @@ test "each leg's days are its true leagues at the crew's speed, give or take the
   world = generate(seed)
   for crew in Crew.all {
     var leagues = 0, quarter_days = 0
-    for sighting in world.account_of(crew) {
+    for sighting in world.sightings_of(crew) {
       reached = world.coast.places[sighting.place].leagues
       usual = F64(4 * (reached - leagues)) / F64(habits(crew).leagues_per_day)
 
       // The season and the leg's own wind together allow from 68% to 144%, which is rounded up.
-      expect 0.679 * usual <= F64(sighting.quarter_days - quarter_days) < 1.438 * usual + 1.0
+      expect 0.679 * usual
+        <= F64(recalled(sighting).quarter_days - quarter_days)
+        < 1.438 * usual + 1.0
       leagues = reached
-      quarter_days = sighting.quarter_days
+      quarter_days = recalled(sighting).quarter_days
     }
   }
 }
@@ -128,7 +132,7 @@ test "the chart and the guide don't depend on anything that the player wasn't to
 
 // The same crews' sightings, on another coast.
 fn moved_to(world: World, other: Coast) -> World {
-  told = world.sightings.filter(each => each.witness != :log)
+  told = world.sightings.filter(each => each.witness() != :log)
   World { coast: other, sightings: told + log_rows(other.places) }
 }
 
