@@ -24,26 +24,35 @@ pub fn positions(world: World, chart: Chart) -> List<Int> {
   claim fits(chart.witnesses, chart.identifications, result)
   claim if is_chart_of(world, chart) { has_log_exact(world, result) }
 
-  // Each sighting takes its position from the first in its entry, and that one from the log.
+  // An entry's position is settled by the first witness to tell of it, and is kept under its
+  // leader.
   leaders = chart.leaders()
-  var sources = copy leaders, guesses = List.filled(world.sightings.size, 0)
-  for row in 0..world.sightings.size {
-    invariant guesses.size == world.sightings.size and has_log_exact(world, guesses[..row])
+  var settled: List<Int?> = List.filled(leaders.size, none)
+  var guesses = List.filled(world.sightings.size, 0)
 
-    if not world.is_from_log(row) { continue }
-    guesses[row] = world.place_of(row).leagues * parts_per_league
-    sources[leaders[row]] = row
+  // The log goes first, since its leagues are true.
+  for at, sighting in world.sightings {
+    invariant guesses.size == world.sightings.size and has_log_exact(world, guesses[..at])
+
+    if sighting.source is :log(leagues) {
+      guesses[at] = leagues * parts_per_league
+      settled[leaders[at]] = guesses[at]
+    }
   }
 
+  // Then each crew is reckoned from those of its entries that are settled, and settles the rest.
   for crew in Crew.all {
     invariant guesses.size == world.sightings.size and has_log_exact(world, guesses)
 
     account = world.account_of(crew)
-    fixes = account.filter(((at, _)) => sources[at] != at).map(((at, recalled)) => {
-      Fix { quarter_days: recalled.quarter_days, position: guesses[sources[at]] }
+    fixes = account.filter_map(((at, recalled)) => {
+      Fix { quarter_days: recalled.quarter_days, position: try settled[leaders[at]] }
     })
 
-    for (at, recalled) in account { guesses[at] = reckon(crew, fixes, recalled.quarter_days) }
+    for (at, recalled) in account {
+      guesses[at] = reckon(crew, fixes, recalled.quarter_days)
+      if settled[leaders[at]] is none { settled[leaders[at]] = guesses[at] }
+    }
   }
 
   // This is what the world's `max_sightings` is for.
