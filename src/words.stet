@@ -7,13 +7,18 @@ pub data Word { text: Text, start: Size }
 
 // Apostrophes and the word "the" are dropped, so "The Widow's" is the one word "widows".
 pub fn words_of(line: Str) -> List<Word> {
-  var words = List<Word>(), word = Word { text: "", start: 0 }, at = 0
+  var words = List<Word>(), word = Word { text: "", start: 0 }
+
+  // A word's letters are counted when it ends, which is quicker than one at a time.
+  var bytes_read = 0
   for char in line.lower_ascii().chars {
-    at += char.utf8_size()
     match char {
-      '\'' | '’' | 'ʼ' => {}  // Unicode counts the last as a letter.
+      '\'' | '’' | 'ʼ' => bytes_read += char.utf8_size()  // Unicode counts the last as a letter.
       _ if unicode.is_letter(char) or unicode.is_digit(char) => word.text.push_char(char)
-      else => add_word(edit words, replace(edit word, Word { text: "", start: at }))
+      else => {
+        bytes_read += word.text.size + char.utf8_size()
+        add_word(edit words, replace(edit word, Word { text: "", start: bytes_read }))
+      }
     }
   }
 
