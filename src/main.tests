@@ -2,6 +2,8 @@
 import server/scenarios { becomes_true, run_command, start_command }
 import ./sitting { replies }
 
+const readme: [u8] = embed "../README.md"
+
 fn with_tool(scene: fn()) { scenarios.run(main, autostart: false, scene) }
 
 test "each line is answered before the next is typed" with scenarios {
@@ -50,5 +52,14 @@ test "without a number, games are on different coasts" with scenarios {
   with_tool(() => {
     openings = List.filled_by(3, _ => copy run_command("").stdout)
     expect Set.of(openings).size > 1
+  })
+}
+
+test "README.md's example prints what it shows" with scenarios {
+  with_tool(() => {
+    lines = `hear B\nsame A5 B1\nsame A2 B2\nquit\n`
+    played = run_command("--coast 1", input: lines.replace(`\n`, "\n"))
+    expect readme.contains("printf '{lines}' | tmp/main --coast 1\n")
+    expect readme.contains("text\n{played.stdout}```\n")
   })
 }
