@@ -86,7 +86,9 @@ proof fn anchored_below_fits(chart: Chart, guesses: [Int], anchor: Int, limits: 
   claim fits(chart.witnesses, chart.identifications, lowest) and is_within(lowest, limits)
   claim keeps(chart.witnesses, guesses, anchor, lowest)
 
-  // Close up the imagined coast, and then open it again at the anchor's sightings.
+  // Close up the imagined coast.
   packed_coast_fits(chart, chart.imagined.positions)
+
+  // Then open it again at the anchor's sightings.
   anchored_coast_fits(chart, guesses, anchor, packed(chart.imagined.positions))
 }
